@@ -1,0 +1,120 @@
+// Every quantity is kept as a whole number of grains. A grain is chosen to go exactly into the
+// last printed digit in both systems of units, so nothing is ever converted or rounded on the way
+// in, and the choice of units only changes how a number is written.
+//
+//   A length is in nanometers:       0.0001 mm is 100,     and 0.00001 in is 254.
+//   A temperature is in 1/90 °C:     0.1 °C is 9,          and 0.1 °F is 5.
+//   A rate is in 0.002 millionths:   0.01 per °C is 5,     and 0.01 per °F is 9.
+
+pub const micron = 1000
+pub const millimeter = 1000 * micron
+pub const tenth = 2540  // To a toolmaker, a tenth is 0.0001 in.
+pub const inch = 10_000 * tenth
+pub const celsius = 90
+pub const fahrenheit = 50
+pub const millionth_per_celsius = 500
+
+pub type Units = metric | imperial
+
+// A temperature is counted from the reference, 20 °C or 68 °F. Degrees are a difference of two.
+pub type Quantity = length | temperature | degrees | rate | percent | minutes
+
+// How one quantity is written in one system of units.
+pub data Notation {
+  symbol: Text,
+  // The grains in the last decimal place.
+  digit: Int where it > 0,
+  places: Int where 0 <= it <= 5 = 0,
+  // Trailing zeros are kept up to this many places.
+  least_places: Int = 0,
+  // How many of the last digit one notch of a drag is worth.
+  notch: Int where it > 0 = 10,
+  // What zero grains reads as, counted in the last digit.
+  origin: Int = 0,
+}
+
+pub table notation(quantity: Quantity, units: Units) -> Notation {
+  :length      | :metric   => Notation { symbol: "mm", digit: 100, places: 4, least_places: 3 }
+  :length      | :imperial => Notation { symbol: "in", digit: 254, places: 5, least_places: 4 }
+  :temperature | :metric   => Notation { symbol: "°C", digit: 9, places: 1, origin: 200 }
+  :temperature | :imperial => Notation { symbol: "°F", digit: 5, places: 1, origin: 680 }
+  :degrees     | :metric   => Notation { symbol: "°C", digit: 9, places: 1, notch: 5 }
+  :degrees     | :imperial => Notation { symbol: "°F", digit: 5, places: 1 }
+  :rate        | :metric   => Notation { symbol: "millionths per °C", digit: 5, places: 2, least_places: 1 }
+  :rate        | :imperial => Notation { symbol: "millionths per °F", digit: 9, places: 2, least_places: 1 }
+  :percent     | _         => Notation { symbol: "percent", digit: 1, notch: 1 }
+  :minutes     | _         => Notation { symbol: "min", digit: 1, notch: 1 }
+}
+
+pub type Rounding = nearest | down | up
+
+// The number as it's printed, without its decimal point.
+fn Notation.digits(self, grains: Int, rounding: Rounding) -> Int {
+  count = match rounding {
+    :nearest => grains.sign() * ((2 * grains.abs() + @digit) / (2 * @digit))
+    :down => grains.floor_div(@digit)
+    :up => grains.ceil_div(@digit)
+  }
+
+  @origin + count
+}
+
+fn Notation.grains(self, digits: Int) -> Int { (digits - @origin) * @digit }
+
+// Writes every decimal place, so that a column of figures lines up.
+pub fn Notation.full(self, grains: Int, rounding: Rounding = :nearest) -> Text {
+  decimal_text(@digits(grains, rounding), @places)
+}
+
+// Leaves out the trailing zeros that nobody would write.
+pub fn Notation.short(self, grains: Int, rounding: Rounding = :nearest) -> Text {
+  var digits = @digits(grains, rounding), places: Int = @places
+  while places > @least_places and digits % 10 == 0 {
+    digits /= 10
+    places -= 1
+  }
+
+  decimal_text(digits, places)
+}
+
+fn decimal_text(digits: Int, places: Int) -> Text {
+  sign = if digits < 0 { "−" } else { "" }
+  one = 10.pow(places)
+  whole = "{sign}{digits.abs() / one}"
+  if places == 0 { whole } else { "{whole}.{(digits.abs() % one).zero_pad(places)}" }
+}
+
+pub type Misread = not_a_number | too_many_places | out_of_range
+
+// No number on the page has this many digits before its point, and more could overflow.
+const most_whole_digits = 9
+
+// Reads what someone typed, such as "40.012", "40,012", ".7495" or "-5", as grains.
+pub fn Notation.read(self, typed: Str) -> Int fails Misread {
+  text = typed.trim().replace("−", "-").replace(",", ".")
+  (whole, after_point) = (text.strip_prefix("-") else text).cut('.')
+  fraction = after_point else ""
+  figures = whole + fraction
+  if figures.is_empty() or not figures.bytes.all(byte => byte.is_digit()) {
+    fail Misread.not_a_number
+  }
+
+  if whole.size > most_whole_digits { fail Misread.out_of_range }
+
+  padded = fraction.pad_end(@places, fill: '0')
+  if padded.bytes[@places..].any(byte => byte != '0') { fail Misread.too_many_places }
+  digits = "0{whole}{padded.first_bytes(@places)}".to_int() else panic("they're all digits")
+  @grains(if text.starts_with("-") { -digits } else { digits })
+}
+
+// Moves by whole notches. From between two notches, the first step is to the next one that way.
+pub fn Notation.nudged(self, grains: Int, notches: Int) -> Int {
+  if notches == 0 { return grains }
+  start = if notches > 0 {
+    @digits(grains, :down).floor_div(@notch)
+  } else {
+    @digits(grains, :up).ceil_div(@notch)
+  }
+
+  @grains((start + notches) * @notch)
+}
