@@ -1,0 +1,123 @@
+// Works out the band of sizes that a part may have at the reference temperature, by the textbook's
+// rule that a growth is a length, times a rate, times a rise in temperature.
+import ./job { Body, Job }
+import ./units { celsius, millionth_per_celsius }
+
+// Such a product comes out in this fraction of a nanometer, which this file calls a speck. The sums
+// are exact in specks, and the band is rounded just once, outward.
+pub const specks_per_nanometer = 1_000_000 * millionth_per_celsius * celsius
+
+pub data Band { least: Int, most: Int } where least <= most
+
+pub fn Band.width(self) -> Int { @most - @least }
+
+// In specks: how much a body has grown, and how far off that may be for each of two reasons.
+data Growth { estimate: Int, guess_doubt: Int, rate_doubt: Int }
+
+fn growth_of(job: Job, body: Body) -> Growth {
+  per_grain = job.reading * job.rate(body.material)
+  greatest = per_grain * (body.warmth.abs() + body.leeway)
+  Growth {
+    estimate: per_grain * body.warmth,
+    guess_doubt: per_grain * body.leeway,
+    rate_doubt: greatest.ceil_div(100) * job.rate_doubt_percent,
+  }
+}
+
+fn Growth.doubt(self) -> Int { @guess_doubt + @rate_doubt }
+
+// A warm part measures large, so its growth comes off. A warm micrometer reads small, so its growth
+// goes back on. A bore grows just as a shaft does.
+pub fn band_of(job: Job) -> Band {
+  (part, micrometer) = (growth_of(job, job.part), growth_of(job, job.micrometer))
+  correction = micrometer.estimate - part.estimate
+  doubt = part.doubt() + micrometer.doubt()
+  Band {
+    least: job.reading - job.reading_doubt + (correction - doubt).floor_div(specks_per_nanometer),
+    most: job.reading + job.reading_doubt + (correction + doubt).ceil_div(specks_per_nanometer),
+  }
+}
+
+// The steps on the way to the band, each to the nearest nanometer.
+pub data Working { part_growth: Int, micrometer_growth: Int, size: Int }
+
+pub fn working_of(job: Job) -> Working {
+  part_growth = nanometers(growth_of(job, job.part).estimate)
+  micrometer_growth = nanometers(growth_of(job, job.micrometer).estimate)
+  Working { part_growth, micrometer_growth, size: job.reading - part_growth + micrometer_growth }
+}
+
+pub type Source = part_guess | micrometer_guess | rates | reading
+
+// How much one source of doubt adds to each end of the band, to the nearest nanometer.
+pub fn doubt_from(job: Job, source: Source) -> Int {
+  (part, micrometer) = (growth_of(job, job.part), growth_of(job, job.micrometer))
+  match source {
+    :part_guess => nanometers(part.guess_doubt)
+    :micrometer_guess => nanometers(micrometer.guess_doubt)
+    :rates => nanometers(part.rate_doubt + micrometer.rate_doubt)
+    :reading => job.reading_doubt
+  }
+}
+
+fn nanometers(specks: Int) -> Int {
+  (specks + specks_per_nanometer / 2).floor_div(specks_per_nanometer)
+}
+
+// Whether a body's true rate and temperature are as near to the job's as the job says.
+spec fn is_as_guessed(job: Job, body: Body, rate: Int, warmth: Int) -> Bool {
+  given = job.rate(body.material)
+  -given * job.rate_doubt_percent <= 100 * (rate - given) <= given * job.rate_doubt_percent
+    and -body.leeway <= warmth - body.warmth <= body.leeway
+}
+
+// If each of her guesses is as good as she says, the true size is in the band.
+pub proof fn band_holds_the_true_size(
+  job: Job,
+  misreading: Int,
+  part_rate: Int,
+  part_warmth: Int,
+  micrometer_rate: Int,
+  micrometer_warmth: Int,
+) {
+  require -job.reading_doubt <= misreading <= job.reading_doubt
+  require is_as_guessed(job, job.part, part_rate, part_warmth)
+  require is_as_guessed(job, job.micrometer, micrometer_rate, micrometer_warmth)
+
+  spec size = (job.reading + misreading) * specks_per_nanometer
+    - job.reading * part_rate * part_warmth
+    + job.reading * micrometer_rate * micrometer_warmth
+  claim band_of(job).least * specks_per_nanometer <= size
+  claim size <= band_of(job).most * specks_per_nanometer
+
+  doubt_covers_the_growth(job, job.part, part_rate, part_warmth)
+  doubt_covers_the_growth(job, job.micrometer, micrometer_rate, micrometer_warmth)
+}
+
+proof fn doubt_covers_the_growth(job: Job, body: Body, rate: Int, warmth: Int) {
+  require is_as_guessed(job, body, rate, warmth)
+
+  spec growth = growth_of(job, body)
+  claim -growth.doubt() <= job.reading * rate * warmth - growth.estimate <= growth.doubt()
+
+  // The error is the temperature's at the given rate, plus the rate's at the true temperature.
+  spec given = job.rate(body.material)
+  spec farthest = body.warmth.abs() + body.leeway
+  spec rate_leeway = given * job.rate_doubt_percent
+  product_is_bounded(job.reading * given, job.reading * given, warmth - body.warmth, body.leeway)
+  product_is_bounded(job.reading, job.reading, warmth, farthest)
+  product_is_bounded(
+    job.reading * warmth,
+    job.reading * farthest,
+    100 * (rate - given),
+    rate_leeway,
+  )
+  prove -growth.guess_doubt <= job.reading * given * (warmth - body.warmth) <= growth.guess_doubt
+  prove job.reading * farthest * rate_leeway <= 100 * growth.rate_doubt
+  prove -growth.rate_doubt <= job.reading * warmth * (rate - given) <= growth.rate_doubt
+}
+
+proof fn product_is_bounded(a: Int, a_limit: Int, b: Int, b_limit: Int) {
+  require -a_limit <= a <= a_limit, -b_limit <= b <= b_limit
+  claim -a_limit * b_limit <= a * b <= a_limit * b_limit
+}
