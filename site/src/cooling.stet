@@ -1,0 +1,50 @@
+// By Newton's law of cooling, a part loses half of its difference from the shop's temperature in
+// each half-life. That goes for the hottest and the coldest that it might be, so the give or take
+// on a guess halves along with it.
+import ./job { Body, Job, Leeway }
+import ./working { specks_per_nanometer }
+
+// The gauge maker's rule is that a doubt stops mattering when it spans a tenth of the tolerance. A
+// guess can be off either way, so each way gets half of that. This is in specks.
+fn allowance(job: Job) -> Int { job.tolerance() * (specks_per_nanometer / 20) }
+
+fn growth_per_grain(job: Job) -> Int { job.reading * job.rate(job.part.material) }
+
+pub fn guess_matters(job: Job) -> Bool {
+  spec span = 2 * job.part.leeway * job.reading * job.rate(job.part.material)
+  claim result == (10 * span > job.tolerance() * specks_per_nanometer)
+
+  growth_per_grain(job) * job.part.leeway > allowance(job)
+}
+
+// The part as it will be when the guess at its temperature first stops mattering. It's none if
+// there's nothing to wait for.
+pub fn settled_part(job: Job) -> Body? {
+  claim (result is none) == (job.upper <= job.lower or not guess_matters(job))
+  claim if result is some(part) {
+    part.leeway < job.part.leeway
+      and min(job.shop, job.part.warmth) <= part.warmth <= max(job.shop, job.part.warmth)
+  }
+
+  // The wait is long enough, and no longer.
+  claim if result is some(part) {
+    every leeway: Leeway {
+      guess_matters(Job { ..job, part: Body { ..part, leeway } }) == (leeway > part.leeway)
+    }
+  }
+
+  if job.tolerance() <= 0 or not guess_matters(job) { return none }
+  leeway = allowance(job) / growth_per_grain(job)
+  excess = (job.part.warmth - job.shop) * leeway / job.part.leeway
+  Body { ..job.part, warmth: job.shop + excess, leeway }
+}
+
+// The share of the part's difference from the shop that's left after some minutes.
+pub fn share_left(job: Job, minutes: F64) -> F64 { (0.5).pow(minutes / F64(job.half_life)) }
+
+pub fn minutes_to_settle(job: Job) -> F64 {
+  settled = settled_part(job) else return 0.0
+
+  // Halving never reaches zero, so less than a grain is counted as half of one.
+  F64(job.half_life) * (F64(job.part.leeway) / max(F64(settled.leeway), 0.5)).log2()
+}

@@ -1,0 +1,40 @@
+import ./samples { bronze, certain }
+import ./units { micron }
+
+// A tenth of this tolerance is 3.6 µm, which is what ±1 °C is worth.
+const loose = Job { ..certain, upper: certain.lower + 36 * micron }
+
+test "a guess matters once it spans more than a tenth of the tolerance" {
+  var job = Job { ..loose, part: bronze(60, 1) }
+  expect not guess_matters(job)
+  expect settled_part(job) is none and minutes_to_settle(job) == 0.0
+  job.part.leeway += 1
+  expect guess_matters(job)
+}
+
+test "a guess that's eight times too rough needs three half-lives" {
+  job = Job { ..loose, part: bronze(64, 8), shop: bronze(24, 0).warmth, half_life: 7 }
+  expect settled_part(job) == bronze(29, 1)
+  expect minutes_to_settle(job) == 21.0
+  expect share_left(job, 21.0) == 0.125
+}
+
+test "a chilled part warms toward the shop" {
+  expect settled_part(Job { ..loose, part: bronze(4, 4) }) == bronze(16, 1)
+}
+
+test "a part that's guessed to be at the shop's temperature still needs time" {
+  job = Job { ..loose, part: bronze(20, 2) }
+  expect settled_part(job) == bronze(20, 1)
+  expect minutes_to_settle(job) == 10.0
+}
+
+test "a guess at a part that doesn't expand never matters" {
+  var job = Job { ..loose, part: bronze(90, 50) }
+  job.own_rates[:bronze] = 0
+  expect settled_part(job) is none
+}
+
+test "every wait ends" (job: Job) {
+  expect 0.0 <= minutes_to_settle(job) <= 14.0 * F64(job.half_life)
+}
