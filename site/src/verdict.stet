@@ -1,0 +1,114 @@
+// Decides what to do with a part, and what cut to take.
+import ./cooling { guess_matters }
+import ./job { Job }
+import ./units { Units, notation }
+import ./working { Band, band_of }
+
+pub type Verdict =
+  | good
+  | cut
+  | wait
+  | too_close  // To call, though the guess at the part's temperature has stopped mattering.
+  | spoiled
+  | no_tolerance  // The limits are equal or crossed.
+
+// A cut is printed to 0.0001 mm or 0.00001 in on the radius. The coarser of those moves the
+// diameter this many nanometers, so with this much room there's a safe cut to print in either
+// system.
+const room_to_round = 2 * 254
+
+// The metal that's left on the diameter.
+data Stock {
+  // What has to come off, to bring the fullest size in the band to its limit.
+  needed: Int,
+  // What can come off, before the leanest size in the band passes its limit.
+  allowed: Int,
+}
+
+fn stock_of(job: Job, band: Band) -> Stock {
+  match job.feature {
+    :shaft => Stock { needed: band.most - job.upper, allowed: band.least - job.lower }
+    :bore => Stock { needed: job.lower - band.least, allowed: job.upper - band.most }
+  }
+}
+
+pub fn verdict_of(job: Job) -> Verdict {
+  spec sizes = band_of(job)
+  claim (result == :no_tolerance) == (job.upper <= job.lower)
+  claim (result == :good)
+    == (job.lower < job.upper and job.lower <= sizes.least and sizes.most <= job.upper)
+
+  // A part is never given up while it could be good, or could be cut to size.
+  spec is_lost = if job.feature == :shaft {
+    sizes.most < job.lower
+  } else {
+    sizes.least > job.upper
+  }
+
+  claim (result == :spoiled) == (job.lower < job.upper and is_lost)
+
+  // She's never kept waiting for a guess that doesn't matter, or for a cut that's needed and safe.
+  claim if result == :wait { guess_matters(job) }
+  spec is_full = if job.feature == :shaft {
+    sizes.least > job.upper
+  } else {
+    sizes.most < job.lower
+  }
+
+  claim if is_full and sizes.most - sizes.least + room_to_round <= job.upper - job.lower {
+    result == :cut
+  }
+
+  if job.tolerance() <= 0 { return :no_tolerance }
+  band = band_of(job)
+  stock = stock_of(job, band)
+  if stock.needed <= 0 <= stock.allowed { return :good }
+  if stock.allowed + band.width() < 0 { return :spoiled }
+
+  // Where the part may be good already and waiting could show it, waiting beats a whisker of a cut.
+  can_cut = stock.needed > 0 and stock.needed + room_to_round <= stock.allowed
+  surely_needs_cut = stock.needed > band.width()
+  if can_cut and (surely_needs_cut or not guess_matters(job)) { return :cut }
+  if guess_matters(job) { :wait } else { :too_close }
+}
+
+// The tool moves by the radius, and the metal comes off both sides.
+pub data Cut { radius: Int where it > 0 }
+
+pub fn Cut.diameter(self) -> Int { 2 * @radius }
+
+// The cut that brings the band nearest to the middle of the limits, in a round number of `units`.
+pub fn cut_for(job: Job, units: Units) -> Cut? {
+  claim (result is not none) == (verdict_of(job) == :cut)
+
+  // It's printed without rounding, so the cut that she reads is the one that's proved safe.
+  claim if result is some(cut) { cut.radius % notation(:length, units).digit == 0 }
+
+  // Whatever size the part really is, the cut removes metal and leaves it within the limits.
+  claim if result is some(cut) {
+    every size in band_of(job).least..=band_of(job).most {
+      match job.feature {
+        :shaft => cut.radius > 0 and job.lower <= size - 2 * cut.radius <= job.upper
+        :bore => cut.radius > 0 and job.lower <= size + 2 * cut.radius <= job.upper
+      }
+    }
+  }
+
+  if verdict_of(job) != :cut { return none }
+  stock = stock_of(job, band_of(job))
+  lengths = notation(:length, units)
+  round = stock.middle_radius(lengths.notch * lengths.digit)
+  is_safe = stock.needed <= 2 * round <= stock.allowed
+  Cut { radius: if is_safe { round } else { stock.middle_radius(lengths.digit) } }
+}
+
+// The multiple of `step` that's nearest to the middle of the safe cuts, on the radius.
+fn Stock.middle_radius(self, step: Int) -> Int {
+  (@needed + @allowed + 2 * step) / (4 * step) * step
+}
+
+pub fn band_after(job: Job, cut: Cut) -> Band {
+  band = band_of(job)
+  change = if job.feature == :shaft { -cut.diameter() } else { cut.diameter() }
+  Band { least: band.least + change, most: band.most + change }
+}

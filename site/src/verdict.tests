@@ -1,0 +1,67 @@
+import ./job { Feature }
+import ./samples { bronze, certain }
+import ./units { micron }
+
+// A part whose band is centered `offset` µm from the middle of limits of ±20 µm. Each degree of
+// `leeway` adds 1.8 µm to each end, and the guess matters from 2 degrees up.
+fn part(feature: Feature, offset: Int, leeway: Int) -> Job {
+  (lower, upper) = (certain.lower - offset * micron, certain.upper - offset * micron)
+  Job { ..certain, feature, lower, upper, part: bronze(20, leeway) }
+}
+
+test "a band that touches a limit is good, and one a nanometer over isn't" {
+  side = each(-1, 1)
+  job = part(each(Feature.all), side * 11, 5)
+  expect verdict_of(job) == :good
+  expect verdict_of(Job { ..job, lower: job.lower - side, upper: job.upper - side }) == :wait
+}
+
+test "a large shaft and a small bore are cut, and their opposites are spoiled" {
+  expect verdict_of(part(:shaft, 40, 5)) == :cut and verdict_of(part(:bore, -40, 5)) == :cut
+  expect verdict_of(part(:shaft, -40, 5)) == :spoiled and verdict_of(part(:bore, 40, 5)) == :spoiled
+}
+
+test "a reading that's within the limits can hide a spoiled shaft" {
+  expect verdict_of(Job { ..certain, part: bronze(40, 2) }) == :spoiled
+}
+
+test "she waits if the band is wider than the tolerance, or if the part may be good already" {
+  expect verdict_of(part(:shaft, 90, 12)) == :wait
+  expect verdict_of(part(:shaft, each(-20, 20), 5)) == :wait
+}
+
+test "once the guess doesn't matter, a band across a limit is cut only if that removes metal" {
+  expect verdict_of(part(:shaft, 20, 1)) == :cut and verdict_of(part(:bore, -20, 1)) == :cut
+  expect verdict_of(part(:shaft, -20, 1)) == :too_close
+    and verdict_of(part(:bore, 20, 1)) == :too_close
+}
+
+test "equal or crossed limits get no verdict" {
+  expect verdict_of(Job { ..certain, lower: certain.upper + each(0, 1) }) == :no_tolerance
+}
+
+test "a cut aims at the middle, in a round number of either unit" {
+  job = each(part(:shaft, 41, 5), part(:bore, -41, 5))
+  expect cut_for(job, :metric) == Cut { radius: 21_000 }
+  expect cut_for(job, :imperial) == Cut { radius: 8 * 2540 }
+}
+
+test "a cut takes one more digit where the round one would be unsafe" {
+  job = Job { ..part(:shaft, 41, 0), reading_doubt: 19_700 }
+  expect cut_for(job, :metric) == Cut { radius: 20_500 }
+  expect cut_for(job, :imperial) == Cut { radius: 81 * 254 }
+  expect verdict_of(Job { ..job, reading_doubt: 19_800 }) == :too_close
+}
+
+test "taking the cut puts the band within the limits" (
+  feature: Feature,
+  units: Units,
+  offset: i8,
+  leeway: u8,
+) {
+  job = part(feature, offset, leeway % 14)
+  cut = cut_for(job, units) else return
+  after = band_after(job, cut)
+  expect job.lower <= after.least and after.most <= job.upper
+  expect (after.most < band_of(job).most) == (feature == :shaft)
+}
