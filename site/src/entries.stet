@@ -1,0 +1,99 @@
+// The numbers in a job that she can type or drag.
+import ./job {
+  Job, coldest, greatest_diameter, greatest_leeway, greatest_rate_doubt, greatest_reading_doubt,
+  hottest, least_diameter, longest_half_life,
+}
+import ./materials { Material, greatest_rate }
+import ./units { Notation, Quantity, Units, notation }
+
+pub table Entry            | name: Str                  | quantity: Quantity | least: Int     | most: Int {
+  lower                    | "Lower limit"              | :length            | least_diameter | greatest_diameter
+  upper                    | "Upper limit"              | :length            | least_diameter | greatest_diameter
+  reading                  | "Reading"                  | :length            | least_diameter | greatest_diameter
+  reading_doubt            | "Reading, give or take"    | :length            | 0              | greatest_reading_doubt
+  part_warmth              | "Part temperature"         | :temperature       | coldest        | hottest
+  part_leeway              | "Part, give or take"       | :degrees           | 0              | greatest_leeway
+  micrometer_warmth        | "Micrometer temperature"   | :temperature       | coldest        | hottest
+  micrometer_leeway        | "Micrometer, give or take" | :degrees           | 0              | greatest_leeway
+  rate(material: Material) | "Approximate rate"         | :rate              | 0              | greatest_rate
+  rate_doubt               | "Rates, give or take"      | :percent           | 0              | greatest_rate_doubt
+  shop                     | "Shop temperature"         | :temperature       | coldest        | hottest
+  half_life                | "Time to cool halfway"     | :minutes           | 1              | longest_half_life
+}
+
+pub fn Entry.label(self) -> Text {
+  if self is :rate(material) { "{@name} of {material.label}" } else { @name }
+}
+
+pub fn Entry.notation(self, units: Units) -> Notation { notation(@quantity, units) }
+
+pub fn Entry.value_in(self, job: Job) -> Int {
+  match self {
+    :lower => job.lower
+    :upper => job.upper
+    :reading => job.reading
+    :reading_doubt => job.reading_doubt
+    :part_warmth => job.part.warmth
+    :part_leeway => job.part.leeway
+    :micrometer_warmth => job.micrometer.warmth
+    :micrometer_leeway => job.micrometer.leeway
+    :rate(material) => job.rate(material)
+    :rate_doubt => job.rate_doubt_percent
+    :shop => job.shop
+    :half_life => job.half_life
+  }
+}
+
+pub fn Entry.put(self, edit job: Job, value: Int) {
+  require @least <= value <= @most
+  claim @value_in(job) == value
+  claim every other: Entry {
+    other == self or other.value_in(job) == other.value_in(old job)
+  }
+
+  match self {
+    :lower => job.lower = value
+    :upper => job.upper = value
+    :reading => job.reading = value
+    :reading_doubt => job.reading_doubt = value
+    :part_warmth => job.part.warmth = value
+    :part_leeway => job.part.leeway = value
+    :micrometer_warmth => job.micrometer.warmth = value
+    :micrometer_leeway => job.micrometer.leeway = value
+    :rate(material) => job.own_rates[material] = value
+    :rate_doubt => job.rate_doubt_percent = value
+    :shop => job.shop = value
+    :half_life => job.half_life = value
+  }
+}
+
+// A drag stops at the end of the entry's range.
+pub fn Entry.nudge(self, edit job: Job, units: Units, notches: Int) {
+  value = @notation(units).nudged(@value_in(job), notches)
+  @put(edit job, value.clamp(@least, @most))
+}
+
+pub data Refusal { reason: Text }
+
+// A typed number is taken exactly, or else refused.
+pub fn Entry.read(self, units: Units, typed: Str) -> Int fails Refusal {
+  written = @notation(units)
+  value = written.read(typed) catch misread {
+    fail match misread {
+      :not_a_number => Refusal { reason: "Type a number" }
+      :too_many_places if written.places == 0 => Refusal { reason: "Type a whole number" }
+      :too_many_places => Refusal {
+        reason: "Use at most {written.places.with_noun("decimal place", "decimal places")}",
+      }
+      :out_of_range => @out_of_range(written)
+    }
+  }
+
+  if not @least <= value <= @most { fail @out_of_range(written) }
+  value
+}
+
+fn Entry.out_of_range(self, written: Notation) -> Refusal {
+  (least, most) = (written.short(@least, rounding: :up), written.short(@most, rounding: :down))
+  Refusal { reason: "Type a number from {least} to {most} {written.symbol}" }
+}
