@@ -1,6 +1,6 @@
 import ./job { Job }
-import ./units { Units }
-import ./verdict { Verdict, cut_for, verdict_of }
+import ./units { Quantity, Rounding, Units, notation }
+import ./verdict { Verdict, verdict_of }
 
 // A job, and the units that it's being read in.
 pub data Sheet { job: Job, units: Units }
@@ -12,4 +12,21 @@ pub fn Sheet.switch_to(edit self, units: Units) {
   claim @verdict() == old @verdict()
 
   @units = units
+}
+
+// A number alone, as in "40.028".
+pub fn Sheet.number(self, quantity: Quantity, grains: Int, rounding: Rounding = :nearest) -> Text {
+  notation(quantity, @units).short(grains, rounding: rounding)
+}
+
+pub fn Sheet.symbol(self, quantity: Quantity) -> Text { notation(quantity, @units).symbol }
+
+// A number and its unit, as in "40.028 mm", with a space that a line won't break at.
+pub fn Sheet.amount(self, quantity: Quantity, grains: Int, rounding: Rounding = :nearest) -> Text {
+  "{@number(quantity, grains, rounding: rounding)}\u{a0}{@symbol(quantity)}"
+}
+
+// A length that the page has worked out, which gets every decimal place, as in "0.0140 mm".
+pub fn Sheet.length(self, nanometers: Int, rounding: Rounding = :nearest) -> Text {
+  "{notation(:length, @units).full(nanometers, rounding: rounding)}\u{a0}{@symbol(:length)}"
 }

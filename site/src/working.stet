@@ -38,18 +38,21 @@ pub fn band_of(job: Job) -> Band {
   }
 }
 
-// The steps on the way to the band, each to the nearest nanometer.
+// The steps on the way to the band, in nanometers.
 pub data Working { part_growth: Int, micrometer_growth: Int, size: Int }
 
 pub fn working_of(job: Job) -> Working {
-  part_growth = nanometers(growth_of(job, job.part).estimate)
-  micrometer_growth = nanometers(growth_of(job, job.micrometer).estimate)
-  Working { part_growth, micrometer_growth, size: job.reading - part_growth + micrometer_growth }
+  (part, micrometer) = (growth_of(job, job.part), growth_of(job, job.micrometer))
+  Working {
+    part_growth: nanometers(part.estimate),
+    micrometer_growth: nanometers(micrometer.estimate),
+    size: job.reading + (micrometer.estimate - part.estimate).floor_div(specks_per_nanometer),
+  }
 }
 
 pub type Source = part_guess | micrometer_guess | rates | reading
 
-// How much one source of doubt adds to each end of the band, to the nearest nanometer.
+// How much one source of doubt adds to each end of the band, in nanometers.
 pub fn doubt_from(job: Job, source: Source) -> Int {
   (part, micrometer) = (growth_of(job, job.part), growth_of(job, job.micrometer))
   match source {
@@ -60,9 +63,9 @@ pub fn doubt_from(job: Job, source: Source) -> Int {
   }
 }
 
-fn nanometers(specks: Int) -> Int {
-  (specks + specks_per_nanometer / 2).floor_div(specks_per_nanometer)
-}
+// This drops the fraction, since a figure that was rounded here and again when it's printed could
+// come out one too high.
+fn nanometers(specks: Int) -> Int { specks / specks_per_nanometer }
 
 // Whether a body's true rate and temperature are as near to the job's as the job says.
 spec fn is_as_guessed(job: Job, body: Body, rate: Int, warmth: Int) -> Bool {

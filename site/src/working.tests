@@ -60,7 +60,12 @@ test "the steps that are shown lead to the band that's judged" (job: Job) {
   (size, band) = (working_of(job).size, band_of(job))
   doubt = Source.all.sum(source => doubt_from(job, source))
 
-  // Five steps are each rounded by up to half a nanometer, and the band by less than one.
-  expect (band.least - (size - doubt)).abs() <= 3
-  expect (band.most - (size + doubt)).abs() <= 3
+  // Four steps each drop less than a nanometer, and each end of the band gains less than one.
+  expect 0 <= size - doubt - band.least <= 3
+  expect 0 <= band.most - (size + doubt) <= 4
+}
+
+test "a growth of 14,049.8 nm isn't rounded up to where it would print as 0.0141 mm" {
+  job = Job { ..certain, reading: 40_028_000, part: Body { ..bronze(50, 0), material: :steel } }
+  expect working_of(job).part_growth == 14_049
 }

@@ -1,0 +1,14 @@
+// Helpers for the page tests.
+import test_tabs { BrowserTab, css }
+
+pub fn enter(tab: BrowserTab, field: Str, text: Str) {
+  tab.type(field, text)
+  tab.press("enter")
+}
+
+// What the elements that match a selector say, with every space made a plain one.
+pub fn lines(tab: BrowserTab, selector: Str) -> List<Text> {
+  tab.texts(css(selector)).map(text => text.replace("\u{a0}", " "))
+}
+
+pub fn line(tab: BrowserTab, selector: Str) -> Text { lines(tab, selector).join(" ") }
