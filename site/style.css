@@ -155,3 +155,29 @@ article select {
 }
 
 .entry:hover input, .entry input:focus, article select:hover { background-color: #1d4a8618 }
+
+/* The plate, which holds the answer */
+
+.plate {
+  --verdict: var(--ink);
+  grid-area: plate;
+  position: sticky;
+  top: 1rem;
+  align-self: start;
+  padding: 1rem 1.25rem;
+  border: 1px solid var(--ink);
+  outline: 1px solid var(--rule);
+  outline-offset: -5px;
+  background: var(--plate);
+}
+
+.verdict-good { --verdict: #2c6136 }
+.verdict-spoiled, .verdict-no_tolerance { --verdict: var(--red) }
+
+.answer { display: flex; align-items: baseline; gap: 0.6rem }
+.headline { margin: 0; font-size: 1.9rem; font-style: italic; line-height: 1.25; color: var(--verdict) }
+.advice p { margin: 0.2rem 0 0; line-height: 1.4 }
+.advice .caution { font-size: 1rem; font-style: italic; color: var(--red) }
+
+/* While a number is half typed, the answer is still that of the old one. */
+.book:has(.pending) :is(.pinned > *, .advice) { opacity: 0.4 }

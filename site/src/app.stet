@@ -1,7 +1,9 @@
 import widgets/toasts
 
+import ./decision { Decision }
 import ./desk
 import ./examples { Example }
+import ./plate { Plate }
 import ./problem { Problem }
 import ./solution { CoolSize, Doubts, MicrometerGrowth, PartGrowth }
 import ./units { Units }
@@ -14,12 +16,14 @@ view Page() {
       <p>"Being a worked example, in which the numbers are your own."</p>
       <Examples/>
     </header>
+    <Plate sheet={desk.sheet}/>
     <article>
       <Problem/>
       <PartGrowth sheet={desk.sheet}/>
       <MicrometerGrowth sheet={desk.sheet}/>
       <CoolSize sheet={desk.sheet}/>
       <Doubts sheet={desk.sheet}/>
+      <Decision sheet={desk.sheet}/>
     </article>
     <toasts.ToastList/>
   </main>

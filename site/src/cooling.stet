@@ -39,6 +39,8 @@ pub fn settled_part(job: Job) -> Body? {
   Body { ..job.part, warmth: job.shop + excess, leeway }
 }
 
+pub fn settled_job(job: Job) -> Job? { Job { ..job, part: try settled_part(job) } }
+
 // The share of the part's difference from the shop that's left after some minutes.
 pub fn share_left(job: Job, minutes: F64) -> F64 { (0.5).pow(minutes / F64(job.half_life)) }
 

@@ -32,6 +32,11 @@ fn stock_of(job: Job, band: Band) -> Stock {
   }
 }
 
+// Whether the band is narrow enough for a cut to be sure of putting it between the limits.
+pub fn band_fits(job: Job) -> Bool { band_of(job).width() + room_to_round <= job.tolerance() }
+
+pub fn may_be_spoiled(job: Job) -> Bool { stock_of(job, band_of(job)).allowed < 0 }
+
 pub fn verdict_of(job: Job) -> Verdict {
   spec sizes = band_of(job)
   claim (result == :no_tolerance) == (job.upper <= job.lower)
@@ -66,7 +71,7 @@ pub fn verdict_of(job: Job) -> Verdict {
   if stock.allowed + band.width() < 0 { return :spoiled }
 
   // Where the part may be good already and waiting could show it, waiting beats a whisker of a cut.
-  can_cut = stock.needed > 0 and stock.needed + room_to_round <= stock.allowed
+  can_cut = stock.needed > 0 and band_fits(job)
   surely_needs_cut = stock.needed > band.width()
   if can_cut and (surely_needs_cut or not guess_matters(job)) { return :cut }
   if guess_matters(job) { :wait } else { :too_close }

@@ -1,0 +1,140 @@
+// Puts a verdict into words.
+import ./cooling { minutes_to_settle, settled_job, settled_part }
+import ./job { Body, Feature, Job }
+import ./sheet { Sheet }
+import ./units { Rounding, celsius, millimeter }
+import ./verdict { Cut, Verdict, band_after, band_fits, cut_for, may_be_spoiled }
+import ./working { Source, band_of, doubt_from }
+
+pub table headline(verdict: Verdict, feature: Feature) -> Str {
+  :good         | _      => "Good as it is."
+  :cut          | _      => "Cut now."
+  :wait         | _      => "Wait."
+  :too_close    | _      => "Too close to call."
+  :spoiled      | :shaft => "Already too small."
+  :spoiled      | :bore  => "Already too large."
+  :no_tolerance | _      => "Check the limits."
+}
+
+// What she should do next.
+pub fn instruction(sheet: Sheet) -> Text {
+  match sheet.verdict() {
+    :good => "Every size in the band is within the limits. Take no more off."
+    :cut => how_to_cut(sheet, the_cut(sheet))
+    :wait => "Let it {the_wait(sheet)}, then measure again."
+    :too_close => remedy(largest_doubt(sheet.job))
+    :spoiled => "No cut can put metal back. Measure it again at {sheet.amount(:temperature, 0)} before you scrap it."
+    :no_tolerance => "The first limit has to be smaller than the second."
+  }
+}
+
+// Why she should.
+pub fn reason(sheet: Sheet) -> Text {
+  match sheet.verdict() {
+    :good => "The whole band is within the limits, with {sheet.length(-overhang(sheet.job), rounding: :down)} to spare at the nearer one."
+    :cut => "{band_position(sheet)} {what_the_cut_does(sheet, the_cut(sheet))}"
+    :wait | :too_close => "{band_position(sheet)} {why_not_cut(sheet)}"
+    :spoiled => "{band_position(sheet)} A cut would only carry it further."
+    :no_tolerance =>
+      "These limits leave no tolerance, so there is nothing to judge the band against."
+  }
+}
+
+// Anything heavier on the diameter isn't a last cut, and more likely means a mistyped number.
+const heaviest_finishing_cut = millimeter
+
+pub fn caution(sheet: Sheet) -> Text? {
+  if cut_for(sheet.job, sheet.units) is some(cut) and cut.diameter() > heaviest_finishing_cut {
+    return "That is far more than a finishing cut. Check the reading and the limits, then rough it closer and measure again."
+  }
+
+  if sheet.verdict() == :wait
+      and settled_job(sheet.job) is some(settled)
+      and not band_fits(settled) {
+    return "Even then the band will be too wide for a sure cut. {remedy(largest_doubt(settled))}"
+  }
+
+  none
+}
+
+fn the_cut(sheet: Sheet) -> Cut {
+  cut_for(sheet.job, sheet.units) else panic("a verdict of cut always has one")
+}
+
+fn how_to_cut(sheet: Sheet, cut: Cut) -> Text {
+  (diameter, radius) = (sheet.amount(:length, cut.diameter()), sheet.amount(:length, cut.radius))
+  match sheet.job.feature {
+    :shaft => "Turn {diameter} off the diameter. That is {radius} on the radius, toward the axis."
+    :bore => "Open the bore by {diameter} on the diameter. That is {radius} on the radius, away from the axis."
+  }
+}
+
+fn what_the_cut_does(sheet: Sheet, cut: Cut) -> Text {
+  after = band_after(sheet.job, cut)
+  (least, most) =
+    (sheet.length(after.least, rounding: :down), sheet.length(after.most, rounding: :up))
+  "A cut of {sheet.amount(:length, cut.diameter())} on the diameter brings all of it within the limits, to between {least} and {most}."
+}
+
+// How far the band reaches past the limit that it passes most. It's negative if it's clear of both.
+fn overhang(job: Job) -> Int {
+  max(band_of(job).most - job.upper, job.lower - band_of(job).least)
+}
+
+fn band_position(sheet: Sheet) -> Text {
+  (job, band) = (sheet.job, band_of(sheet.job))
+  if band.least > job.upper { return "The whole band lies above the upper limit." }
+  if band.most < job.lower { return "The whole band lies below the lower limit." }
+  if band.least < job.lower and band.most > job.upper { return "The band runs past both limits." }
+  limit = if band.most > job.upper { "upper" } else { "lower" }
+  "The band runs {sheet.length(overhang(job), rounding: :up)} past the {limit} limit."
+}
+
+fn why_not_cut(sheet: Sheet) -> Text {
+  job = sheet.job
+  if not band_fits(job) {
+    (width, tolerance) = (sheet.length(band_of(job).width()), sheet.length(job.tolerance()))
+    return "It is {width} wide, which leaves no room for a sure cut in a tolerance of {tolerance}."
+  }
+
+  if may_be_spoiled(job) {
+    return "Too much metal may be gone already, and a cut would only take more."
+  }
+
+  "But some of it is inside, so the {job.feature.name} may need no cut at all."
+}
+
+// Completes "Let it …".
+pub fn the_wait(sheet: Sheet) -> Text {
+  settled = settled_part(sheet.job) else panic("there's nothing to wait for")
+  fall = sheet.job.part.warmth - settled.warmth
+  time = duration_text(minutes_to_settle(sheet.job))
+  if fall.abs() < celsius / 2 { return "stand for roughly {time}" }
+  "{if fall > 0 { "cool" } else { "warm" }} to {settled_temperature(sheet, settled)}, which takes roughly {time}"
+}
+
+// This is rounded toward the shop's temperature, so that she doesn't stop waiting too soon.
+pub fn settled_temperature(sheet: Sheet, settled: Body) -> Text {
+  rounding = if settled.warmth > sheet.job.shop { Rounding.down } else { :up }
+  sheet.amount(:temperature, settled.warmth, rounding: rounding)
+}
+
+pub fn duration_text(minutes: F64) -> Text {
+  whole = minutes.ceil().to_int() else panic("every wait ends")
+  if whole <= 120 { whole.with_noun("minute", "minutes") } else { "{whole.ceil_div(60)} hours" }
+}
+
+fn largest_doubt(job: Job) -> Source {
+  Source.all.max_by(source => doubt_from(job, source)) else panic("there are four sources")
+}
+
+fn remedy(source: Source) -> Str {
+  match source {
+    :part_guess =>
+      "The largest doubt is the part’s temperature. Let it stand longer, and measure again."
+    :micrometer_guess =>
+      "The largest doubt is the micrometer’s temperature. Rest it on the bench, and measure again."
+    :rates => "The largest doubt is in the rates. Look up your alloys, or measure nearer the reference temperature."
+    :reading => "The largest doubt is the reading itself. Compare the part with gauge blocks, or use a finer instrument."
+  }
+}

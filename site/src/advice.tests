@@ -1,0 +1,121 @@
+import test_tabs { open_tab }
+
+import ./reading_back { enter, line }
+
+with test_tabs
+
+test "the bearing seat has to wait" {
+  tab = open_tab("/")
+  expect line(tab, ".headline") == "Wait." and line(tab, ".caution") == ""
+
+  // A tenth of 16 µm is worth ±1.7 °C, or 0.17 of her guess. That's 2.56 half-lives, and leaves
+  // 4.76 of the 28 degrees above the shop.
+  expect line(tab, ".instruction")
+    == "Let it cool to 26.7 °C, which takes roughly 26 minutes, then measure again."
+  expect line(tab, ".reason")
+    == "The band runs 0.0050 mm past the upper limit. But some of it is inside, so the shaft may need no cut at all."
+  expect line(tab, ".conclusion") == "Wait. {line(tab, ".instruction")}"
+}
+
+test "she cuts a shaft as she's told, and it's then good" {
+  tab = open_tab("/")
+  enter(tab, "Reading (mm)", "40.062")
+  expect line(tab, ".headline") == "Cut now." and line(tab, ".caution") == ""
+  expect line(tab, ".instruction")
+    == "Turn 0.040 mm off the diameter. That is 0.020 mm on the radius, toward the axis."
+  expect line(tab, ".reason")
+    .starts_with("The whole band lies above the upper limit. A cut of 0.040 mm on the diameter")
+  expect line(tab, ".reason").ends_with("between 40.0025 mm and 40.0170 mm.")
+  enter(tab, "Reading (mm)", "40.022")
+  expect line(tab, ".headline") == "Good as it is."
+  expect line(tab, ".reason").contains("with 0.0005 mm to spare")
+}
+
+test "a bore is opened, by a round number in either unit" {
+  tab = open_tab("/")
+  tab.click("An aluminum housing")
+
+  // It cools to 61.9791 mm, which is 0.0359 mm or 0.00141 in under the middle.
+  expect line(tab, ".instruction")
+    == "Open the bore by 0.036 mm on the diameter. That is 0.018 mm on the radius, away from the axis."
+  tab.click("Inches")
+  expect line(tab, ".instruction")
+    == "Open the bore by 0.0014 in on the diameter. That is 0.0007 in on the radius, away from the axis."
+}
+
+test "the numbers that call for a cut in a bore have spoiled a shaft, and the other way about" {
+  tab = open_tab("/")
+  tab.click("An aluminum housing")
+  tab.type("Shaft or bore", "shaft")
+  expect line(tab, ".headline") == "Already too small."
+  expect line(tab, ".reason").starts_with("The whole band lies below the lower limit.")
+  enter(tab, "Reading (mm)", "62.1")
+  expect line(tab, ".headline") == "Cut now."
+  tab.type("Shaft or bore", "bore")
+  expect line(tab, ".headline") == "Already too large."
+}
+
+test "each example keeps its verdict in both units" {
+  (example, verdict) = each(
+    ("A steel bearing seat", "Wait."),
+    ("An aluminum housing", "Cut now."),
+    ("A bronze bushing", "Good as it is."),
+    ("A stainless spindle", "Already too small."),
+    ("A plug gauge", "Too close to call."),
+  )
+  tab = open_tab("/")
+  for button in [example, "Inches", "Millimeters"] {
+    tab.click(button)
+    expect line(tab, ".headline") == verdict
+  }
+}
+
+test "when it's too close to call, she's told which doubt to go after" {
+  tab = open_tab("/")
+  tab.click("A plug gauge")
+  expect line(tab, ".instruction").contains("the micrometer’s temperature")
+  expect line(tab, ".reason").contains(
+    "It is 0.0070 mm wide, which leaves no room for a sure cut in a tolerance of 0.0060 mm."
+  )
+  enter(tab, "Reading, give or take (mm)", "0.005")
+  expect line(tab, ".instruction").contains("the reading itself")
+  expect line(tab, ".reason").starts_with("The band runs past both limits.")
+}
+
+test "a shaft that may be too small isn't cut" {
+  tab = open_tab("/")
+  enter(tab, "Reading (mm)", "40.016")
+  expect line(tab, ".reason")
+    == "The band runs 0.0054 mm past the lower limit. Too much metal may be gone already, and a cut would only take more."
+}
+
+test "she's cautioned about a huge cut, and about a wait that won't be enough" {
+  tab = open_tab("/")
+  enter(tab, "Reading (mm)", "42.028")
+  expect line(tab, ".caution").starts_with("That is far more than a finishing cut.")
+  enter(tab, "Reading, give or take (mm)", "0.01")
+  expect line(tab, ".caution").starts_with(
+    "Even then the band will be too wide for a sure cut. The largest doubt is the reading"
+  )
+}
+
+test "a chilled part is left to warm, and one at the shop's temperature to stand" {
+  tab = open_tab("/")
+  enter(tab, "Part, give or take (°C)", "17")
+  enter(tab, "Part temperature (°C)", "2")
+  expect line(tab, ".instruction")
+    .starts_with("Let it warm to 20 °C, which takes roughly 34 minutes")
+  enter(tab, "Part temperature (°C)", "22")
+  expect line(tab, ".instruction").starts_with("Let it stand for roughly 34 minutes")
+}
+
+test "limits may cross while a new pair is entered" {
+  tab = open_tab("/")
+  enter(tab, "Lower limit (mm)", "50")
+  expect line(tab, ".headline") == "Check the limits."
+  enter(tab, "Upper limit (mm)", "50.05")
+  enter(tab, "Reading (mm)", "50.04")
+  expect line(tab, ".headline") == "Good as it is."
+}
+
+expect [0.2, 120.0, 120.5].map(duration_text) == ["1 minute", "120 minutes", "3 hours"]
