@@ -181,3 +181,30 @@ article select {
 
 /* While a number is half typed, the answer is still that of the old one. */
 .book:has(.pending) :is(.pinned > *, .advice) { opacity: 0.4 }
+
+/* The figures */
+
+figure { margin: 0 }
+figure svg { display: block; width: 100%; overflow: visible; font-size: 15px }
+figcaption { margin-top: 0.5rem; font-size: 0.92rem; line-height: 1.35; text-align: center; color: var(--faded) }
+figcaption b { font-variant-caps: small-caps; color: var(--ink) }
+#band-figure { margin-bottom: 0.7rem; padding-bottom: 0.7rem; border-bottom: 1px solid var(--rule) }
+
+.patterns { position: absolute; width: 0; height: 0 }
+
+/* An outline in the paper's color keeps words clear of the lines that they cross. */
+svg text { fill: currentColor; stroke: var(--ground, var(--paper)); stroke-width: 5; stroke-linejoin: round; paint-order: stroke }
+svg text[text-anchor=middle] { stroke-width: 8 }
+.plate svg { --ground: var(--plate) }
+svg .aside { font-size: 14px; font-style: italic; color: var(--faded) }
+svg .red { color: var(--red) }
+svg :is(.faint, .thin, .thick, .hatched, .to-come) { fill: none; stroke: currentColor; stroke-width: 0.8 }
+svg .faint { color: var(--rule); stroke-width: 0.6 }
+svg .thick { stroke-width: 1.5 }
+svg .solid { fill: currentColor }
+svg .shaded { fill: url(#shade) }
+svg .hatched { fill: url(#hatch); stroke-width: 1.2 }
+svg .arrow { marker-end: url(#arrow); stroke-width: 1 }
+svg .outside { fill: #dd7a5e }
+svg .inside { fill: #cddbb4 }
+svg .to-come { stroke-width: 1.1; stroke-dasharray: 3 2 }

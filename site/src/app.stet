@@ -2,6 +2,7 @@ import widgets/toasts
 
 import ./decision { Decision }
 import ./desk
+import ./drawing { Patterns }
 import ./examples { Example }
 import ./plate { Plate }
 import ./problem { Problem }
@@ -25,6 +26,7 @@ view Page() {
       <Doubts sheet={desk.sheet}/>
       <Decision sheet={desk.sheet}/>
     </article>
+    <Patterns/>
     <toasts.ToastList/>
   </main>
 }

@@ -1,10 +1,12 @@
 import ./advice { caution, headline, instruction }
+import ./band_figure { BandFigure }
 import ./sheet { Sheet }
 
-// The answer, which stays in sight while she changes the numbers.
+// The band and the answer, which stay in sight while she changes the numbers.
 pub view Plate(sheet: Sheet) {
   <div class="plate verdict-{sheet.verdict().name}">
     <div class="pinned">
+      <BandFigure sheet={sheet}/>
       <div class="answer">
         <h2>"Answer."</h2>
         <p class="headline" role="status">{headline(sheet.verdict(), sheet.job.feature)}</p>

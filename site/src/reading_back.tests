@@ -12,3 +12,8 @@ pub fn lines(tab: BrowserTab, selector: Str) -> List<Text> {
 }
 
 pub fn line(tab: BrowserTab, selector: Str) -> Text { lines(tab, selector).join(" ") }
+
+// A coordinate of a shape in a figure.
+pub fn coordinate(tab: BrowserTab, selector: Str, name: Str) -> F64 {
+  tab.attribute(css(selector), name)?.to_float() else panic("the shape has no such coordinate")
+}

@@ -1,0 +1,136 @@
+// Figure 1 shows the reading, and the band that it cools to, against the limits.
+import ./cooling { settled_job }
+import ./drawing { Label }
+import ./job { Job }
+import ./scale { Scale, multiples, round_step }
+import ./sheet { Sheet }
+import ./units { notation }
+import ./verdict { band_after, cut_for }
+import ./working { Band, band_of, working_of }
+
+const width = 420.0
+
+// The sizes from one edge of the figure to the other. The limits stay put while the band slides,
+// until the figure has to zoom out to keep the band and the reading in it.
+fn sizes_shown(job: Job) -> Band {
+  (band, middle) = (band_of(job), (job.lower + job.upper) / 2)
+  farthest = max(max(band.most, job.reading) - middle, middle - min(band.least, job.reading))
+  reach = max(max(job.tolerance().abs(), 500) * 7 / 4, farthest * 11 / 10)
+  Band { least: middle - reach, most: middle + reach }
+}
+
+fn x_of(shown: Band, size: Int) -> F64 {
+  Scale { from: F64(shown.least), to: F64(shown.most), start: 0.0, end: width }.at(F64(size))
+}
+
+pub view BandFigure(sheet: Sheet) {
+  shown = sizes_shown(sheet.job)
+  division = round_step(shown.width(), 70, notation(:length, sheet.units).digit)
+
+  <figure id="band-figure">
+    <svg
+      viewBox="0 0 {width} 212"
+      role="img"
+      aria-label="The band of possible sizes, against the limits"
+    >
+      <Limits sheet={sheet} shown={shown}/>
+      <Ruler shown={shown} division={division}/>
+      <CoolBand sheet={sheet} shown={shown}/>
+      <Reading sheet={sheet} shown={shown}/>
+      if band_to_come(sheet) is some((band, words)) {
+        <Bar class="to-come" band={band} shown={shown} y="148" height="11"/>
+        <Label
+          class="aside"
+          words={words}
+          x={x_of(shown, (band.least + band.most) / 2)}
+          y={175.0}
+          width={width}
+        />
+      }
+    </svg>
+    <figcaption>
+      <b>"Fig. 1."</b>
+      " The band of possible sizes. One division is {sheet.amount(:length, division)}."
+    </figcaption>
+  </figure>
+}
+
+// The band that she'll have if she takes the advice. Nobody knows where a second reading will fall,
+// so the band after a wait is drawn about the likeliest size.
+fn band_to_come(sheet: Sheet) -> (Band, Text)? {
+  job = sheet.job
+  if cut_for(job, sheet.units) is some(cut) { return (band_after(job, cut), "after the cut") }
+  if sheet.verdict() != :wait { return none }
+  (size, doubt) = (working_of(job).size, band_of(try settled_job(job)).width() / 2)
+  (Band { least: size - doubt, most: size + doubt }, "its width after waiting")
+}
+
+view Limits(sheet: Sheet, shown: Band) {
+  (lower, upper) = (x_of(shown, sheet.job.lower), x_of(shown, sheet.job.upper))
+
+  <rect class="shaded" x="0" y="40" width={lower} height="146"/>
+  <rect class="shaded" x={upper} y="40" width={width - upper} height="146"/>
+  <g class="lower" text-anchor="end">
+    <line class="thick" x1={lower} x2={lower} y1="4" y2="186"/>
+    <text class="aside" x={lower - 6.0} y="15">"lower limit"</text>
+    <text x={lower - 6.0} y="32">{sheet.number(:length, sheet.job.lower)}</text>
+  </g>
+  <g class="upper">
+    <line class="thick" x1={upper} x2={upper} y1="4" y2="186"/>
+    <text class="aside" x={upper + 6.0} y="15">"upper limit"</text>
+    <text x={upper + 6.0} y="32">{sheet.number(:length, sheet.job.upper)}</text>
+  </g>
+}
+
+view Ruler(shown: Band, division: Int) {
+  <line class="thick" x1="0" x2={width} y1="186" y2="186"/>
+  for size in multiples(division, shown.least, shown.most) {
+    x = x_of(shown, size)
+    <line
+      class="thin tick"
+      x1={x}
+      x2={x}
+      y1="186"
+      y2={if size % (5 * division) == 0 { 196 } else { 191 }}
+    />
+  }
+  <text class="aside" x="0" y="209">"too small"</text>
+  <text class="aside" x={width} y="209" text-anchor="end">"too large"</text>
+}
+
+view CoolBand(sheet: Sheet, shown: Band) {
+  (job, band) = (sheet.job, band_of(sheet.job))
+  (least, most) = (max(band.least, job.lower), min(band.most, job.upper))
+  middle = x_of(shown, working_of(job).size)
+  lengths = notation(:length, sheet.units)
+  ends = "{lengths.full(band.least, rounding: :down)} to {lengths.full(band.most, rounding: :up)}"
+
+  <Bar class="outside" band={band} shown={shown} y="92" height="26"/>
+  if least <= most {
+    <Bar class="inside" band={Band { least, most }} shown={shown} y="92" height="26"/>
+  }
+  <Bar class="hatched" band={band} shown={shown} y="92" height="26"/>
+  <line class="thick likeliest" x1={middle} x2={middle} y1="88" y2="121"/>
+  <Label class="ends" words="cool, {ends}" x={middle} y={136.0} width={width}/>
+}
+
+view Reading(sheet: Sheet, shown: Band) {
+  (from, to) = (x_of(shown, sheet.job.reading), x_of(shown, working_of(sheet.job).size))
+
+  <g class="reading red">
+    <Label
+      words="reads {sheet.number(:length, sheet.job.reading)}"
+      x={from}
+      y={56.0}
+      width={width}
+    />
+    <circle class="solid" cx={from} cy="66" r="3.5"/>
+    <path class="thin arrow" d="M {from} 66 H {to} V 87"/>
+  </g>
+}
+
+view Bar(band: Band, shown: Band, ...rect) {
+  left = x_of(shown, band.least)
+
+  <rect x={left} width={x_of(shown, band.most) - left} .../>
+}
