@@ -122,7 +122,21 @@ section > h2 { margin-right: 0.5em }
 
 .hers { color: var(--pen) }
 
-.entry { display: inline-block; font: inherit; white-space: nowrap; color: var(--pen) }
+.entry {
+  display: inline-block;
+  font: inherit;
+  white-space: nowrap;
+  color: var(--pen);
+  cursor: ew-resize;
+  touch-action: pan-y pinch-zoom;
+  -webkit-user-select: none;
+  user-select: none;
+}
+
+/* Until a field has the focus, a press goes to its label, so that a drag doesn't select its text. */
+.entry input:not(:focus) { pointer-events: none }
+.entry input { -webkit-user-select: text; user-select: text; touch-action: inherit }
+.entry.dragged { background: #1d4a8622; box-shadow: 0 0 0 3px #1d4a8622 }
 
 .entry input, article select {
   display: inline-block;

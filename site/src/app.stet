@@ -10,7 +10,7 @@ import ./solution { CoolSize, Doubts, MicrometerGrowth, PartGrowth }
 import ./units { Units }
 
 view Page() {
-  <main class="book light">
+  <main class="book light" on.keydown.escape={desk.cancel_drag()}>
     <RunningHead/>
     <header class="title">
       <h1>"Measuring a Warm Part"</h1>

@@ -8,9 +8,29 @@ import ./materials { Material }
 import ./sheet { Sheet }
 import ./units { Units }
 
-pub var sheet = Example.bearing_seat.sheet()
+const pixels_per_notch = 8.0
 
-fn change(make_change: pure fn(edit Sheet)) { make_change(edit @sheet) }
+data Drag { entry: Entry, pointer: Int, start_x: F64, notches: Int = 0, has_moved: Bool = false }
+
+var kept = Example.bearing_seat.sheet()
+var drag: Drag? = none
+
+// A drag is laid over the kept sheet until it's let go, so one that's interrupted leaves no trace.
+pub live sheet = with_drag(@kept, @drag)
+pub live dragged: Entry? = if @drag is some(drag) and drag.has_moved { drag.entry } else { none }
+
+fn with_drag(take under: Sheet, held: Drag?) -> Sheet {
+  if held is some(it) { it.entry.nudge(edit under.job, under.units, it.notches) }
+  under
+}
+
+fn change(make_change: pure fn(edit Sheet)) {
+  // The change is to the sheet that she sees, so a drag that's under way is kept and ended.
+  var next = copy @sheet
+  if @dragged is not none { @drag = none }
+  make_change(edit next)
+  @kept = next
+}
 
 pub fn open(example: Example) { change(it => it = example.sheet()) }
 
@@ -26,10 +46,38 @@ pub fn set_micrometer_material(material: Material) {
 
 pub fn enter(entry: Entry, typed: Str) {
   value = entry.read(@sheet.units, typed) catch refusal {
-    kept = @sheet.amount(entry.quantity, entry.value_in(@sheet.job))
-    toasts.show("{entry.label()} is still {kept}. {refusal.reason}.", kind: :error, duration: 8s)
+    amount = @sheet.amount(entry.quantity, entry.value_in(@sheet.job))
+    toasts.show("{entry.label()} is still {amount}. {refusal.reason}.", kind: :error, duration: 8s)
     return
   }
 
   change(it => entry.put(edit it.job, value))
 }
+
+pub fn nudge(entry: Entry, notches: Int) {
+  change(it => entry.nudge(edit it.job, it.units, notches))
+}
+
+// A second finger can't take over a drag that's under way.
+pub fn grab(entry: Entry, pointer: Int, x: F64) {
+  if @dragged is none { @drag = Drag { entry, pointer, start_x: x } }
+}
+
+pub fn drag_to(pointer: Int, x: F64) {
+  if edit @drag is some(drag) and drag.pointer == pointer {
+    drag.notches = ((x - drag.start_x) / pixels_per_notch).trunc().to_int() else return
+    if drag.notches != 0 { drag.has_moved = true }
+  }
+}
+
+pub fn let_go(pointer: Int) {
+  if @drag?.pointer != pointer { return }
+  change(_ => {})
+  @drag = none
+}
+
+pub fn lose_pointer(pointer: Int) {
+  if @drag?.pointer == pointer { cancel_drag() }
+}
+
+pub fn cancel_drag() { @drag = none }

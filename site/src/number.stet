@@ -3,9 +3,11 @@ import browser
 import ./desk
 import ./entries { Entry }
 
-// One of her numbers, set in the prose. What she types counts once she presses Enter or leaves it.
+// One of her numbers, set in the prose. She can drag it sideways, step it with the arrow keys, or
+// type over it. What she types counts once she presses Enter or leaves the field.
 pub view Number(entry: Entry, label: Str? = none) {
   var draft: Text? = none
+  var was_dragged = false
   live text = @draft else desk.sheet.number(entry.quantity, entry.value_in(desk.sheet.job))
 
   // A field that wasn't typed in is never read back, since it may be showing a rounded conversion.
@@ -13,7 +15,35 @@ pub view Number(entry: Entry, label: Str? = none) {
     if @draft.take() is some(typed) { desk.enter(entry, typed) }
   }
 
-  <label class="entry" class.pending={@draft is not none}>
+  fn step(notches: Int) {
+    finish_typing()
+    desk.nudge(entry, notches)
+  }
+
+  fn press(event: PointerEvent) {
+    @was_dragged = false
+
+    // While she's typing, a press is for placing the caret.
+    if event.button == 0 and @draft is none { desk.grab(entry, event.id, event.client_x) }
+  }
+
+  fn move(event: PointerEvent) {
+    desk.drag_to(event.id, event.client_x)
+    if desk.dragged == entry { @was_dragged = true }
+  }
+
+  <label
+    class="entry"
+    class.pending={@draft is not none}
+    class.dragged={desk.dragged == entry}
+    on.pointerdown={press(event)}
+    on.pointermove={move(event)}
+    on.pointerup={desk.let_go(event.id)}
+    on.pointercancel={desk.lose_pointer(event.id)}
+    on.lostpointercapture={desk.lose_pointer(event.id)}
+    on.dragstart={event.prevent_default()}
+    on.click={if @was_dragged { event.prevent_default() }}
+  >
     <input
       aria-label="{label else entry.label()} ({desk.sheet.symbol(entry.quantity)})"
       inputmode="decimal"
@@ -24,6 +54,8 @@ pub view Number(entry: Entry, label: Str? = none) {
       on.mount={select_on_focus(element)}
       on.blur={finish_typing()}
       on.keydown.enter={finish_typing()}
+      on.keydown.up.prevent={step(1)}
+      on.keydown.down.prevent={step(-1)}
       on.keydown.escape={@draft = none}
     />
     " {desk.sheet.symbol(entry.quantity)}"

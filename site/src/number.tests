@@ -1,0 +1,101 @@
+import test_tabs { BrowserTab, css, open_tab }
+
+import ./reading_back { coordinate, line }
+
+with test_tabs
+
+fn entry(field: Str) -> Text { css(".entry:has([aria-label=\"{field}\"])") }
+
+// Presses a number and pulls it sideways, without letting go. A notch is 8 pixels.
+fn pull(tab: BrowserTab, field: Str, pixels: F64) {
+  tab.point_at(entry(field), 5.0, 12.0)
+  tab.pointer_down()
+  tab.point_at(entry(field), 5.0 + pixels, 12.0)
+}
+
+fn slide_finger(tab: BrowserTab, field: Str, pixels: F64) {
+  tab.finger_down(entry(field), 5.0, 12.0)
+  tab.finger_move(entry(field), 5.0 + pixels, 12.0)
+}
+
+test "the band and the verdict follow a drag as it goes" {
+  tab = open_tab("/")
+  before = coordinate(tab, ".outside", "x")
+  pull(tab, "Reading (mm)", -50.0)
+  expect tab.value("Reading (mm)") == "40.022" and line(tab, ".headline") == "Good as it is."
+  expect coordinate(tab, ".outside", "x") < before
+  tab.pointer_up()
+  tab.point_at(entry("Reading (mm)"), 30.0, 12.0)
+  expect tab.value("Reading (mm)") == "40.022" and not tab.is_focused("Reading (mm)")
+}
+
+test "every number can be dragged" {
+  tab = open_tab("/")
+  for (field, dragged) in [
+    ("Lower limit (mm)", "40.004"),
+    ("Upper limit (mm)", "40.020"),
+    ("Reading, give or take (mm)", "0.003"),
+    ("Part temperature (°C)", "52"),
+    ("Part, give or take (°C)", "11"),
+    ("Micrometer temperature (°C)", "26"),
+    ("Micrometer, give or take (°C)", "2"),
+    ("Approximate rate of the part (millionths per °C)", "11.9"),
+    ("Approximate rate of the micrometer (millionths per °C)", "11.7"),
+    ("Rates, give or take (percent)", "7"),
+  ] {
+    pull(tab, field, 20.0)
+    tab.pointer_up()
+    expect tab.value(field) == dragged
+  }
+}
+
+test "a drag stops at the end of the range" {
+  tab = open_tab("/")
+  pull(tab, "Reading, give or take (mm)", -100.0)
+  expect tab.value("Reading, give or take (mm)") == "0.000"
+}
+
+test "a click selects the number to type over, and it can still be dragged afterward" {
+  tab = open_tab("/")
+  pull(tab, "Part temperature (°C)", 3.0)
+  tab.pointer_up()
+  for key in ["3", "5", "enter"] { tab.press(key) }
+  expect tab.value("Part temperature (°C)") == "35"
+  pull(tab, "Part temperature (°C)", 42.0)
+  tab.pointer_up()
+  expect tab.value("Part temperature (°C)") == "40"
+}
+
+test "Escape calls off a drag" {
+  tab = open_tab("/")
+  pull(tab, "Reading (mm)", 50.0)
+  tab.press("escape")
+  tab.point_at(entry("Reading (mm)"), 90.0, 12.0)
+  tab.pointer_up()
+  expect tab.value("Reading (mm)") == "40.028"
+}
+
+test "a finger drags too, and an interrupted touch changes nothing" {
+  tab = open_tab("/")
+  slide_finger(tab, "Reading (mm)", 42.0)
+  tab.finger_up()
+  slide_finger(tab, "Reading (mm)", 42.0)
+  expect tab.value("Reading (mm)") == "40.038"
+  tab.cancel_touch()
+  expect tab.value("Reading (mm)") == "40.033"
+}
+
+test "a number that's half entered is kept when she drags another" {
+  tab = open_tab("/")
+  tab.type("Part temperature (°C)", "35")
+  pull(tab, "Reading (mm)", 20.0)
+  tab.pointer_up()
+  expect line(tab, "#part-growth .equation").starts_with("40.030 × 11.7 / 1,000,000 × 15 =")
+}
+
+test "the arrow keys step from what's typed" {
+  tab = open_tab("/")
+  tab.type("Reading (mm)", "40.01")
+  for key in ["up", "up", "up", "down"] { tab.press(key) }
+  expect tab.value("Reading (mm)") == "40.012"
+}
