@@ -200,7 +200,7 @@ article select {
 
 figure { margin: 0 }
 figure svg { display: block; width: 100%; overflow: visible; font-size: 15px }
-figcaption { margin-top: 0.5rem; font-size: 0.92rem; line-height: 1.35; text-align: center; color: var(--faded) }
+figcaption { margin-top: 0.5rem; font-size: 0.92rem; line-height: 1.35; text-align: center; text-wrap: balance; color: var(--faded) }
 figcaption b { font-variant-caps: small-caps; color: var(--ink) }
 #band-figure { margin-bottom: 0.7rem; padding-bottom: 0.7rem; border-bottom: 1px solid var(--rule) }
 
@@ -212,7 +212,7 @@ svg text[text-anchor=middle] { stroke-width: 8 }
 .plate svg { --ground: var(--plate) }
 svg .aside { font-size: 14px; font-style: italic; color: var(--faded) }
 svg .red { color: var(--red) }
-svg :is(.faint, .thin, .thick, .hatched, .to-come) { fill: none; stroke: currentColor; stroke-width: 0.8 }
+svg :is(.faint, .thin, .thick, .dashed, .hatched, .to-come) { fill: none; stroke: currentColor; stroke-width: 0.8 }
 svg .faint { color: var(--rule); stroke-width: 0.6 }
 svg .thick { stroke-width: 1.5 }
 svg .solid { fill: currentColor }
@@ -222,3 +222,7 @@ svg .arrow { marker-end: url(#arrow); stroke-width: 1 }
 svg .outside { fill: #dd7a5e }
 svg .inside { fill: #cddbb4 }
 svg .to-come { stroke-width: 1.1; stroke-dasharray: 3 2 }
+svg .dashed { stroke-dasharray: 5 3 }
+svg .funnel { fill: #efc79a; stroke: currentColor; stroke-width: 0.8 }
+svg .mercury { stroke: var(--red); stroke-width: 4.5 }
+#cooling-figure { margin: 1.2rem 0 }

@@ -8,6 +8,7 @@ import ./plate { Plate }
 import ./problem { Problem }
 import ./solution { CoolSize, Doubts, MicrometerGrowth, PartGrowth }
 import ./units { Units }
+import ./waiting { Waiting }
 
 view Page() {
   <main class="book light" on.keydown.escape={desk.cancel_drag()}>
@@ -25,6 +26,7 @@ view Page() {
       <CoolSize sheet={desk.sheet}/>
       <Doubts sheet={desk.sheet}/>
       <Decision sheet={desk.sheet}/>
+      <Waiting sheet={desk.sheet}/>
     </article>
     <Patterns/>
     <toasts.ToastList/>

@@ -42,6 +42,8 @@ test "every number can be dragged" {
     ("Approximate rate of the part (millionths per °C)", "11.9"),
     ("Approximate rate of the micrometer (millionths per °C)", "11.7"),
     ("Rates, give or take (percent)", "7"),
+    ("Shop temperature (°C)", "24"),
+    ("Time to cool halfway (min)", "12"),
   ] {
     pull(tab, field, 20.0)
     tab.pointer_up()

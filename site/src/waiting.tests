@@ -1,0 +1,77 @@
+import test_tabs { BrowserTab, css, open_tab }
+
+import ./reading_back { coordinate, enter, line, lines }
+
+with test_tabs
+
+// Reads a place in the figure off one of its axes, by two of the numbers that are printed there.
+fn read_axis(tab: BrowserTab, axis: Str, name: Str, marks: (Int, Int), place: F64) -> F64 {
+  [first, second] = [marks.0, marks.1].map(mark => {
+    tab.attribute(css(axis, text: "{mark}"), name)?.to_float() else panic("there's no such mark")
+  }) else panic("there are two marks")
+
+  F64(marks.0) + F64(marks.1 - marks.0) * (place - first) / (second - first)
+}
+
+fn celsius_at(tab: BrowserTab, y: F64) -> Text {
+  read_axis(tab, ".degrees", "y", (30, 60), y).to_fixed(1)
+}
+
+fn minutes_at(tab: BrowserTab, x: F64) -> Text {
+  read_axis(tab, ".minutes", "x", (0, 40), x).to_fixed(1)
+}
+
+fn point(tab: BrowserTab, selector: Str, index: Int) -> Text {
+  points = tab.attribute(css(selector), "points") else panic("the shape has no points")
+  [x, y] = points.split(' ').list()[index].split(',').list().filter_map(it => it.to_float())
+    else panic("that isn't a point")
+  "{celsius_at(tab, y)} °C at {minutes_at(tab, x)} min"
+}
+
+test "the cooling is drawn to the scales on its axes" {
+  tab = open_tab("/")
+  expect celsius_at(tab, coordinate(tab, ".mercury", "y1")) == "50.0"
+  expect celsius_at(tab, coordinate(tab, ".shop", "y1")) == "22.0"
+
+  // After 22 minutes, 0.2176 is left of the 38, 28 or 18 degrees above the shop.
+  expect point(tab, ".funnel", 0) == "60.0 °C at 0.0 min"
+  expect point(tab, ".funnel", 40) == "30.3 °C at 22.0 min"
+  expect point(tab, ".guess", 40) == "28.1 °C at 22.0 min"
+  expect point(tab, ".funnel", 121) == "25.9 °C at 22.0 min"
+}
+
+test "the figure marks where the guess stops mattering" {
+  tab = open_tab("/")
+  expect celsius_at(tab, coordinate(tab, ".settled circle", "cy")) == "26.8"
+  expect minutes_at(tab, coordinate(tab, ".settled circle", "cx")) == "25.6"
+  expect line(tab, ".now text") == "Now the guess is worth ± 0.0047 mm."
+  expect line(tab, ".settled text") == "At 26.7 °C it is worth only ± 0.0008 mm. a fall of 23.3 °C"
+  expect line(tab, ".finding")
+    .contains("here is ± 0.0008 mm. This one is worth ± 0.0047 mm. So let the part cool to 26.7 °C")
+}
+
+test "the thermometer is marked in round degrees Fahrenheit" {
+  tab = open_tab("/")
+  tab.click("Inches")
+  expect lines(tab, ".degrees") == ["80", "100", "120", "140"]
+  expect read_axis(tab, ".degrees", "y", (80, 140), coordinate(tab, ".mercury", "y1")).to_fixed(1)
+    == "122.0"
+}
+
+test "the wait follows the shop's temperature and the time to cool" {
+  tab = open_tab("/")
+  enter(tab, "Shop temperature (°C)", "10")
+  enter(tab, "Time to cool halfway (min)", "30")
+  expect line(tab, ".finding").ends_with("cool to 16.8 °C, which takes roughly 77 minutes.")
+}
+
+test "she isn't told to wait when she needn't" {
+  tab = open_tab("/")
+  tab.click("An aluminum housing")
+  expect line(tab, ".finding").ends_with("But the answer holds without waiting.")
+  tab.click("A plug gauge")
+  expect line(tab, ".finding").ends_with("So it has stopped mattering already.")
+  expect tab.count(css(".settled")) == 0
+  enter(tab, "Upper limit (mm)", "50")
+  expect line(tab, ".finding").ends_with("these limits leave none.")
+}
