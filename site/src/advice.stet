@@ -21,7 +21,7 @@ pub fn instruction(sheet: Sheet) -> Text {
   match sheet.verdict() {
     :good => "Every size in the band is within the limits. Take no more off."
     :cut => how_to_cut(sheet, the_cut(sheet))
-    :wait => "Let it {the_wait(sheet)}, then measure again."
+    :wait => how_to_wait(sheet)
     :too_close => remedy(largest_doubt(sheet.job))
     :spoiled => "No cut can put metal back. Measure it again at {sheet.amount(:temperature, 0)} before you scrap it."
     :no_tolerance => "The first limit has to be smaller than the second."
@@ -104,9 +104,19 @@ fn why_not_cut(sheet: Sheet) -> Text {
   "But some of it is inside, so the {job.feature.name} may need no cut at all."
 }
 
+fn the_settled_part(sheet: Sheet) -> Body {
+  settled_part(sheet.job) else panic("there's nothing to wait for")
+}
+
+// She needs the new give or take too, or the next reading would only tell her to wait again.
+fn how_to_wait(sheet: Sheet) -> Text {
+  leeway = sheet.amount(:degrees, the_settled_part(sheet).leeway, rounding: :down)
+  "Let it {the_wait(sheet)}. Then measure again, with a give or take of {leeway}."
+}
+
 // Completes "Let it …".
 pub fn the_wait(sheet: Sheet) -> Text {
-  settled = settled_part(sheet.job) else panic("there's nothing to wait for")
+  settled = the_settled_part(sheet)
   fall = sheet.job.part.warmth - settled.warmth
   time = duration_text(minutes_to_settle(sheet.job))
   if fall.abs() < celsius / 2 { return "stand for roughly {time}" }

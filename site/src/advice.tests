@@ -11,10 +11,20 @@ test "the bearing seat has to wait" {
   // A tenth of 16 µm is worth ±1.7 °C, or 0.17 of her guess. That's 2.56 half-lives, and leaves
   // 4.76 of the 28 degrees above the shop.
   expect line(tab, ".instruction")
-    == "Let it cool to 26.7 °C, which takes roughly 26 minutes, then measure again."
+    == "Let it cool to 26.7 °C, which takes roughly 26 minutes. Then measure again, with a give or take of 1.7 °C."
   expect line(tab, ".reason")
     == "The band runs 0.0050 mm past the upper limit. But some of it is inside, so the shaft may need no cut at all."
   expect line(tab, ".conclusion") == "Wait. {line(tab, ".instruction")}"
+}
+
+test "she waits as she's told, and isn't told to wait again" {
+  tab = open_tab("/")
+  enter(tab, "Part temperature (°C)", "26.7")
+  enter(tab, "Part, give or take (°C)", "1.7")
+  enter(tab, "Reading (mm)", "40.015")
+  expect line(tab, ".headline") == "Good as it is."
+  enter(tab, "Reading (mm)", "40.020")
+  expect line(tab, ".headline") == "Cut now."
 }
 
 test "she cuts a shaft as she's told, and it's then good" {
