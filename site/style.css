@@ -226,3 +226,23 @@ svg .dashed { stroke-dasharray: 5 3 }
 svg .funnel { fill: #efc79a; stroke: currentColor; stroke-width: 0.8 }
 svg .mercury { stroke: var(--red); stroke-width: 4.5 }
 #cooling-figure { margin: 1.2rem 0 }
+
+/* The table of rates, and the last word */
+
+#rates { margin-top: 2.5rem }
+#rates > div { margin: 0.8rem 0 0.4rem; border: 0; border-block: 3px double var(--ink); border-radius: 0; background: none }
+#rates :is(table, tr, th, td) { height: auto; border: 0; background: none; box-shadow: none; font: inherit; color: inherit }
+#rates :is(th, td) { padding: 0.12rem 0.4rem; font-size: 0.94em }
+#rates th { border-bottom: 1px solid var(--ink); font-style: italic; white-space: normal }
+#rates > button { font-size: 0.95rem }
+
+article > footer {
+  margin-top: 2.5rem;
+  font-size: 0.95rem;
+  font-style: italic;
+  text-align: center;
+  text-wrap: balance;
+  color: var(--faded);
+}
+
+article > footer::before { content: "* * *"; display: block; letter-spacing: 0.4em; color: var(--red) }

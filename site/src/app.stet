@@ -6,6 +6,7 @@ import ./drawing { Patterns }
 import ./examples { Example }
 import ./plate { Plate }
 import ./problem { Problem }
+import ./rate_table { RateTable }
 import ./solution { CoolSize, Doubts, MicrometerGrowth, PartGrowth }
 import ./units { Units }
 import ./waiting { Waiting }
@@ -27,6 +28,12 @@ view Page() {
       <Doubts sheet={desk.sheet}/>
       <Decision sheet={desk.sheet}/>
       <Waiting sheet={desk.sheet}/>
+      <RateTable sheet={desk.sheet}/>
+      <footer>
+        "The working supposes a part that is evenly warm and free to expand, a micrometer that reads "
+        "true at {desk.sheet.amount(:temperature, 0)}, and a tool that takes just what is dialed. "
+        "The band is only as honest as each “give or take”."
+      </footer>
     </article>
     <Patterns/>
     <toasts.ToastList/>
@@ -61,7 +68,7 @@ view Examples() {
     for example in Example.all {
       <button
         class="plain"
-        aria-pressed={desk.sheet.job == example.sheet().job}
+        aria-pressed={desk.sheet.job == example.in_place_of(desk.sheet).job}
         on.click={desk.open(example)}
       >
         {example.title}

@@ -32,7 +32,9 @@ fn change(make_change: pure fn(edit Sheet)) {
   @kept = next
 }
 
-pub fn open(example: Example) { change(it => it = example.sheet()) }
+pub fn open(example: Example) { change(it => it = example.in_place_of(it)) }
+
+pub fn restore_rates() { change(it => it.job.own_rates.clear()) }
 
 pub fn switch_to(units: Units) { change(it => it.switch_to(units)) }
 

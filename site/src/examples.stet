@@ -21,6 +21,13 @@ pub fn Example.sheet(self) -> Sheet {
   }
 }
 
+// Her own rates belong to her shop and not to one job, so they carry over.
+pub fn Example.in_place_of(self, current: Sheet) -> Sheet {
+  var next = @sheet()
+  next.job.own_rates = current.job.own_rates
+  next
+}
+
 // A 40 k6 seat reads well over its limit, and yet may be good already.
 const bearing_seat = Job {
   feature: :shaft,

@@ -1,6 +1,7 @@
 // Works out the band of sizes that a part may have at the reference temperature, by the textbook's
 // rule that a growth is a length, times a rate, times a rise in temperature.
-import ./job { Body, Job }
+import ./job { Body, Job, Warmth }
+import ./materials { Material }
 import ./units { celsius, millionth_per_celsius }
 
 // Such a product comes out in this fraction of a nanometer, which this file calls a speck. The sums
@@ -48,6 +49,11 @@ pub fn working_of(job: Job) -> Working {
     micrometer_growth: nanometers(micrometer.estimate),
     size: job.reading + (micrometer.estimate - part.estimate).floor_div(specks_per_nanometer),
   }
+}
+
+// How many nanometers the part would grow in a rise of temperature, if it were of this material.
+pub fn growth_over(job: Job, material: Material, rise: Warmth) -> Int {
+  nanometers(growth_of(job, Body { material, warmth: rise, leeway: 0 }).estimate)
 }
 
 pub type Source = part_guess | micrometer_guess | rates | reading

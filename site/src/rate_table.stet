@@ -1,0 +1,66 @@
+import fields
+import extra/data_table
+
+import ./desk
+import ./materials { Material }
+import ./number { Number }
+import ./sheet { Sheet }
+import ./units { celsius, fahrenheit }
+import ./working { growth_over }
+
+data Row { material: Material, rate: Int, growth: Int }
+Row is fields.Fields
+
+fn ten_degrees(sheet: Sheet) -> Int {
+  10 * if sheet.units == :metric { celsius } else { fahrenheit }
+}
+
+fn row_for(sheet: Sheet, material: Material) -> Row {
+  Row {
+    material,
+    rate: sheet.job.rate(material),
+    growth: growth_over(sheet.job, material, ten_degrees(sheet)),
+  }
+}
+
+pub view RateTable(sheet: Sheet) {
+  // The rows aren't sortable, or one would jump away while its rate was being dragged.
+  live columns = [
+    data_table.column("material", "Material", sortable: false),
+    data_table.column("rate", "Approximate rate", sortable: false, numeric: true),
+    data_table.column(
+      "growth",
+      "Growth in {sheet.amount(:degrees, ten_degrees(sheet))}",
+      sortable: false,
+      numeric: true,
+    ),
+  ]
+  live rows = Material.all.map(material => row_for(sheet, material))
+  live table = data_table.table(@rows, row => row.material.name, @columns)
+
+  <section id="rates">
+    <aside class="note">
+      "These are typical values near room temperature. Alloys differ, so put in your supplier’s figure if you have it."
+    </aside>
+    <h2>"Table I."</h2>
+    <p>
+      "Approximate rates of expansion, and what each would do to a diameter of {sheet.amount(:length, sheet.job.reading)}."
+    </p>
+    <data_table.Table table={@table} label="Approximate rates of expansion" cards={false}>
+      view cell(row, field) {
+        match field {
+          "material" => "{row.material.label}"
+          "rate" => <Number entry={:rate(row.material)}/>
+          else => "{sheet.length(row.growth)}"
+        }
+      }
+    </data_table.Table>
+    <button
+      class="plain"
+      disabled={@rows.all(row => row.rate == row.material.book_rate())}
+      on.click={desk.restore_rates()}
+    >
+      "Restore the book’s rates"
+    </button>
+  </section>
+}

@@ -1,0 +1,31 @@
+import test_tabs { open_tab }
+
+import ./reading_back { enter, line, lines }
+
+with test_tabs
+
+const steel = "Approximate rate of carbon steel (millionths per °C)"
+
+test "the table lists each approximate rate, and what it does to this diameter" {
+  tab = open_tab("/")
+  enter(tab, "Reading (mm)", "50")
+  expect lines(tab, "#rates th") == ["Material", "Approximate rate", "Growth in 10 °C"]
+  expect lines(tab, "#rates td:first-child") == Material.all.map(material => "{material.label}")
+  expect line(tab, "#rates td:last-child").replace(" mm", "")
+    == "0.0059 0.0058 0.0087 0.0053 0.0118 0.0103 0.0090 0.0043 0.0007 0.0550"
+  tab.click("Inches")
+  expect tab.value("Approximate rate of bronze (millionths per °F)") == "10.0"
+  expect lines(tab, "#rates td:last-child")[6] == "0.00020 in"
+}
+
+test "a rate of her own is used in the working, outlasts an example, and can be put back" {
+  tab = open_tab("/")
+  expect tab.is_disabled("Restore the book’s rates")
+  enter(tab, steel, "13")
+  tab.click("A plug gauge")
+  tab.click("A steel bearing seat")
+  expect tab.value("Approximate rate of the part (millionths per °C)") == "13.0"
+  expect line(tab, "#part-growth b") == "0.0156 mm"
+  tab.click("Restore the book’s rates")
+  expect tab.value(steel) == "11.7" and line(tab, "#part-growth b") == "0.0140 mm"
+}
