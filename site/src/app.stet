@@ -48,6 +48,10 @@ table name_of(units: Units) -> Str {
 view RunningHead() {
   <div class="running-head">
     <span class="series">"Arithmetic for the Toolroom"</span>
+    <div>
+      <button class="plain" disabled={not desk.can_undo} on.click={desk.undo()}>"Undo"</button>
+      <button class="plain" disabled={not desk.can_redo} on.click={desk.redo()}>"Redo"</button>
+    </div>
     <div role="group" aria-label="Units">
       for units in Units.all {
         <button

@@ -1,5 +1,8 @@
 // The sheet that's being worked on, and every way that it can change.
+import storage
 import widgets/toasts
+
+import extra/undo { History }
 
 import ./entries { Entry }
 import ./examples { Example }
@@ -12,11 +15,12 @@ const pixels_per_notch = 8.0
 
 data Drag { entry: Entry, pointer: Int, start_x: F64, notches: Int = 0, has_moved: Bool = false }
 
-var kept = Example.bearing_seat.sheet()
+live kept = storage.slot("sheet", Example.bearing_seat.sheet(), on.outside_change: forget())
+var history = History<Sheet>.new()
 var drag: Drag? = none
 
 // A drag is laid over the kept sheet until it's let go, so one that's interrupted leaves no trace.
-pub live sheet = with_drag(@kept, @drag)
+pub live sheet = with_drag(@kept.value, @drag)
 pub live dragged: Entry? = if @drag is some(drag) and drag.has_moved { drag.entry } else { none }
 
 fn with_drag(take under: Sheet, held: Drag?) -> Sheet {
@@ -29,7 +33,34 @@ fn change(make_change: pure fn(edit Sheet)) {
   var next = copy @sheet
   if @dragged is not none { @drag = none }
   make_change(edit next)
-  @kept = next
+  keep(next)
+}
+
+fn keep(next: Sheet) {
+  if next == @kept.value { return }
+  @history.record(@kept.value)
+  @kept.set(next)
+}
+
+// Once another tab has changed the sheet, an undo or a drag here would overwrite its work.
+fn forget() {
+  @history.clear()
+  cancel_drag()
+}
+
+pub live can_undo = @history.can_undo()
+pub live can_redo = @history.can_redo()
+
+pub fn undo() {
+  cancel_drag()
+  var earlier = copy @kept.value
+  if @history.undo(edit earlier) { @kept.set(earlier) }
+}
+
+pub fn redo() {
+  cancel_drag()
+  var later = copy @kept.value
+  if @history.redo(edit later) { @kept.set(later) }
 }
 
 pub fn open(example: Example) { change(it => it = example.in_place_of(it)) }
@@ -46,7 +77,7 @@ pub fn set_micrometer_material(material: Material) {
   change(it => it.job.micrometer.material = material)
 }
 
-pub fn enter(entry: Entry, typed: Str) {
+pub fn set_typed(entry: Entry, typed: Str) {
   value = entry.read(@sheet.units, typed) catch refusal {
     amount = @sheet.amount(entry.quantity, entry.value_in(@sheet.job))
     toasts.show("{entry.label()} is still {amount}. {refusal.reason}.", kind: :error, duration: 8s)
@@ -74,7 +105,7 @@ pub fn drag_to(pointer: Int, x: F64) {
 
 pub fn let_go(pointer: Int) {
   if @drag?.pointer != pointer { return }
-  change(_ => {})
+  keep(@sheet)
   @drag = none
 }
 

@@ -24,7 +24,7 @@ pub fn Example.sheet(self) -> Sheet {
 // Her own rates belong to her shop and not to one job, so they carry over.
 pub fn Example.in_place_of(self, current: Sheet) -> Sheet {
   var next = @sheet()
-  next.job.own_rates = current.job.own_rates
+  next.job.own_rates = copy current.job.own_rates
   next
 }
 

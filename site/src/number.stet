@@ -10,9 +10,16 @@ pub view Number(entry: Entry, label: Str? = none) {
   var was_dragged = false
   live text = @draft else desk.sheet.number(entry.quantity, entry.value_in(desk.sheet.job))
 
+  // Another tab may switch the units or the material, and what she has typed was meant for the old.
+  task drop_stale_draft {
+    restart on desk.sheet.units, entry
+
+    @draft = none
+  }
+
   // A field that wasn't typed in is never read back, since it may be showing a rounded conversion.
   fn finish_typing() {
-    if @draft.take() is some(typed) { desk.enter(entry, typed) }
+    if @draft.take() is some(typed) { desk.set_typed(entry, typed) }
   }
 
   fn step(notches: Int) {
@@ -34,6 +41,7 @@ pub view Number(entry: Entry, label: Str? = none) {
 
   <label
     class="entry"
+    role="presentation"
     class.pending={@draft is not none}
     class.dragged={desk.dragged == entry}
     on.pointerdown={press(event)}

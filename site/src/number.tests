@@ -51,6 +51,15 @@ test "every number can be dragged" {
   }
 }
 
+test "a whole drag is one step to undo" {
+  tab = open_tab("/")
+  pull(tab, "Reading (mm)", 20.0)
+  tab.point_at(entry("Reading (mm)"), 90.0, 12.0)
+  tab.pointer_up()
+  tab.click("Undo")
+  expect tab.value("Reading (mm)") == "40.028" and tab.is_disabled("Undo")
+}
+
 test "a drag stops at the end of the range" {
   tab = open_tab("/")
   pull(tab, "Reading, give or take (mm)", -100.0)

@@ -1,9 +1,12 @@
+import json { Json }
+
 import ./job { Job }
 import ./units { Quantity, Rounding, Units, notation }
 import ./verdict { Verdict, verdict_of }
 
 // A job, and the units that it's being read in.
 pub data Sheet { job: Job, units: Units }
+pub Sheet is Json
 
 pub fn Sheet.verdict(self) -> Verdict { verdict_of(@job) }
 

@@ -1,0 +1,59 @@
+import test_tabs { open_blank_tab, open_tab }
+
+import ./reading_back { enter, line }
+
+with test_tabs
+
+test "her job, her units and her rates are there when she comes back" {
+  tab = open_tab("/")
+  tab.click("A bronze bushing")
+  enter(tab, "Reading (in)", "1.5051")
+  enter(tab, "Approximate rate of the part (millionths per °F)", "9.85")
+  tab.reload()
+  expect line(tab, "#part-growth .equation") == "1.5051 × 9.85 / 1,000,000 × 47 = 0.00070 in"
+}
+
+test "Undo brings back the job that an example replaced, even if it was opened twice" {
+  tab = open_tab("/")
+  enter(tab, "Reading (mm)", "40.031")
+  tab.double_click("A bronze bushing")
+  tab.click("Undo")
+  expect tab.value("Reading (mm)") == "40.031"
+  tab.click("Redo")
+  expect tab.value("Reading (in)") == "1.5032" and tab.is_disabled("Redo")
+}
+
+test "two tabs work on one sheet, and neither undoes the other's change" {
+  (first, second) = (open_tab("/"), open_tab("/"))
+  enter(first, "Reading (mm)", "40.031")
+  first.type("Approximate rate of the part (millionths per °C)", "12")
+  enter(second, "Part temperature (°C)", "30")
+  expect first.is_disabled("Undo")
+  first.press("enter")
+  expect line(second, "#part-growth .equation").starts_with("40.031 × 12.0 / 1,000,000 × 10 =")
+}
+
+test "a number begun in Celsius isn't read in Fahrenheit when another tab switches" {
+  (first, second) = (open_tab("/"), open_tab("/"))
+  first.type("Part temperature (°C)", "35")
+  second.click("Inches")
+  first.press("enter")
+  expect first.value("Part temperature (°F)") == "122"
+}
+
+test "a saved sheet that's damaged or out of range gives way to the first example" {
+  tab = open_tab("/")
+  enter(tab, "Reading (mm)", "40.031")
+  saved = tab.stored(:local, "sheet") else panic("nothing was saved")
+  tab.store(:local, "sheet", saved.replace("40031000", each("-1", "}")))
+  tab.reload()
+  expect tab.value("Reading (mm)") == "40.028"
+}
+
+test "the page still works when nothing can be saved" {
+  tab = open_blank_tab()
+  tab.set_storage_full(true)
+  tab.visit("/")
+  enter(tab, "Reading (mm)", "40.022")
+  expect line(tab, ".headline") == "Good as it is."
+}
