@@ -212,7 +212,7 @@ svg text[text-anchor=middle] { stroke-width: 8 }
 .plate svg { --ground: var(--plate) }
 svg .aside { font-size: 14px; font-style: italic; color: var(--faded) }
 svg .red { color: var(--red) }
-svg :is(.faint, .thin, .thick, .dashed, .hatched, .to-come) { fill: none; stroke: currentColor; stroke-width: 0.8 }
+svg :is(.faint, .thin, .thick, .dashed, .center-line, .hatched, .to-come) { fill: none; stroke: currentColor; stroke-width: 0.8 }
 svg .faint { color: var(--rule); stroke-width: 0.6 }
 svg .thick { stroke-width: 1.5 }
 svg .solid { fill: currentColor }
@@ -226,6 +226,12 @@ svg .dashed { stroke-dasharray: 5 3 }
 svg .funnel { fill: #efc79a; stroke: currentColor; stroke-width: 0.8 }
 svg .mercury { stroke: var(--red); stroke-width: 4.5 }
 #cooling-figure { margin: 1.2rem 0 }
+
+#vignette { margin-bottom: 0.8rem; padding-bottom: 0.6rem; border-bottom: 1px solid var(--rule) }
+svg .tinted { --tint: #e8844a; fill: color-mix(in srgb, var(--tint) var(--depth), var(--plate)); stroke: var(--ink); stroke-width: 1.3; stroke-linejoin: round }
+svg .tinted.cold { --tint: #5f9cc9 }
+svg .knurled { fill: url(#knurl); stroke-width: 0.8 }
+svg .center-line { stroke-dasharray: 12 3 2 3 }
 
 /* The table of rates, and the last word */
 

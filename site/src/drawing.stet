@@ -22,6 +22,9 @@ pub view Patterns() {
       >
         <path class="thin" d="M 1 0 V 3"/>
       </pattern>
+      <pattern id="knurl" width="4" height="4" patternUnits="userSpaceOnUse">
+        <path class="thin" d="M 0 0 L 4 4 M 4 0 L 0 4"/>
+      </pattern>
       <marker
         id="arrow"
         viewBox="0 0 10 6"

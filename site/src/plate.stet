@@ -1,10 +1,12 @@
 import ./advice { caution, headline, instruction }
 import ./band_figure { BandFigure }
 import ./sheet { Sheet }
+import ./vignette { Vignette }
 
 // The band and the answer, which stay in sight while she changes the numbers.
 pub view Plate(sheet: Sheet) {
   <div class="plate verdict-{sheet.verdict().name}">
+    <Vignette sheet={sheet}/>
     <div class="pinned">
       <BandFigure sheet={sheet}/>
       <div class="answer">
