@@ -252,3 +252,65 @@ article > footer {
 }
 
 article > footer::before { content: "* * *"; display: block; letter-spacing: 0.4em; color: var(--red) }
+
+/* Other sizes of page */
+
+/* The engraving gives way, so that the answer stays in sight. */
+@media screen and (max-height: 42rem) {
+  #vignette { display: none }
+}
+
+/* With no room for a margin, the notes are cut into the text. */
+@media (max-width: 70rem) {
+  .book { --margin: 0rem; column-gap: 1.75rem; padding-inline: 1.5rem; font-size: 1.08rem }
+  .title { min-height: 0 }
+  .title h1 { margin-top: 0 }
+  .title p::after { display: none }
+  .examples { position: static; display: flex; flex-wrap: wrap; gap: 0 1rem; width: auto; margin: 0.7rem 0; line-height: 1.9 }
+
+  .note {
+    float: right;
+    clear: right;
+    width: 38%;
+    margin: 0.3rem 0 0.4rem 0.7rem;
+    padding-left: 0.6rem;
+    border-left: 1px solid var(--rule);
+    font-size: 0.85rem;
+    text-align: left;
+  }
+
+  section, figure, .equation, .sum, #rates > div { clear: both }
+  #problem { font-size: 1.15rem; line-height: 1.85 }
+  #problem .note { float: none; width: auto; margin: 0.4rem 0 0.6rem }
+}
+
+/* In one column, the band and the verdict are pinned above the text, clear of a dragging hand. */
+@media (max-width: 46rem) {
+  .book { display: block; max-width: 36rem; padding: 0.25rem 1rem 3rem }
+  .running-head { justify-content: space-between; gap: 1rem; margin-bottom: 1rem }
+  .series, #vignette { display: none }
+  .title h1 { font-size: clamp(1.7rem, 9vw, 2.4rem) }
+  .title p { font-size: 0.92rem }
+  .plate { display: contents }
+  .pinned { margin: 0 -1rem; padding: 0.4rem 1rem; border-block: 1px solid var(--ink); background: var(--plate) }
+  #band-figure { max-width: 21rem; margin: 0 auto; padding: 0; border: 0 }
+  #band-figure figcaption { margin-top: 0.1rem; font-size: 0.75rem }
+  .answer { justify-content: center }
+  .headline { font-size: 1.45rem }
+  .advice { min-height: 4.4em; margin-top: 0.5rem }
+  .sum { font-size: 1rem }
+  #cooling-figure :is(svg, .aside) { font-size: 18px }
+  #rates :is(th, td) { padding: 0.3rem 0.15rem; font-size: 0.85em }
+}
+
+@media screen and (max-width: 46rem) and (min-height: 34rem) {
+  html { scroll-padding-top: 17rem }
+  .pinned { position: sticky; top: 0; z-index: 5 }
+}
+
+@media print {
+  body { background: none; box-shadow: none }
+  .running-head div, .examples, #problem .note, #rates > button { display: none }
+  .plate { position: static }
+  figure, .sum { break-inside: avoid }
+}

@@ -73,3 +73,16 @@ test "a slip is refused, and she's told what was kept" {
   expect tab.value("Reading (mm)") == "40.028"
   expect line(tab, ".toast").contains("Reading is still 40.028 mm. Type a number.")
 }
+
+test "on a screen of any size, the page fits and the verdict stays in sight" {
+  set_time_limit(120s)
+  tab = open_tab("/")
+  tab.click("Inches")
+  for (width, height) in [(320, 568), (390, 800), (768, 1024), (844, 390), (1280, 600)] {
+    tab.resize(width, height)
+    tab.hover(css(".finding"))
+    expect not tab.overflows_horizontally(css("html"))
+    verdict = tab.bounding_box(css(".headline"))
+    expect 0.0 <= verdict.y <= F64(height) - verdict.height
+  }
+}
