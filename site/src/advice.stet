@@ -104,14 +104,23 @@ fn why_not_cut(sheet: Sheet) -> Text {
   "But some of it is inside, so the {job.feature.name} may need no cut at all."
 }
 
+// Nobody can tell temperatures apart more finely than this without an instrument.
+const finest_guess = celsius / 2
+
 fn the_settled_part(sheet: Sheet) -> Body {
   settled_part(sheet.job) else panic("there's nothing to wait for")
 }
 
 // She needs the new give or take too, or the next reading would only tell her to wait again.
 fn how_to_wait(sheet: Sheet) -> Text {
-  leeway = sheet.amount(:degrees, the_settled_part(sheet).leeway, rounding: :down)
-  "Let it {the_wait(sheet)}. Then measure again, with a give or take of {leeway}."
+  leeway = the_settled_part(sheet).leeway
+  care = if leeway < finest_guess {
+    "a thermometer on the part, since no guess would be close enough"
+  } else {
+    "a give or take of {sheet.amount(:degrees, leeway, rounding: :down)}"
+  }
+
+  "Let it {the_wait(sheet)}. Then measure again, with {care}."
 }
 
 // Completes "Let it …".
@@ -119,7 +128,7 @@ pub fn the_wait(sheet: Sheet) -> Text {
   settled = the_settled_part(sheet)
   fall = sheet.job.part.warmth - settled.warmth
   time = duration_text(minutes_to_settle(sheet.job))
-  if fall.abs() < celsius / 2 { return "stand for roughly {time}" }
+  if fall.abs() < finest_guess { return "stand for roughly {time}" }
   "{if fall > 0 { "cool" } else { "warm" }} to {settled_temperature(sheet, settled)}, which takes roughly {time}"
 }
 

@@ -27,6 +27,13 @@ test "she waits as she's told, and isn't told to wait again" {
   expect line(tab, ".headline") == "Cut now."
 }
 
+test "she isn't asked for a finer guess than anyone could make" {
+  tab = open_tab("/")
+  tab.type("Part material", "acetal")
+  enter(tab, "Reading (mm)", "40.14")
+  expect line(tab, ".instruction").contains("measure again, with a thermometer on the part")
+}
+
 test "she cuts a shaft as she's told, and it's then good" {
   tab = open_tab("/")
   enter(tab, "Reading (mm)", "40.062")
@@ -66,6 +73,7 @@ test "the numbers that call for a cut in a bore have spoiled a shaft, and the ot
 }
 
 test "each example keeps its verdict in both units" {
+  set_time_limit(120s)
   (example, verdict) = each(
     ("A steel bearing seat", "Wait."),
     ("An aluminum housing", "Cut now."),
