@@ -121,6 +121,8 @@ section > h2 { margin-right: 0.5em }
 /* Her numbers and choices */
 
 .hers { color: var(--pen) }
+.stop { color: var(--ink) }
+.unbroken { white-space: nowrap }
 
 .entry {
   display: inline-block;

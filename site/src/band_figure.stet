@@ -70,15 +70,30 @@ view Limits(sheet: Sheet, shown: Band) {
 
   <rect class="shaded" x="0" y="40" width={lower} height="146"/>
   <rect class="shaded" x={upper} y="40" width={width - upper} height="146"/>
-  <g class="lower" text-anchor="end">
-    <line class="thick" x1={lower} x2={lower} y1="4" y2="186"/>
-    <text class="aside" x={lower - 6.0} y="15">"lower limit"</text>
-    <text x={lower - 6.0} y="32">{sheet.number(:length, sheet.job.lower)}</text>
-  </g>
-  <g class="upper">
-    <line class="thick" x1={upper} x2={upper} y1="4" y2="186"/>
-    <text class="aside" x={upper + 6.0} y="15">"upper limit"</text>
-    <text x={upper + 6.0} y="32">{sheet.number(:length, sheet.job.upper)}</text>
+  <Limit
+    class="lower"
+    name="lower limit"
+    size={sheet.number(:length, sheet.job.lower)}
+    x={lower}
+    is_left={lower <= upper}
+  />
+  <Limit
+    class="upper"
+    name="upper limit"
+    size={sheet.number(:length, sheet.job.upper)}
+    x={upper}
+    is_left={upper < lower}
+  />
+}
+
+// The words go on the outer side, so that the two limits' words never meet.
+view Limit(name: Str, size: Str, x: F64, is_left: Bool, ...g) {
+  words_x = if is_left { x - 6.0 } else { x + 6.0 }
+
+  <g text-anchor={if is_left { "end" } else { "start" }} ...>
+    <line class="thick" x1={x} x2={x} y1="4" y2="186"/>
+    <text class="aside" x={words_x} y="15">{name}</text>
+    <text x={words_x} y="32">{size}</text>
   </g>
 }
 

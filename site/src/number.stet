@@ -4,8 +4,9 @@ import ./desk
 import ./entries { Entry }
 
 // One of her numbers, set in the prose. She can drag it sideways, step it with the arrow keys, or
-// type over it. What she types counts once she presses Enter or leaves the field.
-pub view Number(entry: Entry, label: Str? = none) {
+// type over it. What she types counts once she presses Enter or leaves the field. `stop` is the
+// comma or period that follows it, which could otherwise wrap to the next line by itself.
+pub view Number(entry: Entry, label: Str? = none, stop: Str = "") {
   var draft: Text? = none
   var was_dragged = false
   live text = @draft else desk.sheet.number(entry.quantity, entry.value_in(desk.sheet.job))
@@ -67,6 +68,7 @@ pub view Number(entry: Entry, label: Str? = none) {
       on.keydown.escape={@draft = none}
     />
     " {desk.sheet.symbol(entry.quantity)}"
+    if not stop.is_empty() { <span class="stop">{stop}</span> }
   </label>
 }
 

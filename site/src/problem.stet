@@ -29,19 +29,22 @@ pub view Problem() {
       " is to be finished to a diameter between "
       <Number entry={:lower}/>
       " and "
-      <Number entry={:upper}/>
-      ". Fresh from the lathe it reads " <Number entry={:reading}/>
-      ", give or take " <Number entry={:reading_doubt}/> ", on a micrometer of "
-      <MaterialChoice
-        label="Micrometer material"
-        chosen={job.micrometer.material}
-        choices={Material.all.filter(material => material.suits_micrometer)}
-        on.choose={desk.set_micrometer_material(value)}
-      />
-      ". The part is at about " <Number entry={:part_warmth}/>
-      ", give or take " <Number entry={:part_leeway}/>
-      ", and the micrometer at " <Number entry={:micrometer_warmth}/>
-      ", give or take " <Number entry={:micrometer_leeway}/> ". "
+      <Number entry={:upper} stop="."/>
+      " Fresh from the lathe it reads " <Number entry={:reading} stop=","/>
+      " give or take " <Number entry={:reading_doubt} stop=","/> " on a micrometer of "
+      <span class="unbroken">
+        <MaterialChoice
+          label="Micrometer material"
+          chosen={job.micrometer.material}
+          choices={Material.all.filter(material => material.suits_micrometer)}
+          on.choose={desk.set_micrometer_material(value)}
+        />
+        "."
+      </span>
+      " The part is at about " <Number entry={:part_warmth} stop=","/>
+      " give or take " <Number entry={:part_leeway} stop=","/>
+      " and the micrometer at " <Number entry={:micrometer_warmth} stop=","/>
+      " give or take " <Number entry={:micrometer_leeway} stop="."/> " "
       <em>"What will it measure once it cools? Should the last cut be taken now?"</em>
     </p>
   </section>

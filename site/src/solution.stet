@@ -44,8 +44,8 @@ view Growth(sheet: Sheet, name: Str, body: Body, growth: Int) {
   <p>
     "The {name} is {sheet.amount(:degrees, body.warmth.abs())} {side} the reference, and "
     "{body.material.label} expands by approximately "
-    <Number entry={:rate(body.material)} label="Approximate rate of the {name}"/>
-    if body.warmth < 0 { ". Being cold, it has shrunk:" } else { ". So it has grown by" }
+    <Number entry={:rate(body.material)} label="Approximate rate of the {name}" stop="."/>
+    if body.warmth < 0 { " Being cold, it has shrunk:" } else { " So it has grown by" }
   </p>
   <p class="equation">
     "{sheet.number(:length, sheet.job.reading)} × "
@@ -101,7 +101,7 @@ pub view Doubts(sheet: Sheet) {
     <h2>"4. The band of possible sizes."</h2>
     <p>
       "Each “give or take” is worth a length, found in the same way. The rates are approximate too, "
-      "and may be off by " <Number entry={:rate_doubt}/> "."
+      "and may be off by " <Number entry={:rate_doubt} stop="."/>
     </p>
     <dl class="sum">
       for source in Source.all {

@@ -12,11 +12,11 @@ pub view Waiting(sheet: Sheet) {
     </aside>
     <h2>"6. How far it must cool."</h2>
     <p>
-      "The part starts at " <Number entry={:part_warmth} label="Starting temperature"/>
-      ", give or take " <Number entry={:part_leeway} label="Start, give or take"/>
-      ". The shop is at " <Number entry={:shop}/>
-      ", and the part gets halfway there every " <Number entry={:half_life}/>
-      ". The error in the guess is halved along with it."
+      "The part starts at " <Number entry={:part_warmth} label="Starting temperature" stop=","/>
+      " give or take " <Number entry={:part_leeway} label="Start, give or take" stop="."/>
+      " The shop is at " <Number entry={:shop} stop=","/>
+      " and the part gets halfway there every " <Number entry={:half_life} stop="."/>
+      " The error in the guess is halved along with it."
     </p>
     <CoolingFigure sheet={sheet}/>
     <aside class="note">
