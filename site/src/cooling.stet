@@ -20,6 +20,7 @@ pub fn guess_matters(job: Job) -> Bool {
 // The part as it will be when the guess at its temperature first stops mattering. It's none if
 // there's nothing to wait for.
 pub fn settled_part(job: Job) -> Body? {
+  claim never panics
   claim (result is none) == (job.upper <= job.lower or not guess_matters(job))
   claim if result is some(part) {
     part.leeway < job.part.leeway

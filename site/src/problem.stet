@@ -36,7 +36,7 @@ pub view Problem() {
         <MaterialChoice
           label="Micrometer material"
           chosen={job.micrometer.material}
-          choices={Material.all.filter(material => material.suits_micrometer)}
+          choices={Material.all.filter(it => it.suits_micrometer or it == job.micrometer.material)}
           on.choose={desk.set_micrometer_material(value)}
         />
         "."

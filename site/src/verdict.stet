@@ -38,6 +38,7 @@ pub fn band_fits(job: Job) -> Bool { band_of(job).width() + room_to_round <= job
 pub fn may_be_spoiled(job: Job) -> Bool { stock_of(job, band_of(job)).allowed < 0 }
 
 pub fn verdict_of(job: Job) -> Verdict {
+  claim never panics
   spec sizes = band_of(job)
   claim (result == :no_tolerance) == (job.upper <= job.lower)
   claim (result == :good)
@@ -84,6 +85,7 @@ pub fn Cut.diameter(self) -> Int { 2 * @radius }
 
 // The cut that brings the band nearest to the middle of the limits, in a round number of `units`.
 pub fn cut_for(job: Job, units: Units) -> Cut? {
+  claim never panics
   claim (result is not none) == (verdict_of(job) == :cut)
 
   // It's printed without rounding, so the cut that she reads is the one that's proved safe.

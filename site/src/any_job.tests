@@ -1,0 +1,54 @@
+// The page has to cope with any numbers that can be entered, however unlikely.
+import json
+import test_tabs { open_blank_tab, open_tab }
+
+import ./advice { caution, headline, instruction, reason }
+import ./job { Feature, Job }
+import ./reading_back { line, lines }
+import ./samples { bronze, certain }
+import ./sheet { Sheet }
+import ./units { Units, notation }
+import ./working { band_of }
+
+test "every verdict can be put into words, and only a cut names one" (sheet: Sheet) {
+  words = "{instruction(sheet)} {reason(sheet)} {caution(sheet) else ""}"
+  expect words.contains("on the diameter") == (sheet.verdict() == :cut)
+}
+
+test "the cut in the sentence is safe, and says which figure is which" (
+  feature: Feature,
+  units: Units,
+  stock: u16,
+  leeway: u8,
+) {
+  extra = (45_000 + 7 * Int(stock)) * if feature == :shaft { 1 } else { -1 }
+  job = Job { ..certain, feature, reading: certain.reading + extra, part: bronze(20, leeway % 11) }
+  words = instruction(Sheet { job, units }).replace("\u{a0}", " ").split(' ').list()
+  diameter = figure_for(words, "diameter.", units)
+  expect diameter > 0 and diameter == 2 * figure_for(words, "radius,", units)
+  change = if words[0] == "Open" { diameter } else { -diameter }
+  expect job.lower <= band_of(job).least + change and band_of(job).most + change <= job.upper
+}
+
+// Reads the length in a phrase such as "0.020 mm on the radius".
+fn figure_for(words: [Str], noun: Str, units: Units) -> Int {
+  at = words.find(noun) else panic("the sentence doesn't say")
+  notation(:length, units).read(words[at - 4])
+}
+
+test "the page draws any sheet, and its sums agree with the rules'" (sheet: Sheet) with test_tabs {
+  set_time_limit(300s)
+  tab = open_blank_tab()
+  tab.store(:local, "sheet", json.encode(sheet))
+  tab.visit("/")
+  band = band_of(sheet.job)
+  ends = [sheet.length(band.least, rounding: :down), sheet.length(band.most, rounding: :up)]
+  expect lines(tab, "#doubts b") == ends.map(end => end.replace("\u{a0}", " "))
+  expect line(tab, ".headline") == headline(sheet.verdict(), sheet.job.feature)
+  expect lines(tab, "figcaption b") == ["Fig. 1.", "Fig. 2."]
+}
+
+test "the page survives someone who presses things at random" with test_tabs {
+  set_time_limit(300s)
+  open_tab("/").run_random_steps(60)
+}
