@@ -258,7 +258,7 @@ article > footer::before { content: "* * *"; display: block; letter-spacing: 0.4
 /* Other sizes of page */
 
 /* The engraving gives way, so that the answer stays in sight. */
-@media screen and (max-height: 42rem) {
+@media screen and (max-height: 44rem) {
   #vignette { display: none }
 }
 

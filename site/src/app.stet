@@ -1,3 +1,4 @@
+import site
 import widgets/toasts
 
 import ./decision { Decision }
@@ -10,6 +11,9 @@ import ./rate_table { RateTable }
 import ./solution { CoolSize, Doubts, MicrometerGrowth, PartGrowth }
 import ./units { Units }
 import ./waiting { Waiting }
+
+// This lets the built page be served from any folder.
+const config = site.Config { base: "./" }
 
 view Page() {
   <main class="book light" on.keydown.escape={desk.cancel_drag()}>
@@ -32,7 +36,8 @@ view Page() {
       <footer>
         "The working supposes a part that is evenly warm and free to expand, a micrometer that reads "
         "true at {desk.sheet.amount(:temperature, 0)}, and a tool that takes just what is dialed. "
-        "The band is only as honest as each “give or take”."
+        "The band is only as honest as each “give or take”. A number that was entered in other "
+        "units is shown rounded, but kept exactly."
       </footer>
     </article>
     <Patterns/>

@@ -4,7 +4,7 @@ import ./drawing { Label }
 import ./job { Job }
 import ./scale { Scale, multiples, round_step }
 import ./sheet { Sheet }
-import ./units { notation }
+import ./units { micron, notation }
 import ./verdict { band_after, cut_for }
 import ./working { Band, band_of, working_of }
 
@@ -15,7 +15,7 @@ const width = 420.0
 fn sizes_shown(job: Job) -> Band {
   (band, middle) = (band_of(job), (job.lower + job.upper) / 2)
   farthest = max(max(band.most, job.reading) - middle, middle - min(band.least, job.reading))
-  reach = max(max(job.tolerance().abs(), 500) * 7 / 4, farthest * 11 / 10)
+  reach = max(max(job.tolerance().abs(), micron) * 7 / 4, farthest * 11 / 10)
   Band { least: middle - reach, most: middle + reach }
 }
 
@@ -126,7 +126,13 @@ view CoolBand(sheet: Sheet, shown: Band) {
   }
   <Bar class="hatched" band={band} shown={shown} y="92" height="26"/>
   <line class="thick likeliest" x1={middle} x2={middle} y1="88" y2="121"/>
-  <Label class="ends" words="cool, {ends}" x={middle} y={136.0} width={width}/>
+  <Label
+    class="ends"
+    words="{ends} at {sheet.amount(:temperature, 0)}"
+    x={middle}
+    y={136.0}
+    width={width}
+  />
 }
 
 view Reading(sheet: Sheet, shown: Band) {

@@ -18,7 +18,7 @@ fn bar(tab: BrowserTab, selector: Str) -> Text {
 test "the reading and the band are drawn to scale" {
   tab = open_tab("/")
   expect line(tab, ".lower text, .upper text") == "lower limit 40.002 upper limit 40.018"
-  expect line(tab, ".ends, .reading text") == "cool, 40.0085 to 40.0230 reads 40.028"
+  expect line(tab, ".ends, .reading text") == "40.0085 to 40.0230 at 20 °C reads 40.028"
   expect microns_at(tab, coordinate(tab, ".reading circle", "cx")) == "28.0"
   expect microns_at(tab, coordinate(tab, ".likeliest", "x1")) == "15.8"
   expect bar(tab, ".outside") == "8.6 to 23.0" and bar(tab, ".inside") == "8.6 to 18.0"

@@ -55,6 +55,7 @@ pub view CoolingFigure(sheet: Sheet) {
   (job, axes) = (sheet.job, axes_for(sheet.job))
   outline = curve(job, axes, job.part.leeway) + curve(job, axes, -job.part.leeway).reversed()
   shop_y = axes.y(job.shop)
+  shop_words_y = if job.part.warmth < job.shop { shop_y - 7.0 } else { shop_y + 16.0 }
 
   <figure id="cooling-figure">
     <svg
@@ -66,7 +67,7 @@ pub view CoolingFigure(sheet: Sheet) {
       <polygon class="hatched" opacity="0.35" points={outline.join(" ")}/>
       <polyline class="thick guess" points={curve(job, axes, 0).join(" ")}/>
       <line class="dashed shop" x1={left} x2={right} y1={shop_y} y2={shop_y}/>
-      <text class="aside" x={right} y={shop_y + 15.0} text-anchor="end">"the shop"</text>
+      <text class="aside" x={right} y={shop_words_y} text-anchor="end">"the shop"</text>
       <Thermometer sheet={sheet} axes={axes}/>
       <TimeAxis job={job} axes={axes}/>
       <g class="now">
