@@ -100,6 +100,8 @@ pub proof fn band_holds_the_true_size(
   claim size <= band_of(job).most * specks_per_nanometer
 
   doubt_covers_the_growth(job, job.part, part_rate, part_warmth)
+
+  // The same goes for the micrometer, and the band adds the two doubts.
   doubt_covers_the_growth(job, job.micrometer, micrometer_rate, micrometer_warmth)
 }
 
@@ -113,16 +115,18 @@ proof fn doubt_covers_the_growth(job: Job, body: Body, rate: Int, warmth: Int) {
   spec given = job.rate(body.material)
   spec farthest = body.warmth.abs() + body.leeway
   spec rate_leeway = given * job.rate_doubt_percent
-  product_is_bounded(job.reading * given, job.reading * given, warmth - body.warmth, body.leeway)
-  product_is_bounded(job.reading, job.reading, warmth, farthest)
   product_is_bounded(
     job.reading * warmth,
     job.reading * farthest,
     100 * (rate - given),
     rate_leeway,
   )
-  prove -growth.guess_doubt <= job.reading * given * (warmth - body.warmth) <= growth.guess_doubt
   prove job.reading * farthest * rate_leeway <= 100 * growth.rate_doubt
+
+  // The temperature's error is within the doubt from the guess.
+  prove -growth.guess_doubt <= job.reading * given * (warmth - body.warmth) <= growth.guess_doubt
+
+  // The rate's error is within the doubt from the rate.
   prove -growth.rate_doubt <= job.reading * warmth * (rate - given) <= growth.rate_doubt
 }
 
