@@ -96,6 +96,27 @@ test "a finger drags too, and an interrupted touch changes nothing" {
   expect tab.value("Reading (mm)") == "40.033"
 }
 
+test "a second finger neither moves a drag nor ends it" {
+  tab = open_tab("/")
+  slide_finger(tab, "Reading (mm)", 42.0)
+  tab.finger_down(entry("Part temperature (°C)"), 5.0, 12.0, finger: 2)
+  tab.finger_move(entry("Part temperature (°C)"), 47.0, 12.0, finger: 2)
+  tab.finger_up(finger: 2)
+  expect tab.value("Reading (mm)") == "40.033" and tab.value("Part temperature (°C)") == "50"
+  tab.finger_move(entry("Reading (mm)"), 23.0, 12.0)
+  tab.finger_up()
+  expect tab.value("Reading (mm)") == "40.030"
+}
+
+test "an arrow key in the middle of a drag ends it, and the drag counts just once" {
+  tab = open_tab("/")
+  tab.focus("Reading (mm)")
+  pull(tab, "Reading (mm)", 42.0)
+  tab.press("up")
+  tab.pointer_up()
+  expect tab.value("Reading (mm)") == "40.034"
+}
+
 test "a number that's half entered is kept when she drags another" {
   tab = open_tab("/")
   tab.type("Part temperature (°C)", "35")
