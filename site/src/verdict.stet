@@ -1,7 +1,7 @@
 // Decides what to do with a part, and what cut to take.
 import ./cooling { guess_matters }
 import ./job { Job }
-import ./units { Units, notation }
+import ./units { Units, inch, notation }
 import ./working { Band, band_of }
 
 pub type Verdict =
@@ -35,7 +35,12 @@ fn stock_of(job: Job, band: Band) -> Stock {
 // Whether the band is narrow enough for a cut to be sure of putting it between the limits.
 pub fn band_fits(job: Job) -> Bool { band_of(job).width() + room_to_round <= job.tolerance() }
 
-pub fn may_be_spoiled(job: Job) -> Bool { stock_of(job, band_of(job)).allowed < 0 }
+pub fn may_be_spoiled(job: Job) -> Bool {
+  claim if job.feature == :shaft { result == (band_of(job).least < job.lower) }
+  claim if job.feature == :bore { result == (band_of(job).most > job.upper) }
+
+  stock_of(job, band_of(job)).allowed < 0
+}
 
 pub fn verdict_of(job: Job) -> Verdict {
   claim never panics
@@ -61,9 +66,21 @@ pub fn verdict_of(job: Job) -> Verdict {
     sizes.most < job.lower
   }
 
-  claim if is_full and sizes.most - sizes.least + room_to_round <= job.upper - job.lower {
-    result == :cut
+  spec has_room = sizes.most - sizes.least + 2 * inch / 100_000 <= job.upper - job.lower
+  claim if is_full and has_room { result == :cut }
+
+  // Nor is she told to cut a part that waiting might show to be good, or to give up on waiting.
+  claim if result == :cut and not is_full { not guess_matters(job) }
+  claim if result == :too_close { not guess_matters(job) }
+
+  // With those, this leaves just one verdict for every job.
+  spec may_be_full = if job.feature == :shaft {
+    sizes.most > job.upper
+  } else {
+    sizes.least < job.lower
   }
+
+  claim (result == :cut) == (has_room and (is_full or (may_be_full and not guess_matters(job))))
 
   if job.tolerance() <= 0 { return :no_tolerance }
   band = band_of(job)

@@ -36,6 +36,19 @@ test "once the guess doesn't matter, a band across a limit is cut only if that r
     and verdict_of(part(:bore, 20, 1)) == :too_close
 }
 
+test "a part whose band only touches the limit may be good, so she waits" {
+  (feature, side) = each((Feature.shaft, 1), (Feature.bore, -1))
+  job = part(feature, side * 29, 5)
+  expect verdict_of(job) == :wait
+  expect verdict_of(Job { ..job, lower: job.lower - side, upper: job.upper - side }) == :cut
+}
+
+test "a cut needs the band to be 0.00002 in narrower than the tolerance" {
+  job = Job { ..part(:shaft, 90, 0), reading_doubt: 20 * micron - 254 }
+  expect verdict_of(job) == :cut
+  expect verdict_of(Job { ..job, lower: job.lower + 1 }) == :too_close
+}
+
 test "equal or crossed limits get no verdict" {
   expect verdict_of(Job { ..certain, lower: certain.upper + each(0, 1) }) == :no_tolerance
 }
