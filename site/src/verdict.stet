@@ -1,7 +1,7 @@
 // Decides what to do with a part, and what cut to take.
 import ./cooling { guess_matters }
-import ./job { Job }
-import ./units { Units, inch, notation }
+import ./job { Job, greatest_diameter }
+import ./units { Units, inch, micron, notation, tenth }
 import ./working { Band, band_of }
 
 pub type Verdict =
@@ -96,7 +96,7 @@ pub fn verdict_of(job: Job) -> Verdict {
 }
 
 // The tool moves by the radius, and the metal comes off both sides.
-pub data Cut { radius: Int where it > 0 }
+pub data Cut { radius: Int where 0 < it <= greatest_diameter }
 
 pub fn Cut.diameter(self) -> Int { 2 * @radius }
 
@@ -118,6 +118,13 @@ pub fn cut_for(job: Job, units: Units) -> Cut? {
     }
   }
 
+  // It aims at the middle of the limits, and misses by at most 0.001 mm or 0.0001 in.
+  claim if result is some(cut) {
+    after = band_after(job, cut)
+    miss = if units == :metric { micron } else { tenth }
+    (after.least + after.most - job.lower - job.upper).abs() <= 2 * miss
+  }
+
   if verdict_of(job) != :cut { return none }
   stock = stock_of(job, band_of(job))
   lengths = notation(:length, units)
@@ -132,7 +139,19 @@ fn Stock.middle_radius(self, step: Int) -> Int {
 }
 
 pub fn band_after(job: Job, cut: Cut) -> Band {
+  claim never panics
+  spec before = band_of(job)
+  claim result.most - result.least == before.most - before.least
+  claim if job.feature == :shaft { before.least - result.least == 2 * cut.radius }
+  claim if job.feature == :bore { result.least - before.least == 2 * cut.radius }
+
   band = band_of(job)
   change = if job.feature == :shaft { -cut.diameter() } else { cut.diameter() }
   Band { least: band.least + change, most: band.most + change }
+}
+
+pub proof fn band_after_the_cut_is_good(job: Job, units: Units) {
+  claim if cut_for(job, units) is some(cut) {
+    job.lower <= band_after(job, cut).least and band_after(job, cut).most <= job.upper
+  }
 }

@@ -16,6 +16,11 @@ pub fn Band.width(self) -> Int { @most - @least }
 data Growth { estimate: Int, guess_doubt: Int, rate_doubt: Int }
 
 fn growth_of(job: Job, body: Body) -> Growth {
+  claim 100 * result.estimate == exact_growth(job, body.material, body.warmth)
+  claim 100 * result.guess_doubt == exact_growth(job, body.material, body.leeway)
+  claim 0 <= exact_rate_doubt(job, body) <= 100 * result.rate_doubt
+  claim 100 * (result.rate_doubt - job.rate_doubt_percent) <= exact_rate_doubt(job, body)
+
   per_grain = job.reading * job.rate(body.material)
   greatest = per_grain * (body.warmth.abs() + body.leeway)
   Growth {
@@ -30,6 +35,16 @@ fn Growth.doubt(self) -> Int { @guess_doubt + @rate_doubt }
 // A warm part measures large, so its growth comes off. A warm micrometer reads small, so its growth
 // goes back on. A bore grows just as a shaft does.
 pub fn band_of(job: Job) -> Band {
+  claim never panics
+
+  // Each end is as far from the textbook's size as the four doubts add up to, and no farther.
+  spec doubts = exact_doubt(job, :part_guess)
+    + exact_doubt(job, :micrometer_guess)
+    + exact_doubt(job, :rates)
+    + exact_doubt(job, :reading)
+  claim exact(result.least) <= exact_size(job) - doubts < exact(result.least + 2)
+  claim exact(result.most - 2) < exact_size(job) + doubts <= exact(result.most)
+
   (part, micrometer) = (growth_of(job, job.part), growth_of(job, job.micrometer))
   correction = micrometer.estimate - part.estimate
   doubt = part.doubt() + micrometer.doubt()
@@ -43,6 +58,14 @@ pub fn band_of(job: Job) -> Band {
 pub data Working { part_growth: Int, micrometer_growth: Int, size: Int }
 
 pub fn working_of(job: Job) -> Working {
+  claim never panics
+  claim is_near(result.part_growth, exact_growth(job, job.part.material, job.part.warmth))
+  claim is_near(
+    result.micrometer_growth,
+    exact_growth(job, job.micrometer.material, job.micrometer.warmth),
+  )
+  claim is_near(result.size, exact_size(job))
+
   (part, micrometer) = (growth_of(job, job.part), growth_of(job, job.micrometer))
   Working {
     part_growth: nanometers(part.estimate),
@@ -53,6 +76,8 @@ pub fn working_of(job: Job) -> Working {
 
 // How many nanometers the part would grow in a rise of temperature, if it were of this material.
 pub fn growth_over(job: Job, material: Material, rise: Warmth) -> Int {
+  claim is_near(result, exact_growth(job, material, rise))
+
   nanometers(growth_of(job, Body { material, warmth: rise, leeway: 0 }).estimate)
 }
 
@@ -60,6 +85,9 @@ pub type Source = part_guess | micrometer_guess | rates | reading
 
 // How much one source of doubt adds to each end of the band, in nanometers.
 pub fn doubt_from(job: Job, source: Source) -> Int {
+  claim never panics
+  claim is_near(result, exact_doubt(job, source))
+
   (part, micrometer) = (growth_of(job, job.part), growth_of(job, job.micrometer))
   match source {
     :part_guess => nanometers(part.guess_doubt)
@@ -72,6 +100,52 @@ pub fn doubt_from(job: Job, source: Source) -> Int {
 // This drops the fraction, since a figure that was rounded here and again when it's printed could
 // come out one too high.
 fn nanometers(specks: Int) -> Int { specks / specks_per_nanometer }
+
+// The textbook's working, with nothing rounded, for the claims to compare with. Its lengths are in
+// hundredths of a speck, so that a percentage of one is whole.
+spec fn exact(length: Int) -> Int { 100 * specks_per_nanometer * length }
+
+spec fn exact_growth(job: Job, material: Material, rise: Int) -> Int {
+  100 * job.reading * job.rate(material) * rise
+}
+
+spec fn exact_size(job: Job) -> Int {
+  exact(job.reading)
+    - exact_growth(job, job.part.material, job.part.warmth)
+    + exact_growth(job, job.micrometer.material, job.micrometer.warmth)
+}
+
+spec fn exact_doubt(job: Job, source: Source) -> Int {
+  match source {
+    :part_guess => exact_growth(job, job.part.material, job.part.leeway)
+    :micrometer_guess => exact_growth(job, job.micrometer.material, job.micrometer.leeway)
+    :rates => exact_rate_doubt(job, job.part) + exact_rate_doubt(job, job.micrometer)
+    :reading => exact(job.reading_doubt)
+  }
+}
+
+spec fn exact_rate_doubt(job: Job, body: Body) -> Int {
+  exact_growth(job, body.material, body.warmth.abs() + body.leeway) / 100 * job.rate_doubt_percent
+}
+
+// Whether a length is less than a nanometer from the textbook's.
+spec fn is_near(length: Int, textbook: Int) -> Bool {
+  exact(length - 1) < textbook < exact(length + 1)
+}
+
+// The steps that she's shown add up to the band that's judged, but for the fraction of a nanometer
+// that each one drops.
+pub proof fn steps_lead_to_the_band(job: Job) {
+  spec steps = working_of(job)
+  claim (job.reading - steps.part_growth + steps.micrometer_growth - steps.size).abs() <= 2
+
+  spec doubts = doubt_from(job, :part_guess)
+    + doubt_from(job, :micrometer_guess)
+    + doubt_from(job, :rates)
+    + doubt_from(job, :reading)
+  claim 0 <= steps.size - doubts - band_of(job).least <= 3
+  claim 0 <= band_of(job).most - (steps.size + doubts) <= 4
+}
 
 // Whether a body's true rate and temperature are as near to the job's as the job says.
 spec fn is_as_guessed(job: Job, body: Body, rate: Int, warmth: Int) -> Bool {
