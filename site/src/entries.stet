@@ -4,6 +4,7 @@ import ./job {
   hottest, least_diameter, longest_half_life,
 }
 import ./materials { Material, greatest_rate }
+import ./numerals { is_too_long }
 import ./units { Notation, Quantity, Units, notation }
 
 pub table Entry            | name: Str                  | quantity: Quantity | least: Int     | most: Int {
@@ -51,6 +52,10 @@ pub fn Entry.put(self, edit job: Job, value: Int) {
     other == self or other.value_in(job) == other.value_in(old job)
   }
 
+  claim job.feature == old job.feature
+  claim job.part.material == old job.part.material
+  claim job.micrometer.material == old job.micrometer.material
+
   match self {
     :lower => job.lower = value
     :upper => job.upper = value
@@ -77,6 +82,11 @@ pub data Refusal { reason: Text }
 
 // A typed number is taken exactly, or else refused.
 pub fn Entry.read(self, units: Units, typed: Str) -> Int fails Refusal {
+  spec meant = @notation(units).meaning(typed.trim())
+  claim if succeeds { meant == result }
+  claim succeeds
+    == (meant is some(grains) and @least <= grains <= @most and not is_too_long(typed.trim()))
+
   written = @notation(units)
   value = written.read(typed) catch misread {
     fail match misread {

@@ -5,6 +5,9 @@
 //   A length is in nanometers:       0.0001 mm is 100,     and 0.00001 in is 254.
 //   A temperature is in 1/90 °C:     0.1 °C is 9,          and 0.1 °F is 5.
 //   A rate is in 0.002 millionths:   0.01 per °C is 5,     and 0.01 per °F is 9.
+import ./numerals {
+  Misread, Places, digits_meant, is_too_long, more_places_add_zeros, read_numeral,
+}
 
 pub const micron = 1000
 pub const millimeter = 1000 * micron
@@ -24,7 +27,7 @@ pub data Notation {
   symbol: Text,
   // The grains in the last decimal place.
   digit: Int where it > 0,
-  places: Int where 0 <= it <= 5 = 0,
+  places: Places = 0,
   // Trailing zeros are kept up to this many places.
   least_places: Int = 0,
   // How many of the last digit one notch of a drag is worth.
@@ -84,27 +87,55 @@ fn decimal_text(digits: Int, places: Int) -> Text {
   if places == 0 { whole } else { "{whole}.{(digits.abs() % one).zero_pad(places)}" }
 }
 
-pub type Misread = not_a_number | too_many_places | out_of_range
+// The grains that a text stands for, exactly.
+pub spec fn Notation.meaning(self, text: [u8]) -> Int? {
+  (try digits_meant(text, @places) - @origin) * @digit
+}
 
-// No number on the page has this many digits before its point, and more could overflow.
-const most_whole_digits = 9
+// A metric figure and an imperial one stand for the same grains just when they're the same amount.
+pub proof fn systems_agree(quantity: Quantity, metric: Str, imperial: Str) {
+  spec in_metric = notation(quantity, :metric).meaning(metric)
+  spec in_imperial = notation(quantity, :imperial).meaning(imperial)
 
-// Reads what someone typed, such as "40.012", "40,012", ".7495" or "-5", as grains.
+  require in_metric is not none, in_imperial is not none
+
+  // Here the two figures are counted in hundred-thousandths.
+  claim digits_meant(metric, 5) is some(m)
+    and digits_meant(imperial, 5) is some(i)
+    and (in_metric == in_imperial) == match quantity {
+      :length => 10 * m == 254 * i
+      :temperature => 9 * m == 5 * (i - 32 * 100_000)
+      :degrees => 9 * m == 5 * i
+      :rate => 5 * m == 9 * i
+      :percent | :minutes => m == i
+    }
+
+  more_places_add_zeros(metric, notation(quantity, :metric).places, 5)
+  more_places_add_zeros(imperial, notation(quantity, :imperial).places, 5)
+}
+
+// The grains that are read and printed are those that the working counts in.
+pub proof fn metric_grains_are_true(quantity: Quantity, text: Str, grains: Int) {
+  require notation(quantity, :metric).meaning(text) == grains
+
+  claim digits_meant(text, 5) is some(m)
+    and 100_000 * grains == match quantity {
+      :length => m * millimeter
+      :temperature => (m - 20 * 100_000) * celsius
+      :degrees => m * celsius
+      :rate => m * millionth_per_celsius
+      :percent | :minutes => m
+    }
+
+  more_places_add_zeros(text, notation(quantity, :metric).places, 5)
+}
+
+// Reads what someone typed, as grains.
 pub fn Notation.read(self, typed: Str) -> Int fails Misread {
-  text = typed.trim().replace("−", "-").replace(",", ".")
-  (whole, after_point) = (text.strip_prefix("-") else text).cut('.')
-  fraction = after_point else ""
-  figures = whole + fraction
-  if figures.is_empty() or not figures.bytes.all(byte => byte.is_digit()) {
-    fail Misread.not_a_number
-  }
+  claim if succeeds { @meaning(typed.trim()) == result }
+  claim succeeds == (@meaning(typed.trim()) is not none and not is_too_long(typed.trim()))
 
-  if whole.size > most_whole_digits { fail Misread.out_of_range }
-
-  padded = fraction.pad_end(@places, fill: '0')
-  if padded.bytes[@places..].any(byte => byte != '0') { fail Misread.too_many_places }
-  digits = "0{whole}{padded.first_bytes(@places)}".to_int() else panic("they're all digits")
-  @grains(if text.starts_with("-") { -digits } else { digits })
+  @grains(read_numeral(typed.trim(), @places))
 }
 
 // Moves by whole notches. From between two notches, the first step is to the next one that way.

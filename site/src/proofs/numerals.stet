@@ -1,0 +1,64 @@
+part of numerals
+
+proof fn digits_join(front: [u8], back: [u8]) {
+  claim value_of_digits(front + back, 10)
+    == value_of_digits(front, 10) * 10.power(back.size) + value_of_digits(back, 10)
+
+  if back.size > 0 {
+    digits_join(front, back[..back.size - 1])
+    prove (front + back)[..front.size + back.size - 1] == front + back[..back.size - 1]
+  }
+}
+
+proof fn digits_are_bounded(digits: [u8]) {
+  require are_digits(digits)
+  claim value_of_digits(digits, 10) < 10.power(digits.size)
+  claim (value_of_digits(digits, 10) == 0) == every byte in digits { byte == '0' }
+
+  if digits.size > 0 { digits_are_bounded(digits[..digits.size - 1]) }
+}
+
+proof fn quotient_is(dividend: Int, divisor: Int, quotient: Int, remainder: Int) {
+  require 0 <= quotient, 0 <= remainder < divisor, dividend == quotient * divisor + remainder
+  claim dividend / divisor == quotient and dividend % divisor == remainder
+}
+
+// `kept` ends `end` places after the point, and `dropped` is whatever comes after the last place.
+proof fn point_is_moved(kept: [u8], dropped: [u8], end: Int, places: Places) {
+  require are_digits(kept),
+    are_digits(dropped),
+    0 <= end <= places,
+    kept.size <= most_whole_digits + end
+  require end == places or dropped.size == 0
+
+  spec numerator = value_of_digits(kept + dropped, 10) * 10.power(places)
+  spec denominator = 10.power(end + dropped.size)
+  spec digits = value_of_digits(kept, 10) * 10.power(places - end)
+  claim numerator / denominator == digits
+  claim (numerator % denominator == 0) == every byte in dropped { byte == '0' }
+  claim value_of_digits(kept, 10) <= digits < 10.power(14)
+
+  digits_join(kept, dropped)
+  digits_are_bounded(kept)
+  digits_are_bounded(dropped)
+  power_of_sum(10, end, dropped.size)
+  power_of_sum(10, end, places - end)
+  quotient_is(numerator, denominator, digits, value_of_digits(dropped, 10) * 10.power(places))
+  power_of_sum(10, kept.size, places - end)
+  power_grows_with_exponent(10, kept.size + places - end, 14)
+}
+
+pub proof fn more_places_add_zeros(text: [u8], places: Int, more: Int) {
+  require 0 <= places <= more
+  claim if digits_meant(text, places) is some(digits) {
+    digits_meant(text, more) == digits * 10.power(more - places)
+  }
+
+  if numeral_in(text) is some(numeral) and digits_meant(text, places) is some(digits) {
+    power_of_sum(10, places, more - places)
+    spec value = value_of_digits(numeral.whole + numeral.fraction, 10)
+    spec denominator = 10.power(numeral.fraction.size)
+    prove value * 10.power(places) == digits.abs() * denominator
+    quotient_is(value * 10.power(more), denominator, digits.abs() * 10.power(more - places), 0)
+  }
+}
