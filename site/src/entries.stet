@@ -5,7 +5,7 @@ import ./job {
 }
 import ./materials { Material, greatest_rate }
 import ./numerals { is_too_long }
-import ./units { Notation, Quantity, Units, notation }
+import ./units { Notation, Quantity, Rounding, Units, notation }
 
 pub table Entry            | name: Str                  | quantity: Quantity | least: Int     | most: Int {
   lower                    | "Lower limit"              | :length            | least_diameter | greatest_diameter
@@ -82,6 +82,8 @@ pub data Refusal { reason: Text }
 
 // A typed number is taken exactly, or else refused.
 pub fn Entry.read(self, units: Units, typed: Str) -> Int fails Refusal {
+  claim never panics
+  claim terminates
   spec meant = @notation(units).meaning(typed.trim())
   claim if succeeds { meant == result }
   claim succeeds
@@ -101,6 +103,27 @@ pub fn Entry.read(self, units: Units, typed: Str) -> Int fails Refusal {
 
   if not @least <= value <= @most { fail @out_of_range(written) }
   value
+}
+
+// Any number in range that the page prints can be typed back, and is taken as it was printed.
+pub proof fn printed_number_reads_back(
+  entry: Entry,
+  units: Units,
+  grains: Int,
+  rounding: Rounding,
+) {
+  spec printed = entry.notation(units).rounded(grains, rounding)
+
+  require entry.least <= grains <= entry.most, entry.least <= printed <= entry.most
+
+  claim if entry.notation(units).short(grains, rounding: rounding) returns text {
+    entry.read(units, text) == printed
+  }
+
+  prove grains.abs() / entry.notation(units).digit + entry.notation(units).origin.abs()
+      < 999_999_999 by {
+    cases entry
+  }
 }
 
 fn Entry.out_of_range(self, written: Notation) -> Refusal {

@@ -81,3 +81,37 @@ fn digits_of(whole: [u8], fraction: [u8], places: Places) -> Int? {
   if kept.is_empty() { return 0 }
   (kept.parse_digits(10) else panic("they're all digits")) * 10.pow(places - end)
 }
+
+// Whether a numeral is read just as it stands, if she types it.
+pub spec fn can_be_typed(text: [u8]) -> Bool { text.trim() == text and not is_too_long(text) }
+
+pub fn write_numeral(digits: Int, places: Places) -> Text {
+  claim digits_meant(result, places) == digits
+  claim if digits.abs() < 1_000_000_000 { can_be_typed(result) }
+
+  sign = if digits < 0 { "−" } else { "" }
+  one = 10.pow(places)
+  whole = "{sign}{digits.abs() / one}"
+  text = if places == 0 { whole } else { "{whole}.{(digits.abs() % one).zero_pad(places)}" }
+  proof written_is_meant(text, digits, places)
+  text
+}
+
+// Leaves out any trailing zeros past `least_places`.
+pub fn write_short_numeral(digits: Int, places: Places, least_places: Int) -> Text {
+  claim digits_meant(result, places) == digits
+  claim if digits.abs() < 1_000_000_000 { can_be_typed(result) }
+
+  var kept = digits, kept_places = places
+  while kept_places > least_places and kept % 10 == 0 {
+    invariant kept_places <= places and kept * 10.power(places - kept_places) == digits
+    invariant kept.abs() <= digits.abs()
+
+    kept /= 10
+    kept_places -= 1
+  }
+
+  text = write_numeral(kept, kept_places)
+  proof more_places_add_zeros(text, kept_places, places)
+  text
+}

@@ -21,3 +21,15 @@ test "a digit past the last place is refused, however far past" {
 }
 
 expect read_numeral("1000000000", 0) fails :out_of_range
+
+test write_numeral {
+  400_120, 4 => "40.0120"
+  -5, 3      => "−0.005"
+  0, 0       => "0"
+}
+
+test write_short_numeral {
+  400_000, 4, 3 => "40.000"
+  400_125, 4, 3 => "40.0125"
+  -200, 1, 0    => "−20"
+}

@@ -19,17 +19,30 @@ pub fn Sheet.switch_to(edit self, units: Units) {
 
 // A number alone, as in "40.028".
 pub fn Sheet.number(self, quantity: Quantity, grains: Int, rounding: Rounding = :nearest) -> Text {
+  spec written = notation(quantity, @units)
+  claim written.meaning(result) == written.rounded(grains, rounding)
+
   notation(quantity, @units).short(grains, rounding: rounding)
 }
 
 pub fn Sheet.symbol(self, quantity: Quantity) -> Text { notation(quantity, @units).symbol }
 
+// The grains that a number and its unit stand for, exactly.
+pub spec fn Sheet.meaning(self, quantity: Quantity, text: [u8]) -> Int? {
+  written = notation(quantity, @units)
+  written.meaning(try text.strip_suffix("\u{a0}" + written.symbol))
+}
+
 // A number and its unit, as in "40.028 mm", with a space that a line won't break at.
 pub fn Sheet.amount(self, quantity: Quantity, grains: Int, rounding: Rounding = :nearest) -> Text {
+  claim @meaning(quantity, result) == notation(quantity, @units).rounded(grains, rounding)
+
   "{@number(quantity, grains, rounding: rounding)}\u{a0}{@symbol(quantity)}"
 }
 
 // A length that the page has worked out, which gets every decimal place, as in "0.0140 mm".
 pub fn Sheet.length(self, nanometers: Int, rounding: Rounding = :nearest) -> Text {
+  claim @meaning(:length, result) == notation(:length, @units).rounded(nanometers, rounding)
+
   "{notation(:length, @units).full(nanometers, rounding: rounding)}\u{a0}{@symbol(:length)}"
 }

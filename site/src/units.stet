@@ -6,7 +6,8 @@
 //   A temperature is in 1/90 °C:     0.1 °C is 9,          and 0.1 °F is 5.
 //   A rate is in 0.002 millionths:   0.01 per °C is 5,     and 0.01 per °F is 9.
 import ./numerals {
-  Misread, Places, digits_meant, is_too_long, more_places_add_zeros, read_numeral,
+  Misread, Places, digits_meant, is_too_long, more_places_add_zeros, read_numeral, write_numeral,
+  write_short_numeral, can_be_typed,
 }
 
 pub const micron = 1000
@@ -51,8 +52,30 @@ pub table notation(quantity: Quantity, units: Units) -> Notation {
 
 pub type Rounding = nearest | down | up
 
+// The grains that are printed in place of `grains`.
+pub spec fn Notation.rounded(self, grains: Int, rounding: Rounding) -> Int {
+  claim result % @digit == 0
+  claim if grains % @digit == 0 { result == grains }
+  claim match rounding {
+    :nearest => 2 * (result - grains).abs() <= @digit
+    :down => result <= grains < result + @digit
+    :up => result - @digit < grains <= result
+  }
+
+  below = grains.floor_div(@digit) * @digit
+  is_raised = match rounding {
+    :nearest => 2 * (grains - below) > @digit or (2 * (grains - below) == @digit and grains > 0)
+    :down => false
+    :up => below < grains
+  }
+
+  if is_raised { below + @digit } else { below }
+}
+
 // The number as it's printed, without its decimal point.
 fn Notation.digits(self, grains: Int, rounding: Rounding) -> Int {
+  claim (result - @origin) * @digit == @rounded(grains, rounding)
+
   count = match rounding {
     :nearest => grains.sign() * ((2 * grains.abs() + @digit) / (2 * @digit))
     :down => grains.floor_div(@digit)
@@ -66,25 +89,17 @@ fn Notation.grains(self, digits: Int) -> Int { (digits - @origin) * @digit }
 
 // Writes every decimal place, so that a column of figures lines up.
 pub fn Notation.full(self, grains: Int, rounding: Rounding = :nearest) -> Text {
-  decimal_text(@digits(grains, rounding), @places)
+  claim @meaning(result) == @rounded(grains, rounding)
+
+  write_numeral(@digits(grains, rounding), @places)
 }
 
 // Leaves out the trailing zeros that nobody would write.
 pub fn Notation.short(self, grains: Int, rounding: Rounding = :nearest) -> Text {
-  var digits = @digits(grains, rounding), places: Int = @places
-  while places > @least_places and digits % 10 == 0 {
-    digits /= 10
-    places -= 1
-  }
+  claim @meaning(result) == @rounded(grains, rounding)
+  claim if grains.abs() / @digit + @origin.abs() < 999_999_999 { can_be_typed(result) }
 
-  decimal_text(digits, places)
-}
-
-fn decimal_text(digits: Int, places: Int) -> Text {
-  sign = if digits < 0 { "−" } else { "" }
-  one = 10.pow(places)
-  whole = "{sign}{digits.abs() / one}"
-  if places == 0 { whole } else { "{whole}.{(digits.abs() % one).zero_pad(places)}" }
+  write_short_numeral(@digits(grains, rounding), @places, @least_places)
 }
 
 // The grains that a text stands for, exactly.

@@ -62,3 +62,54 @@ pub proof fn more_places_add_zeros(text: [u8], places: Int, more: Int) {
     quotient_is(value * 10.power(more), denominator, digits.abs() * 10.power(more - places), 0)
   }
 }
+
+spec fn Numeral.text(self) -> [u8] {
+  (if @is_negative { "−".bytes } else { [] })
+    + @whole
+    + if @fraction.size > 0 { ['.'] + @fraction } else { [] }
+}
+
+proof fn numeral_reads_back(numeral: Numeral) {
+  require numeral.whole.size > 0, are_digits(numeral.whole), are_digits(numeral.fraction)
+  claim numeral_in(numeral.text()) == numeral
+  claim numeral.text().trim() == numeral.text()
+
+  spec unsigned = Numeral { ..numeral, is_negative: false }.text()
+  prove not unsigned.has(',')
+  prove numeral.text().strip_prefix("-") is none
+  prove (numeral.text().strip_prefix("−") else numeral.text()) == unsigned
+  cut_join(numeral.whole, '.', numeral.fraction)
+}
+
+spec fn numeral_for(digits: Int, places: Int) -> Numeral {
+  Numeral {
+    is_negative: digits < 0,
+    whole: decimal(digits.abs() / 10.power(places)),
+    fraction: if places > 0 { zero_padded(digits.abs() % 10.power(places), places) } else { [] },
+  }
+}
+
+proof fn decimal_is_short(number: Int, size: Int) {
+  require 0 <= number < 10.power(size), size > 0
+  claim decimal(number).size <= size
+
+  if number >= 10 { decimal_is_short(number / 10, size - 1) }
+}
+
+proof fn written_is_meant(text: [u8], digits: Int, places: Places) {
+  require text == numeral_for(digits, places).text(), digits.abs() <= Int.max_value()
+  claim digits_meant(text, places) == digits
+  claim if digits.abs() < 1_000_000_000 { can_be_typed(text) }
+
+  spec numeral = numeral_for(digits, places)
+  spec one = 10.power(places)
+  number_reads_back(digits.abs() / one, 0)
+  number_reads_back(digits.abs() % one, places)
+  if places > 0 { decimal_is_short(digits.abs() % one, places) }
+  if digits.abs() < 1_000_000_000 { decimal_is_short(digits.abs() / one, 9) }
+  numeral_reads_back(numeral)
+  digits_join(numeral.whole, numeral.fraction)
+  prove numeral.fraction.size == places
+  prove value_of_digits(numeral.whole + numeral.fraction, 10) == digits.abs()
+  quotient_is(digits.abs() * one, one, digits.abs(), 0)
+}
