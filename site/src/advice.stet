@@ -16,8 +16,28 @@ pub table headline(verdict: Verdict, feature: Feature) -> Str {
   :no_tolerance | _      => "Check the limits."
 }
 
+pub proof fn headline_is_true(sheet: Sheet) {
+  spec job = sheet.job
+  spec words = headline(sheet.verdict(), job.feature)
+  claim (words == "Good as it is.")
+    == (job.lower < job.upper
+      and job.lower <= band_of(job).least
+      and band_of(job).most <= job.upper)
+  claim (words == "Cut now.") == (cut_for(job, sheet.units) is not none)
+}
+
 // What she should do next.
 pub fn instruction(sheet: Sheet) -> Text {
+  // The cut that she reads is exactly the one that's proved safe, and each figure has its name.
+  claim if cut_for(sheet.job, sheet.units) is some(cut) {
+    match sheet.job.feature {
+      :shaft => states_length(sheet, result, 2 * cut.radius, " off the diameter")
+        and states_length(sheet, result, cut.radius, " on the radius, toward the axis")
+      :bore => states_length(sheet, result, 2 * cut.radius, " on the diameter")
+        and states_length(sheet, result, cut.radius, " on the radius, away from the axis")
+    }
+  }
+
   match sheet.verdict() {
     :good => "Every size in the band is within the limits. Take no more off."
     :cut => how_to_cut(sheet, the_cut(sheet))
@@ -69,11 +89,16 @@ fn how_to_cut(sheet: Sheet, cut: Cut) -> Text {
   }
 }
 
+// Whether the words have a figure for exactly this length, followed by what it's the length of.
+spec fn states_length(sheet: Sheet, words: [u8], length: Int, of_what: [u8]) -> Bool {
+  any figure: Text {
+    sheet.meaning(:length, figure) == length and words.contains(" " + figure + of_what)
+  }
+}
+
 fn what_the_cut_does(sheet: Sheet, cut: Cut) -> Text {
-  after = band_after(sheet.job, cut)
-  (least, most) =
-    (sheet.length(after.least, rounding: :down), sheet.length(after.most, rounding: :up))
-  "A cut of {sheet.amount(:length, cut.diameter())} on the diameter brings all of it within the limits, to between {least} and {most}."
+  (least, most) = sheet.ends(band_after(sheet.job, cut))
+  "A cut of {sheet.amount(:length, cut.diameter())} on the diameter brings all of it within the limits, to between {sheet.with_unit(:length, least)} and {sheet.with_unit(:length, most)}."
 }
 
 // How far the band reaches past the limit that it passes most. It's negative if it's clear of both.

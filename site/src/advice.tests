@@ -48,6 +48,19 @@ test "she cuts a shaft as she's told, and it's then good" {
   expect line(tab, ".reason").contains("with 0.0005 mm to spare")
 }
 
+test "a cut that needs the last digit is printed with it" {
+  tab = open_tab("/")
+  enter(tab, "Reading (mm)", "40.0632")
+
+  // The band runs from 40.04376 to 40.05821 mm, so 0.040 mm is too little and 0.042 mm too much.
+  expect line(tab, ".instruction")
+    == "Turn 0.041 mm off the diameter. That is 0.0205 mm on the radius, toward the axis."
+  tab.click("Inches")
+  expect line(tab, ".reason").ends_with(
+    "A cut of 0.0016 in on the diameter brings all of it within the limits, to between 1.57492 in and 1.57550 in."
+  )
+}
+
 test "a bore is opened, by a round number in either unit" {
   tab = open_tab("/")
   tab.click("An aluminum housing")

@@ -117,8 +117,7 @@ view CoolBand(sheet: Sheet, shown: Band) {
   (job, band) = (sheet.job, band_of(sheet.job))
   (least, most) = (max(band.least, job.lower), min(band.most, job.upper))
   middle = x_of(shown, working_of(job).size)
-  lengths = notation(:length, sheet.units)
-  ends = "{lengths.full(band.least, rounding: :down)} to {lengths.full(band.most, rounding: :up)}"
+  (from, to) = sheet.ends(band)
 
   <Bar class="outside" band={band} shown={shown} y="92" height="26"/>
   if least <= most {
@@ -128,7 +127,7 @@ view CoolBand(sheet: Sheet, shown: Band) {
   <line class="thick likeliest" x1={middle} x2={middle} y1="88" y2="121"/>
   <Label
     class="ends"
-    words="{ends} at {sheet.amount(:temperature, 0)}"
+    words="{from} to {to} at {sheet.amount(:temperature, 0)}"
     x={middle}
     y={136.0}
     width={width}

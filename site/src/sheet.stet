@@ -3,6 +3,7 @@ import json { Json }
 import ./job { Job }
 import ./units { Quantity, Rounding, Units, notation }
 import ./verdict { Verdict, verdict_of }
+import ./working { Band }
 
 // A job, and the units that it's being read in.
 pub data Sheet { job: Job, units: Units }
@@ -33,16 +34,42 @@ pub spec fn Sheet.meaning(self, quantity: Quantity, text: [u8]) -> Int? {
   written.meaning(try text.strip_suffix("\u{a0}" + written.symbol))
 }
 
-// A number and its unit, as in "40.028 mm", with a space that a line won't break at.
+// Puts the unit after a number, with a space that a line won't break at.
+pub fn Sheet.with_unit(self, quantity: Quantity, number: Str) -> Text {
+  claim @meaning(quantity, result) == notation(quantity, @units).meaning(number)
+
+  "{number}\u{a0}{@symbol(quantity)}"
+}
+
+// A number and its unit, as in "40.028 mm".
 pub fn Sheet.amount(self, quantity: Quantity, grains: Int, rounding: Rounding = :nearest) -> Text {
   claim @meaning(quantity, result) == notation(quantity, @units).rounded(grains, rounding)
 
-  "{@number(quantity, grains, rounding: rounding)}\u{a0}{@symbol(quantity)}"
+  @with_unit(quantity, @number(quantity, grains, rounding: rounding))
 }
 
 // A length that the page has worked out, which gets every decimal place, as in "0.0140 mm".
 pub fn Sheet.length(self, nanometers: Int, rounding: Rounding = :nearest) -> Text {
   claim @meaning(:length, result) == notation(:length, @units).rounded(nanometers, rounding)
 
-  "{notation(:length, @units).full(nanometers, rounding: rounding)}\u{a0}{@symbol(:length)}"
+  @with_unit(:length, notation(:length, @units).full(nanometers, rounding: rounding))
+}
+
+// The numbers for the two ends of a band, rounded outward.
+pub fn Sheet.ends(self, band: Band) -> (Text, Text) {
+  spec written = notation(:length, @units)
+  claim written.meaning(result.0) is some(least) and least <= band.least < least + written.digit
+  claim written.meaning(result.1) is some(most) and most - written.digit < band.most <= most
+
+  // Held against a limit that was entered in these units, a printed end never misleads her.
+  claim if @job.lower % written.digit == 0 and written.meaning(result.0) is some(least) {
+    (least >= @job.lower) == (band.least >= @job.lower)
+  }
+
+  claim if @job.upper % written.digit == 0 and written.meaning(result.1) is some(most) {
+    (most <= @job.upper) == (band.most <= @job.upper)
+  }
+
+  lengths = notation(:length, @units)
+  (lengths.full(band.least, rounding: :down), lengths.full(band.most, rounding: :up))
 }

@@ -92,6 +92,7 @@ table describe(source: Source) -> Str {
 
 pub view Doubts(sheet: Sheet) {
   band = band_of(sheet.job)
+  (least, most) = sheet.ends(band)
 
   <section id="doubts">
     <aside class="note">
@@ -111,8 +112,8 @@ pub view Doubts(sheet: Sheet) {
     </dl>
     <p class="band">
       "Rounding outward, the {sheet.job.feature.name} will lie between "
-      <b>{sheet.length(band.least, rounding: :down)}</b> " and "
-      <b>{sheet.length(band.most, rounding: :up)}</b> "."
+      <b>{sheet.with_unit(:length, least)}</b> " and "
+      <b>{sheet.with_unit(:length, most)}</b> "."
     </p>
   </section>
 }
