@@ -2,7 +2,7 @@
 import ./cooling { minutes_to_settle, settled_job, settled_part }
 import ./job { Body, Feature, Job }
 import ./sheet { Sheet }
-import ./units { Rounding, celsius, millimeter }
+import ./units { Rounding, celsius, millimeter, notation }
 import ./verdict { Cut, Verdict, band_after, band_fits, cut_for, may_be_spoiled }
 import ./working { Source, band_of, doubt_from }
 
@@ -150,6 +150,16 @@ fn how_to_wait(sheet: Sheet) -> Text {
 
 // Completes "Let it …".
 pub fn the_wait(sheet: Sheet) -> Text {
+  claim if settled_part(sheet.job) is some(part)
+      and sheet.job.part.warmth - part.warmth >= celsius / 2 {
+    result.starts_with("cool to {settled_temperature(sheet, part)},")
+  }
+
+  claim if settled_part(sheet.job) is some(part)
+      and part.warmth - sheet.job.part.warmth >= celsius / 2 {
+    result.starts_with("warm to {settled_temperature(sheet, part)},")
+  }
+
   settled = the_settled_part(sheet)
   fall = sheet.job.part.warmth - settled.warmth
   time = duration_text(minutes_to_settle(sheet.job))
@@ -157,9 +167,21 @@ pub fn the_wait(sheet: Sheet) -> Text {
   "{if fall > 0 { "cool" } else { "warm" }} to {settled_temperature(sheet, settled)}, which takes roughly {time}"
 }
 
-// This is rounded toward the shop's temperature, so that she doesn't stop waiting too soon.
+// This is rounded toward the shop's temperature, so that she doesn't stop waiting too soon. But
+// the part will never pass the shop's, so if no figure lies between the two, it's the shop's own.
 pub fn settled_temperature(sheet: Sheet, settled: Body) -> Text {
-  rounding = if settled.warmth > sheet.job.shop { Rounding.down } else { :up }
+  spec written = notation(:temperature, sheet.units)
+  spec shop_shown = written.rounded(sheet.job.shop, :nearest)
+  claim sheet.meaning(:temperature, result) is some(shown)
+    and (shown - settled.warmth).abs() < written.digit
+    and min(shop_shown, settled.warmth) <= shown <= max(shop_shown, settled.warmth)
+
+  (shop, digit) = (sheet.job.shop, notation(:temperature, sheet.units).digit)
+  if min(shop, settled.warmth).ceil_div(digit) > max(shop, settled.warmth).floor_div(digit) {
+    return sheet.amount(:temperature, shop)
+  }
+
+  rounding = if settled.warmth > shop { Rounding.down } else { :up }
   sheet.amount(:temperature, settled.warmth, rounding: rounding)
 }
 

@@ -52,7 +52,7 @@ test "a cut that needs the last digit is printed with it" {
   tab = open_tab("/")
   enter(tab, "Reading (mm)", "40.0632")
 
-  // The band runs from 40.04376 to 40.05821 mm, so 0.040 mm is too little and 0.042 mm too much.
+  // The band runs from 40.0438 to 40.0582 mm, so 0.040 mm is too little and 0.042 mm too much.
   expect line(tab, ".instruction")
     == "Turn 0.041 mm off the diameter. That is 0.0205 mm on the radius, toward the axis."
   tab.click("Inches")
@@ -138,6 +138,20 @@ test "a chilled part is left to warm, and one at the shop's temperature to stand
     .starts_with("Let it warm to 20 °C, which takes roughly 34 minutes")
   enter(tab, "Part temperature (°C)", "22")
   expect line(tab, ".instruction").starts_with("Let it stand for roughly 34 minutes")
+}
+
+test "she isn't told to wait for a temperature that's past the shop's" {
+  (shop, part, advice) =
+    each(("71", "22.7", "Let it cool to 21.7 °C"), ("70", "20.1", "Let it warm to 21.1 °C"))
+  tab = open_tab("/")
+  tab.click("Inches")
+  enter(tab, "Shop temperature (°F)", shop)
+  tab.click("Millimeters")
+  tab.type("Part material", "acetal")
+  enter(tab, "Upper limit (mm)", each("40.018", "40.0025"))
+  enter(tab, "Part temperature (°C)", part)
+  expect advice.ends_with("{tab.value("Shop temperature (°C)")} °C")
+  expect line(tab, ".instruction").cut(',').0 == advice
 }
 
 test "limits may cross while a new pair is entered" {

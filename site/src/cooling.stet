@@ -34,6 +34,14 @@ pub fn settled_part(job: Job) -> Body? {
     }
   }
 
+  // Its difference from the shop has shrunk in the same ratio as the give or take, to a grain.
+  claim if result is some(part) {
+    (before, after) = ((job.part.warmth - job.shop).abs(), (part.warmth - job.shop).abs())
+    after * job.part.leeway <= before * part.leeway < (after + 1) * job.part.leeway
+  }
+
+  claim if result is some(part) { part.material == job.part.material }
+
   if job.tolerance() <= 0 or not guess_matters(job) { return none }
   leeway = allowance(job) / growth_per_grain(job)
   excess = (job.part.warmth - job.shop) * leeway / job.part.leeway

@@ -38,3 +38,13 @@ test "a guess at a part that doesn't expand never matters" {
 test "every wait ends" (job: Job) {
   expect 0.0 <= minutes_to_settle(job) <= 14.0 * F64(job.half_life)
 }
+
+test "after the minutes of a wait, the part is as it was said it would be" (job: Job) {
+  settled = settled_part(job) else return
+  share = share_left(job, minutes_to_settle(job))
+  expect (F64(job.part.leeway) * share - max(F64(settled.leeway), 0.5)).abs() < 1e-6
+  if settled.leeway > 0 {
+    warmth = F64(job.shop) + F64(job.part.warmth - job.shop) * share
+    expect (warmth - F64(settled.warmth)).abs() < 1.0
+  }
+}
