@@ -1,9 +1,10 @@
 // Puts a verdict into words.
-import ./cooling { minutes_to_settle, settled_job, settled_part }
+import ./cooling { is_measured_again, minutes_to_settle, next_leeway, settled_job, settled_part }
+import ./entries { Entry, printed_number_reads_back }
 import ./job { Body, Feature, Job }
 import ./sheet { Sheet }
 import ./units { Rounding, celsius, millimeter, notation }
-import ./verdict { Cut, Verdict, band_after, band_fits, cut_for, may_be_spoiled }
+import ./verdict { Cut, Verdict, band_after, band_fits, cut_for, may_be_spoiled, verdict_of }
 import ./working { Source, band_of, doubt_from }
 
 pub table headline(verdict: Verdict, feature: Feature) -> Str {
@@ -37,6 +38,8 @@ pub fn instruction(sheet: Sheet) -> Text {
         and states_length(sheet, result, cut.radius, " on the radius, away from the axis")
     }
   }
+
+  claim if sheet.verdict() == :wait { ends_the_wait(sheet, result) }
 
   match sheet.verdict() {
     :good => "Every size in the band is within the limits. Take no more off."
@@ -136,16 +139,45 @@ fn the_settled_part(sheet: Sheet) -> Body {
   settled_part(sheet.job) else panic("there's nothing to wait for")
 }
 
+// Whether she can type this figure as the part's give or take, and not be told to wait again.
+spec fn is_fine_enough(sheet: Sheet, figure: Str) -> Bool {
+  opaque
+  Entry.part_leeway.read(sheet.units, figure) returns leeway and every later: Job {
+    if is_measured_again(sheet.job, later) and later.part.leeway <= leeway {
+      verdict_of(later) != :wait
+    }
+  }
+}
+
+// Whether the words name such a figure, or else a thermometer if it would be under half a degree.
+spec fn ends_the_wait(sheet: Sheet, words: [u8]) -> Bool {
+  opaque
+  leeway = next_leeway(sheet.job) else return false
+  if leeway < celsius / 2 { return words.contains("a thermometer") }
+  any figure: Text {
+    is_fine_enough(sheet, figure)
+      and words.contains("a give or take of {figure}\u{a0}{sheet.symbol(:degrees)}")
+  }
+}
+
 // She needs the new give or take too, or the next reading would only tell her to wait again.
 fn how_to_wait(sheet: Sheet) -> Text {
-  leeway = the_settled_part(sheet).leeway
-  care = if leeway < finest_guess {
-    "a thermometer on the part, since no guess would be close enough"
-  } else {
-    "a give or take of {sheet.amount(:degrees, leeway, rounding: :down)}"
+  claim ends_the_wait(sheet, result)
+
+  leeway = next_leeway(sheet.job) else panic("there's nothing to wait for")
+  start = "Let it {the_wait(sheet)}. Then measure again, with"
+  if leeway < finest_guess {
+    return "{start} a thermometer on the part, since no guess would be close enough."
   }
 
-  "Let it {the_wait(sheet)}. Then measure again, with {care}."
+  figure = sheet.number(:degrees, leeway, rounding: :down)
+  proof printed_number_reads_back(:part_leeway, sheet.units, leeway, :down)
+  prove is_fine_enough(sheet, figure)
+  care = "a give or take of {sheet.with_unit(:degrees, figure)}"
+  words = "{start} {care}."
+  prove care == "a give or take of {figure}\u{a0}{sheet.symbol(:degrees)}"
+  prove words.contains(care)
+  words
 }
 
 // Completes "Let it …".

@@ -1,4 +1,4 @@
-import test_tabs { open_tab }
+import test_tabs { BrowserTab, open_tab }
 
 import ./reading_back { enter, line }
 
@@ -24,6 +24,41 @@ test "she waits as she's told, and isn't told to wait again" {
   enter(tab, "Reading (mm)", "40.015")
   expect line(tab, ".headline") == "Good as it is."
   enter(tab, "Reading (mm)", "40.020")
+  expect line(tab, ".headline") == "Cut now."
+}
+
+// The number that the instruction has after some words.
+fn number_after(tab: BrowserTab, words: Str) -> Text {
+  rest = line(tab, ".instruction").cut_text("{words} ").1 else panic("the instruction doesn't say")
+  rest.cut(' ').0
+}
+
+test "the give or take that she's told ends the wait in either unit, and a rougher one doesn't" {
+  (units, symbol, told, rougher) =
+    each(("Millimeters", "°C", "1.7", "1.8"), ("Inches", "°F", "3", "3.1"))
+  tab = open_tab("/")
+  tab.click(units)
+  expect number_after(tab, "give or take of") == told
+  enter(tab, "Part, give or take ({symbol})", told)
+  expect line(tab, ".headline") == "Cut now."
+  enter(tab, "Part, give or take ({symbol})", rougher)
+  expect line(tab, ".headline") == "Wait."
+}
+
+test "a chilled part reads larger after its wait, and she still isn't told to wait again" {
+  tab = open_tab("/")
+  tab.type("Part material", "bronze")
+  enter(tab, "Lower limit (mm)", "100")
+  enter(tab, "Upper limit (mm)", "100.036")
+  enter(tab, "Reading (mm)", "100")
+  enter(tab, "Part temperature (°C)", "4")
+  enter(tab, "Part, give or take (°C)", "12")
+  expect number_after(tab, "warm to") == "20.5"
+
+  // A tenth of the tolerance is worth just ±1 °C at 100 mm, and so a little less once it has grown.
+  enter(tab, "Part, give or take (°C)", number_after(tab, "give or take of"))
+  enter(tab, "Part temperature (°C)", "20.5")
+  enter(tab, "Reading (mm)", "100.03")
   expect line(tab, ".headline") == "Cut now."
 }
 

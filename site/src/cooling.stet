@@ -50,6 +50,56 @@ pub fn settled_part(job: Job) -> Body? {
 
 pub fn settled_job(job: Job) -> Job? { Job { ..job, part: try settled_part(job) } }
 
+// In a wait, a part can grow by warming from the coldest that it may be to the shop's temperature.
+spec fn largest_next_reading(job: Job) -> Int {
+  rise = max(job.shop - (job.part.warmth - job.part.leeway), 0)
+  job.reading + job.reading * job.rate(job.part.material) * rise / specks_per_nanometer
+}
+
+// Whether `later` could be the same part, measured again after a wait.
+pub spec fn is_measured_again(job: Job, later: Job) -> Bool {
+  (later.lower, later.upper) == (job.lower, job.upper)
+    and later.rate(later.part.material) == job.rate(job.part.material)
+    and later.reading <= largest_next_reading(job)
+}
+
+// The give or take to enter after the wait. A part that warms will read larger, and the same guess
+// is then worth more, so this can be a little less than the settled part's.
+pub fn next_leeway(job: Job) -> Leeway? {
+  claim never panics
+  claim (result is none) == (settled_part(job) is none)
+  claim if result is some(leeway) {
+    every later: Job {
+      if is_measured_again(job, later) and later.part.leeway <= leeway { not guess_matters(later) }
+    }
+  }
+
+  // It's no finer than it has to be.
+  claim if result is some(leeway) {
+    span = 2 * (leeway + 1) * largest_next_reading(job) * job.rate(job.part.material)
+    10 * span > job.tolerance() * specks_per_nanometer
+  }
+
+  if settled_part(job) is none { return none }
+  rise = max(job.shop - job.part.warmth + job.part.leeway, 0)
+  next_reading = job.reading + growth_per_grain(job) * rise / specks_per_nanometer
+  rate = job.rate(job.part.material)
+  roughest = allowance(job) / (next_reading * rate)
+  prove every later: Job {
+    if is_measured_again(job, later) and later.part.leeway <= roughest { not guess_matters(later) }
+  } by {
+    less_is_worth_less(later, next_reading, rate, roughest)
+  }
+
+  roughest
+}
+
+proof fn less_is_worth_less(job: Job, reading: Int, rate: Int, leeway: Int) {
+  require job.reading <= reading, job.rate(job.part.material) == rate, job.part.leeway <= leeway
+  require reading * rate * leeway <= allowance(job)
+  claim not guess_matters(job)
+}
+
 // The share of the part's difference from the shop that's left after some minutes.
 pub fn share_left(job: Job, minutes: F64) -> F64 { (0.5).pow(minutes / F64(job.half_life)) }
 
