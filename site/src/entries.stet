@@ -55,7 +55,10 @@ pub fn Entry.put(self, edit job: Job, value: Int) {
   claim job.feature == old job.feature
   claim job.part.material == old job.part.material
   claim job.micrometer.material == old job.micrometer.material
+  claim if value == @value_in(old job) { identical(job, old job) }
 
+  // Otherwise a book's rate would become her own, which would be a change with nothing to see.
+  if value == @value_in(job) { return }
   match self {
     :lower => job.lower = value
     :upper => job.upper = value
@@ -74,6 +77,8 @@ pub fn Entry.put(self, edit job: Job, value: Int) {
 
 // A drag stops at the end of the entry's range.
 pub fn Entry.nudge(self, edit job: Job, units: Units, notches: Int) {
+  claim if notches == 0 { identical(job, old job) }
+
   value = @notation(units).nudged(@value_in(job), notches)
   @put(edit job, value.clamp(@least, @most))
 }

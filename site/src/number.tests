@@ -131,3 +131,12 @@ test "the arrow keys step from what's typed" {
   for key in ["up", "up", "up", "down"] { tab.press(key) }
   expect tab.value("Reading (mm)") == "40.012"
 }
+
+test "a click on a rate changes nothing, so a switch that was undone can still be redone" {
+  tab = open_tab("/")
+  tab.click("Inches")
+  tab.click("Undo")
+  pull(tab, "Approximate rate of the part (millionths per °C)", 0.0)
+  tab.pointer_up()
+  expect tab.is_disabled("Undo") and not tab.is_disabled("Redo")
+}
