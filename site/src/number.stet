@@ -1,15 +1,16 @@
 import browser
 
 import ./desk
+import ./editor { Draft }
 import ./entries { Entry }
 
 // One of her numbers, set in the prose. She can drag it sideways, step it with the arrow keys, or
 // type over it. What she types counts once she presses Enter or leaves the field. `stop` is the
 // comma or period that follows it, which could otherwise wrap to the next line by itself.
 pub view Number(entry: Entry, label: Str? = none, stop: Str = "") {
-  var draft: Text? = none
+  var draft: Draft? = none
   var was_dragged = false
-  live text = @draft else desk.sheet.number(entry.quantity, entry.value_in(desk.sheet.job))
+  live text = @draft?.text else desk.sheet.number(entry.quantity, entry.value_in(desk.sheet.job))
 
   // Another tab may switch the units or the material, and what she has typed was meant for the old.
   task drop_stale_draft {
@@ -20,7 +21,7 @@ pub view Number(entry: Entry, label: Str? = none, stop: Str = "") {
 
   // A field that wasn't typed in is never read back, since it may be showing a rounded conversion.
   fn finish_typing() {
-    if @draft.take() is some(typed) { desk.set_typed(entry, typed) }
+    if @draft.take() is some(typed) { desk.set_typed(typed) }
   }
 
   fn step(notches: Int) {
@@ -59,7 +60,7 @@ pub view Number(entry: Entry, label: Str? = none, stop: Str = "") {
       autocomplete="off"
       style.--figures={@text.char_count()}
       value={@text}
-      on.input={@draft = value}
+      on.input={@draft = Draft { entry, units: desk.sheet.units, text: value }}
       on.mount={select_on_focus(element)}
       on.blur={finish_typing()}
       on.keydown.enter={finish_typing()}

@@ -140,3 +140,35 @@ test "a click on a rate changes nothing, so a switch that was undone can still b
   tab.pointer_up()
   expect tab.is_disabled("Undo") and not tab.is_disabled("Redo")
 }
+
+test "a switch in the middle of a drag keeps what she sees, and is undone by itself" {
+  tab = open_tab("/")
+  pull(tab, "Reading (mm)", -50.0)
+  tab.press_in("Inches", "enter")
+  tab.point_at(entry("Reading (in)"), 90.0, 12.0)
+  tab.pointer_up()
+  expect tab.value("Reading (in)") == "1.57567" and line(tab, ".headline") == "Good as it is."
+  tab.click("Undo")
+  expect tab.value("Reading (mm)") == "40.022" and line(tab, ".headline") == "Good as it is."
+  tab.click("Undo")
+  expect tab.value("Reading (mm)") == "40.028" and tab.is_disabled("Undo")
+}
+
+test "a drag isn't carried into the other units by Undo, or by another tab" {
+  (tab, other) = (open_tab("/"), open_tab("/"))
+  tab.click("Inches")
+  pull(tab, "Reading (in)", 42.0)
+  expect tab.value("Reading (in)") == "1.5764"
+  if each(true, false) { tab.press_in("Undo", "enter") } else { other.click("Millimeters") }
+  tab.point_at(entry("Reading (mm)"), 90.0, 12.0)
+  tab.pointer_up()
+  expect tab.value("Reading (mm)") == "40.028"
+}
+
+test "a reload in the middle of a drag leaves no trace of it" {
+  tab = open_tab("/")
+  tab.click("Inches")
+  pull(tab, "Reading (in)", 42.0)
+  tab.reload()
+  expect tab.value("Reading (in)") == "1.57591"
+}

@@ -18,6 +18,10 @@ pub fn Sheet.switch_to(edit self, units: Units) {
   @units = units
 }
 
+pub proof fn saved_sheet_reads_back(sheet: Sheet) {
+  claim json.try_decode<Sheet>(json.encode(sheet)) == sheet
+}
+
 // A number alone, as in "40.028".
 pub fn Sheet.number(self, quantity: Quantity, grains: Int, rounding: Rounding = :nearest) -> Text {
   spec written = notation(quantity, @units)
