@@ -41,6 +41,42 @@ test "a number begun in Celsius isn't read in Fahrenheit when another tab switch
   expect first.value("Part temperature (°F)") == "122"
 }
 
+test "nor when a button changes the units and leaves the focus in the field, as on some phones" {
+  tab = open_tab("/")
+  tab.click("Inches")
+  tab.click("Millimeters")
+  tab.type("Micrometer temperature (°C)", "35")
+  (button, shown) = each(("Inches", "75.2"), ("Undo", "75.2"), ("A bronze bushing", "72"))
+  tab.fire_event(button, "click")
+  expect tab.is_focused("Micrometer temperature (°F)")
+  expect tab.value("Micrometer temperature (°F)") == shown
+  tab.press("enter")
+  expect tab.value("Micrometer temperature (°F)") == shown
+}
+
+test "a number that a switch finishes is kept when the switch is undone" {
+  tab = open_tab("/")
+  tab.type("Reading (mm)", "40.022")
+  tab.click("Inches")
+  expect line(tab, ".headline") == "Good as it is."
+  tab.click("Undo")
+  expect tab.value("Reading (mm)") == "40.022" and line(tab, ".headline") == "Good as it is."
+}
+
+test "a verdict that the last digit decides outlasts a switch, a reload and a half-typed number" {
+  // The band starts at 40.00259 mm.
+  (lower, verdict) = each(("40.0025", "Good as it is."), ("40.0026", "Wait."))
+  tab = open_tab("/")
+  enter(tab, "Reading (mm)", "40.022")
+  enter(tab, "Lower limit (mm)", lower)
+  tab.click("Inches")
+  tab.type("Lower limit (in)", "1.5")
+  tab.reload()
+  expect line(tab, ".headline") == verdict
+  tab.click("Millimeters")
+  expect tab.value("Lower limit (mm)") == lower and line(tab, ".headline") == verdict
+}
+
 test "a saved sheet that's damaged or out of range gives way to the first example" {
   tab = open_tab("/")
   enter(tab, "Reading (mm)", "40.031")
