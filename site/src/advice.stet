@@ -171,6 +171,8 @@ fn how_to_wait(sheet: Sheet) -> Text {
   }
 
   figure = sheet.number(:degrees, leeway, rounding: :down)
+
+  // Typed back, the figure is at most `leeway`, since it was rounded down.
   proof printed_number_reads_back(:part_leeway, sheet.units, leeway, :down)
   prove is_fine_enough(sheet, figure)
   care = "a give or take of {sheet.with_unit(:degrees, figure)}"

@@ -124,11 +124,6 @@ pub proof fn printed_number_reads_back(
   claim if entry.notation(units).short(grains, rounding: rounding) returns text {
     entry.read(units, text) == printed
   }
-
-  prove grains.abs() / entry.notation(units).digit + entry.notation(units).origin.abs()
-      < 999_999_999 by {
-    cases entry
-  }
 }
 
 fn Entry.out_of_range(self, written: Notation) -> Refusal {

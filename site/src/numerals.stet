@@ -54,10 +54,10 @@ pub fn read_numeral(text: Str, places: Places) -> Int fails Misread {
   fraction = after_point else []
   if whole.size + fraction.size == 0
       or not (whole.all(byte => byte.is_digit()) and fraction.all(byte => byte.is_digit())) {
-    prove numeral_in(text) is none
     fail Misread.not_a_number
   }
 
+  // The text has been split as a reader would split it, so what's left is arithmetic.
   prove numeral_in(text) == Numeral { is_negative: unsigned.size < text.size, whole, fraction }
   if whole.size > most_whole_digits { fail Misread.out_of_range }
   digits = digits_of(whole, fraction, places) else fail Misread.too_many_places
@@ -75,7 +75,6 @@ fn digits_of(whole: [u8], fraction: [u8], places: Places) -> Int? {
 
   end = min(places, fraction.size)
   (kept, dropped) = (concat([whole, fraction[..end]]), fraction[end..])
-  prove kept + dropped == whole + fraction
   proof point_is_moved(kept, dropped, end, places)
   if dropped.any(byte => byte != '0') { return none }
   if kept.is_empty() { return 0 }

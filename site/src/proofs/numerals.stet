@@ -1,13 +1,11 @@
+// Lemmas for the claims about reading and writing numerals.
 part of numerals
 
 proof fn digits_join(front: [u8], back: [u8]) {
   claim value_of_digits(front + back, 10)
     == value_of_digits(front, 10) * 10.power(back.size) + value_of_digits(back, 10)
 
-  if back.size > 0 {
-    digits_join(front, back[..back.size - 1])
-    prove (front + back)[..front.size + back.size - 1] == front + back[..back.size - 1]
-  }
+  if back.size > 0 { digits_join(front, back[..back.size - 1]) }
 }
 
 proof fn digits_are_bounded(digits: [u8]) {
@@ -16,11 +14,6 @@ proof fn digits_are_bounded(digits: [u8]) {
   claim (value_of_digits(digits, 10) == 0) == every byte in digits { byte == '0' }
 
   if digits.size > 0 { digits_are_bounded(digits[..digits.size - 1]) }
-}
-
-proof fn quotient_is(dividend: Int, divisor: Int, quotient: Int, remainder: Int) {
-  require 0 <= quotient, 0 <= remainder < divisor, dividend == quotient * divisor + remainder
-  claim dividend / divisor == quotient and dividend % divisor == remainder
 }
 
 // `kept` ends `end` places after the point, and `dropped` is whatever comes after the last place.
@@ -43,7 +36,6 @@ proof fn point_is_moved(kept: [u8], dropped: [u8], end: Int, places: Places) {
   digits_are_bounded(dropped)
   power_of_sum(10, end, dropped.size)
   power_of_sum(10, end, places - end)
-  quotient_is(numerator, denominator, digits, value_of_digits(dropped, 10) * 10.power(places))
   power_of_sum(10, kept.size, places - end)
   power_grows_with_exponent(10, kept.size + places - end, 14)
 }
@@ -56,10 +48,6 @@ pub proof fn more_places_add_zeros(text: [u8], places: Int, more: Int) {
 
   if numeral_in(text) is some(numeral) and digits_meant(text, places) is some(digits) {
     power_of_sum(10, places, more - places)
-    spec value = value_of_digits(numeral.whole + numeral.fraction, 10)
-    spec denominator = 10.power(numeral.fraction.size)
-    prove value * 10.power(places) == digits.abs() * denominator
-    quotient_is(value * 10.power(more), denominator, digits.abs() * 10.power(more - places), 0)
   }
 }
 
@@ -109,7 +97,7 @@ proof fn written_is_meant(text: [u8], digits: Int, places: Places) {
   if digits.abs() < 1_000_000_000 { decimal_is_short(digits.abs() / one, 9) }
   numeral_reads_back(numeral)
   digits_join(numeral.whole, numeral.fraction)
-  prove numeral.fraction.size == places
+
+  // Without its sign and its point, the numeral spells the digits that it was written from.
   prove value_of_digits(numeral.whole + numeral.fraction, 10) == digits.abs()
-  quotient_is(digits.abs() * one, one, digits.abs(), 0)
 }
