@@ -155,6 +155,13 @@ test "a shaft that may be too small isn't cut" {
     == "The band runs 0.0054 mm past the lower limit. Too much metal may be gone already, and a cut would only take more."
 }
 
+test "a band that's barely past a limit isn't said to be 0.0000 mm past it" {
+  tab = open_tab("/")
+  enter(tab, "Reading (mm)", "40.022")
+  enter(tab, "Lower limit (mm)", "40.0026")
+  expect line(tab, ".reason").starts_with("The band runs 0.0001 mm past the lower limit.")
+}
+
 test "she's cautioned about a huge cut, and about a wait that won't be enough" {
   tab = open_tab("/")
   enter(tab, "Reading (mm)", "42.028")

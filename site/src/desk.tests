@@ -54,6 +54,15 @@ test "nor when a button changes the units and leaves the focus in the field, as 
   expect tab.value("Micrometer temperature (°F)") == shown
 }
 
+test "a rate begun for steel is dropped when another tab changes the material" {
+  (first, second) = (open_tab("/"), open_tab("/"))
+  first.type("Approximate rate of the part (millionths per °C)", "12")
+  second.type("Part material", "bronze")
+  expect first.value("Approximate rate of the part (millionths per °C)") == "18.0"
+  first.press("enter")
+  expect first.is_disabled("Restore the book’s rates")
+}
+
 test "a number that a switch finishes is kept when the switch is undone" {
   tab = open_tab("/")
   tab.type("Reading (mm)", "40.022")
