@@ -60,6 +60,7 @@ pub data Draft { entry: Entry, units: Units, text: Text }
 
 pub fn Editor.enter(edit self, edit kept: Sheet, draft: Draft) fails Refusal {
   claim kept.units == old kept.units
+  claim if draft.entry.read(draft.units, draft.text) succeeds { never fails }
   claim if fails or draft.units != kept.units {
     identical(kept, old kept)
   } else {

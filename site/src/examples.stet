@@ -23,6 +23,8 @@ pub fn Example.sheet(self) -> Sheet {
 
 // Her own rates belong to her shop and not to one job, so they carry over.
 pub fn Example.in_place_of(self, current: Sheet) -> Sheet {
+  claim every material: Material { result.job.rate(material) == current.job.rate(material) }
+
   var next = @sheet()
   next.job.own_rates = copy current.job.own_rates
   next
