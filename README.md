@@ -15,23 +15,31 @@ It's written in Stet, whose pages are experimental, and has been tried only in C
 
 - **The band** adds four doubts at their worst: the two temperatures, the rates and the reading. A size exactly on a limit is within it.
 - **A guess stops mattering** when the sizes that it allows span at most a tenth of the tolerance. The part is taken to cool by Newton's law, to a shop temperature that's known.
+- **A wait** names a temperature, rounded toward the shop's but never past the shop's own figure, and a give or take for the next reading. That allows for a part that warms and so reads larger. If it's under 0.5 °C, the page asks for a thermometer instead.
 - **A cut** is suggested only if it brings the whole band within the limits. The band has to be 0.00002 in (0.0005 mm) narrower than the tolerance, so that a safe cut can be printed in either unit. If the part may need no cut and the guess still matters, the page says to wait.
 - **"Too close to call"** is for a band that can't be passed, cut or given up, though the guess has stopped mattering. The page names the largest doubt that's left.
 - **Inches come with Fahrenheit.** A converted number is shown rounded and kept exactly, so a converted limit may seem to disagree with the verdict by its last digit.
-- **Diameters** run from 0.1 to 1000 mm, and temperatures from −20 to 200 °C. A typed number that's out of range, or has too many places, is refused. Limits that are equal or crossed get no verdict.
+- **Diameters** run from 0.1 to 1000 mm, and temperatures from −20 to 200 °C. A typed number that's out of range, or has too many places, is refused. A comma is a decimal point, so "1,000" is one. Limits that are equal or crossed get no verdict.
+- **A change in the middle of a drag** keeps the drag, as its own step to undo. Undo, a reload or another tab's change calls the drag off. A half-typed number counts when you leave its field, and is dropped if the units change first.
 - **An example** replaces the job, but not your rates. Undo brings the job back, until the page is reloaded or another tab changes the sheet.
 
 ## The rules that it keeps
 
 | Rule | Proved, for any numbers that can be entered | Only tested |
 |-|-|-|
-| A part is good only when its whole band is within tolerance. | The verdict is "good" exactly then, given limits that leave a tolerance. If each guess is within its give or take, the size by the formula below is in the band. | That the band is no wider than its doubts, and that the page prints and draws this band and this verdict. |
-| A cut always removes metal, and says whether it's radius or diameter. | A suggested cut makes a shaft smaller or a bore larger, and leaves every size in the band within the limits. It's a whole number of the last printed digit. | The sentence, which always gives both figures. |
-| Switching units never changes the verdict. | A switch leaves every number of the job, and its verdict, as they were. There's a cut in both units or in neither, though its rounding differs. | Reading and printing numbers, and the buttons. |
-| No part is given up too soon. | It's called too small or too large only when the whole band is past the limit that no cut can mend. | |
-| Nobody waits for nothing. | The verdict is never "wait" when the guess doesn't matter, or when a cut is surely needed and has room. The give or take after the wait is the largest that doesn't matter. | The temperature to cool to, and the minutes. |
+| A part is good only when its whole band is within tolerance. | The headline is "Good as it is." exactly then, given limits that leave a tolerance. | The other sentences about where the band lies. |
+| The band is the textbook's. | If each guess is within its give or take, the size by the formula below is in the band. Its ends are within 2 nm of that formula's size, less and plus the four doubts. Each step of the working is within 1 nm of the formula, and the steps add up to the band within 4 nm. | The book's rates, and looking one up. |
+| A cut always removes metal, and says whether it's radius or diameter. | A suggested cut makes a shaft smaller or a bore larger, leaves every size in the band within the limits, and aims within 0.001 mm or 0.0001 in of their middle. The instruction gives exactly that cut, on the diameter and on the radius, each by its name. The band after it is the same band, moved by the cut. | The second sentence, which repeats the cut and gives the band after it. |
+| There's one right verdict for each job. | A part is too small or too large just when its whole band is past the limit that no cut can mend. It's cut just when there's room, and either it surely needs a cut, or it may and the guess doesn't matter. Any other that isn't good gets "wait" if the guess matters, and "too close" if it doesn't. | The cautions, and which doubt is called the largest. |
+| A wait is long enough, and no longer. | The give or take after it is the largest that won't matter. Where the instruction prints one, in either unit, it can be typed back, and the verdict is then not "wait". That holds for any temperatures, with the same limits and rate, and a reading that has grown by no more than warming to the shop's temperature explains. The temperature to cool to closes on the shop's in the ratio that the guess must shrink by, and is printed to within its last digit. | The minutes, and putting the temperature's phrase in its sentences. |
+| A typed number is taken exactly, or refused. | It's accepted just when it's a decimal number in range, with at most nine digits before its point and only zeros past the last place. Its value is then what the digits say. A refused one changes nothing. | The words of a refusal, and the keys that finish an entry. |
+| A printed number means what's kept. | It's off by at most half of its last digit, or by less than one in the direction that's asked for. A band's ends are rounded outward, and are within a limit that was entered in those units just when the band's are. A metric figure and an imperial one stand for the same value just when they agree by 25.4 mm to the inch, or 9 °F to 5 °C. | The units' names, and which way the other figures are rounded. |
+| Switching units never changes the verdict. | A switch leaves the job that's on the screen, and its verdict, as they were, even in the middle of a drag. Undo and Redo of a switch change only the units. A number that was typed in one unit is never read in the other. A saved sheet reads back the same. There's a cut in both units or in neither, though its rounding differs. | That the buttons and fields call those rules, the browser's storage, and other tabs. |
+| An example keeps your rates. | Every material has the rate that it had. | |
 
-Dragging, typing, saving, Undo and the layout are only tested. The page tests read back the working and both figures, and compare them with answers worked by hand.
+**The proofs stop at the views, and at `desk`.** That each text is put in its place on the page is only tested, and so are both figures, how far a drag moves a number, Undo of anything but a switch, and the layout. The page tests read back the working and the figures, and compare them with answers worked by hand, and with a plain calculation from the page's own numbers. Generated sessions of drags, typing, switches and Undo are compared with a plain list of versions.
+
+**Checked at run time:** a saved sheet's ranges, as it's read, and the arithmetic in printing, wording, dragging and drawing. Reading a typed number, the band, the verdict, the cut and the give or take are proved never to panic. The other proofs are about calls that return.
 
 The proofs are about the arithmetic, and not about metal. A growth is taken to be the reading × the rate × the rise above 20 °C. That leaves out terms of the second order, which are under a quarter of a percent of the growth for aluminum at 100 °C. The rates are approximate. The part is supposed to be evenly warm, the micrometer true at 20 °C, and the cut just what's dialed.
 
@@ -39,8 +47,8 @@ The proofs are about the arithmetic, and not about metal. A growth is taken to b
 
 It's all in site/src, with each file's tests beside it.
 
-- **The rules** have no vars or views: `units`, `materials`, `job`, `working` (the band), `cooling`, `verdict` (and the cut), `entries`, `sheet`, `examples`, and `advice`, which has the words.
-- **The state** is in `desk`.
+- **The rules** have no vars or views: `numerals` (reading and writing numbers), `units`, `materials`, `job`, `working` (the band), `cooling`, `verdict` (and the cut), `entries`, `sheet`, `examples`, `editor` (drags, entries and Undo), and `advice`, which has the words. The lemmas about numerals are in `proofs/numerals`.
+- **The state** is in `desk`, which joins the editor to the browser's storage.
 - **The views** are the rest, starting from `app`. `number` is the number that can be dragged.
 
 Of Stet's own parts it uses the look, extra/data_table, extra/undo and toasts. It leaves these:
