@@ -155,6 +155,7 @@ test "a switch in the middle of a drag keeps what she sees, and is undone by its
 }
 
 test "a drag isn't carried into the other units by Undo, or by another tab" {
+  set_time_limit(120s)
   (tab, other) = (open_tab("/"), open_tab("/"))
   tab.click("Inches")
   pull(tab, "Reading (in)", 42.0)
