@@ -102,3 +102,12 @@ test "the page still works when nothing can be saved" {
   enter(tab, "Reading (mm)", "40.022")
   expect line(tab, ".headline") == "Good as it is."
 }
+
+test "a tab that was frozen doesn't erase the rate that she has since entered in another" {
+  (frozen, other) = (open_tab("/"), open_tab("/", browser: "other"))
+  enter(other, "Approximate rate of bronze (millionths per °C)", "17")
+  frozen.store(:local, "sheet", other.stored(:local, "sheet"), is_heard: false)
+  frozen.click("A plug gauge")
+  frozen.reload()
+  expect frozen.value("Approximate rate of bronze (millionths per °C)") == "17.0"
+}
