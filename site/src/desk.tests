@@ -1,5 +1,6 @@
-import test_tabs { open_blank_tab, open_tab }
+import test_tabs { BrowserTab, open_blank_tab, open_tab }
 
+import ./gestures { Gesture, perform }
 import ./reading_back { enter, line }
 
 with test_tabs
@@ -101,6 +102,10 @@ test "the page still works when nothing can be saved" {
   tab.visit("/")
   enter(tab, "Reading (mm)", "40.022")
   expect line(tab, ".headline") == "Good as it is."
+  tab.hide()
+  tab.show()
+  enter(tab, "Part temperature (°C)", "49")
+  expect tab.value("Reading (mm)") == "40.022"
 }
 
 test "a tab that was frozen doesn't erase the rate that she has since entered in another" {
@@ -110,4 +115,39 @@ test "a tab that was frozen doesn't erase the rate that she has since entered in
   frozen.click("A plug gauge")
   frozen.reload()
   expect frozen.value("Approximate rate of bronze (millionths per °C)") == "17.0"
+}
+
+// A tab with a rate to restore and a step to undo, whose sheet another tab has since changed.
+fn overtaken_tab(is_heard: Bool) -> BrowserTab {
+  tab = open_tab("/", browser: "heard {is_heard}")
+  enter(tab, "Approximate rate of bronze (millionths per °C)", "17")
+  saved = tab.stored(:local, "sheet") else panic("nothing was saved")
+  tab.store(:local, "sheet", saved.replace("40028000", "40022000"), is_heard: is_heard)
+  tab
+}
+
+test "any gesture saves the same sheet, whether or not the tab has heard of another's change" {
+  set_time_limit(120s)
+  gesture = each(Gesture.all)
+  (frozen, awake) = (overtaken_tab(false), overtaken_tab(true))
+  for tab in [frozen, awake] { perform(tab, gesture) }
+  expect frozen.stored(:local, "sheet") == awake.stored(:local, "sheet")
+}
+
+test "so does any key" {
+  key = each("enter", "tab", "up", "down")
+  (frozen, awake) = (overtaken_tab(false), overtaken_tab(true))
+  for tab in [frozen, awake] {
+    tab.type("Part temperature (°C)", "35")
+    tab.press(key)
+  }
+
+  expect frozen.stored(:local, "sheet") == awake.stored(:local, "sheet")
+}
+
+test "a frozen tab catches up when she comes back to it" {
+  tab = overtaken_tab(false)
+  tab.hide()
+  tab.show()
+  expect tab.value("Reading (mm)") == "40.022" and tab.is_disabled("Undo")
 }

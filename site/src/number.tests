@@ -1,21 +1,15 @@
-import test_tabs { BrowserTab, css, open_tab }
+import test_tabs { BrowserTab, open_tab }
 
+import ./gestures { entry, slide_finger }
 import ./reading_back { coordinate, line }
 
 with test_tabs
-
-fn entry(field: Str) -> Text { css(".entry:has([aria-label=\"{field}\"])") }
 
 // Presses a number and pulls it sideways, without letting go. A notch is 8 pixels.
 fn pull(tab: BrowserTab, field: Str, pixels: F64) {
   tab.point_at(entry(field), 5.0, 12.0)
   tab.pointer_down()
   tab.point_at(entry(field), 5.0 + pixels, 12.0)
-}
-
-fn slide_finger(tab: BrowserTab, field: Str, pixels: F64) {
-  tab.finger_down(entry(field), 5.0, 12.0)
-  tab.finger_move(entry(field), 5.0 + pixels, 12.0)
 }
 
 test "the band and the verdict follow a drag as it goes" {
