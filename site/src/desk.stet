@@ -18,7 +18,17 @@ pub live dragged = @editing.dragged()
 pub live can_undo = @editing.can_undo()
 pub live can_redo = @editing.can_redo()
 
+// A tab that's frozen or in the back/forward cache doesn't hear what other tabs save.
+task catch_up {
+  loop {
+    await Window.wait_for(["visibilitychange", "pageshow"])
+    @kept.read_again()
+  }
+}
+
 fn apply<E>(step: pure fn(edit Editor, edit Sheet) fails E) fails E {
+  // The whole sheet is saved, so the step has to start from the newest.
+  @kept.read_again()
   var next = copy @kept.value
   step(edit @editing, edit next)
   if next != @kept.value { @kept.set(next) }
@@ -61,7 +71,7 @@ pub fn nudge(entry: Entry, notches: Int) {
   change(it => entry.nudge(edit it.job, it.units, notches))
 }
 
-pub fn grab(entry: Entry, pointer: Int, x: F64) { @editing.grab(entry, pointer, x) }
+pub fn grab(entry: Entry, pointer: Int, x: F64) { apply((it, _) => it.grab(entry, pointer, x)) }
 
 pub fn drag_to(pointer: Int, x: F64) { @editing.drag_to(pointer, x) }
 

@@ -11,7 +11,7 @@ pub fn slide_finger(tab: BrowserTab, field: Str, pixels: F64) {
 // Every way to change the sheet without the keyboard.
 pub type Gesture = drag | example | switch | undo | restore_rates | feature | material
 
-// Like a finger on some phones, this leaves the focus where it was.
+// As on some phones, a drag or a button leaves the focus where it was.
 pub fn perform(tab: BrowserTab, gesture: Gesture) {
   match gesture {
     :drag => {
@@ -20,9 +20,9 @@ pub fn perform(tab: BrowserTab, gesture: Gesture) {
     }
     :example => tab.fire_event("An aluminum housing", "click")
     :switch => tab.fire_event("Inches", "click")
-    :undo => tab.fire_event("Undo", "click")
+    :undo => if tab.is_enabled("Undo") { tab.fire_event("Undo", "click") }
     :restore_rates => tab.fire_event("Restore the book’s rates", "click")
-    :feature => tab.fire_event("Shaft or bore", "change", value: "bore")
-    :material => tab.fire_event("Part material", "change", value: "brass")
+    :feature => tab.type("Shaft or bore", "bore")
+    :material => tab.type("Part material", "brass")
   }
 }
