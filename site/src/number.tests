@@ -119,6 +119,15 @@ test "a number that's half entered is kept when she drags another" {
   expect line(tab, "#part-growth .equation").starts_with("40.030 × 11.7 / 1,000,000 × 15 =")
 }
 
+test "and when she drags with a finger, which leaves the focus in the first" {
+  tab = open_tab("/")
+  tab.type("Part temperature (°C)", "35")
+  slide_finger(tab, "Reading (mm)", -50.0)
+
+  // At the old 50 °C, this reading would be good.
+  expect tab.value("Reading (mm)") == "40.022" and line(tab, ".headline") == "Wait."
+}
+
 test "the arrow keys step from what's typed" {
   tab = open_tab("/")
   tab.type("Reading (mm)", "40.01")
