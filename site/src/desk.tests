@@ -1,4 +1,4 @@
-import test_tabs { BrowserTab, open_blank_tab, open_tab }
+import test_tabs { BrowserTab, css, open_blank_tab, open_tab }
 
 import ./gestures { Gesture, perform }
 import ./reading_back { enter, line }
@@ -150,4 +150,19 @@ test "a frozen tab catches up when she comes back to it" {
   tab.hide()
   tab.show()
   expect tab.value("Reading (mm)") == "40.022" and tab.is_disabled("Undo")
+}
+
+test "a half-typed number counts before any gesture, just as if she had pressed Enter" {
+  set_time_limit(120s)
+  gesture = each(Gesture.all)
+  (hasty, careful) = (open_tab("/"), open_tab("/", browser: "other"))
+  for tab in [hasty, careful] {
+    enter(tab, "Approximate rate of bronze (millionths per °C)", "17")
+    tab.type("Part temperature (°C)", "35")
+  }
+
+  careful.press("enter")
+  for tab in [hasty, careful] { perform(tab, gesture) }
+  expect hasty.stored(:local, "sheet") == careful.stored(:local, "sheet")
+  expect hasty.count(css(".pending")) == 0
 }

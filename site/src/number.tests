@@ -111,6 +111,17 @@ test "an arrow key in the middle of a drag ends it, and the drag counts just onc
   expect tab.value("Reading (mm)") == "40.034"
 }
 
+test "typing in the middle of a drag ends it too, so the band never follows a hidden number" {
+  tab = open_tab("/")
+  tab.focus("Reading (mm)")
+  pull(tab, "Reading (mm)", 42.0)
+  tab.press("4")
+  tab.point_at(entry("Reading (mm)"), 90.0, 12.0)
+  tab.pointer_up()
+  tab.press("escape")
+  expect tab.value("Reading (mm)") == "40.033"
+}
+
 test "a number that's half entered is kept when she drags another" {
   tab = open_tab("/")
   tab.type("Part temperature (°C)", "35")
