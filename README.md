@@ -20,7 +20,7 @@ It's written in Stet, whose pages are experimental, and has been tried only in C
 - **"Too close to call"** is for a band that can't be passed, cut or given up, though the guess has stopped mattering. The page names the largest doubt that's left.
 - **Inches come with Fahrenheit.** A converted number is shown rounded and kept exactly, so a converted limit may seem to disagree with the verdict by its last digit.
 - **Diameters** run from 0.1 to 1000 mm, and temperatures from −20 to 200 °C. A typed number that's out of range, or has too many places, is refused. A comma is a decimal point, so "1,000" is one. Limits that are equal or crossed get no verdict.
-- **A change in the middle of a drag** keeps the drag, as its own step to undo. Undo, a reload or another tab's change calls the drag off. A half-typed number counts when you leave its field, and is dropped if the units change first.
+- **A change in the middle of a drag** keeps the drag, as its own step to undo. Undo, a reload or another tab's change calls the drag off. A half-typed number counts when you leave its field or change anything else. It's dropped at a reload, or if another tab changes its units or its material.
 - **An example** replaces the job, but not your rates. Undo brings the job back, until the page is reloaded or another tab changes the sheet.
 
 ## The rules that it keeps

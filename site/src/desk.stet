@@ -10,8 +10,12 @@ import ./materials { Material }
 import ./sheet { Sheet }
 import ./units { Units }
 
+// Some entries have two fields, so this says which one she's typing in.
+data Typing { field: Text, draft: Draft }
+
 live kept = storage.slot("sheet", Example.bearing_seat.sheet(), on.outside_change: forget())
 var editing = Editor()
+var typing: Typing? = none
 
 pub live sheet = @editing.shown(@kept.value)
 pub live dragged = @editing.dragged()
@@ -34,22 +38,26 @@ fn apply<E>(step: pure fn(edit Editor, edit Sheet) fails E) fails E {
   if next != @kept.value { @kept.set(next) }
 }
 
-fn change(make_change: pure fn(edit Sheet)) {
-  apply((it, next) => it.change(edit next, make_change))
+// A finger can do anything else without leaving the field, so what she has typed is counted first.
+fn act(step: pure fn(edit Editor, edit Sheet)) {
+  finish_typing()
+  apply(step)
 }
+
+fn change(make_change: pure fn(edit Sheet)) { act((it, next) => it.change(edit next, make_change)) }
 
 // Once another tab has changed the sheet, an undo or a drag here would overwrite its work.
 fn forget() { @editing = Editor() }
 
-pub fn undo() { apply((it, next) => it.undo(edit next)) }
+pub fn undo() { act((it, next) => it.undo(edit next)) }
 
-pub fn redo() { apply((it, next) => it.redo(edit next)) }
+pub fn redo() { act((it, next) => it.redo(edit next)) }
 
 pub fn open(example: Example) { change(it => it = example.in_place_of(it)) }
 
 pub fn restore_rates() { change(it => it.job.own_rates.clear()) }
 
-pub fn switch_to(units: Units) { apply((it, next) => it.switch_to(edit next, units)) }
+pub fn switch_to(units: Units) { act((it, next) => it.switch_to(edit next, units)) }
 
 pub fn set_feature(feature: Feature) { change(it => it.job.feature = feature) }
 
@@ -59,7 +67,22 @@ pub fn set_micrometer_material(material: Material) {
   change(it => it.job.micrometer.material = material)
 }
 
-pub fn set_typed(draft: Draft) {
+pub fn typed_in(field: Str) -> Text? {
+  if @typing is some(typing) and typing.field == field { typing.draft.text } else { none }
+}
+
+pub fn type_in(field: Str, entry: Entry, text: Str) {
+  @typing = Typing { field, draft: Draft { entry, units: @sheet.units, text } }
+  apply((it, next) => it.end_drag(edit next))
+}
+
+pub fn cancel_typing(field: Str) {
+  if typed_in(field) is not none { @typing = none }
+}
+
+// A field that wasn't typed in is never read back, since it may be showing a rounded conversion.
+pub fn finish_typing() {
+  Typing { draft, .. } = @typing.take() else return
   apply((it, next) => it.enter(edit next, draft)) catch refusal {
     entry = draft.entry
     amount = @sheet.amount(entry.quantity, entry.value_in(@sheet.job))
@@ -71,7 +94,7 @@ pub fn nudge(entry: Entry, notches: Int) {
   change(it => entry.nudge(edit it.job, it.units, notches))
 }
 
-pub fn grab(entry: Entry, pointer: Int, x: F64) { apply((it, _) => it.grab(entry, pointer, x)) }
+pub fn grab(entry: Entry, pointer: Int, x: F64) { act((it, _) => it.grab(entry, pointer, x)) }
 
 pub fn drag_to(pointer: Int, x: F64) { @editing.drag_to(pointer, x) }
 

@@ -47,12 +47,14 @@ test "nor when a button changes the units and leaves the focus in the field, as 
   tab.click("Inches")
   tab.click("Millimeters")
   tab.type("Micrometer temperature (°C)", "35")
-  (button, shown) = each(("Inches", "75.2"), ("Undo", "75.2"), ("A bronze bushing", "72"))
+  (button, symbol, shown) =
+    each(("Inches", "°F", "95"), ("Undo", "°C", "24"), ("A bronze bushing", "°F", "72"))
+  field = "Micrometer temperature ({symbol})"
   tab.fire_event(button, "click")
-  expect tab.is_focused("Micrometer temperature (°F)")
-  expect tab.value("Micrometer temperature (°F)") == shown
+  expect tab.is_focused(field)
+  expect tab.value(field) == shown
   tab.press("enter")
-  expect tab.value("Micrometer temperature (°F)") == shown
+  expect tab.value(field) == shown
 }
 
 test "a rate begun for steel is dropped when another tab changes the material" {

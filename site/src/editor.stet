@@ -109,7 +109,7 @@ pub fn Editor.let_go(edit self, edit kept: Sheet, pointer: Int) {
   if @drag?.pointer == pointer { @end_drag(edit kept) }
 }
 
-fn Editor.end_drag(edit self, edit kept: Sheet) {
+pub fn Editor.end_drag(edit self, edit kept: Sheet) {
   next = @shown(kept)
   @keep(edit kept, next)
   @drag = none
