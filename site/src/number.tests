@@ -146,6 +146,14 @@ test "the arrow keys step from what's typed" {
   expect tab.value("Reading (mm)") == "40.012"
 }
 
+test "an arrow key doesn't step from a number that's refused" {
+  tab = open_tab("/")
+  tab.type("Reading (mm)", "4o.01")
+  tab.press("up")
+  expect line(tab, ".toast").starts_with("Reading is still 40.028 mm.")
+  expect tab.value("Reading (mm)") == "40.028"
+}
+
 test "a click on a rate changes nothing, so a switch that was undone can still be redone" {
   tab = open_tab("/")
   tab.click("Inches")
