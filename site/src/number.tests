@@ -154,6 +154,16 @@ test "an arrow key doesn't step from a number that's refused" {
   expect tab.value("Reading (mm)") == "40.028"
 }
 
+test "whichever key ends an entry, and for any reason to refuse it, the sheet stays as it was" {
+  set_time_limit(120s)
+  tab = open_tab("/")
+  before = tab.value("Part temperature (°C)")
+  tab.type("Part temperature (°C)", each("3o", "30.25", "300"))
+  tab.press(each("enter", "tab", "up", "down"))
+  expect line(tab, ".toast").starts_with("Part temperature is still {before} °C.")
+  expect tab.value("Part temperature (°C)") == before and tab.is_disabled("Undo")
+}
+
 test "a click on a rate changes nothing, so a switch that was undone can still be redone" {
   tab = open_tab("/")
   tab.click("Inches")
