@@ -80,18 +80,22 @@ pub fn cancel_typing(field: Str) {
   if typed_in(field) is not none { @typing = none }
 }
 
-// A field that wasn't typed in is never read back, since it may be showing a rounded conversion.
-pub fn finish_typing() {
-  Typing { draft, .. } = @typing.take() else return
+// Returns false if what she typed is refused. A field that wasn't typed in is never read back,
+// since it may be showing a rounded conversion.
+pub fn finish_typing() -> ignorable Bool {
+  Typing { draft, .. } = @typing.take() else return true
   apply((it, next) => it.enter(edit next, draft)) catch refusal {
     entry = draft.entry
     amount = @sheet.amount(entry.quantity, entry.value_in(@sheet.job))
     toasts.show("{entry.label()} is still {amount}. {refusal.reason}.", kind: :error, duration: 8s)
+    return false
   }
+
+  true
 }
 
 pub fn nudge(entry: Entry, notches: Int) {
-  change(it => entry.nudge(edit it.job, it.units, notches))
+  if finish_typing() { change(it => entry.nudge(edit it.job, it.units, notches)) }
 }
 
 pub fn grab(entry: Entry, pointer: Int, x: F64) { act((it, _) => it.grab(entry, pointer, x)) }
