@@ -172,6 +172,12 @@ test "she's cautioned about a huge cut, and about a wait that won't be enough" {
   )
 }
 
+test "the worked answer doesn't give a huge cut without its caution" {
+  tab = open_tab("/")
+  enter(tab, "Reading (mm)", "42.028")
+  expect line(tab, "#decision").contains("That is far more than a finishing cut.")
+}
+
 test "a chilled part is left to warm, and one at the shop's temperature to stand" {
   tab = open_tab("/")
   enter(tab, "Part, give or take (°C)", "17")
