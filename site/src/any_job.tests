@@ -45,6 +45,7 @@ test "the page draws any sheet, and its sums agree with the rules'" (sheet: Shee
   ends = [sheet.length(band.least, rounding: :down), sheet.length(band.most, rounding: :up)]
   expect lines(tab, "#doubts b") == ends.map(end => end.replace("\u{a0}", " "))
   expect line(tab, ".headline") == headline(sheet.verdict(), sheet.job.feature)
+  expect line(tab, ".conclusion") == line(tab, ".headline, .advice p")
   expect lines(tab, "figcaption b") == ["Fig. 1.", "Fig. 2."]
 }
 
