@@ -105,6 +105,8 @@ section > h2 { margin-right: 0.5em }
   color: var(--faded);
 }
 
+.conclusion em { color: var(--red) }
+
 .equation { text-align: center }
 .fraction { display: inline-grid; vertical-align: middle; line-height: 1.3 }
 .fraction > :last-child { border-top: 1px solid }

@@ -1,4 +1,4 @@
-import ./advice { headline, instruction, reason }
+import ./advice { caution, headline, instruction, reason }
 import ./sheet { Sheet }
 
 pub view Decision(sheet: Sheet) {
@@ -10,6 +10,7 @@ pub view Decision(sheet: Sheet) {
     <p class="reason">{reason(sheet)}</p>
     <p class="conclusion">
       <b>{headline(sheet.verdict(), sheet.job.feature)}</b> " {instruction(sheet)}"
+      if caution(sheet) is some(words) { " " <em>{words}</em> }
     </p>
   </section>
 }
