@@ -178,6 +178,15 @@ test "the worked answer doesn't give a huge cut without its caution" {
   expect line(tab, "#decision").contains("That is far more than a finishing cut.")
 }
 
+test "a last cut in millimeters isn't called too heavy in inches" {
+  tab = open_tab("/")
+  enter(tab, "Part, give or take (°C)", "2")
+  enter(tab, "Reading (mm)", "41.023")
+  expect line(tab, ".instruction").starts_with("Turn 1.000 mm") and line(tab, ".caution") == ""
+  tab.click("Inches")
+  expect line(tab, ".instruction").starts_with("Turn 0.0394 in") and line(tab, ".caution") == ""
+}
+
 test "a chilled part is left to warm, and one at the shop's temperature to stand" {
   tab = open_tab("/")
   enter(tab, "Part, give or take (°C)", "17")
