@@ -80,6 +80,10 @@ pub fn caution(sheet: Sheet) -> Text? {
   none
 }
 
+pub proof fn caution_outlasts_a_switch(job: Job) {
+  claim caution(Sheet { job, units: :metric }) == caution(Sheet { job, units: :imperial })
+}
+
 fn the_cut(sheet: Sheet) -> Cut {
   cut_for(sheet.job, sheet.units) else panic("a verdict of cut always has one")
 }
