@@ -67,7 +67,8 @@ pub fn reason(sheet: Sheet) -> Text {
 const heaviest_finishing_cut = millimeter
 
 pub fn caution(sheet: Sheet) -> Text? {
-  if cut_for(sheet.job, sheet.units) is some(cut) and cut.diameter() > heaviest_finishing_cut {
+  // The two systems round a cut differently, so it's always the metric one that's weighed.
+  if cut_for(sheet.job, :metric) is some(cut) and cut.diameter() > heaviest_finishing_cut {
     return "That is far more than a finishing cut. Check the reading and the limits, then rough it closer and measure again."
   }
 
