@@ -50,6 +50,18 @@ test "the figure marks where the guess stops mattering" {
     .contains("here is ± 0.0008 mm. This one is worth ± 0.0047 mm. So let the part cool to 26.7 °C")
 }
 
+test "the fall in the figure doesn't take the part below the shop's temperature" {
+  tab = open_tab("/")
+  tab.click("Inches")
+  enter(tab, "Shop temperature (°F)", "71")
+  tab.click("Millimeters")
+  tab.type("Part material", "acetal")
+  enter(tab, "Upper limit (mm)", "40.004")
+  enter(tab, "Part temperature (°C)", "30")
+  expect tab.value("Shop temperature (°C)") == "21.7"
+  expect line(tab, ".settled text") == "At 21.7 °C it is worth only ± 0.0001 mm. a fall of 8.3 °C"
+}
+
 test "the thermometer is marked in round degrees Fahrenheit" {
   tab = open_tab("/")
   tab.click("Inches")
