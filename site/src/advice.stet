@@ -224,6 +224,16 @@ pub fn settled_temperature(sheet: Sheet, settled: Body) -> Text {
   sheet.amount(:temperature, settled.warmth, rounding: rounding)
 }
 
+// How far the part has to cool or warm, which is the difference of the two figures that she reads.
+pub fn change_to_settle(sheet: Sheet, settled: Body) -> Text {
+  claim sheet.meaning(:temperature, sheet.amount(:temperature, sheet.job.part.warmth))
+      is some(start)
+    and sheet.meaning(:temperature, settled_temperature(sheet, settled)) is some(end)
+    and sheet.meaning(:degrees, result) == (start - end).abs()
+
+  sheet.amount(:degrees, (sheet.job.part.warmth - settled.warmth).abs(), rounding: :up)
+}
+
 pub fn duration_text(minutes: F64) -> Text {
   whole = minutes.ceil().to_int() else panic("every wait ends")
   if whole <= 120 { whole.with_noun("minute", "minutes") } else { "{whole.ceil_div(60)} hours" }

@@ -1,5 +1,5 @@
 // Figure 2 shows the hottest and the coldest that the part may be, closing in as it cools.
-import ./advice { settled_temperature }
+import ./advice { change_to_settle, settled_temperature }
 import ./cooling { minutes_to_settle, settled_job, share_left }
 import ./job { Job }
 import ./scale { Scale, multiples, round_step }
@@ -103,7 +103,7 @@ view Settling(sheet: Sheet, settled: Job, axes: Axes) {
       <path class="dashed" d="M {tube_x + 5.0} {from} H {x + 5.0}"/>
       <path class="thin arrow" d="M {x} {from} V {to - 4.0 * F64(fall.sign())}"/>
       <text x={x + 7.0} y={(2.0 * from + to) / 3.0 + 5.0}>
-        "a {if fall > 0 { "fall" } else { "rise" }} of {sheet.amount(:degrees, fall.abs(), rounding: :up)}"
+        "a {if fall > 0 { "fall" } else { "rise" }} of {change_to_settle(sheet, settled.part)}"
       </text>
     }
     <circle class="solid" cx={x} cy={to} r="3.5"/>
