@@ -3,7 +3,7 @@ import ./cooling { is_measured_again, minutes_to_settle, next_leeway, settled_jo
 import ./entries { Entry, printed_number_reads_back }
 import ./job { Body, Feature, Job }
 import ./sheet { Sheet }
-import ./units { Rounding, celsius, millimeter, notation }
+import ./units { celsius, millimeter, notation }
 import ./verdict { Cut, Verdict, band_after, band_fits, cut_for, may_be_spoiled, verdict_of }
 import ./working { Source, band_of, doubt_from }
 
@@ -206,8 +206,6 @@ pub fn the_wait(sheet: Sheet) -> Text {
   "{if fall > 0 { "cool" } else { "warm" }} to {settled_temperature(sheet, settled)}, which takes roughly {time}"
 }
 
-// This is rounded toward the shop's temperature, so that she doesn't stop waiting too soon. But
-// the part will never pass the shop's, so if no figure lies between the two, it's the shop's own.
 pub fn settled_temperature(sheet: Sheet, settled: Body) -> Text {
   spec written = notation(:temperature, sheet.units)
   spec shop_shown = written.rounded(sheet.job.shop, :nearest)
@@ -215,23 +213,35 @@ pub fn settled_temperature(sheet: Sheet, settled: Body) -> Text {
     and (shown - settled.warmth).abs() < written.digit
     and min(shop_shown, settled.warmth) <= shown <= max(shop_shown, settled.warmth)
 
-  (shop, digit) = (sheet.job.shop, notation(:temperature, sheet.units).digit)
-  if min(shop, settled.warmth).ceil_div(digit) > max(shop, settled.warmth).floor_div(digit) {
-    return sheet.amount(:temperature, shop)
+  sheet.amount(:temperature, warmth_to_reach(sheet, settled))
+}
+
+// This is rounded toward the shop's temperature, so that she doesn't stop waiting too soon. But
+// the part will never pass the shop's, so if no figure lies between the two, it's the shop's own.
+fn warmth_to_reach(sheet: Sheet, settled: Body) -> Int {
+  claim result % notation(:temperature, sheet.units).digit == 0
+
+  (shop, written) = (sheet.job.shop, notation(:temperature, sheet.units))
+  if written.round(min(shop, settled.warmth), :up) > max(shop, settled.warmth) {
+    return written.round(shop, :nearest)
   }
 
-  rounding = if settled.warmth > shop { Rounding.down } else { :up }
-  sheet.amount(:temperature, settled.warmth, rounding: rounding)
+  written.round(settled.warmth, if settled.warmth > shop { :down } else { :up })
 }
 
 // How far the part has to cool or warm, which is the difference of the two figures that she reads.
 pub fn change_to_settle(sheet: Sheet, settled: Body) -> Text {
-  claim sheet.meaning(:temperature, sheet.amount(:temperature, sheet.job.part.warmth))
-      is some(start)
-    and sheet.meaning(:temperature, settled_temperature(sheet, settled)) is some(end)
+  spec start = notation(:temperature, sheet.units).rounded(sheet.job.part.warmth, :nearest)
+  claim sheet.meaning(:temperature, settled_temperature(sheet, settled)) is some(end)
     and sheet.meaning(:degrees, result) == (start - end).abs()
 
-  sheet.amount(:degrees, (sheet.job.part.warmth - settled.warmth).abs(), rounding: :up)
+  from = notation(:temperature, sheet.units).round(sheet.job.part.warmth, :nearest)
+  to = warmth_to_reach(sheet, settled)
+
+  // Both are printed as they are, so their difference needs no rounding either.
+  prove sheet.meaning(:temperature, settled_temperature(sheet, settled)) == to
+  prove (from - to).abs() % notation(:degrees, sheet.units).digit == 0
+  sheet.amount(:degrees, (from - to).abs())
 }
 
 pub fn duration_text(minutes: F64) -> Text {

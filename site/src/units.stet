@@ -87,6 +87,12 @@ fn Notation.digits(self, grains: Int, rounding: Rounding) -> Int {
 
 fn Notation.grains(self, digits: Int) -> Int { (digits - @origin) * @digit }
 
+pub fn Notation.round(self, grains: Int, rounding: Rounding) -> Int {
+  claim result == @rounded(grains, rounding)
+
+  @grains(@digits(grains, rounding))
+}
+
 // Writes every decimal place, so that a column of figures lines up.
 pub fn Notation.full(self, grains: Int, rounding: Rounding = :nearest) -> Text {
   claim @meaning(result) == @rounded(grains, rounding)
