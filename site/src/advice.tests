@@ -62,6 +62,25 @@ test "a chilled part reads larger after its wait, and she still isn't told to wa
   expect line(tab, ".headline") == "Cut now."
 }
 
+test "nor is she when the micrometer has cooled meanwhile, and so reads larger" {
+  tab = open_tab("/")
+  tab.type("Part material", "bronze")
+  enter(tab, "Lower limit (mm)", "99.964")
+  enter(tab, "Upper limit (mm)", "100")
+  enter(tab, "Reading (mm)", "100")
+  enter(tab, "Part temperature (°C)", "26")
+  enter(tab, "Part, give or take (°C)", "3")
+  enter(tab, "Micrometer temperature (°C)", "30")
+  expect number_after(tab, "cool to") == "23.3"
+
+  // The part shrinks by 4.9 µm, and the micrometer by 9.2 µm.
+  enter(tab, "Part, give or take (°C)", number_after(tab, "give or take of"))
+  enter(tab, "Part temperature (°C)", "23.3")
+  enter(tab, "Micrometer temperature (°C)", "22")
+  enter(tab, "Reading (mm)", "100.004")
+  expect line(tab, ".headline") == "Cut now."
+}
+
 test "she isn't asked for a finer guess than anyone could make" {
   tab = open_tab("/")
   tab.type("Part material", "acetal")
