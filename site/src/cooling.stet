@@ -63,6 +63,31 @@ pub spec fn is_measured_again(job: Job, later: Job) -> Bool {
     and later.reading <= largest_next_reading(job)
 }
 
+// Whether a body could truly start at one temperature, and come to the other by being left alone.
+spec fn can_drift(job: Job, body: Body, from: Int, to: Int) -> Bool {
+  (from - body.warmth).abs() <= body.leeway and min(from, job.shop) <= to <= max(from, job.shop)
+}
+
+// That takes in every second reading that the textbook allows, after a wait of any length.
+pub proof fn any_honest_reading_is_measured_again(
+  job: Job,
+  later: Job,
+  part: (Int, Int),
+  micrometer: (Int, Int),
+  misreading: (Int, Int),
+) {
+  require (later.lower, later.upper) == (job.lower, job.upper)
+  require later.rate(later.part.material) == job.rate(job.part.material)
+  require can_drift(job, job.part, part.0, part.1)
+  require can_drift(job, job.micrometer, micrometer.0, micrometer.1)
+  require misreading.0.abs() <= job.reading_doubt, misreading.1.abs() <= job.reading_doubt
+  require (later.reading - misreading.1 - (job.reading - misreading.0)) * specks_per_nanometer
+    <= job.reading * job.rate(job.part.material) * (part.1 - part.0)
+      + job.reading * job.rate(job.micrometer.material) * (micrometer.0 - micrometer.1)
+
+  claim is_measured_again(job, later)
+}
+
 // The give or take to enter after the wait. A part that warms will read larger, and the same guess
 // is then worth more, so this can be a little less than the settled part's.
 pub fn next_leeway(job: Job) -> Leeway? {
