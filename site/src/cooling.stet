@@ -50,10 +50,14 @@ pub fn settled_part(job: Job) -> Body? {
 
 pub fn settled_job(job: Job) -> Job? { Job { ..job, part: try settled_part(job) } }
 
-// In a wait, a part can grow by warming from the coldest that it may be to the shop's temperature.
+// In a wait, the part may warm from the coldest that it could be, and the micrometer cool from the
+// hottest. The first reading may also have been low, and the second be high.
 spec fn largest_next_reading(job: Job) -> Int {
   rise = max(job.shop - (job.part.warmth - job.part.leeway), 0)
-  job.reading + job.reading * job.rate(job.part.material) * rise / specks_per_nanometer
+  fall = max(job.micrometer.warmth + job.micrometer.leeway - job.shop, 0)
+  gain = job.reading * job.rate(job.part.material) * rise
+    + job.reading * job.rate(job.micrometer.material) * fall
+  job.reading + 2 * job.reading_doubt + gain / specks_per_nanometer
 }
 
 // Whether `later` could be the same part, measured again after a wait.
@@ -86,10 +90,27 @@ pub proof fn any_honest_reading_is_measured_again(
       + job.reading * job.rate(job.micrometer.material) * (micrometer.0 - micrometer.1)
 
   claim is_measured_again(job, later)
+
+  // Neither body drifts further than from its worst case to the shop's temperature.
+  less_grows_less(
+    job.reading * job.rate(job.part.material),
+    part.1 - part.0,
+    max(job.shop - (job.part.warmth - job.part.leeway), 0),
+  )
+  less_grows_less(
+    job.reading * job.rate(job.micrometer.material),
+    micrometer.0 - micrometer.1,
+    max(job.micrometer.warmth + job.micrometer.leeway - job.shop, 0),
+  )
 }
 
-// The give or take to enter after the wait. A part that warms will read larger, and the same guess
-// is then worth more, so this can be a little less than the settled part's.
+proof fn less_grows_less(per_grain: Int, drift: Int, greatest_drift: Int) {
+  require per_grain >= 0, drift <= greatest_drift
+  claim per_grain * drift <= per_grain * greatest_drift
+}
+
+// The give or take to enter after the wait. The next reading may be larger, and the same guess is
+// then worth more, so this can be a little less than the settled part's.
 pub fn next_leeway(job: Job) -> Leeway? {
   claim never panics
   claim (result is none) == (settled_part(job) is none)
@@ -107,7 +128,9 @@ pub fn next_leeway(job: Job) -> Leeway? {
 
   if settled_part(job) is none { return none }
   rise = max(job.shop - job.part.warmth + job.part.leeway, 0)
-  next_reading = job.reading + growth_per_grain(job) * rise / specks_per_nanometer
+  fall = max(job.micrometer.warmth + job.micrometer.leeway - job.shop, 0)
+  gain = growth_per_grain(job) * rise + job.reading * job.rate(job.micrometer.material) * fall
+  next_reading = job.reading + 2 * job.reading_doubt + gain / specks_per_nanometer
   rate = job.rate(job.part.material)
   roughest = allowance(job) / (next_reading * rate)
   prove every later: Job {
