@@ -88,6 +88,21 @@ test "she isn't asked for a finer guess than anyone could make" {
   expect line(tab, ".instruction").contains("measure again, with a thermometer on the part")
 }
 
+test "she's told how good a thermometer she needs, and with that one the wait ends" {
+  tab = open_tab("/")
+  tab.type("Part material", "aluminum")
+  enter(tab, "Upper limit (mm)", "40.009")
+  enter(tab, "Reading (mm)", "40.009")
+  enter(tab, "Part temperature (°C)", "22")
+  enter(tab, "Part, give or take (°C)", "0.5")
+
+  // A tenth of 7 µm is worth ±0.37 °C.
+  expect line(tab, ".instruction").contains("a thermometer")
+  expect line(tab, ".instruction").contains("a give or take of 0.3 °C")
+  enter(tab, "Part, give or take (°C)", "0.3")
+  expect line(tab, ".headline") == "Cut now."
+}
+
 test "she cuts a shaft as she's told, and it's then good" {
   tab = open_tab("/")
   enter(tab, "Reading (mm)", "40.062")
