@@ -154,13 +154,17 @@ spec fn is_fine_enough(sheet: Sheet, figure: Str) -> Bool {
   }
 }
 
-// Whether the words name such a figure, or else a thermometer if it would be under half a degree.
+// Whether the words name the roughest such figure, and a thermometer if it's under half a degree.
+// Where the figure would be zero, they have to say that the wait may not be enough.
 spec fn ends_the_wait(sheet: Sheet, words: [u8]) -> Bool {
   opaque
   leeway = next_leeway(sheet.job) else return false
-  if leeway < celsius / 2 { return words.contains("a thermometer") }
+  if leeway < celsius / 2 and not words.contains("a thermometer") { return false }
+  written = notation(:degrees, sheet.units)
+  if leeway < written.digit { return words.contains("may still matter") }
   any figure: Text {
     is_fine_enough(sheet, figure)
+      and written.meaning(figure) == written.rounded(leeway, :down)
       and words.contains("a give or take of {figure}\u{a0}{sheet.symbol(:degrees)}")
   }
 }
