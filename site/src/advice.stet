@@ -175,8 +175,9 @@ fn how_to_wait(sheet: Sheet) -> Text {
 
   leeway = next_leeway(sheet.job) else panic("there's nothing to wait for")
   start = "Let it {the_wait(sheet)}. Then measure again, with"
-  if leeway < finest_guess {
-    return "{start} a thermometer on the part, since no guess would be close enough."
+  finest = notation(:degrees, sheet.units).digit
+  if leeway < finest {
+    return "{start} a thermometer on the part. In so fine a tolerance, ±\u{a0}{sheet.amount(:degrees, finest)} may still matter."
   }
 
   figure = sheet.number(:degrees, leeway, rounding: :down)
@@ -185,10 +186,19 @@ fn how_to_wait(sheet: Sheet) -> Text {
   proof printed_number_reads_back(:part_leeway, sheet.units, leeway, :down)
   prove is_fine_enough(sheet, figure)
   care = "a give or take of {sheet.with_unit(:degrees, figure)}"
-  words = "{start} {care}."
   prove care == "a give or take of {figure}\u{a0}{sheet.symbol(:degrees)}"
-  prove words.contains(care)
-  words
+  measure_with(start, care, leeway < finest_guess)
+}
+
+fn measure_with(start: Str, care: Str, needs_thermometer: Bool) -> Text {
+  claim result.contains(care)
+  claim if needs_thermometer { result.contains("a thermometer") }
+
+  if needs_thermometer {
+    "{start} a thermometer on the part and {care}."
+  } else {
+    "{start} {care}."
+  }
 }
 
 // Completes "Let it …".

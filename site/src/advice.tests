@@ -103,6 +103,18 @@ test "she's told how good a thermometer she needs, and with that one the wait en
   expect line(tab, ".headline") == "Cut now."
 }
 
+test "she's never told to enter a give or take of nothing" {
+  tab = open_tab("/")
+  tab.type("Part material", "acetal")
+  enter(tab, "Upper limit (mm)", "40.009")
+  enter(tab, "Reading (mm)", "40.14")
+
+  // A tenth of 7 µm is worth ±0.08 °C, which is ±0.14 °F.
+  expect line(tab, ".instruction").ends_with("In so fine a tolerance, ± 0.1 °C may still matter.")
+  tab.click("Inches")
+  expect line(tab, ".instruction").ends_with("on the part and a give or take of 0.1 °F.")
+}
+
 test "she cuts a shaft as she's told, and it's then good" {
   tab = open_tab("/")
   enter(tab, "Reading (mm)", "40.062")
