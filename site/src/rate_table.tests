@@ -1,4 +1,4 @@
-import test_tabs { open_tab }
+import test_tabs { css, open_tab }
 
 import ./reading_back { enter, line, lines }
 
@@ -28,4 +28,12 @@ test "a rate of her own is used in the working, outlasts an example, and can be 
   expect line(tab, "#part-growth b") == "0.0156 mm"
   tab.click("Restore the book’s rates")
   expect tab.value(steel) == "11.7" and line(tab, "#part-growth b") == "0.0140 mm"
+}
+
+test "the diameter in the table's sentence can be dragged" {
+  tab = open_tab("/")
+  tab.point_at(css("#rates > p .entry"), 5.0, 12.0)
+  tab.pointer_down()
+  tab.point_at(css("#rates > p .entry"), 25.0, 12.0)
+  expect tab.value("Reading (mm)") == "40.030"
 }
