@@ -35,6 +35,32 @@ test "she enters a job of her own, with a part that's colder than the reference"
   expect lines(tab, "#doubts b") == ["100.0043 mm", "100.0233 mm"]
 }
 
+test "wherever a sentence gives one of her numbers, it's a field" {
+  set_time_limit(120s)
+  tab = open_tab("/")
+
+  // Nothing that's worked out from these comes to the same figure.
+  numbers = [
+    ("Lower limit (mm)", "50.0011"),
+    ("Upper limit (mm)", "50.0173"),
+    ("Reading (mm)", "50.0297"),
+    ("Reading, give or take (mm)", "0.0013"),
+    ("Part temperature (°C)", "51.3"),
+    ("Part, give or take (°C)", "12.7"),
+    ("Micrometer temperature (°C)", "24.9"),
+    ("Micrometer, give or take (°C)", "2.6"),
+    ("Approximate rate of the part (millionths per °C)", "11.83"),
+    ("Approximate rate of the micrometer (millionths per °C)", "11.41"),
+    ("Rates, give or take (percent)", "7"),
+    ("Shop temperature (°C)", "21.8"),
+    ("Time to cool halfway (min)", "13"),
+  ]
+  for (field, number) in numbers { enter(tab, field, number) }
+  plain_words = line(tab, "section > p:not(.equation)").split(' ').list()
+  expect plain_words.has("31.3")
+  for (_, number) in numbers { expect not plain_words.has(number) }
+}
+
 test "the same working is shown in inches and Fahrenheit" {
   tab = open_tab("/")
   tab.click("Inches")
