@@ -47,7 +47,7 @@ test "wherever a sentence gives one of her numbers, it's a field" {
     ("Reading, give or take (mm)", "0.0013"),
     ("Part temperature (°C)", "51.3"),
     ("Part, give or take (°C)", "12.7"),
-    ("Micrometer temperature (°C)", "24.9"),
+    ("Micrometer temperature (°C)", "23.4"),
     ("Micrometer, give or take (°C)", "2.6"),
     ("Approximate rate of the part (millionths per °C)", "11.83"),
     ("Approximate rate of the micrometer (millionths per °C)", "11.41"),

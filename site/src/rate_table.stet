@@ -44,7 +44,8 @@ pub view RateTable(sheet: Sheet) {
     </aside>
     <h2>"Table I."</h2>
     <p>
-      "Approximate rates of expansion, and what each would do to a diameter of {sheet.amount(:length, sheet.job.reading)}."
+      "Approximate rates of expansion, and what each would do to a diameter of "
+      <Number entry={:reading} label="Diameter as read" stop="."/>
     </p>
     <data_table.Table table={@table} label="Approximate rates of expansion" cards={false}>
       view cell(row, field) {
