@@ -25,6 +25,12 @@ pub proof fn headline_is_true(sheet: Sheet) {
       and job.lower <= band_of(job).least
       and band_of(job).most <= job.upper)
   claim (words == "Cut now.") == (cut_for(job, sheet.units) is not none)
+  claim (words == "Already too small.")
+    == (job.feature == :shaft and band_of(job).most < job.lower < job.upper)
+  claim (words == "Already too large.")
+    == (job.feature == :bore and job.lower < job.upper < band_of(job).least)
+  claim (words == "Wait.") == (verdict_of(job) == :wait)
+  claim (words == "Too close to call.") == (verdict_of(job) == :too_close)
 }
 
 // What she should do next.

@@ -20,6 +20,7 @@ pub fn Editor.new() -> Editor { Editor { history: History<Sheet>.new(), drag: no
 pub fn Editor.shown(self, kept: Sheet) -> Sheet {
   claim result.units == kept.units
   claim if @dragged() is none { identical(result, kept) }
+  claim if @dragged() is some(entry) { entry.is_all_that_differs(result.job, kept.job) }
 
   var sheet = copy kept
   if @drag is some(drag) { drag.entry.nudge(edit sheet.job, sheet.units, drag.notches) }
@@ -65,6 +66,7 @@ pub fn Editor.enter(edit self, edit kept: Sheet, draft: Draft) fails Refusal {
     identical(kept, old kept)
   } else {
     draft.entry.notation(draft.units).meaning(draft.text.trim()) == draft.entry.value_in(kept.job)
+      and draft.entry.is_all_that_differs(kept.job, (old self).shown(old kept).job)
       and identical(@shown(kept), kept)
   }
 

@@ -45,16 +45,19 @@ pub fn Entry.value_in(self, job: Job) -> Int {
   }
 }
 
+pub spec fn Entry.is_all_that_differs(self, job: Job, before: Job) -> Bool {
+  job.feature == before.feature
+    and job.part.material == before.part.material
+    and job.micrometer.material == before.micrometer.material
+    and every other: Entry {
+      other == self or other.value_in(job) == other.value_in(before)
+    }
+}
+
 pub fn Entry.put(self, edit job: Job, value: Int) {
   require @least <= value <= @most
   claim @value_in(job) == value
-  claim every other: Entry {
-    other == self or other.value_in(job) == other.value_in(old job)
-  }
-
-  claim job.feature == old job.feature
-  claim job.part.material == old job.part.material
-  claim job.micrometer.material == old job.micrometer.material
+  claim @is_all_that_differs(job, old job)
   claim if value == @value_in(old job) { identical(job, old job) }
 
   // Otherwise a book's rate would become her own, which would be a change with nothing to see.
@@ -78,6 +81,7 @@ pub fn Entry.put(self, edit job: Job, value: Int) {
 // A drag stops at the end of the entry's range.
 pub fn Entry.nudge(self, edit job: Job, units: Units, notches: Int) {
   claim if notches == 0 { identical(job, old job) }
+  claim @is_all_that_differs(job, old job)
 
   value = @notation(units).nudged(@value_in(job), notches)
   @put(edit job, value.clamp(@least, @most))
