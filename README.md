@@ -11,6 +11,18 @@ It's written in Stet, whose pages are experimental, and has been tried only in C
     stet test           # runs the tests
     stet release        # writes the site to site/dist
 
+## Questions for the owner
+
+The first two can let a part that's just out of tolerance be called good, so settle them before a release.
+
+1. **Should the band allow for terms of the second order?** It uses the textbook's formula, which leaves them out. Aluminum that reads 200.370 mm at 100 ± 1 °C, on a micrometer at 20 °C and with no doubt in the rates, is good against a limit of 200 mm. It could be 200.0004 mm. A fifth doubt would cover that, and add a line to the working.
+2. **Should a wait last until the printed give or take is earned?** The minutes run until the guess stops mattering, and the give or take is then rounded down. So she may be told to enter ±0.5 °C when the wait has only brought it to ±0.59 °C, which takes about 1% of the tolerance off each end of the next band. Waiting it out would make the minutes depend on the units.
+3. **Should the job that an example replaces outlast a reload?** Only Undo has it now. An example also resets the shop's temperature and the rates' give or take, which could carry over as the rates do.
+4. **Should a converted limit always look as the verdict says?** The bearing seat at 40.023 mm is good, but in inches its band ends at 1.57552 against a limit of 1.57551. To agree, that end would have to be rounded inward, or the limit outward.
+5. **Should "1,000" mm be refused?** It's read as 1 mm, so a 1000 mm shaft is "Already too small." Refusing it would also refuse someone who means 1.000.
+6. **Should a part and a micrometer of one material have separate rates?** They share one, so a supplier's figure for a tool steel part changes the micrometer's too.
+7. **Should a part with plenty left on get a roughing cut?** If its band is wider than the tolerance, it gets "Wait" or "Too close to call", even when it's 0.5 mm over.
+
 ## Where the brief was silent
 
 - **The band** adds four doubts at their worst: the two temperatures, the rates and the reading. A size exactly on a limit is within it.
@@ -30,9 +42,9 @@ It's written in Stet, whose pages are experimental, and has been tried only in C
 | A part is good only when its whole band is within tolerance. | The headline is "Good as it is." exactly then, given limits that leave a tolerance. | The other sentences about where the band lies. |
 | The band is the textbook's. | If each guess is within its give or take, the size by the formula below is in the band. Its ends are within 2 nm of that formula's size, less and plus the four doubts. Each step of the working is within 1 nm of the formula, and the steps add up to the band within 4 nm. | The book's rates, and looking one up. |
 | A cut always removes metal, and says whether it's radius or diameter. | A suggested cut makes a shaft smaller or a bore larger, leaves every size in the band within the limits, and aims within 0.001 mm or 0.0001 in of their middle. The instruction gives exactly that cut, on the diameter and on the radius, each by its name. The band after it is the same band, moved by the cut. | The second sentence, which repeats the cut and gives the band after it. |
-| There's one right verdict for each job. | A part is too small or too large just when its whole band is past the limit that no cut can mend. It's cut just when there's room, and either it surely needs a cut, or it may and the guess doesn't matter. Any other that isn't good gets "wait" if the guess matters, and "too close" if it doesn't. | The cautions, and which doubt is called the largest. |
+| There's one right verdict for each job. | A part is too small or too large just when its whole band is past the limit that no cut can mend. It's cut just when there's room, and either it surely needs a cut, or it may and the guess doesn't matter. Any other that isn't good gets "wait" if the guess matters, and "too close" if it doesn't. Each of those has its own headline. | The cautions, and which doubt is called the largest. |
 | A wait is long enough, and no longer. | The give or take after it is the largest that won't matter. The instruction prints it, rounded down in either unit, unless that makes it zero. It can be typed back, and the verdict is then not "wait". That holds for any temperatures, with the same limits and rate, and any second reading that the formula allows at the given rates, with both bodies drifting toward the shop's temperature and both readings within their give or take. The temperature to cool to closes on the shop's in the ratio that the guess must shrink by, and is printed to within its last digit. Fig. 2's fall is the difference of the two printed temperatures. | The minutes, and putting the temperature's phrase in its sentences. |
-| A typed number is taken exactly, or refused. | It's accepted just when it's a decimal number in range, with at most nine digits before its point and only zeros past the last place. Its value is then what the digits say. A refused one changes nothing. | The words of a refusal, and the keys that finish an entry. |
+| A typed number is taken exactly, or refused. | It's accepted just when it's a decimal number in range, with at most nine digits before its point and only zeros past the last place. Its value is then what the digits say, and no other number or choice changes, as none does in a drag. A refused one changes nothing. | The words of a refusal, and the keys and gestures that finish an entry. |
 | A printed number means what's kept. | It's off by at most half of its last digit, or by less than one in the direction that's asked for. A band's ends are rounded outward, and are within a limit that was entered in those units just when the band's are. A metric figure and an imperial one stand for the same value just when they agree by 25.4 mm to the inch, or 9 °F to 5 °C. | The units' names, and which way the other figures are rounded. |
 | Switching units never changes the verdict. | A switch leaves the job that's on the screen, and its verdict, as they were, even in the middle of a drag. Undo and Redo of a switch change only the units. A number that was typed in one unit is never read in the other. A saved sheet reads back the same. There's a cut in both units or in neither, though its rounding differs, and the caution is the same. | That the buttons and fields call those rules, the browser's storage, and other tabs. |
 | An example keeps your rates. | Every material has the rate that it had. | |
@@ -48,7 +60,7 @@ The proofs are about the arithmetic, and not about metal. A growth is taken to b
 It's all in site/src, with each file's tests beside it.
 
 - **The rules** have no vars or views: `numerals` (reading and writing numbers), `units`, `materials`, `job`, `working` (the band), `cooling`, `verdict` (and the cut), `entries`, `sheet`, `examples`, `editor` (drags, entries and Undo), and `advice`, which has the words. The lemmas about numerals are in `proofs/numerals`.
-- **The state** is in `desk`, which joins the editor to the browser's storage.
+- **The state** is in `desk`, which holds what's being typed, and joins the editor to the browser's storage.
 - **The views** are the rest, starting from `app`. `number` is the number that can be dragged.
 
 Of Stet's own parts it uses the look, extra/data_table, extra/undo and toasts. It leaves these:

@@ -6,6 +6,7 @@ import ./entries { Entry }
 // One of her numbers, set in the prose. She can drag it sideways, step it with the arrow keys, or
 // type over it. What she types counts once she presses Enter or turns to anything else. `stop` is
 // the comma or period that follows it, which could otherwise wrap to the next line by itself.
+// A second field for the same entry needs a `label` of its own, by which desk tells them apart.
 pub view Number(entry: Entry, label: Str? = none, stop: Str = "") {
   var was_dragged = false
   live field: Text = label else entry.label()
