@@ -11,18 +11,6 @@ It's written in Stet, whose pages are experimental, and has been tried only in C
     stet test           # runs the tests
     stet release        # writes the site to site/dist
 
-## Questions for the owner
-
-The first two can let a part that's just out of tolerance be called good, so settle them before a release.
-
-1. **Should the band allow for terms of the second order?** It uses the textbook's formula, which leaves them out. Aluminum that reads 200.370 mm at 100 ± 1 °C, on a micrometer at 20 °C and with no doubt in the rates, is good against a limit of 200 mm. It could be 200.0004 mm. A fifth doubt would cover that, and add a line to the working.
-2. **Should a wait last until the printed give or take is earned?** The minutes run until the guess stops mattering, and the give or take is then rounded down. So she may be told to enter ±0.5 °C when the wait has only brought it to ±0.59 °C, which takes about 1% of the tolerance off each end of the next band. Waiting it out would make the minutes depend on the units.
-3. **Should the job that an example replaces outlast a reload?** Only Undo has it now. An example also resets the shop's temperature and the rates' give or take, which could carry over as the rates do.
-4. **Should a converted limit always look as the verdict says?** The bearing seat at 40.023 mm is good, but in inches its band ends at 1.57552 against a limit of 1.57551. To agree, that end would have to be rounded inward, or the limit outward.
-5. **Should "1,000" mm be refused?** It's read as 1 mm, so a 1000 mm shaft is "Already too small." Refusing it would also refuse someone who means 1.000.
-6. **Should a part and a micrometer of one material have separate rates?** They share one, so a supplier's figure for a tool steel part changes the micrometer's too.
-7. **Should a part with plenty left on get a roughing cut?** If its band is wider than the tolerance, it gets "Wait" or "Too close to call", even when it's 0.5 mm over.
-
 ## Where the brief was silent
 
 - **The band** adds four doubts at their worst: the two temperatures, the rates and the reading. A size exactly on a limit is within it.
@@ -30,10 +18,10 @@ The first two can let a part that's just out of tolerance be called good, so set
 - **A wait** names a temperature, rounded toward the shop's but never past the shop's own figure, and a give or take for the next reading. That allows for a reading that's larger, because the part has warmed, the micrometer has cooled, or either reading is off by its give or take. If it's under 0.5 °C, the page asks for a thermometer too. If it's under a tenth of a degree, the page names none, and says that even a tenth may matter.
 - **A cut** is suggested only if it brings the whole band within the limits. The band has to be 0.00002 in (0.0005 mm) narrower than the tolerance, so that a safe cut can be printed in either unit. If the part may need no cut and the guess still matters, the page says to wait.
 - **"Too close to call"** is for a band that can't be passed, cut or given up, though the guess has stopped mattering. The page names the largest doubt that's left.
-- **Inches come with Fahrenheit.** A converted number is shown rounded and kept exactly, so a converted limit may seem to disagree with the verdict by its last digit.
-- **Diameters** run from 0.1 to 1000 mm, and temperatures from −20 to 200 °C. A typed number that's out of range, or has too many places, is refused. A comma is a decimal point, so "1,000" is one. Limits that are equal or crossed get no verdict.
+- **Inches come with Fahrenheit.** A converted number is shown rounded and kept exactly, so a converted limit may seem to disagree with the verdict by its last digit. The bearing seat at 40.023 mm is good, though in inches its band ends at 1.57552 against a limit of 1.57551.
+- **Diameters** run from 0.1 to 1000 mm, and temperatures from −20 to 200 °C. A typed number that's out of range, or has too many places, is refused. A comma is a decimal point, so "1,000" is 1. Limits that are equal or crossed get no verdict.
 - **A change in the middle of a drag** keeps the drag, as its own step to undo. Undo, a reload or another tab's change calls the drag off. A half-typed number counts when you leave its field or change anything else. It's dropped at a reload, or if another tab changes its units or its material.
-- **An example** replaces the job, but not your rates. Undo brings the job back, until the page is reloaded or another tab changes the sheet.
+- **An example** replaces the whole job, with the shop's temperature and the rates' give or take, but not your rates. Only Undo brings the job back, and only until the page is reloaded or another tab changes the sheet.
 
 ## The rules that it keeps
 
@@ -53,7 +41,9 @@ The first two can let a part that's just out of tolerance be called good, so set
 
 **Checked at run time:** a saved sheet's ranges, as it's read, and the arithmetic in printing, wording, dragging and drawing. Reading a typed number, the band, the verdict, the cut and the give or take are proved never to panic. The other proofs are about calls that return.
 
-The proofs are about the arithmetic, and not about metal. A growth is taken to be the reading × the rate × the rise above 20 °C. That leaves out terms of the second order, which are under a quarter of a percent of the growth for aluminum at 100 °C. The rates are approximate. The part is supposed to be evenly warm, the micrometer true at 20 °C, and the cut just what's dialed.
+The proofs are about the arithmetic, and not about metal. A growth is taken to be the reading × the rate × the rise above 20 °C. That's the textbook's formula, and it leaves out terms of the second order, which are under a quarter of a percent of the growth for aluminum at 100 °C. So it can pass a part that's just out of tolerance. Aluminum that reads 200.370 ± 0.001 mm at 100 ± 1 °C, on a tool steel micrometer at 20 ± 1 °C and with no doubt in the rates, is called good against an upper limit of 200 mm. It could be 200.0004 mm.
+
+The rates are approximate. The part is supposed to be evenly warm, the micrometer true at 20 °C, and the cut just what's dialed.
 
 ## The code
 
