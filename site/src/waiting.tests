@@ -50,6 +50,27 @@ test "the figure marks where the guess stops mattering" {
     .contains("here is ± 0.0008 mm. This one is worth ± 0.0047 mm. So let the part cool to 26.7 °C")
 }
 
+test "a wait lasts until its give or take is earned, in the instruction, Fig. 2 and step 6" {
+  // A tenth of the tolerance is worth ±0.58 °C, or ±1.04 °F. The printed figures are 1/20 and 1/18
+  // of her guess, and the same share is left of the 28 °C above the shop.
+  (units, temperature, minutes, leeway, marked, figure) = each(
+    ("Millimeters", "23.4 °C", 44, "0.5 °C", "43.2", "± 0.0007 mm. a fall of 26.6 °C"),
+    ("Inches", "74.4 °F", 42, "1 °F", "41.7", "± 0.00003 in. a fall of 47.6 °F"),
+  )
+  tab = open_tab("/")
+  tab.type("Part material", "304 stainless")
+  enter(tab, "Lower limit (mm)", "80")
+  enter(tab, "Upper limit (mm)", "80.016")
+  enter(tab, "Reading (mm)", "80.05")
+  tab.click(units)
+  wait = "cool to {temperature}, which takes roughly {minutes} minutes."
+  expect line(tab, ".instruction")
+    == "Let it {wait} Then measure again, with a give or take of {leeway}."
+  expect line(tab, ".finding").ends_with("So let the part {wait}")
+  expect line(tab, ".settled text") == "At {temperature} it is worth only {figure}"
+  expect minutes_at(tab, coordinate(tab, ".settled circle", "cx")) == marked
+}
+
 test "the fall in the figure doesn't take the part below the shop's temperature" {
   tab = open_tab("/")
   tab.click("Inches")
