@@ -196,6 +196,21 @@ fn how_to_wait(sheet: Sheet) -> Text {
   measure_with(start, care, leeway < finest_guess)
 }
 
+// The wait ends where the guess has shrunk to the very give or take that's printed. It has by the
+// printed temperature too, unless that's the shop's own figure, which a wait never passes.
+pub proof fn wait_earns_its_give_or_take(sheet: Sheet, leeway: Int) {
+  spec told = notation(:degrees, sheet.units).rounded(leeway, :down)
+
+  require sheet.verdict() == :wait, next_leeway(sheet.job) == leeway, told > 0
+
+  spec job = sheet.job
+  spec settled = the_settled_part(sheet)
+  claim settled.leeway == told
+  claim sheet.meaning(:temperature, settled_temperature(sheet, settled)) is some(shown)
+    and ((shown - job.shop).abs() * job.part.leeway <= (job.part.warmth - job.shop).abs() * told
+      or shown == notation(:temperature, sheet.units).rounded(job.shop, :nearest))
+}
+
 fn measure_with(start: Str, care: Str, needs_thermometer: Bool) -> Text {
   claim result.contains(care)
   claim if needs_thermometer { result.contains("a thermometer") }

@@ -3,12 +3,12 @@ import json
 import test_tabs { open_blank_tab, open_tab }
 
 import ./advice { caution, headline, instruction, reason }
-import ./job { Feature, Job }
+import ./job { Body, Feature, Job, Warmth }
 import ./reading_back { line, lines }
 import ./samples { bronze, certain }
 import ./sheet { Sheet }
 import ./units { Units, notation }
-import ./working { band_of }
+import ./working { band_of, working_of }
 
 test "every verdict can be put into words, and only a cut names one" (sheet: Sheet) {
   words = "{instruction(sheet)} {reason(sheet)} {caution(sheet) else ""}"
@@ -34,6 +34,34 @@ test "the cut in the sentence is safe, and says which figure is which" (
 fn figure_for(words: [Str], noun: Str, units: Units) -> Int {
   at = words.find(noun) else panic("the sentence doesn't say")
   notation(:length, units).read(words[at - 4])
+}
+
+test "if she waits as long as she's told, the give or take that she's told has just been earned" (
+  part: Body,
+  shop: Warmth,
+  half_life: HalfLife,
+  tolerance: u16,
+) {
+  var job = Job { ..certain, part, shop, half_life }
+
+  // With a limit at the likeliest size, she has to wait whenever the guess matters.
+  job.lower = working_of(job).size
+  job.upper = job.lower + 1 + tolerance + each(0, 16_000)
+  sheet = Sheet { job, units: each(Units.all) }
+  words = instruction(sheet).replace("\u{a0}", " ").split(' ').list()
+  told = notation(:degrees, sheet.units).read(word_after(words, "of") else return)
+  time = word_after(words, "roughly")?.to_float() else panic("the sentence doesn't say")
+  minutes_in_each = if words.has("hours.") { 60.0 } else { 1.0 }
+  expect leeway_after(job, time * minutes_in_each) <= F64(told)
+  expect leeway_after(job, (time - 1.0) * minutes_in_each) > F64(told)
+}
+
+type HalfLife = Int where 1 <= it <= 600
+
+fn word_after(words: [Str], word: Str) -> Text? { words[try words.find(word) + 1] }
+
+fn leeway_after(job: Job, minutes: F64) -> F64 {
+  F64(job.part.leeway) / (2.0).pow(minutes / F64(job.half_life))
 }
 
 test "the page draws any sheet, and its sums agree with the rules'" (sheet: Sheet) with test_tabs {
