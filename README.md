@@ -15,7 +15,8 @@ It's written in Stet, whose pages are experimental, and has been tried only in C
 
 - **The band** adds four doubts at their worst: the two temperatures, the rates and the reading. A size exactly on a limit is within it.
 - **A guess stops mattering** when the sizes that it allows span at most a tenth of the tolerance. The part is taken to cool by Newton's law, to a shop temperature that's known.
-- **A wait** names a temperature, rounded toward the shop's but never past the shop's own figure, and a give or take for the next reading. That allows for a reading that's larger, because the part has warmed, the micrometer has cooled, or either reading is off by its give or take. If it's under 0.5 °C, the page asks for a thermometer too. If it's under a tenth of a degree, the page names none, and says that even a tenth may matter.
+- **A wait** names a temperature, rounded toward the shop's but never past the shop's own figure, and a give or take for the next reading. It lasts until the guess has shrunk to that give or take as it's printed, so it may differ between the units. Where none is printed, it lasts until the guess stops mattering. The caution that a wait won't be enough always goes by that point, so it's the same in both units.
+- **The give or take after a wait** allows for a reading that's larger, because the part has warmed, the micrometer has cooled, or either reading is off by its give or take. If it's under 0.5 °C, the page asks for a thermometer too. If it's under a tenth of a degree, the page names none, and says that even a tenth may matter.
 - **A cut** is suggested only if it brings the whole band within the limits. The band has to be 0.00002 in (0.0005 mm) narrower than the tolerance, so that a safe cut can be printed in either unit. If the part may need no cut and the guess still matters, the page says to wait.
 - **"Too close to call"** is for a band that can't be passed, cut or given up, though the guess has stopped mattering. The page names the largest doubt that's left.
 - **Inches come with Fahrenheit.** A converted number is shown rounded and kept exactly, so a converted limit may seem to disagree with the verdict by its last digit. The bearing seat at 40.023 mm is good, though in inches its band ends at 1.57552 against a limit of 1.57551.
@@ -31,7 +32,7 @@ It's written in Stet, whose pages are experimental, and has been tried only in C
 | The band is the textbook's. | If each guess is within its give or take, the size by the formula below is in the band. Its ends are within 2 nm of that formula's size, less and plus the four doubts. Each step of the working is within 1 nm of the formula, and the steps add up to the band within 4 nm. | The book's rates, and looking one up. |
 | A cut always removes metal, and says whether it's radius or diameter. | A suggested cut makes a shaft smaller or a bore larger, leaves every size in the band within the limits, and aims within 0.001 mm or 0.0001 in of their middle. The instruction gives exactly that cut, on the diameter and on the radius, each by its name. The band after it is the same band, moved by the cut. | The second sentence, which repeats the cut and gives the band after it. |
 | There's one right verdict for each job. | A part is too small or too large just when its whole band is past the limit that no cut can mend. It's cut just when there's room, and either it surely needs a cut, or it may and the guess doesn't matter. Any other that isn't good gets "wait" if the guess matters, and "too close" if it doesn't. Each of those has its own headline. | The cautions, and which doubt is called the largest. |
-| A wait is long enough, and no longer. | The give or take after it is the largest that won't matter. The instruction prints it, rounded down in either unit, unless that makes it zero. It can be typed back, and the verdict is then not "wait". That holds for any temperatures, with the same limits and rate, and any second reading that the formula allows at the given rates, with both bodies drifting toward the shop's temperature and both readings within their give or take. The temperature to cool to closes on the shop's in the ratio that the guess must shrink by, and is printed to within its last digit. Fig. 2's fall is the difference of the two printed temperatures. | The minutes, and putting the temperature's phrase in its sentences. |
+| A wait is long enough, and no longer. | The give or take after it is the largest that won't matter. The instruction prints it, rounded down in either unit, unless that makes it zero. It can be typed back, and the verdict is then not "wait". That holds for any temperatures, with the same limits and rate, and any second reading that the formula allows at the given rates, with both bodies drifting toward the shop's temperature and both readings within their give or take. The temperature to cool to closes on the shop's in the ratio that the guess must shrink by, to reach the give or take that's printed, if one is. It's printed to within its last digit, and that give or take has been earned by then, unless the figure is the shop's own. Fig. 2's fall is the difference of the two printed temperatures. | That the minutes earn the give or take, and one fewer wouldn't, and putting the temperature's phrase in its sentences. |
 | A typed number is taken exactly, or refused. | It's accepted just when it's a decimal number in range, with at most nine digits before its point and only zeros past the last place. Its value is then what the digits say, and no other number or choice changes, as none does in a drag. A refused one changes nothing. | The words of a refusal, and the keys and gestures that finish an entry. |
 | A printed number means what's kept. | It's off by at most half of its last digit, or by less than one in the direction that's asked for. A band's ends are rounded outward, and are within a limit that was entered in those units just when the band's are. A metric figure and an imperial one stand for the same value just when they agree by 25.4 mm to the inch, or 9 °F to 5 °C. | The units' names, and which way the other figures are rounded. |
 | Switching units never changes the verdict. | A switch leaves the job that's on the screen, and its verdict, as they were, even in the middle of a drag. Undo and Redo of a switch change only the units. A number that was typed in one unit is never read in the other. A saved sheet reads back the same. There's a cut in both units or in neither, though its rounding differs, and the caution is the same. | That the buttons and fields call those rules, the browser's storage, and other tabs. |

@@ -1,7 +1,9 @@
 // Puts a verdict into words.
-import ./cooling { is_measured_again, minutes_to_settle, next_leeway, settled_job, settled_part }
+import ./cooling {
+  is_measured_again, minutes_to_settle, next_leeway, part_when, settled_job, settled_part,
+}
 import ./entries { Entry, printed_number_reads_back }
-import ./job { Body, Feature, Job }
+import ./job { Body, Feature, Job, Leeway }
 import ./sheet { Sheet }
 import ./units { celsius, millimeter, notation }
 import ./verdict { Cut, Verdict, band_after, band_fits, cut_for, may_be_spoiled, verdict_of }
@@ -78,6 +80,7 @@ pub fn caution(sheet: Sheet) -> Text? {
     return "That is far more than a finishing cut. Check the reading and the limits, then rough it closer and measure again."
   }
 
+  // They may wait for different times too, so this goes by when the guess first stops mattering.
   if sheet.verdict() == :wait
       and settled_job(sheet.job) is some(settled)
       and not band_fits(settled) {
@@ -146,8 +149,33 @@ fn why_not_cut(sheet: Sheet) -> Text {
 // Nobody can tell temperatures apart more finely than this without an instrument.
 const finest_guess = celsius / 2
 
-fn the_settled_part(sheet: Sheet) -> Body {
-  settled_part(sheet.job) else panic("there's nothing to wait for")
+// The give or take that she's told to enter after a wait, if she's told one.
+fn printed_leeway(sheet: Sheet) -> Leeway? {
+  claim if result is some(printed) {
+    next_leeway(sheet.job) is some(leeway)
+      and printed == notation(:degrees, sheet.units).rounded(leeway, :down)
+  }
+
+  if sheet.verdict() != :wait { return none }
+  leeway = notation(:degrees, sheet.units).round(try next_leeway(sheet.job), :down)
+  if leeway > 0 { leeway } else { none }
+}
+
+// The part at the end of the wait, for every sentence and figure that gives one. That's when the
+// printed give or take has been earned, or if there's none, when the guess stops mattering.
+pub fn awaited_part(sheet: Sheet) -> Body? {
+  claim never panics
+  claim (result is none) == (settled_part(sheet.job) is none)
+  claim if sheet.verdict() != :wait { result == settled_part(sheet.job) }
+
+  leeway = printed_leeway(sheet) else return settled_part(sheet.job)
+  part_when(sheet.job, leeway)
+}
+
+pub fn awaited_job(sheet: Sheet) -> Job? { Job { ..sheet.job, part: try awaited_part(sheet) } }
+
+fn the_awaited_part(sheet: Sheet) -> Body {
+  awaited_part(sheet) else panic("there's nothing to wait for")
 }
 
 // Whether she can type this figure as the part's give or take, and not be told to wait again.
@@ -177,19 +205,19 @@ spec fn ends_the_wait(sheet: Sheet, words: [u8]) -> Bool {
 
 // She needs the new give or take too, or the next reading would only tell her to wait again.
 fn how_to_wait(sheet: Sheet) -> Text {
+  require sheet.verdict() == :wait
   claim ends_the_wait(sheet, result)
 
-  leeway = next_leeway(sheet.job) else panic("there's nothing to wait for")
   start = "Let it {the_wait(sheet)}. Then measure again, with"
-  finest = notation(:degrees, sheet.units).digit
-  if leeway < finest {
+  leeway = printed_leeway(sheet) else {
+    finest = notation(:degrees, sheet.units).digit
     return "{start} a thermometer on the part. In so fine a tolerance, ±\u{a0}{sheet.amount(:degrees, finest)} may still matter."
   }
 
-  figure = sheet.number(:degrees, leeway, rounding: :down)
+  figure = sheet.number(:degrees, leeway)
 
-  // Typed back, the figure is at most `leeway`, since it was rounded down.
-  proof printed_number_reads_back(:part_leeway, sheet.units, leeway, :down)
+  // Typed back, the figure is just `leeway`, since that needed no more rounding.
+  proof printed_number_reads_back(:part_leeway, sheet.units, leeway, :nearest)
   prove is_fine_enough(sheet, figure)
   care = "a give or take of {sheet.with_unit(:degrees, figure)}"
   prove care == "a give or take of {figure}\u{a0}{sheet.symbol(:degrees)}"
@@ -198,17 +226,23 @@ fn how_to_wait(sheet: Sheet) -> Text {
 
 // The wait ends where the guess has shrunk to the very give or take that's printed. It has by the
 // printed temperature too, unless that's the shop's own figure, which a wait never passes.
-pub proof fn wait_earns_its_give_or_take(sheet: Sheet, leeway: Int) {
+pub proof fn wait_earns_its_give_or_take(sheet: Sheet, leeway: Int, settled: Body) {
   spec told = notation(:degrees, sheet.units).rounded(leeway, :down)
 
   require sheet.verdict() == :wait, next_leeway(sheet.job) == leeway, told > 0
+  require awaited_part(sheet) == settled
 
   spec job = sheet.job
-  spec settled = the_settled_part(sheet)
   claim settled.leeway == told
   claim sheet.meaning(:temperature, settled_temperature(sheet, settled)) is some(shown)
     and ((shown - job.shop).abs() * job.part.leeway <= (job.part.warmth - job.shop).abs() * told
       or shown == notation(:temperature, sheet.units).rounded(job.shop, :nearest))
+
+  // The figure is no farther from the shop's temperature than the part is when the wait ends.
+  spec reached = warmth_to_reach(sheet, settled)
+  prove sheet.meaning(:temperature, settled_temperature(sheet, settled)) == reached
+  prove (settled.warmth - job.shop).abs() * job.part.leeway
+    <= (job.part.warmth - job.shop).abs() * told
 }
 
 fn measure_with(start: Str, care: Str, needs_thermometer: Bool) -> Text {
@@ -224,19 +258,19 @@ fn measure_with(start: Str, care: Str, needs_thermometer: Bool) -> Text {
 
 // Completes "Let it …".
 pub fn the_wait(sheet: Sheet) -> Text {
-  claim if settled_part(sheet.job) is some(part)
+  claim if awaited_part(sheet) is some(part)
       and sheet.job.part.warmth - part.warmth >= celsius / 2 {
     result.starts_with("cool to {settled_temperature(sheet, part)},")
   }
 
-  claim if settled_part(sheet.job) is some(part)
+  claim if awaited_part(sheet) is some(part)
       and part.warmth - sheet.job.part.warmth >= celsius / 2 {
     result.starts_with("warm to {settled_temperature(sheet, part)},")
   }
 
-  settled = the_settled_part(sheet)
+  settled = the_awaited_part(sheet)
   fall = sheet.job.part.warmth - settled.warmth
-  time = duration_text(minutes_to_settle(sheet.job))
+  time = duration_text(minutes_to_settle(sheet.job, settled))
   if fall.abs() < finest_guess { return "stand for roughly {time}" }
   "{if fall > 0 { "cool" } else { "warm" }} to {settled_temperature(sheet, settled)}, which takes roughly {time}"
 }
@@ -255,6 +289,8 @@ pub fn settled_temperature(sheet: Sheet, settled: Body) -> Text {
 // the part will never pass the shop's, so if no figure lies between the two, it's the shop's own.
 fn warmth_to_reach(sheet: Sheet, settled: Body) -> Int {
   claim result % notation(:temperature, sheet.units).digit == 0
+  claim (result - sheet.job.shop).abs() <= (settled.warmth - sheet.job.shop).abs()
+    or result == notation(:temperature, sheet.units).rounded(sheet.job.shop, :nearest)
 
   (shop, written) = (sheet.job.shop, notation(:temperature, sheet.units))
   if written.round(min(shop, settled.warmth), :up) > max(shop, settled.warmth) {

@@ -15,6 +15,11 @@ test "the bearing seat has to wait" {
   expect line(tab, ".reason")
     == "The band runs 0.0050 mm past the upper limit. But some of it is inside, so the shaft may need no cut at all."
   expect line(tab, ".conclusion") == "Wait. {line(tab, ".instruction")}"
+
+  // ±3 °F is a sixth of her guess, which leaves 8.4 of the 50.4 degrees above the shop.
+  tab.click("Inches")
+  expect line(tab, ".instruction")
+    == "Let it cool to 80 °F, which takes roughly 26 minutes. Then measure again, with a give or take of 3 °F."
 }
 
 test "she waits as she's told, and isn't told to wait again" {
@@ -53,11 +58,11 @@ test "a chilled part reads larger after its wait, and she still isn't told to wa
   enter(tab, "Reading (mm)", "100")
   enter(tab, "Part temperature (°C)", "4")
   enter(tab, "Part, give or take (°C)", "12")
-  expect number_after(tab, "warm to") == "20.5"
+  expect number_after(tab, "warm to") == "20.7"
 
   // A tenth of the tolerance is worth just ±1 °C at 100 mm, and so a little less once it has grown.
   enter(tab, "Part, give or take (°C)", number_after(tab, "give or take of"))
-  enter(tab, "Part temperature (°C)", "20.5")
+  enter(tab, "Part temperature (°C)", "20.7")
   enter(tab, "Reading (mm)", "100.03")
   expect line(tab, ".headline") == "Cut now."
 }
@@ -71,11 +76,11 @@ test "nor is she when the micrometer has cooled meanwhile, and so reads larger" 
   enter(tab, "Part temperature (°C)", "26")
   enter(tab, "Part, give or take (°C)", "3")
   enter(tab, "Micrometer temperature (°C)", "30")
-  expect number_after(tab, "cool to") == "23.3"
+  expect number_after(tab, "cool to") == "23.2"
 
-  // The part shrinks by 4.9 µm, and the micrometer by 9.2 µm.
+  // The part shrinks by 5.0 µm, and the micrometer by 9.2 µm.
   enter(tab, "Part, give or take (°C)", number_after(tab, "give or take of"))
-  enter(tab, "Part temperature (°C)", "23.3")
+  enter(tab, "Part temperature (°C)", "23.2")
   enter(tab, "Micrometer temperature (°C)", "22")
   enter(tab, "Reading (mm)", "100.004")
   expect line(tab, ".headline") == "Cut now."

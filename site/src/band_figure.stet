@@ -1,5 +1,5 @@
 // Figure 1 shows the reading, and the band that it cools to, against the limits.
-import ./cooling { settled_job }
+import ./advice { awaited_job }
 import ./drawing { Label }
 import ./job { Job }
 import ./scale { Scale, multiples, round_step }
@@ -61,7 +61,7 @@ fn band_to_come(sheet: Sheet) -> (Band, Text)? {
   job = sheet.job
   if cut_for(job, sheet.units) is some(cut) { return (band_after(job, cut), "after the cut") }
   if sheet.verdict() != :wait { return none }
-  (size, doubt) = (working_of(job).size, band_of(try settled_job(job)).width() / 2)
+  (size, doubt) = (working_of(job).size, band_of(try awaited_job(sheet)).width() / 2)
   (Band { least: size - doubt, most: size + doubt }, "its width after waiting")
 }
 

@@ -43,7 +43,21 @@ pub fn settled_part(job: Job) -> Body? {
   claim if result is some(part) { part.material == job.part.material }
 
   if job.tolerance() <= 0 or not guess_matters(job) { return none }
-  leeway = allowance(job) / growth_per_grain(job)
+  part_when(job, allowance(job) / growth_per_grain(job))
+}
+
+// The part as it will be when the give or take on its temperature has shrunk to `leeway`.
+pub fn part_when(job: Job, leeway: Int) -> Body {
+  require 0 <= leeway < job.part.leeway
+  claim never panics
+  claim result.material == job.part.material and result.leeway == leeway
+  claim min(job.shop, job.part.warmth) <= result.warmth <= max(job.shop, job.part.warmth)
+
+  // Its difference from the shop has shrunk in the same ratio as the give or take, to a grain.
+  spec before = (job.part.warmth - job.shop).abs()
+  spec after = (result.warmth - job.shop).abs()
+  claim after * job.part.leeway <= before * leeway < (after + 1) * job.part.leeway
+
   excess = (job.part.warmth - job.shop) * leeway / job.part.leeway
   Body { ..job.part, warmth: job.shop + excess, leeway }
 }
@@ -151,9 +165,7 @@ proof fn less_is_worth_less(job: Job, reading: Int, rate: Int, leeway: Int) {
 // The share of the part's difference from the shop that's left after some minutes.
 pub fn share_left(job: Job, minutes: F64) -> F64 { (0.5).pow(minutes / F64(job.half_life)) }
 
-pub fn minutes_to_settle(job: Job) -> F64 {
-  settled = settled_part(job) else return 0.0
-
+pub fn minutes_to_settle(job: Job, settled: Body) -> F64 {
   // Halving never reaches zero, so less than a grain is counted as half of one.
   F64(job.half_life) * (F64(job.part.leeway) / max(F64(settled.leeway), 0.5)).log2()
 }

@@ -1,6 +1,6 @@
 // Figure 2 shows the hottest and the coldest that the part may be, closing in as it cools.
-import ./advice { change_to_settle, settled_temperature }
-import ./cooling { minutes_to_settle, settled_job, share_left }
+import ./advice { awaited_job, awaited_part, change_to_settle, settled_temperature }
+import ./cooling { minutes_to_settle, share_left }
 import ./job { Job }
 import ./scale { Scale, multiples, round_step }
 import ./sheet { Sheet }
@@ -25,17 +25,15 @@ fn warmths_shown(job: Job) -> (Int, Int) {
   (coldest - margin, hottest + margin / 2)
 }
 
-fn minutes_shown(job: Job) -> Int {
-  max(
-    4 * job.half_life,
-    (1.7 * minutes_to_settle(job)).ceil().to_int() else panic("every wait ends"),
-  )
+fn minutes_shown(sheet: Sheet) -> Int {
+  wait = if awaited_part(sheet) is some(part) { minutes_to_settle(sheet.job, part) } else { 0.0 }
+  max(4 * sheet.job.half_life, (1.7 * wait).ceil().to_int() else panic("every wait ends"))
 }
 
-fn axes_for(job: Job) -> Axes {
-  (coldest, hottest) = warmths_shown(job)
+fn axes_for(sheet: Sheet) -> Axes {
+  (coldest, hottest) = warmths_shown(sheet.job)
   Axes {
-    time: Scale { from: 0.0, to: F64(minutes_shown(job)), start: left, end: right },
+    time: Scale { from: 0.0, to: F64(minutes_shown(sheet)), start: left, end: right },
     warmth: Scale { from: F64(coldest), to: F64(hottest), start: bottom, end: top },
   }
 }
@@ -52,7 +50,7 @@ fn curve(job: Job, axes: Axes, offset: Int) -> List<Text> {
 }
 
 pub view CoolingFigure(sheet: Sheet) {
-  (job, axes) = (sheet.job, axes_for(sheet.job))
+  (job, axes) = (sheet.job, axes_for(sheet))
   outline = curve(job, axes, job.part.leeway) + curve(job, axes, -job.part.leeway).reversed()
   shop_y = axes.y(job.shop)
   shop_words_y = if job.part.warmth < job.shop { shop_y - 7.0 } else { shop_y + 16.0 }
@@ -69,12 +67,12 @@ pub view CoolingFigure(sheet: Sheet) {
       <line class="dashed shop" x1={left} x2={right} y1={shop_y} y2={shop_y}/>
       <text class="aside" x={right} y={shop_words_y} text-anchor="end">"the shop"</text>
       <Thermometer sheet={sheet} axes={axes}/>
-      <TimeAxis job={job} axes={axes}/>
+      <TimeAxis sheet={sheet} axes={axes}/>
       <g class="now">
         <line class="thin" x1={left} x2={left} y1="2" y2={bottom}/>
         <text x={left + 7.0} y="14">"Now the guess is worth {worth(sheet, job)}."</text>
       </g>
-      if settled_job(job) is some(settled) {
+      if awaited_job(sheet) is some(settled) {
         <Settling sheet={sheet} settled={settled} axes={axes}/>
       }
     </svg>
@@ -91,7 +89,7 @@ fn worth(sheet: Sheet, job: Job) -> Text { "± {sheet.length(doubt_from(job, :pa
 const shortest_arrow = 40.0
 
 view Settling(sheet: Sheet, settled: Job, axes: Axes) {
-  x = axes.time.at(minutes_to_settle(sheet.job))
+  x = axes.time.at(minutes_to_settle(sheet.job, settled.part))
   (from, to) = (axes.y(sheet.job.part.warmth), axes.y(settled.part.warmth))
   fall = sheet.job.part.warmth - settled.part.warmth
 
@@ -140,8 +138,8 @@ view Thermometer(sheet: Sheet, axes: Axes) {
   }
 }
 
-view TimeAxis(job: Job, axes: Axes) {
-  span = minutes_shown(job)
+view TimeAxis(sheet: Sheet, axes: Axes) {
+  span = minutes_shown(sheet)
 
   <line class="thick" x1={left} x2={right} y1={bottom} y2={bottom}/>
   for minutes in multiples(round_step(span, 7, 1), 0, span) {

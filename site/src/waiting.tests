@@ -71,6 +71,16 @@ test "a wait lasts until its give or take is earned, in the instruction, Fig. 2 
   expect minutes_at(tab, coordinate(tab, ".settled circle", "cx")) == marked
 }
 
+test "where no give or take is printed, the wait ends when the guess stops mattering" {
+  tab = open_tab("/")
+  tab.click("An aluminum housing")
+  tab.click("Inches")
+
+  // That's at ±1.84 °F. To earn ±1.8 °F, it would have to cool to 77.4 °F.
+  expect line(tab, ".finding").contains("cool to 77.6 °F, which takes roughly 12 minutes.")
+  expect line(tab, ".settled text").starts_with("At 77.6 °F")
+}
+
 test "the fall in the figure doesn't take the part below the shop's temperature" {
   tab = open_tab("/")
   tab.click("Inches")
