@@ -5,6 +5,8 @@ import ./reading_back { enter, line, lines }
 with test_tabs
 
 const steel = "Approximate rate of carbon steel (millionths per °C)"
+const part_rate = "Approximate rate of the part (millionths per °C)"
+const micrometer_rate = "Approximate rate of the micrometer (millionths per °C)"
 
 test "the table lists each approximate rate, and what it does to this diameter" {
   tab = open_tab("/")
@@ -24,10 +26,25 @@ test "a rate of her own is used in the working, outlasts an example, and can be 
   enter(tab, steel, "13")
   tab.click("A plug gauge")
   tab.click("A steel bearing seat")
-  expect tab.value("Approximate rate of the part (millionths per °C)") == "13.0"
+  expect tab.value(part_rate) == "13.0"
   expect line(tab, "#part-growth b") == "0.0156 mm"
   tab.click("Restore the book’s rates")
   expect tab.value(steel) == "11.7" and line(tab, "#part-growth b") == "0.0140 mm"
+}
+
+test "a gauge and a micrometer of one steel each have a rate of their own" {
+  tab = open_tab("/")
+  tab.click("A plug gauge")
+  enter(tab, part_rate, "10.4")
+  expect tab.value(micrometer_rate) == "11.5"
+  expect line(tab, "#micrometer-growth .equation") == "50.000 × 11.5 / 1,000,000 × 9 = 0.0052 mm"
+  expect lines(tab, "#doubts b") == ["50.0011 mm", "50.0082 mm"]
+  enter(tab, micrometer_rate, "10.4")
+  expect lines(tab, "#doubts b") == ["50.0009 mm", "50.0074 mm"]
+  tab.reload()
+  expect (tab.value(part_rate), tab.value(micrometer_rate)) == ("10.4", "10.4")
+  tab.click("Restore the book’s rates")
+  expect (tab.value(part_rate), tab.value(micrometer_rate)) == ("11.5", "11.5")
 }
 
 test "the diameter in the table's sentence can be dragged" {
