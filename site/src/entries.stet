@@ -6,6 +6,7 @@ import ./job {
 import ./materials { Material, greatest_rate }
 import ./numerals { is_too_long }
 import ./units { Notation, Quantity, Rounding, Units, notation }
+import ./working { working_of }
 
 pub table Entry            | name: Str                  | quantity: Quantity | least: Int     | most: Int {
   lower                    | "Lower limit"              | :length            | least_diameter | greatest_diameter
@@ -75,6 +76,17 @@ pub fn Entry.put(self, edit job: Job, value: Int) {
     :rate_doubt => job.rate_doubt_percent = value
     :shop => job.shop = value
     :half_life => job.half_life = value
+  }
+}
+
+// Whatever the two are made of, a new rate for one leaves the other's growth as it was.
+pub proof fn rates_are_separate(job: Job, before: Job) {
+  claim if Entry.rate(job.part.material).is_all_that_differs(job, before) {
+    working_of(job).micrometer_growth == working_of(before).micrometer_growth
+  }
+
+  claim if Entry.rate(job.micrometer.material).is_all_that_differs(job, before) {
+    working_of(job).part_growth == working_of(before).part_growth
   }
 }
 
