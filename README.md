@@ -19,6 +19,7 @@ It's written in Stet, whose pages are experimental, and has been tried only in C
 - **The give or take after a wait** allows for a reading that's larger, because the part has warmed, the micrometer has cooled, or either reading is off by its give or take. If it's under 0.5 °C, the page asks for a thermometer too. If it's under a tenth of a degree, the page names none, and says that even a tenth may matter.
 - **A cut** is suggested only if it brings the whole band within the limits. The band has to be 0.00002 in (0.0005 mm) narrower than the tolerance, so that a safe cut can be printed in either unit. If the part may need no cut and the guess still matters, the page says to wait.
 - **"Too close to call"** is for a band that can't be passed, cut or given up, though the guess has stopped mattering. The page names the largest doubt that's left.
+- **A micrometer has its own rate,** for each of its four materials, which Table I lists after the part's. In a sheet that was saved when the two shared a rate, each of your rates goes to both, so it opens with the band that it had.
 - **Inches come with Fahrenheit.** A converted number is shown rounded and kept exactly, so a converted limit may seem to disagree with the verdict by its last digit. The bearing seat at 40.023 mm is good, though in inches its band ends at 1.57552 against a limit of 1.57551.
 - **Diameters** run from 0.1 to 1000 mm, and temperatures from −20 to 200 °C. A typed number that's out of range, or has too many places, is refused. A comma is a decimal point, so "1,000" is 1. Limits that are equal or crossed get no verdict.
 - **A change in the middle of a drag** keeps the drag, as its own step to undo. Undo, a reload or another tab's change calls the drag off. A half-typed number counts when you leave its field or change anything else. It's dropped at a reload, or if another tab changes its units or its material.
@@ -36,7 +37,8 @@ It's written in Stet, whose pages are experimental, and has been tried only in C
 | A typed number is taken exactly, or refused. | It's accepted just when it's a decimal number in range, with at most nine digits before its point and only zeros past the last place. Its value is then what the digits say, and no other number or choice changes, as none does in a drag. A refused one changes nothing. | The words of a refusal, and the keys and gestures that finish an entry. |
 | A printed number means what's kept. | It's off by at most half of its last digit, or by less than one in the direction that's asked for. A band's ends are rounded outward, and are within a limit that was entered in those units just when the band's are. A metric figure and an imperial one stand for the same value just when they agree by 25.4 mm to the inch, or 9 °F to 5 °C. | The units' names, and which way the other figures are rounded. |
 | Switching units never changes the verdict. | A switch leaves the job that's on the screen, and its verdict, as they were, even in the middle of a drag. Undo and Redo of a switch change only the units. A number that was typed in one unit is never read in the other. A saved sheet reads back the same. There's a cut in both units or in neither, though its rounding differs, and the caution is the same. | That the buttons and fields call those rules, the browser's storage, and other tabs. |
-| An example keeps your rates. | Every material has the rate that it had. | |
+| A part's rate never changes a micrometer's, or the other way round. | Typing or dragging one rate changes no other, and leaves the other body's growth as it was. An earlier sheet's rates go to both, and restoring puts back the book's for both. | That each field and button calls the right rule, reading an earlier sheet, and carrying over the rest of its job. |
+| An example keeps your rates. | Every material has the rates that it had, for a part and for a micrometer. | |
 
 **The proofs stop at the views, and at `desk`.** That each text is put in its place on the page is only tested, and so are both figures, how far a drag moves a number, Undo of anything but a switch, and the layout. The page tests read back the working and the figures, and compare them with answers worked by hand, and with a plain calculation from the page's own numbers. Generated sessions of drags, typing, switches and Undo are compared with a plain list of versions.
 
@@ -50,7 +52,7 @@ The rates are approximate. The part is supposed to be evenly warm, the micromete
 
 It's all in site/src, with each file's tests beside it.
 
-- **The rules** have no vars or views: `numerals` (reading and writing numbers), `units`, `materials`, `job`, `working` (the band), `cooling`, `verdict` (and the cut), `entries`, `sheet`, `examples`, `editor` (drags, entries and Undo), and `advice`, which has the words. The lemmas about numerals are in `proofs/numerals`.
+- **The rules** have no vars or views: `numerals` (reading and writing numbers), `units`, `materials`, `job`, `job_v1` (a job as it used to be saved), `working` (the band), `cooling`, `verdict` (and the cut), `entries`, `sheet`, `examples`, `editor` (drags, entries and Undo), and `advice`, which has the words. The lemmas about numerals are in `proofs/numerals`.
 - **The state** is in `desk`, which holds what's being typed, and joins the editor to the browser's storage.
 - **The views** are the rest, starting from `app`. `number` is the number that can be dragged.
 

@@ -8,10 +8,10 @@ import ./working { specks_per_nanometer }
 // guess can be off either way, so each way gets half of that. This is in specks.
 fn allowance(job: Job) -> Int { job.tolerance() * (specks_per_nanometer / 20) }
 
-fn growth_per_grain(job: Job) -> Int { job.reading * job.rate(job.part.material) }
+fn growth_per_grain(job: Job) -> Int { job.reading * job.rate_of(:part) }
 
 pub fn guess_matters(job: Job) -> Bool {
-  spec span = 2 * job.part.leeway * job.reading * job.rate(job.part.material)
+  spec span = 2 * job.part.leeway * job.reading * job.rate_of(:part)
   claim result == (10 * span > job.tolerance() * specks_per_nanometer)
 
   growth_per_grain(job) * job.part.leeway > allowance(job)
@@ -69,15 +69,14 @@ pub fn settled_job(job: Job) -> Job? { Job { ..job, part: try settled_part(job) 
 spec fn largest_next_reading(job: Job) -> Int {
   rise = max(job.shop - (job.part.warmth - job.part.leeway), 0)
   fall = max(job.micrometer.warmth + job.micrometer.leeway - job.shop, 0)
-  gain = job.reading * job.rate(job.part.material) * rise
-    + job.reading * job.rate(job.micrometer.material) * fall
+  gain = job.reading * job.rate_of(:part) * rise + job.reading * job.rate_of(:micrometer) * fall
   job.reading + 2 * job.reading_doubt + gain / specks_per_nanometer
 }
 
 // Whether `later` could be the same part, measured again after a wait.
 pub spec fn is_measured_again(job: Job, later: Job) -> Bool {
   (later.lower, later.upper) == (job.lower, job.upper)
-    and later.rate(later.part.material) == job.rate(job.part.material)
+    and later.rate_of(:part) == job.rate_of(:part)
     and later.reading <= largest_next_reading(job)
 }
 
@@ -95,24 +94,24 @@ pub proof fn any_honest_reading_is_measured_again(
   misreading: (Int, Int),
 ) {
   require (later.lower, later.upper) == (job.lower, job.upper)
-  require later.rate(later.part.material) == job.rate(job.part.material)
+  require later.rate_of(:part) == job.rate_of(:part)
   require can_drift(job, job.part, part.0, part.1)
   require can_drift(job, job.micrometer, micrometer.0, micrometer.1)
   require misreading.0.abs() <= job.reading_doubt, misreading.1.abs() <= job.reading_doubt
   require (later.reading - misreading.1 - (job.reading - misreading.0)) * specks_per_nanometer
-    <= job.reading * job.rate(job.part.material) * (part.1 - part.0)
-      + job.reading * job.rate(job.micrometer.material) * (micrometer.0 - micrometer.1)
+    <= job.reading * job.rate_of(:part) * (part.1 - part.0)
+      + job.reading * job.rate_of(:micrometer) * (micrometer.0 - micrometer.1)
 
   claim is_measured_again(job, later)
 
   // Neither body drifts further than from its worst case to the shop's temperature.
   less_grows_less(
-    job.reading * job.rate(job.part.material),
+    job.reading * job.rate_of(:part),
     part.1 - part.0,
     max(job.shop - (job.part.warmth - job.part.leeway), 0),
   )
   less_grows_less(
-    job.reading * job.rate(job.micrometer.material),
+    job.reading * job.rate_of(:micrometer),
     micrometer.0 - micrometer.1,
     max(job.micrometer.warmth + job.micrometer.leeway - job.shop, 0),
   )
@@ -136,16 +135,16 @@ pub fn next_leeway(job: Job) -> Leeway? {
 
   // It's no finer than it has to be.
   claim if result is some(leeway) {
-    span = 2 * (leeway + 1) * largest_next_reading(job) * job.rate(job.part.material)
+    span = 2 * (leeway + 1) * largest_next_reading(job) * job.rate_of(:part)
     10 * span > job.tolerance() * specks_per_nanometer
   }
 
   if settled_part(job) is none { return none }
   rise = max(job.shop - job.part.warmth + job.part.leeway, 0)
   fall = max(job.micrometer.warmth + job.micrometer.leeway - job.shop, 0)
-  gain = growth_per_grain(job) * rise + job.reading * job.rate(job.micrometer.material) * fall
+  gain = growth_per_grain(job) * rise + job.reading * job.rate_of(:micrometer) * fall
   next_reading = job.reading + 2 * job.reading_doubt + gain / specks_per_nanometer
-  rate = job.rate(job.part.material)
+  rate = job.rate_of(:part)
   roughest = allowance(job) / (next_reading * rate)
   prove every later: Job {
     if is_measured_again(job, later) and later.part.leeway <= roughest { not guess_matters(later) }
@@ -157,7 +156,7 @@ pub fn next_leeway(job: Job) -> Leeway? {
 }
 
 proof fn less_is_worth_less(job: Job, reading: Int, rate: Int, leeway: Int) {
-  require job.reading <= reading, job.rate(job.part.material) == rate, job.part.leeway <= leeway
+  require job.reading <= reading, job.rate_of(:part) == rate, job.part.leeway <= leeway
   require reading * rate * leeway <= allowance(job)
   claim not guess_matters(job)
 }

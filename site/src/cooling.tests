@@ -31,7 +31,7 @@ test "a part that's guessed to be at the shop's temperature still needs time" {
 
 test "a guess at a part that doesn't expand never matters" {
   var job = Job { ..loose, part: bronze(90, 50) }
-  job.own_rates[:bronze] = 0
+  job.part_rates = [(:bronze, 0)]
   expect settled_part(job) is none
 }
 

@@ -55,7 +55,7 @@ pub fn redo() { act((it, next) => it.redo(edit next)) }
 
 pub fn open(example: Example) { change(it => it = example.in_place_of(it)) }
 
-pub fn restore_rates() { change(it => it.job.own_rates.clear()) }
+pub fn restore_rates() { change(it => it.job.restore_rates()) }
 
 pub fn switch_to(units: Units) { act((it, next) => it.switch_to(edit next, units)) }
 

@@ -1,30 +1,34 @@
 // The numbers in a job that she can type or drag.
 import ./job {
-  Job, coldest, greatest_diameter, greatest_leeway, greatest_rate_doubt, greatest_reading_doubt,
-  hottest, least_diameter, longest_half_life,
+  Job, Role, coldest, greatest_diameter, greatest_leeway, greatest_rate_doubt,
+  greatest_reading_doubt, hottest, least_diameter, longest_half_life,
 }
 import ./materials { Material, greatest_rate }
 import ./numerals { is_too_long }
 import ./units { Notation, Quantity, Rounding, Units, notation }
 import ./working { working_of }
 
-pub table Entry            | name: Str                  | quantity: Quantity | least: Int     | most: Int {
-  lower                    | "Lower limit"              | :length            | least_diameter | greatest_diameter
-  upper                    | "Upper limit"              | :length            | least_diameter | greatest_diameter
-  reading                  | "Reading"                  | :length            | least_diameter | greatest_diameter
-  reading_doubt            | "Reading, give or take"    | :length            | 0              | greatest_reading_doubt
-  part_warmth              | "Part temperature"         | :temperature       | coldest        | hottest
-  part_leeway              | "Part, give or take"       | :degrees           | 0              | greatest_leeway
-  micrometer_warmth        | "Micrometer temperature"   | :temperature       | coldest        | hottest
-  micrometer_leeway        | "Micrometer, give or take" | :degrees           | 0              | greatest_leeway
-  rate(material: Material) | "Approximate rate"         | :rate              | 0              | greatest_rate
-  rate_doubt               | "Rates, give or take"      | :percent           | 0              | greatest_rate_doubt
-  shop                     | "Shop temperature"         | :temperature       | coldest        | hottest
-  half_life                | "Time to cool halfway"     | :minutes           | 1              | longest_half_life
+pub table Entry                        | name: Str                  | quantity: Quantity | least: Int     | most: Int {
+  lower                                | "Lower limit"              | :length            | least_diameter | greatest_diameter
+  upper                                | "Upper limit"              | :length            | least_diameter | greatest_diameter
+  reading                              | "Reading"                  | :length            | least_diameter | greatest_diameter
+  reading_doubt                        | "Reading, give or take"    | :length            | 0              | greatest_reading_doubt
+  part_warmth                          | "Part temperature"         | :temperature       | coldest        | hottest
+  part_leeway                          | "Part, give or take"       | :degrees           | 0              | greatest_leeway
+  micrometer_warmth                    | "Micrometer temperature"   | :temperature       | coldest        | hottest
+  micrometer_leeway                    | "Micrometer, give or take" | :degrees           | 0              | greatest_leeway
+  rate(role: Role, material: Material) | "Approximate rate"         | :rate              | 0              | greatest_rate
+  rate_doubt                           | "Rates, give or take"      | :percent           | 0              | greatest_rate_doubt
+  shop                                 | "Shop temperature"         | :temperature       | coldest        | hottest
+  half_life                            | "Time to cool halfway"     | :minutes           | 1              | longest_half_life
 }
 
 pub fn Entry.label(self) -> Text {
-  if self is :rate(material) { "{@name} of {material.label}" } else { @name }
+  match self {
+    :rate(:part, material) => "{@name} of {material.label}"
+    :rate(:micrometer, material) => "{@name} of a micrometer of {material.label}"
+    else => @name
+  }
 }
 
 pub fn Entry.notation(self, units: Units) -> Notation { notation(@quantity, units) }
@@ -39,7 +43,7 @@ pub fn Entry.value_in(self, job: Job) -> Int {
     :part_leeway => job.part.leeway
     :micrometer_warmth => job.micrometer.warmth
     :micrometer_leeway => job.micrometer.leeway
-    :rate(material) => job.rate(material)
+    :rate(role, material) => job.rate(role, material)
     :rate_doubt => job.rate_doubt_percent
     :shop => job.shop
     :half_life => job.half_life
@@ -72,7 +76,8 @@ pub fn Entry.put(self, edit job: Job, value: Int) {
     :part_leeway => job.part.leeway = value
     :micrometer_warmth => job.micrometer.warmth = value
     :micrometer_leeway => job.micrometer.leeway = value
-    :rate(material) => job.own_rates[material] = value
+    :rate(:part, material) => material.put_rate(edit job.part_rates, value)
+    :rate(:micrometer, material) => material.put_rate(edit job.micrometer_rates, value)
     :rate_doubt => job.rate_doubt_percent = value
     :shop => job.shop = value
     :half_life => job.half_life = value
@@ -81,13 +86,18 @@ pub fn Entry.put(self, edit job: Job, value: Int) {
 
 // Whatever the two are made of, a new rate for one leaves the other's growth as it was.
 pub proof fn rates_are_separate(job: Job, before: Job) {
-  claim if Entry.rate(job.part.material).is_all_that_differs(job, before) {
+  claim if Entry.rate(:part, job.part.material).is_all_that_differs(job, before) {
     working_of(job).micrometer_growth == working_of(before).micrometer_growth
   }
 
-  claim if Entry.rate(job.micrometer.material).is_all_that_differs(job, before) {
+  claim if Entry.rate(:micrometer, job.micrometer.material).is_all_that_differs(job, before) {
     working_of(job).part_growth == working_of(before).part_growth
   }
+
+  // Besides its rate, a growth depends only on these entries.
+  prove Entry.reading.value_in(job) == job.reading
+  prove Entry.part_warmth.value_in(job) == job.part.warmth
+  prove Entry.micrometer_warmth.value_in(job) == job.micrometer.warmth
 }
 
 // A drag stops at the end of the entry's range.

@@ -1,4 +1,4 @@
-import ./job { Body, Job }
+import ./job { Body, Job, Role }
 import ./materials { Material }
 import ./sheet { Sheet }
 import ./units { celsius, fahrenheit, micron, tenth }
@@ -23,10 +23,15 @@ pub fn Example.sheet(self) -> Sheet {
 
 // Her own rates belong to her shop and not to one job, so they carry over.
 pub fn Example.in_place_of(self, current: Sheet) -> Sheet {
-  claim every material: Material { result.job.rate(material) == current.job.rate(material) }
+  claim every role: Role {
+    every material: Material {
+      result.job.rate(role, material) == current.job.rate(role, material)
+    }
+  }
 
   var next = @sheet()
-  next.job.own_rates = copy current.job.own_rates
+  next.job.part_rates = copy current.job.part_rates
+  next.job.micrometer_rates = copy current.job.micrometer_rates
   next
 }
 

@@ -1,6 +1,9 @@
 // A job is all that the toolmaker tells the page. It doesn't say which units she's reading it in,
 // so nothing that's worked out from a job can depend on them.
-import ./materials { Material, Rate }
+import json { Json }
+
+import ./job_v1 { JobV1 }
+import ./materials { Material, OwnRates, Rate }
 import ./units { celsius, micron, millimeter }
 
 pub const least_diameter = millimeter / 10
@@ -22,6 +25,8 @@ pub type Leeway = Int where 0 <= it <= greatest_leeway
 
 pub type Feature = shaft | bore
 
+pub type Role = part | micrometer
+
 // The part or the micrometer.
 pub data Body { material: Material, warmth: Warmth, leeway: Leeway }
 
@@ -34,16 +39,46 @@ pub data Job {
   reading_doubt: Int where 0 <= it <= greatest_reading_doubt = micron,
   part: Body,
   micrometer: Body,
-  // The rates that she has put in place of the book's.
-  own_rates: Map<Material, Rate> = Map(),
+  // A part and a micrometer needn't be of the same alloy, even if the book has one name for both.
+  part_rates: OwnRates = [],
+  micrometer_rates: OwnRates = [],
   rate_doubt_percent: Int where 0 <= it <= greatest_rate_doubt = 5,
   shop: Warmth = 0,
   // The minutes that the part takes to get halfway to the shop's temperature.
   half_life: Int where 1 <= it <= longest_half_life = 10,
 }
 
-pub fn Job.rate(self, material: Material) -> Rate {
-  @own_rates.get(material) else material.book_rate()
+pub Job is Json {
+  version = 2
+  fn upgrade(take old: JobV1) -> Job { old.upgraded() }
+}
+
+pub fn Job.body(self, role: Role) -> Body {
+  if role == :part { @part } else { @micrometer }
+}
+
+// The rate of any part, or any micrometer, that's made of this material.
+pub fn Job.rate(self, role: Role, material: Material) -> Rate {
+  match role {
+    :part => material.rate_in(@part_rates)
+    :micrometer => material.rate_in(@micrometer_rates)
+  }
+}
+
+pub fn Job.rate_of(self, role: Role) -> Rate { @rate(role, @body(role).material) }
+
+pub fn Job.restore_rates(edit self) {
+  claim every role: Role {
+    every material: Material { @rate(role, material) == material.book_rate() }
+  }
+
+  @part_rates.clear()
+  @micrometer_rates.clear()
+}
+
+// The materials that she can choose from.
+pub fn Job.materials_for(self, role: Role) -> List<Material> {
+  Material.all.filter(it => role == :part or it.suits_micrometer or it == @micrometer.material)
 }
 
 pub fn Job.tolerance(self) -> Int { @upper - @lower }

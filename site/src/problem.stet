@@ -23,7 +23,7 @@ pub view Problem() {
       <MaterialChoice
         label="Part material"
         chosen={job.part.material}
-        choices={Material.all}
+        choices={job.materials_for(:part)}
         on.choose={desk.set_part_material(value)}
       />
       " is to be finished to a diameter between "
@@ -36,7 +36,7 @@ pub view Problem() {
         <MaterialChoice
           label="Micrometer material"
           chosen={job.micrometer.material}
-          choices={Material.all.filter(it => it.suits_micrometer or it == job.micrometer.material)}
+          choices={job.materials_for(:micrometer)}
           on.choose={desk.set_micrometer_material(value)}
         />
         "."

@@ -2,25 +2,27 @@ import fields
 import extra/data_table
 
 import ./desk
+import ./job { Role }
 import ./materials { Material }
 import ./number { Number }
 import ./sheet { Sheet }
 import ./units { celsius, fahrenheit }
 import ./working { growth_over }
 
-data Row { material: Material, rate: Int, growth: Int }
+data Row { role: Role, material: Material, rate: Int, growth: Int }
 Row is fields.Fields
 
 fn ten_degrees(sheet: Sheet) -> Int {
   10 * if sheet.units == :metric { celsius } else { fahrenheit }
 }
 
-fn row_for(sheet: Sheet, material: Material) -> Row {
-  Row {
-    material,
-    rate: sheet.job.rate(material),
-    growth: growth_over(sheet.job, material, ten_degrees(sheet)),
-  }
+fn row_for(sheet: Sheet, role: Role, material: Material) -> Row {
+  rate = sheet.job.rate(role, material)
+  Row { role, material, rate, growth: growth_over(sheet.job, rate, ten_degrees(sheet)) }
+}
+
+fn Row.name(self) -> Text {
+  if @role == :part { @material.label } else { "micrometer of {@material.label}" }
 }
 
 pub view RateTable(sheet: Sheet) {
@@ -35,8 +37,10 @@ pub view RateTable(sheet: Sheet) {
       numeric: true,
     ),
   ]
-  live rows = Material.all.map(material => row_for(sheet, material))
-  live table = data_table.table(@rows, row => row.material.name, @columns)
+  live rows = Role.all.flat_map(
+    role => sheet.job.materials_for(role).map(material => row_for(sheet, role, material))
+  )
+  live table = data_table.table(@rows, row => row.name(), @columns)
 
   <section id="rates">
     <aside class="note">
@@ -46,12 +50,13 @@ pub view RateTable(sheet: Sheet) {
     <p>
       "Approximate rates of expansion, and what each would do to a diameter of "
       <Number entry={:reading} label="Diameter as read" stop="."/>
+      " The rates for a part come first. A micrometer has its own."
     </p>
     <data_table.Table table={@table} label="Approximate rates of expansion" cards={false}>
       view cell(row, field) {
         match field {
-          "material" => "{row.material.label}"
-          "rate" => <Number entry={:rate(row.material)}/>
+          "material" => "{row.name()}"
+          "rate" => <Number entry={:rate(row.role, row.material)}/>
           else => "{sheet.length(row.growth)}"
         }
       }

@@ -7,14 +7,17 @@ with test_tabs
 const steel = "Approximate rate of carbon steel (millionths per °C)"
 const part_rate = "Approximate rate of the part (millionths per °C)"
 const micrometer_rate = "Approximate rate of the micrometer (millionths per °C)"
+const micrometers: List<Text> = ["tool steel", "cast iron", "aluminum", "Invar"]
 
 test "the table lists each approximate rate, and what it does to this diameter" {
   tab = open_tab("/")
   enter(tab, "Reading (mm)", "50")
   expect lines(tab, "#rates th") == ["Material", "Approximate rate", "Growth in 10 °C"]
-  expect lines(tab, "#rates td:first-child") == Material.all.map(material => "{material.label}")
+  expect lines(tab, "#rates td:first-child")
+    == Material.all.map(material => "{material.label}")
+      + micrometers.map(label => "micrometer of {label}")
   expect line(tab, "#rates td:last-child").replace(" mm", "")
-    == "0.0059 0.0058 0.0087 0.0053 0.0118 0.0103 0.0090 0.0043 0.0007 0.0550"
+    == "0.0059 0.0058 0.0087 0.0053 0.0118 0.0103 0.0090 0.0043 0.0007 0.0550 0.0058 0.0053 0.0118 0.0007"
   tab.click("Inches")
   expect tab.value("Approximate rate of bronze (millionths per °F)") == "10.0"
   expect lines(tab, "#rates td:last-child")[6] == "0.00020 in"
@@ -45,6 +48,22 @@ test "a gauge and a micrometer of one steel each have a rate of their own" {
   expect (tab.value(part_rate), tab.value(micrometer_rate)) == ("10.4", "10.4")
   tab.click("Restore the book’s rates")
   expect (tab.value(part_rate), tab.value(micrometer_rate)) == ("11.5", "11.5")
+}
+
+test "each micrometer's rate in the table is its own, outlasts an example, and can be put back" {
+  set_time_limit(120s)
+  (material, book) =
+    each(("tool steel", "11.5"), ("cast iron", "10.5"), ("aluminum", "23.6"), ("Invar", "1.3"))
+  listed = "Approximate rate of a micrometer of {material} (millionths per °C)"
+  tab = open_tab("/")
+  expect tab.value(listed) == book
+  enter(tab, listed, "9.1")
+  tab.click("A plug gauge")
+  tab.type("Part material", material)
+  tab.type("Micrometer material", material)
+  expect (tab.value(part_rate), tab.value(micrometer_rate)) == (book, "9.1")
+  tab.click("Restore the book’s rates")
+  expect tab.value(listed) == book and tab.is_disabled("Restore the book’s rates")
 }
 
 test "the diameter in the table's sentence can be dragged" {

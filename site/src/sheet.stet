@@ -7,7 +7,7 @@ import ./working { Band }
 
 // A job, and the units that it's being read in.
 pub data Sheet { job: Job, units: Units }
-pub Sheet is Json
+pub Sheet is Json { is_saved = true }
 
 pub fn Sheet.verdict(self) -> Verdict { verdict_of(@job) }
 

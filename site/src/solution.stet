@@ -1,5 +1,5 @@
 // The four steps from the reading to the band.
-import ./job { Body }
+import ./job { Role }
 import ./number { Number }
 import ./sheet { Sheet }
 import ./working { Source, band_of, doubt_from, working_of }
@@ -14,12 +14,7 @@ pub view PartGrowth(sheet: Sheet) {
       }
     </aside>
     <h2>"1. The growth of the part."</h2>
-    <Growth
-      sheet={sheet}
-      name="part"
-      body={sheet.job.part}
-      growth={working_of(sheet.job).part_growth}
-    />
+    <Growth sheet={sheet} role={:part} growth={working_of(sheet.job).part_growth}/>
   </section>
 }
 
@@ -29,28 +24,24 @@ pub view MicrometerGrowth(sheet: Sheet) {
       "A warm micrometer is a stretched rule, and reads small. A few minutes in the hand will do it."
     </aside>
     <h2>"2. The growth of the micrometer."</h2>
-    <Growth
-      sheet={sheet}
-      name="micrometer"
-      body={sheet.job.micrometer}
-      growth={working_of(sheet.job).micrometer_growth}
-    />
+    <Growth sheet={sheet} role={:micrometer} growth={working_of(sheet.job).micrometer_growth}/>
   </section>
 }
 
-view Growth(sheet: Sheet, name: Str, body: Body, growth: Int) {
+view Growth(sheet: Sheet, role: Role, growth: Int) {
+  (name, body) = (role.name, sheet.job.body(role))
   side = if body.warmth < 0 { "below" } else { "above" }
 
   <p>
     "The {name} is {sheet.amount(:degrees, body.warmth.abs())} {side} the reference, and "
     "{body.material.label} expands by approximately "
-    <Number entry={:rate(body.material)} label="Approximate rate of the {name}" stop="."/>
+    <Number entry={:rate(role, body.material)} label="Approximate rate of the {name}" stop="."/>
     if body.warmth < 0 { " Being cold, it has shrunk:" } else { " So it has grown by" }
   </p>
   <p class="equation">
     "{sheet.number(:length, sheet.job.reading)} × "
     <span class="fraction">
-      <span>{sheet.number(:rate, sheet.job.rate(body.material))}</span>
+      <span>{sheet.number(:rate, sheet.job.rate_of(role))}</span>
       <span class="sr-only">" / "</span>
       <span>"1,000,000"</span>
     </span>

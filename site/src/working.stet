@@ -1,7 +1,7 @@
 // Works out the band of sizes that a part may have at the reference temperature, by the textbook's
 // rule that a growth is a length, times a rate, times a rise in temperature.
-import ./job { Body, Job, Warmth }
-import ./materials { Material }
+import ./job { Job, Role, Warmth }
+import ./materials { Rate }
 import ./units { celsius, millionth_per_celsius }
 
 // Such a product comes out in this fraction of a nanometer, which this file calls a speck. The sums
@@ -15,13 +15,14 @@ pub fn Band.width(self) -> Int { @most - @least }
 // In specks: how much a body has grown, and how far off that may be for each of two reasons.
 data Growth { estimate: Int, guess_doubt: Int, rate_doubt: Int }
 
-fn growth_of(job: Job, body: Body) -> Growth {
-  claim 100 * result.estimate == exact_growth(job, body.material, body.warmth)
-  claim 100 * result.guess_doubt == exact_growth(job, body.material, body.leeway)
-  claim 0 <= exact_rate_doubt(job, body) <= 100 * result.rate_doubt
-  claim 100 * (result.rate_doubt - job.rate_doubt_percent) <= exact_rate_doubt(job, body)
+fn growth_of(job: Job, role: Role) -> Growth {
+  claim 100 * result.estimate == exact_growth(job, job.rate_of(role), job.body(role).warmth)
+  claim 100 * result.guess_doubt == exact_growth(job, job.rate_of(role), job.body(role).leeway)
+  claim 0 <= exact_rate_doubt(job, role) <= 100 * result.rate_doubt
+  claim 100 * (result.rate_doubt - job.rate_doubt_percent) <= exact_rate_doubt(job, role)
 
-  per_grain = job.reading * job.rate(body.material)
+  body = job.body(role)
+  per_grain = job.reading * job.rate_of(role)
   greatest = per_grain * (body.warmth.abs() + body.leeway)
   Growth {
     estimate: per_grain * body.warmth,
@@ -45,7 +46,7 @@ pub fn band_of(job: Job) -> Band {
   claim exact(result.least) <= exact_size(job) - doubts < exact(result.least + 2)
   claim exact(result.most - 2) < exact_size(job) + doubts <= exact(result.most)
 
-  (part, micrometer) = (growth_of(job, job.part), growth_of(job, job.micrometer))
+  (part, micrometer) = (growth_of(job, :part), growth_of(job, :micrometer))
   correction = micrometer.estimate - part.estimate
   doubt = part.doubt() + micrometer.doubt()
   Band {
@@ -59,14 +60,14 @@ pub data Working { part_growth: Int, micrometer_growth: Int, size: Int }
 
 pub fn working_of(job: Job) -> Working {
   claim never panics
-  claim is_near(result.part_growth, exact_growth(job, job.part.material, job.part.warmth))
+  claim is_near(result.part_growth, exact_growth(job, job.rate_of(:part), job.part.warmth))
   claim is_near(
     result.micrometer_growth,
-    exact_growth(job, job.micrometer.material, job.micrometer.warmth),
+    exact_growth(job, job.rate_of(:micrometer), job.micrometer.warmth),
   )
   claim is_near(result.size, exact_size(job))
 
-  (part, micrometer) = (growth_of(job, job.part), growth_of(job, job.micrometer))
+  (part, micrometer) = (growth_of(job, :part), growth_of(job, :micrometer))
   Working {
     part_growth: nanometers(part.estimate),
     micrometer_growth: nanometers(micrometer.estimate),
@@ -74,11 +75,11 @@ pub fn working_of(job: Job) -> Working {
   }
 }
 
-// How many nanometers the part would grow in a rise of temperature, if it were of this material.
-pub fn growth_over(job: Job, material: Material, rise: Warmth) -> Int {
-  claim is_near(result, exact_growth(job, material, rise))
+// How many nanometers the diameter would grow in a rise of temperature, at this rate.
+pub fn growth_over(job: Job, rate: Rate, rise: Warmth) -> Int {
+  claim is_near(result, exact_growth(job, rate, rise))
 
-  nanometers(growth_of(job, Body { material, warmth: rise, leeway: 0 }).estimate)
+  nanometers(job.reading * rate * rise)
 }
 
 pub type Source = part_guess | micrometer_guess | rates | reading
@@ -88,7 +89,7 @@ pub fn doubt_from(job: Job, source: Source) -> Int {
   claim never panics
   claim is_near(result, exact_doubt(job, source))
 
-  (part, micrometer) = (growth_of(job, job.part), growth_of(job, job.micrometer))
+  (part, micrometer) = (growth_of(job, :part), growth_of(job, :micrometer))
   match source {
     :part_guess => nanometers(part.guess_doubt)
     :micrometer_guess => nanometers(micrometer.guess_doubt)
@@ -105,27 +106,27 @@ fn nanometers(specks: Int) -> Int { specks / specks_per_nanometer }
 // hundredths of a speck, so that a percentage of one is whole.
 spec fn exact(length: Int) -> Int { 100 * specks_per_nanometer * length }
 
-spec fn exact_growth(job: Job, material: Material, rise: Int) -> Int {
-  100 * job.reading * job.rate(material) * rise
-}
+spec fn exact_growth(job: Job, rate: Int, rise: Int) -> Int { 100 * job.reading * rate * rise }
 
 spec fn exact_size(job: Job) -> Int {
   exact(job.reading)
-    - exact_growth(job, job.part.material, job.part.warmth)
-    + exact_growth(job, job.micrometer.material, job.micrometer.warmth)
+    - exact_growth(job, job.rate_of(:part), job.part.warmth)
+    + exact_growth(job, job.rate_of(:micrometer), job.micrometer.warmth)
 }
 
 spec fn exact_doubt(job: Job, source: Source) -> Int {
   match source {
-    :part_guess => exact_growth(job, job.part.material, job.part.leeway)
-    :micrometer_guess => exact_growth(job, job.micrometer.material, job.micrometer.leeway)
-    :rates => exact_rate_doubt(job, job.part) + exact_rate_doubt(job, job.micrometer)
+    :part_guess => exact_growth(job, job.rate_of(:part), job.part.leeway)
+    :micrometer_guess => exact_growth(job, job.rate_of(:micrometer), job.micrometer.leeway)
+    :rates => exact_rate_doubt(job, :part) + exact_rate_doubt(job, :micrometer)
     :reading => exact(job.reading_doubt)
   }
 }
 
-spec fn exact_rate_doubt(job: Job, body: Body) -> Int {
-  exact_growth(job, body.material, body.warmth.abs() + body.leeway) / 100 * job.rate_doubt_percent
+spec fn exact_rate_doubt(job: Job, role: Role) -> Int {
+  body = job.body(role)
+  exact_growth(job, job.rate_of(role), body.warmth.abs() + body.leeway) / 100
+    * job.rate_doubt_percent
 }
 
 // Whether a length is less than a nanometer from the textbook's.
@@ -148,8 +149,8 @@ pub proof fn steps_lead_to_the_band(job: Job) {
 }
 
 // Whether a body's true rate and temperature are as near to the job's as the job says.
-spec fn is_as_guessed(job: Job, body: Body, rate: Int, warmth: Int) -> Bool {
-  given = job.rate(body.material)
+spec fn is_as_guessed(job: Job, role: Role, rate: Int, warmth: Int) -> Bool {
+  (body, given) = (job.body(role), job.rate_of(role))
   -given * job.rate_doubt_percent <= 100 * (rate - given) <= given * job.rate_doubt_percent
     and -body.leeway <= warmth - body.warmth <= body.leeway
 }
@@ -164,8 +165,8 @@ pub proof fn band_holds_the_true_size(
   micrometer_warmth: Int,
 ) {
   require -job.reading_doubt <= misreading <= job.reading_doubt
-  require is_as_guessed(job, job.part, part_rate, part_warmth)
-  require is_as_guessed(job, job.micrometer, micrometer_rate, micrometer_warmth)
+  require is_as_guessed(job, :part, part_rate, part_warmth)
+  require is_as_guessed(job, :micrometer, micrometer_rate, micrometer_warmth)
 
   spec size = (job.reading + misreading) * specks_per_nanometer
     - job.reading * part_rate * part_warmth
@@ -173,20 +174,21 @@ pub proof fn band_holds_the_true_size(
   claim band_of(job).least * specks_per_nanometer <= size
   claim size <= band_of(job).most * specks_per_nanometer
 
-  doubt_covers_the_growth(job, job.part, part_rate, part_warmth)
+  doubt_covers_the_growth(job, :part, part_rate, part_warmth)
 
   // The same goes for the micrometer, and the band adds the two doubts.
-  doubt_covers_the_growth(job, job.micrometer, micrometer_rate, micrometer_warmth)
+  doubt_covers_the_growth(job, :micrometer, micrometer_rate, micrometer_warmth)
 }
 
-proof fn doubt_covers_the_growth(job: Job, body: Body, rate: Int, warmth: Int) {
-  require is_as_guessed(job, body, rate, warmth)
+proof fn doubt_covers_the_growth(job: Job, role: Role, rate: Int, warmth: Int) {
+  require is_as_guessed(job, role, rate, warmth)
 
-  spec growth = growth_of(job, body)
+  spec growth = growth_of(job, role)
   claim -growth.doubt() <= job.reading * rate * warmth - growth.estimate <= growth.doubt()
 
   // The error is the temperature's at the given rate, plus the rate's at the true temperature.
-  spec given = job.rate(body.material)
+  spec body = job.body(role)
+  spec given = job.rate_of(role)
   spec farthest = body.warmth.abs() + body.leeway
   spec rate_leeway = given * job.rate_doubt_percent
   product_is_bounded(

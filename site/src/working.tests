@@ -1,4 +1,4 @@
-import ./job { greatest_diameter }
+import ./job { Body, greatest_diameter }
 import ./materials { greatest_rate }
 import ./samples { bronze, certain, tool_steel }
 
@@ -39,7 +39,7 @@ test "the four doubts add up" {
 
 test "her own rate takes the place of the book's" {
   var job = Job { ..certain, part: bronze(30, 0) }
-  job.own_rates[:bronze] = 10 * millionth_per_celsius
+  job.part_rates = [(:bronze, 10 * millionth_per_celsius)]
   expect working_of(job).part_growth == 10_000
 }
 
@@ -52,7 +52,8 @@ test "the largest numbers don't overflow" {
     rate_doubt_percent: 50,
   }
 
-  job.own_rates[:bronze] = greatest_rate
+  job.part_rates = [(:bronze, greatest_rate)]
+  job.micrometer_rates = [(:bronze, greatest_rate)]
   expect band_of(job) == Band { least: 904_000_000, most: 1_008_000_000 }
 }
 
