@@ -238,6 +238,57 @@ test "a last cut in millimeters isn't called too heavy in inches" {
   expect line(tab, ".instruction").starts_with("Turn 0.0394 in") and line(tab, ".caution") == ""
 }
 
+test "a gauge with plenty left on is roughed closer, and then measured again" {
+  tab = open_tab("/")
+  tab.click("A plug gauge")
+  enter(tab, "Reading (mm)", "50.5")
+  expect line(tab, ".headline") == "Rough it closer." and line(tab, ".caution") == ""
+
+  // The band starts at 50.50111 mm, which is 0.49511 mm over the limit.
+  expect line(tab, ".instruction")
+    == "Turn 0.39 mm off the diameter. That is 0.195 mm on the radius, toward the axis. This is not the last cut, so you must measure again."
+  expect line(tab, ".reason")
+    == "The whole band lies above the upper limit. It is 0.0071 mm wide, which leaves no room for a sure cut in a tolerance of 0.0060 mm. So there is no last cut yet. A roughing cut of 0.39 mm on the diameter stops well short of the limit, with the band between 50.1111 mm and 50.1182 mm."
+  tab.click("Inches")
+  expect line(tab, ".headline") == "Rough it closer." and line(tab, ".caution") == ""
+  expect line(tab, ".instruction").starts_with(
+    "Turn 0.015 in off the diameter. That is 0.0075 in on the radius, toward the axis."
+  )
+}
+
+test "it's roughed only if the whole band is 0.2 mm over, in either unit" {
+  (units, cut) = each(("Millimeters", "0.1 mm"), ("Inches", "0.003 in"))
+  (reading, verdict) = each(("50.205", "Rough it closer."), ("50.204", "Too close to call."))
+  tab = open_tab("/")
+  tab.click("A plug gauge")
+  enter(tab, "Reading (mm)", reading)
+  tab.click(units)
+  expect line(tab, ".headline") == verdict
+  expect line(tab, ".instruction").starts_with("Turn {cut} off the diameter.")
+    == (reading == "50.205")
+}
+
+test "a bore with plenty left in it is roughed, and needn't wait" {
+  tab = open_tab("/")
+  tab.click("An aluminum housing")
+  enter(tab, "Reading (mm)", "61.5")
+  expect line(tab, ".headline") == "Cut now."
+  enter(tab, "Part, give or take (°C)", "10")
+  expect line(tab, ".conclusion")
+    == "Rough it closer. Open the bore by 0.4 mm on the diameter. That is 0.2 mm on the radius, away from the axis. This is not the last cut, so you must measure again."
+  expect line(tab, ".finding").ends_with("20 minutes. But the answer holds without waiting.")
+}
+
+test "a heavy roughing cut comes with a caution, in either unit" {
+  (units, cut) = each(("Millimeters", "1.88 mm"), ("Inches", "0.074 in"))
+  tab = open_tab("/")
+  enter(tab, "Reading (mm)", "42.028")
+  enter(tab, "Part, give or take (°C)", "15")
+  tab.click(units)
+  expect line(tab, ".conclusion").starts_with("Rough it closer. Turn {cut} off the diameter.")
+  expect line(tab, ".caution") == "That is a heavy cut. Check the reading and the limits first."
+}
+
 test "a chilled part is left to warm, and one at the shop's temperature to stand" {
   tab = open_tab("/")
   enter(tab, "Part, give or take (°C)", "17")
