@@ -155,3 +155,14 @@ pub proof fn band_after_the_cut_is_good(job: Job, units: Units) {
     job.lower <= band_after(job, cut).least and band_after(job, cut).most <= job.upper
   }
 }
+
+// However wide the band is, she's never left without a cut while there's plenty to take off.
+pub proof fn plenty_left_on_is_cut(job: Job, units: Units) {
+  require job.lower < job.upper
+  require match job.feature {
+    :shaft => band_of(job).least >= job.upper + 200 * micron
+    :bore => band_of(job).most <= job.lower - 200 * micron
+  }
+
+  claim cut_for(job, units) is not none
+}
