@@ -17,7 +17,9 @@ It's written in Stet, whose pages are experimental, and has been tried only in C
 - **A guess stops mattering** when the sizes that it allows span at most a tenth of the tolerance. The part is taken to cool by Newton's law, to a shop temperature that's known.
 - **A wait** names a temperature, rounded toward the shop's but never past the shop's own figure, and a give or take for the next reading. It lasts until the guess has shrunk to that give or take as it's printed, so it may differ between the units. Where none is printed, it lasts until the guess stops mattering. The caution that a wait won't be enough always goes by that point, so it's the same in both units.
 - **The give or take after a wait** allows for a reading that's larger, because the part has warmed, the micrometer has cooled, or either reading is off by its give or take. If it's under 0.5 °C, the page asks for a thermometer too. If it's under a tenth of a degree, the page names none, and says that even a tenth may matter.
-- **A cut** is suggested only if it brings the whole band within the limits. The band has to be 0.00002 in (0.0005 mm) narrower than the tolerance, so that a safe cut can be printed in either unit. If the part may need no cut and the guess still matters, the page says to wait.
+- **A last cut** is suggested only if it brings the whole band within the limits. The band has to be 0.00002 in (0.0005 mm) narrower than the tolerance, so that a safe cut can be printed in either unit. If the part may need no cut and the guess still matters, the page says to wait.
+- **"Rough it closer"** takes the place of "Wait" and "Too close to call" when the whole band is at least 0.2 mm above a shaft's upper limit, or below a bore's lower one. Its cut is the largest multiple of 0.01 mm or 0.001 in on the diameter that leaves the whole band 0.1 mm outside that limit, and is printed without trailing zeros. You must then measure again.
+- **A cut of over 1 mm** on the diameter, of either kind, comes with a caution. In both units it's the cut in millimeters that's weighed.
 - **"Too close to call"** is for a band that can't be passed, cut or given up, though the guess has stopped mattering. The page names the largest doubt that's left.
 - **A micrometer has its own rate,** for each of its four materials, which Table I lists after the part's. In a sheet that was saved when the two shared a rate, each of your rates goes to both, so it opens with the band that it had.
 - **Inches come with Fahrenheit.** A converted number is shown rounded and kept exactly, so a converted limit may seem to disagree with the verdict by its last digit. The bearing seat at 40.023 mm is good, though in inches its band ends at 1.57552 against a limit of 1.57551.
@@ -31,8 +33,9 @@ It's written in Stet, whose pages are experimental, and has been tried only in C
 |-|-|-|
 | A part is good only when its whole band is within tolerance. | The headline is "Good as it is." exactly then, given limits that leave a tolerance. | The other sentences about where the band lies. |
 | The band is the textbook's. | If each guess is within its give or take, the size by the formula below is in the band. Its ends are within 2 nm of that formula's size, less and plus the four doubts. Each step of the working is within 1 nm of the formula, and the steps add up to the band within 4 nm. | The book's rates, and looking one up. |
-| A cut always removes metal, and says whether it's radius or diameter. | A suggested cut makes a shaft smaller or a bore larger, leaves every size in the band within the limits, and aims within 0.001 mm or 0.0001 in of their middle. The instruction gives exactly that cut, on the diameter and on the radius, each by its name. The band after it is the same band, moved by the cut. | The second sentence, which repeats the cut and gives the band after it. |
-| There's one right verdict for each job. | A part is too small or too large just when its whole band is past the limit that no cut can mend. It's cut just when there's room, and either it surely needs a cut, or it may and the guess doesn't matter. Any other that isn't good gets "wait" if the guess matters, and "too close" if it doesn't. Each of those has its own headline. | The cautions, and which doubt is called the largest. |
+| A cut always removes metal, and says whether it's radius or diameter. | A last cut makes a shaft smaller or a bore larger, leaves every size in the band within the limits, and aims within 0.001 mm or 0.0001 in of their middle. The instruction gives exactly the cut, of either kind, on the diameter and on the radius, each by its name. The band after it is the same band, moved by the cut. | The second sentence, which repeats the cut and gives the band after it. |
+| A roughing cut leaves enough for the last. | In either unit it removes metal, leaves every size in the band at least 0.1 mm outside the limit, and is the largest multiple that does. It has a caution just when the cut in millimeters is over 1 mm, and so whenever the cut in inches is. The instruction ends by saying to measure again. | The caution's words, and step 5's reason. |
+| There's one right verdict for each job. | A part is too small or too large just when its whole band is past the limit that no cut can mend. It gets its last cut just when there's room, and either it surely needs a cut, or it may and the guess doesn't matter. It's roughed just when there's no room, and the whole band has 0.2 mm to come off. Any other that isn't good gets "wait" if the guess matters, and "too close" if it doesn't. Each of those has its own headline. | The other cautions, and which doubt is called the largest. |
 | A wait is long enough, and no longer. | The give or take after it is the largest that won't matter. The instruction prints it, rounded down in either unit, unless that makes it zero. It can be typed back, and the verdict is then not "wait". That holds for any temperatures, with the same limits and rate, and any second reading that the formula allows at the given rates, with both bodies drifting toward the shop's temperature and both readings within their give or take. The temperature to cool to closes on the shop's in the ratio that the guess must shrink by, to reach the give or take that's printed, if one is. It's printed to within its last digit, and that give or take has been earned by then, unless the figure is the shop's own. Fig. 2's fall is the difference of the two printed temperatures. | That the minutes earn the give or take, and one fewer wouldn't, and putting the temperature's phrase in its sentences. |
 | A typed number is taken exactly, or refused. | It's accepted just when it's a decimal number in range, with at most nine digits before its point and only zeros past the last place. Its value is then what the digits say, and no other number or choice changes, as none does in a drag. A refused one changes nothing. | The words of a refusal, and the keys and gestures that finish an entry. |
 | A printed number means what's kept. | It's off by at most half of its last digit, or by less than one in the direction that's asked for. A band's ends are rounded outward, and are within a limit that was entered in those units just when the band's are. A metric figure and an imperial one stand for the same value just when they agree by 25.4 mm to the inch, or 9 °F to 5 °C. | The units' names, and which way the other figures are rounded. |
@@ -42,7 +45,7 @@ It's written in Stet, whose pages are experimental, and has been tried only in C
 
 **The proofs stop at the views, and at `desk`.** That each text is put in its place on the page is only tested, and so are both figures, how far a drag moves a number, Undo of anything but a switch, and the layout. The page tests read back the working and the figures, and compare them with answers worked by hand, and with a plain calculation from the page's own numbers. Generated sessions of drags, typing, switches and Undo are compared with a plain list of versions.
 
-**Checked at run time:** a saved sheet's ranges, as it's read, and the arithmetic in printing, wording, dragging and drawing. Reading a typed number, the band, the verdict, the cut and the give or take are proved never to panic. The other proofs are about calls that return.
+**Checked at run time:** a saved sheet's ranges, as it's read, and the arithmetic in printing, wording, dragging and drawing. Reading a typed number, the band, the verdict, both kinds of cut, the give or take and the part at the end of a wait are proved never to panic. The other proofs are about calls that return.
 
 The proofs are about the arithmetic, and not about metal. A growth is taken to be the reading × the rate × the rise above 20 °C. That's the textbook's formula, and it leaves out terms of the second order, which are under a quarter of a percent of the growth for aluminum at 100 °C. So it can pass a part that's just out of tolerance. Aluminum that reads 200.370 ± 0.001 mm at 100 ± 1 °C, on a tool steel micrometer at 20 ± 1 °C and with no doubt in the rates, is called good against an upper limit of 200 mm. It could be 200.0004 mm.
 

@@ -6,12 +6,15 @@ import ./entries { Entry, printed_number_reads_back }
 import ./job { Body, Feature, Job, Leeway }
 import ./sheet { Sheet }
 import ./units { celsius, millimeter, notation }
-import ./verdict { Cut, Verdict, band_after, band_fits, cut_for, may_be_spoiled, verdict_of }
+import ./verdict {
+  Cut, Verdict, band_after, band_fits, cut_for, last_cut, roughing_cut, may_be_spoiled, verdict_of,
+}
 import ./working { Source, band_of, doubt_from }
 
 pub table headline(verdict: Verdict, feature: Feature) -> Str {
   :good         | _      => "Good as it is."
   :cut          | _      => "Cut now."
+  :rough        | _      => "Rough it closer."
   :wait         | _      => "Wait."
   :too_close    | _      => "Too close to call."
   :spoiled      | :shaft => "Already too small."
@@ -26,7 +29,8 @@ pub proof fn headline_is_true(sheet: Sheet) {
     == (job.lower < job.upper
       and job.lower <= band_of(job).least
       and band_of(job).most <= job.upper)
-  claim (words == "Cut now.") == (cut_for(job, sheet.units) is not none)
+  claim (words == "Cut now.") == (last_cut(job, sheet.units) is not none)
+  claim (words == "Rough it closer.") == (roughing_cut(job, sheet.units) is not none)
   claim (words == "Already too small.")
     == (job.feature == :shaft and band_of(job).most < job.lower < job.upper)
   claim (words == "Already too large.")
@@ -47,11 +51,17 @@ pub fn instruction(sheet: Sheet) -> Text {
     }
   }
 
+  claim if sheet.verdict() == :rough {
+    result.ends_with("not the last cut, so you must measure again.")
+  }
+
   claim if sheet.verdict() == :wait { ends_the_wait(sheet, result) }
 
   match sheet.verdict() {
     :good => "Every size in the band is within the limits. Take no more off."
     :cut => how_to_cut(sheet, the_cut(sheet))
+    :rough =>
+      "{how_to_cut(sheet, the_cut(sheet))} This is not the last cut, so you must measure again."
     :wait => how_to_wait(sheet)
     :too_close => remedy(largest_doubt(sheet.job))
     :spoiled => "No cut can put metal back. Measure it again at {sheet.amount(:temperature, 0)} before you scrap it."
@@ -64,6 +74,7 @@ pub fn reason(sheet: Sheet) -> Text {
   match sheet.verdict() {
     :good => "The whole band is within the limits, with {sheet.length(-overhang(sheet.job), rounding: :down)} to spare at the nearer one."
     :cut => "{band_position(sheet)} {what_the_cut_does(sheet, the_cut(sheet))}"
+    :rough => "{band_position(sheet)} {why_not_cut(sheet)} So there is no last cut yet. {what_roughing_does(sheet, the_cut(sheet))}"
     :wait | :too_close => "{band_position(sheet)} {why_not_cut(sheet)}"
     :spoiled => "{band_position(sheet)} A cut would only carry it further."
     :no_tolerance =>
@@ -75,8 +86,21 @@ pub fn reason(sheet: Sheet) -> Text {
 const heaviest_finishing_cut = millimeter
 
 pub fn caution(sheet: Sheet) -> Text? {
+  claim if roughing_cut(sheet.job, :metric) is some(cut) {
+    (result is not none) == (2 * cut.radius > millimeter)
+  }
+
+  // So no roughing cut of over 1 mm goes without one, even in inches.
+  claim if roughing_cut(sheet.job, sheet.units) is some(cut) and 2 * cut.radius > millimeter {
+    result is not none
+  }
+
   // The two systems round a cut differently, so it's always the metric one that's weighed.
   if cut_for(sheet.job, :metric) is some(cut) and cut.diameter() > heaviest_finishing_cut {
+    if sheet.verdict() == :rough {
+      return "That is a heavy cut. Check the reading and the limits first."
+    }
+
     return "That is far more than a finishing cut. Check the reading and the limits, then rough it closer and measure again."
   }
 
@@ -98,8 +122,18 @@ fn the_cut(sheet: Sheet) -> Cut {
   cut_for(sheet.job, sheet.units) else panic("a verdict of cut always has one")
 }
 
+fn cut_length(sheet: Sheet, length: Int) -> Text {
+  claim sheet.meaning(:length, result) == notation(:length, sheet.units).rounded(length, :nearest)
+
+  if sheet.verdict() == :rough {
+    sheet.coarse_length(length)
+  } else {
+    sheet.amount(:length, length)
+  }
+}
+
 fn how_to_cut(sheet: Sheet, cut: Cut) -> Text {
-  (diameter, radius) = (sheet.amount(:length, cut.diameter()), sheet.amount(:length, cut.radius))
+  (diameter, radius) = (cut_length(sheet, cut.diameter()), cut_length(sheet, cut.radius))
   match sheet.job.feature {
     :shaft => "Turn {diameter} off the diameter. That is {radius} on the radius, toward the axis."
     :bore => "Open the bore by {diameter} on the diameter. That is {radius} on the radius, away from the axis."
@@ -114,8 +148,16 @@ spec fn states_length(sheet: Sheet, words: [u8], length: Int, of_what: [u8]) -> 
 }
 
 fn what_the_cut_does(sheet: Sheet, cut: Cut) -> Text {
+  "A cut of {cut_length(sheet, cut.diameter())} on the diameter brings all of it within the limits, to {range_after(sheet, cut)}."
+}
+
+fn what_roughing_does(sheet: Sheet, cut: Cut) -> Text {
+  "A roughing cut of {cut_length(sheet, cut.diameter())} on the diameter stops well short of the limit, with the band {range_after(sheet, cut)}."
+}
+
+fn range_after(sheet: Sheet, cut: Cut) -> Text {
   (least, most) = sheet.ends(band_after(sheet.job, cut))
-  "A cut of {sheet.amount(:length, cut.diameter())} on the diameter brings all of it within the limits, to between {sheet.with_unit(:length, least)} and {sheet.with_unit(:length, most)}."
+  "between {sheet.with_unit(:length, least)} and {sheet.with_unit(:length, most)}"
 }
 
 // How far the band reaches past the limit that it passes most. It's negative if it's clear of both.

@@ -218,6 +218,8 @@ test "she's cautioned about a huge cut, and about a wait that won't be enough" {
   enter(tab, "Reading (mm)", "42.028")
   expect line(tab, ".caution").starts_with("That is far more than a finishing cut.")
   enter(tab, "Reading, give or take (mm)", "0.01")
+  expect line(tab, ".caution").starts_with("That is a heavy cut.")
+  enter(tab, "Reading (mm)", "40.128")
   expect line(tab, ".caution").starts_with(
     "Even then the band will be too wide for a sure cut. The largest doubt is the reading"
   )
@@ -287,6 +289,18 @@ test "a heavy roughing cut comes with a caution, in either unit" {
   tab.click(units)
   expect line(tab, ".conclusion").starts_with("Rough it closer. Turn {cut} off the diameter.")
   expect line(tab, ".caution") == "That is a heavy cut. Check the reading and the limits first."
+}
+
+test "a roughing cut is weighed by its figure in millimeters, in either unit" {
+  (reading, cut, is_heavy) = each(("51.11", "1 mm", false), ("51.115", "1.01 mm", true))
+  tab = open_tab("/")
+  tab.click("A plug gauge")
+  enter(tab, "Reading (mm)", reading)
+  for (units, figure) in [("Millimeters", cut), ("Inches", "0.039 in")] {
+    tab.click(units)
+    expect line(tab, ".instruction").starts_with("Turn {figure} off")
+    expect (line(tab, ".caution") != "") == is_heavy
+  }
 }
 
 test "a chilled part is left to warm, and one at the shop's temperature to stand" {

@@ -12,7 +12,7 @@ import ./working { band_of, working_of }
 
 test "every verdict can be put into words, and only a cut names one" (sheet: Sheet) {
   words = "{instruction(sheet)} {reason(sheet)} {caution(sheet) else ""}"
-  expect words.contains("on the diameter") == (sheet.verdict() == :cut)
+  expect words.contains("on the diameter") == (sheet.verdict() is :cut | :rough)
 }
 
 test "the cut in the sentence is safe, and says which figure is which" (

@@ -41,6 +41,18 @@ test "a cut is shown bringing the band between the limits" {
   expect bar(tab, ".to-come") == "2.6 to 17.0"
 }
 
+test "a roughing cut is shown in the same way, stopping 0.1 mm short of the limit" {
+  tab = open_tab("/")
+  enter(tab, "Reading (mm)", "40.3")
+  enter(tab, "Part, give or take (°C)", "15")
+  expect bar(tab, ".outside") == "278.0 to 297.4" and bar(tab, ".to-come") == "128.0 to 147.4"
+  expect tab.is_visible("after the cut")
+
+  // The cut is 0.15 mm, or 0.006 in.
+  tab.click("Inches")
+  expect bar(tab, ".to-come") == "125.6 to 145.0"
+}
+
 test "the limits stay put while the band slides, and the figure zooms out to keep it in sight" {
   tab = open_tab("/")
   lower = coordinate(tab, ".lower line", "x1")

@@ -1,7 +1,7 @@
 import json { Json }
 
 import ./job { Job }
-import ./units { Quantity, Rounding, Units, notation }
+import ./units { Notation, Quantity, Rounding, Units, notation }
 import ./verdict { Verdict, verdict_of }
 import ./working { Band }
 
@@ -50,6 +50,13 @@ pub fn Sheet.amount(self, quantity: Quantity, grains: Int, rounding: Rounding = 
   claim @meaning(quantity, result) == notation(quantity, @units).rounded(grains, rounding)
 
   @with_unit(quantity, @number(quantity, grains, rounding: rounding))
+}
+
+// A length that's no finer than it looks, so it has no trailing zeros, as in "0.4 mm".
+pub fn Sheet.coarse_length(self, nanometers: Int) -> Text {
+  claim @meaning(:length, result) == notation(:length, @units).rounded(nanometers, :nearest)
+
+  @with_unit(:length, Notation { ..notation(:length, @units), least_places: 0 }.short(nanometers))
 }
 
 // A length that the page has worked out, which gets every decimal place, as in "0.0140 mm".

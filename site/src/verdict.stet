@@ -1,12 +1,13 @@
 // Decides what to do with a part, and what cut to take.
 import ./cooling { guess_matters }
 import ./job { Job, greatest_diameter }
-import ./units { Units, inch, micron, notation, tenth }
+import ./units { Units, inch, micron, millimeter, notation, tenth }
 import ./working { Band, band_of }
 
 pub type Verdict =
   | good
   | cut
+  | rough  // It closer. No last cut is sure yet, but there's plenty to take off.
   | wait
   | too_close  // To call, though the guess at the part's temperature has stopped mattering.
   | spoiled
@@ -16,6 +17,16 @@ pub type Verdict =
 // diameter this many nanometers, so with this much room there's a safe cut to print in either
 // system.
 const room_to_round = 2 * 254
+
+// A part is roughed if it has this much to spare on the diameter, and is left with this much.
+const plenty = 200 * micron
+const left_for_last_cut = 100 * micron
+
+// A roughing cut is a multiple of this, on the diameter.
+table roughing_step(units: Units) -> Int {
+  :metric   => 10 * micron
+  :imperial => 10 * tenth
+}
 
 // The metal that's left on the diameter.
 data Stock {
@@ -31,6 +42,9 @@ fn stock_of(job: Job, band: Band) -> Stock {
     :bore => Stock { needed: job.lower - band.least, allowed: job.upper - band.most }
   }
 }
+
+// What has to come off, before even the leanest size in the band reaches the limits.
+fn sure_excess(job: Job) -> Int { stock_of(job, band_of(job)).needed - band_of(job).width() }
 
 // Whether the band is narrow enough for a cut to be sure of putting it between the limits.
 pub fn band_fits(job: Job) -> Bool { band_of(job).width() + room_to_round <= job.tolerance() }
@@ -73,6 +87,15 @@ pub fn verdict_of(job: Job) -> Verdict {
   claim if result == :cut and not is_full { not guess_matters(job) }
   claim if result == :too_close { not guess_matters(job) }
 
+  // A roughing cut is for a part that's at least 0.2 mm off, and can't be given its last.
+  spec has_plenty = if job.feature == :shaft {
+    sizes.least - job.upper >= millimeter / 5
+  } else {
+    job.lower - sizes.most >= millimeter / 5
+  }
+
+  claim (result == :rough) == (job.lower < job.upper and has_plenty and not has_room)
+
   // With those, this leaves just one verdict for every job.
   spec may_be_full = if job.feature == :shaft {
     sizes.most > job.upper
@@ -90,8 +113,9 @@ pub fn verdict_of(job: Job) -> Verdict {
 
   // Where the part may be good already and waiting could show it, waiting beats a whisker of a cut.
   can_cut = stock.needed > 0 and band_fits(job)
-  surely_needs_cut = stock.needed > band.width()
+  surely_needs_cut = sure_excess(job) > 0
   if can_cut and (surely_needs_cut or not guess_matters(job)) { return :cut }
+  if sure_excess(job) >= plenty { return :rough }
   if guess_matters(job) { :wait } else { :too_close }
 }
 
@@ -100,8 +124,42 @@ pub data Cut { radius: Int where 0 < it <= greatest_diameter }
 
 pub fn Cut.diameter(self) -> Int { 2 * @radius }
 
-// The cut that brings the band nearest to the middle of the limits, in a round number of `units`.
+// The cut that she's told to take, of either kind.
 pub fn cut_for(job: Job, units: Units) -> Cut? {
+  claim never panics
+  claim (result is not none) == (verdict_of(job) is :cut | :rough)
+
+  if verdict_of(job) == :rough { roughing_cut(job, units) } else { last_cut(job, units) }
+}
+
+// The largest round cut that leaves enough for the last.
+pub fn roughing_cut(job: Job, units: Units) -> Cut? {
+  claim never panics
+  claim (result is not none) == (verdict_of(job) == :rough)
+  claim if result is some(cut) { cut.radius % notation(:length, units).digit == 0 }
+
+  spec step = if units == :metric { millimeter / 100 } else { inch / 1000 }
+  claim if result is some(cut) {
+    2 * cut.radius % step == 0
+      and leaves_enough(job, 2 * cut.radius)
+      and not leaves_enough(job, 2 * cut.radius + step)
+  }
+
+  if verdict_of(job) != :rough { return none }
+  steps = (sure_excess(job) - left_for_last_cut) / roughing_step(units)
+  Cut { radius: steps * roughing_step(units) / 2 }
+}
+
+// Whether the whole band is still 0.1 mm outside the limits, after this cut on the diameter.
+spec fn leaves_enough(job: Job, diameter: Int) -> Bool {
+  match job.feature {
+    :shaft => band_of(job).least - diameter >= job.upper + millimeter / 10
+    :bore => band_of(job).most + diameter <= job.lower - millimeter / 10
+  }
+}
+
+// The cut that brings the band nearest to the middle of the limits, in a round number of `units`.
+pub fn last_cut(job: Job, units: Units) -> Cut? {
   claim never panics
   claim (result is not none) == (verdict_of(job) == :cut)
 
@@ -151,8 +209,18 @@ pub fn band_after(job: Job, cut: Cut) -> Band {
 }
 
 pub proof fn band_after_the_cut_is_good(job: Job, units: Units) {
-  claim if cut_for(job, units) is some(cut) {
+  claim if verdict_of(job) == :cut and cut_for(job, units) is some(cut) {
     job.lower <= band_after(job, cut).least and band_after(job, cut).most <= job.upper
+  }
+}
+
+// Whatever size the part really is, roughing removes metal, and leaves 0.1 mm for the last cut.
+pub proof fn roughing_never_spoils_a_part(job: Job, units: Units, size: Int) {
+  require verdict_of(job) == :rough, band_of(job).least <= size <= band_of(job).most
+
+  claim cut_for(job, units) is some(cut) and cut.radius > 0 and match job.feature {
+    :shaft => size - 2 * cut.radius - job.upper >= millimeter / 10
+    :bore => job.lower - (size + 2 * cut.radius) >= millimeter / 10
   }
 }
 

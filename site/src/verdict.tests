@@ -49,6 +49,22 @@ test "a cut needs the band to be 0.00002 in narrower than the tolerance" {
   expect verdict_of(Job { ..job, lower: job.lower + 1 }) == :too_close
 }
 
+test "a band that's just 0.2 mm off is roughed, and one a nanometer nearer isn't" {
+  (feature, side) = each((Feature.shaft, 1), (Feature.bore, -1))
+
+  // Either way, the band reaches 27 µm to each side.
+  (leeway, reading_doubt, nearer) = each((15, 0, Verdict.wait), (0, 27 * micron, Verdict.too_close))
+  job = Job { ..part(feature, side * 247, leeway), reading_doubt }
+  expect verdict_of(job) == :rough
+  expect cut_for(job, :metric) == Cut { radius: 50 * micron }
+  expect cut_for(job, :imperial) == Cut { radius: 15 * 2540 }
+  expect verdict_of(Job { ..job, lower: job.lower + side, upper: job.upper + side }) == nearer
+}
+
+test "a band that's far past the other limit is spoiled, however wide it is" {
+  expect verdict_of(each(part(:shaft, -500, 15), part(:bore, 500, 15))) == :spoiled
+}
+
 test "equal or crossed limits get no verdict" {
   expect verdict_of(Job { ..certain, lower: certain.upper + each(0, 1) }) == :no_tolerance
 }
