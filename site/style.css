@@ -244,6 +244,7 @@ svg .center-line { stroke-dasharray: 12 3 2 3 }
 #rates :is(table, tr, th, td) { height: auto; border: 0; background: none; box-shadow: none; font: inherit; color: inherit }
 #rates :is(th, td) { padding: 0.12rem 0.4rem; font-size: 0.94em }
 #rates th { border-bottom: 1px solid var(--ink); font-style: italic; white-space: normal }
+#rates td:first-child { white-space: normal }
 #rates > button { font-size: 0.95rem }
 
 article > footer {

@@ -73,3 +73,9 @@ test "the diameter in the table's sentence can be dragged" {
   tab.point_at(css("#rates > p .entry"), 25.0, 12.0)
   expect tab.value("Reading (mm)") == "40.030"
 }
+
+test "every column fits on a phone" {
+  tab = open_tab("/")
+  tab.resize(360, 800)
+  expect tab.bounding_box(css("#rates table")).width <= tab.bounding_box(css("#rates")).width
+}
