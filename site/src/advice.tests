@@ -303,6 +303,22 @@ test "a roughing cut is weighed by its figure in millimeters, in either unit" {
   }
 }
 
+test "the heaviest roughing cut that the ranges allow can be given" {
+  tab = open_tab("/")
+  enter(tab, "Lower limit (mm)", "0.1")
+  enter(tab, "Upper limit (mm)", "0.1001")
+  enter(tab, "Reading (mm)", "1000")
+  enter(tab, "Rates, give or take (percent)", "0")
+  for (body, temperature) in [("Part", "-20"), ("Micrometer", "200")] {
+    enter(tab, "{body} temperature (°C)", temperature)
+    enter(tab, "{body}, give or take (°C)", "0")
+    enter(tab, "Approximate rate of the {body.lower_ascii()} (millionths per °C)", "200")
+  }
+
+  // The part will grow by 8 mm, and the micrometer has hidden 36 mm.
+  expect line(tab, ".instruction").starts_with("Turn 1043.79 mm off the diameter.")
+}
+
 test "a chilled part is left to warm, and one at the shop's temperature to stand" {
   tab = open_tab("/")
   enter(tab, "Part, give or take (°C)", "17")

@@ -27,6 +27,15 @@ test "the reading and the band are drawn to scale" {
   expect bar(tab, ".to-come") == "13.2 to 18.4"
 }
 
+test "the width after waiting is for the wait that she's told" {
+  tab = open_tab("/")
+  tab.type("Part material", "acetal")
+  enter(tab, "Reading (mm)", "40.14")
+
+  // She waits past ±0.18 °C to ±0.1 °C, and the doubts are then 0.44, 0.46, 0.64 and 1 µm.
+  expect bar(tab, ".to-come") == "6.8 to 11.9"
+}
+
 test "the ruler's divisions are what the caption says" {
   tab = open_tab("/")
   expect line(tab, "#band-figure figcaption").ends_with("One division is 0.001 mm.")
