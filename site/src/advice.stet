@@ -104,7 +104,7 @@ pub fn caution(sheet: Sheet) -> Text? {
     return "That is far more than a finishing cut. Check the reading and the limits, then rough it closer and measure again."
   }
 
-  // They may wait for different times too, so this goes by when the guess first stops mattering.
+  // A wait differs between the systems too, so this goes by when the guess first stops mattering.
   if sheet.verdict() == :wait
       and settled_job(sheet.job) is some(settled)
       and not band_fits(settled) {
@@ -209,6 +209,7 @@ pub fn awaited_part(sheet: Sheet) -> Body? {
   claim never panics
   claim (result is none) == (settled_part(sheet.job) is none)
   claim if sheet.verdict() != :wait { result == settled_part(sheet.job) }
+  claim if result is some(part) { part == part_when(sheet.job, part.leeway) }
 
   leeway = printed_leeway(sheet) else return settled_part(sheet.job)
   part_when(sheet.job, leeway)

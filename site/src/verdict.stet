@@ -7,7 +7,7 @@ import ./working { Band, band_of }
 pub type Verdict =
   | good
   | cut
-  | rough  // It closer. No last cut is sure yet, but there's plenty to take off.
+  | rough  // No last cut is sure yet, but there's plenty to take off.
   | wait
   | too_close  // To call, though the guess at the part's temperature has stopped mattering.
   | spoiled
@@ -128,6 +128,7 @@ pub fn Cut.diameter(self) -> Int { 2 * @radius }
 pub fn cut_for(job: Job, units: Units) -> Cut? {
   claim never panics
   claim (result is not none) == (verdict_of(job) is :cut | :rough)
+  claim result == last_cut(job, units) or result == roughing_cut(job, units)
 
   if verdict_of(job) == :rough { roughing_cut(job, units) } else { last_cut(job, units) }
 }
