@@ -27,6 +27,24 @@ It's written in Stet, whose pages are experimental, and has been tried only in C
 - **A change in the middle of a drag** keeps the drag, as its own step to undo. Undo, a reload or another tab's change calls the drag off. A half-typed number counts when you leave its field or change anything else. It's dropped at a reload, or if another tab changes its units or its material.
 - **An example** replaces the whole job, with the shop's temperature and the rates' give or take, but not your rates. Only Undo brings the job back, and only until the page is reloaded or another tab changes the sheet.
 
+## Following one part through its readings
+
+These must always hold:
+
+- A reading within a row's range in Table II, entered with that row's minutes, is good unless the readings disagree. One outside it never is.
+- While the readings disagree, the page never passes, cuts or gives up the part, in either unit.
+- While they agree, earlier readings change no band, verdict or cut.
+
+And this is how it works:
+
+- **"Measure again"** asks for the whole minutes since the present reading (0 to 10000) and the new reading, and keeps the present one as an earlier reading. The part's temperature and give or take go *by the clock*: step 6's law of cooling, to a tenth of a degree in the units shown. The temperature goes to the nearest, a tie to the warmer, and the give or take goes up, so it never reaches zero. After 0 minutes both stay exactly.
+- **An earlier reading** keeps its give or take, both temperatures with theirs, and its micrometer's material. Its band follows the present part's material, rates and rates' give or take. With eight, you must strike one out before measuring again. They're saved with the sheet, and an example clears them. The problem calls the part fresh from the lathe whenever there are none.
+- **"The readings disagree"** when no one size lies in every band, earlier and present. Bands that touch agree. Only "Check the limits" comes before it. The instruction gives the widest gap between two bands, rounded up.
+- **"I took a cut"** asks for the new reading, and the part's temperature and give or take, and clears the earlier readings.
+- **Both buttons' fields** start empty, and can't be confirmed until each has a number that's accepted. A bad one stays in its field with the reason under it. They're emptied if another tab switches the units.
+- **Table II** has a row for now, and one for each halving by the clock, until the give or take wouldn't matter at the present reading, or for eight halvings. It's left out while the limits need checking or the readings disagree. Its ranges hold only readings that can be entered, and a likeliest reading that can't be gets "Out of range." for a headline. With eight earlier readings, its headlines go by all eight.
+- **A wait is worth a look sooner** if a row with fewer minutes says "Good as it is" or "Cut now". A wait that's printed in hours is compared by its minutes, before they're rounded up to hours.
+
 ## The rules that it keeps
 
 | Rule | Proved, for any numbers that can be entered | Only tested |
