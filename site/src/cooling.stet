@@ -2,6 +2,7 @@
 // each half-life. That goes for the hottest and the coldest that it might be, so the give or take
 // on a guess halves along with it.
 import ./job { Body, Job, Leeway }
+import ./units { Units, notation }
 import ./working { specks_per_nanometer }
 
 // The gauge maker's rule is that a doubt stops mattering when it spans a tenth of the tolerance. A
@@ -167,4 +168,39 @@ pub fn share_left(job: Job, minutes: F64) -> F64 { (0.5).pow(minutes / F64(job.h
 pub fn minutes_to_settle(job: Job, settled: Body) -> F64 {
   // Halving never reaches zero, so less than a grain is counted as half of one.
   F64(job.half_life) * (F64(job.part.leeway) / max(F64(settled.leeway), 0.5)).log2()
+}
+
+pub const longest_interval = 10_000
+
+// The minutes from one reading to the next.
+pub type Interval = Int where 0 <= it <= longest_interval
+
+// The part after some minutes by the clock, to a tenth of a degree in `units`. Its temperature goes
+// to the nearest, with a tie to the warmer, and its give or take goes up.
+pub fn part_after(job: Job, units: Units, minutes: Interval) -> Body {
+  claim result.material == job.part.material
+  claim if minutes == 0 { result == job.part }
+  spec tenth = notation(:degrees, units).digit
+  claim if minutes > 0 { result.warmth % tenth == 0 and result.leeway % tenth == 0 }
+
+  if minutes == 0 { return job.part }
+  digit = notation(:degrees, units).digit
+
+  // A tie falls on half a grain, so the temperature is counted in halves.
+  halves = 2 * job.shop + left_after(job, minutes, 2 * (job.part.warmth - job.shop))
+  leeway = -left_after(job, minutes, -job.part.leeway)
+  Body {
+    ..job.part,
+    warmth: (halves + digit).floor_div(2 * digit) * digit,
+    leeway: leeway.ceil_div(digit) * digit,
+  }
+}
+
+// What's left of a difference after some minutes, rounded down. The whole halvings are done in
+// integers, which keep a tie exact, and don't lose the last of a give or take in a long wait.
+fn left_after(job: Job, minutes: Interval, difference: Int) -> Int {
+  share = share_left(job, F64(minutes % job.half_life))
+  var left = (F64(difference) * share).floor().to_int() else panic("a share is at most one")
+  for _ in 0..minutes / job.half_life { left = left.floor_div(2) }
+  left
 }

@@ -1,5 +1,5 @@
 import ./samples { bronze, certain }
-import ./units { micron }
+import ./units { celsius, micron }
 
 // A tenth of this tolerance is 3.6 µm, which is what ±1 °C is worth.
 const loose = Job { ..certain, upper: certain.lower + 36 * micron }
@@ -48,4 +48,45 @@ test "after the minutes of a wait, the part is as it was said it would be" (job:
     warmth = F64(job.shop) + F64(job.part.warmth - job.shop) * share
     expect (warmth - F64(settled.warmth)).abs() < 1.0
   }
+}
+
+fn by_the_clock(job: Job, units: Units, minutes: Interval) -> Text {
+  part = part_after(job, units, minutes)
+  "{notation(:temperature, units).short(part.warmth)} ± {notation(:degrees, units).short(part.leeway)}"
+}
+
+test "the clock rounds to a tenth of a degree, in the units shown" {
+  job = Job { ..certain, part: bronze(50, 10), shop: 2 * celsius }
+  expect by_the_clock(job, :metric, 10) == "36 ± 5"
+  expect by_the_clock(job, :metric, 30) == "25.5 ± 1.3"
+  expect by_the_clock(job, :metric, 26) == "26.6 ± 1.7"
+  expect by_the_clock(job, :imperial, 26) == "79.9 ± 3"
+}
+
+test "a tie goes to the warmer, on either side of the reference and of zero" {
+  (degrees, shop, after) = each((21, 20, "20.3"), (19, 20, "19.8"), (-11, -10, "−10.2"))
+  job = Job { ..certain, part: bronze(degrees, 0), shop: bronze(shop, 0).warmth }
+  expect by_the_clock(job, :metric, 20) == "{after} ± 0"
+}
+
+test "after no minutes, nothing is rounded" (job: Job, units: Units) {
+  expect part_after(job, units, 0) == job.part
+}
+
+test "the longest wait still leaves a give or take" {
+  job = Job { ..certain, part: bronze(each(-20, 200), 50), half_life: each(1, 3) }
+  expect by_the_clock(job, :metric, longest_interval) == "20 ± 0.1"
+  expect by_the_clock(job, :imperial, longest_interval) == "68 ± 0.1"
+}
+
+test "the clock follows the law of cooling" (job: Job, units: Units, drawn: Interval) {
+  minutes = max(each(drawn, drawn % (9 * job.half_life), drawn % 9 * job.half_life), 1)
+  (part, tenth) = (part_after(job, units, minutes), if units == :metric { 9.0 } else { 5.0 })
+  share = (2.0).pow(-F64(minutes) / F64(job.half_life))
+  warmth = F64(job.shop) + F64(job.part.warmth - job.shop) * share
+  expect F64(part.warmth) == (warmth / tenth + 0.5).floor() * tenth
+
+  // A float's share reaches zero, though the true one never does.
+  least = if job.part.leeway > 0 { tenth } else { 0.0 }
+  expect F64(part.leeway) == max((F64(job.part.leeway) * share / tenth).ceil() * tenth, least)
 }
