@@ -54,6 +54,7 @@ pub spec fn Entry.is_all_that_differs(self, job: Job, before: Job) -> Bool {
   job.feature == before.feature
     and job.part.material == before.part.material
     and job.micrometer.material == before.micrometer.material
+    and job.earlier == before.earlier
     and every other: Entry {
       other == self or other.value_in(job) == other.value_in(before)
     }

@@ -23,6 +23,7 @@ pub fn Example.sheet(self) -> Sheet {
 
 // Her own rates belong to her shop and not to one job, so they carry over.
 pub fn Example.in_place_of(self, current: Sheet) -> Sheet {
+  claim result.job.earlier.is_empty()
   claim every role: Role {
     every material: Material {
       result.job.rate(role, material) == current.job.rate(role, material)

@@ -14,6 +14,7 @@ pub const hottest = 180 * celsius
 pub const greatest_leeway = 50 * celsius
 pub const greatest_rate_doubt = 50
 pub const longest_half_life = 600
+pub const most_earlier_readings = 8
 
 pub type Diameter = Int where least_diameter <= it <= greatest_diameter
 
@@ -29,6 +30,17 @@ pub type Role = part | micrometer
 
 // The part or the micrometer.
 pub data Body { material: Material, warmth: Warmth, leeway: Leeway }
+
+// What's kept of a reading, once she has measured again.
+pub data EarlierReading {
+  // How long before the present reading it was taken.
+  minutes_before: Int where it >= 0,
+  reading: Diameter,
+  reading_doubt: Int where 0 <= it <= greatest_reading_doubt,
+  part_warmth: Warmth,
+  part_leeway: Leeway,
+  micrometer: Body,
+}
 
 pub data Job {
   feature: Feature,
@@ -46,6 +58,8 @@ pub data Job {
   shop: Warmth = 0,
   // The minutes that the part takes to get halfway to the shop's temperature.
   half_life: Int where 1 <= it <= longest_half_life = 10,
+  // The oldest is first.
+  earlier: List<EarlierReading> where it.size <= most_earlier_readings = [],
 }
 
 pub Job is Json {

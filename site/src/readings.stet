@@ -1,0 +1,73 @@
+// Follows one part through its readings.
+import ./cooling { Interval, part_after }
+import ./job { Body, Diameter, EarlierReading, Job, Leeway, Warmth, most_earlier_readings }
+import ./units { Units }
+import ./working { Band, band_of }
+
+// It's still the same part, so its material and all the rates are the present ones.
+pub fn earlier_band(job: Job, earlier: EarlierReading) -> Band {
+  claim never panics
+
+  band_of(Job {
+    ..job,
+    reading: earlier.reading,
+    reading_doubt: earlier.reading_doubt,
+    part: Body { ..job.part, warmth: earlier.part_warmth, leeway: earlier.part_leeway },
+    micrometer: earlier.micrometer,
+  })
+}
+
+pub fn can_measure_again(job: Job) -> Bool {
+  claim result == (job.earlier.size < 8)
+
+  job.earlier.size < most_earlier_readings
+}
+
+// The present reading becomes an earlier one, and the part's temperature goes by the clock.
+pub fn measured_again(job: Job, units: Units, minutes: Interval, reading: Diameter) -> Job {
+  require can_measure_again(job)
+  claim result
+    == Job { ..job, reading, part: part_after(job, units, minutes), earlier: result.earlier }
+
+  // No reading is lost, and each keeps the band that it had.
+  spec count = job.earlier.size
+  claim result.earlier.size == count + 1
+  claim result.earlier[count].minutes_before == minutes
+  claim earlier_band(result, result.earlier[count]) == band_of(job)
+  claim every at, earlier in job.earlier {
+    result.earlier[at].minutes_before == earlier.minutes_before + minutes
+      and earlier_band(result, result.earlier[at]) == earlier_band(job, earlier)
+  }
+
+  present = EarlierReading {
+    minutes_before: minutes,
+    reading: job.reading,
+    reading_doubt: job.reading_doubt,
+    part_warmth: job.part.warmth,
+    part_leeway: job.part.leeway,
+    micrometer: job.micrometer,
+  }
+
+  var earlier = copy job.earlier
+  for edit older in earlier { older.minutes_before += minutes }
+  earlier.push(present)
+  Job { ..job, reading, part: part_after(job, units, minutes), earlier }
+}
+
+// A cut changes the part's size, so the readings from before it no longer say anything.
+pub fn measured_after_a_cut(job: Job, reading: Diameter, warmth: Warmth, leeway: Leeway) -> Job {
+  Job { ..job, reading, part: Body { ..job.part, warmth, leeway }, earlier: [] }
+}
+
+// Another tab may have changed the list, so this only strikes out the reading that she saw there.
+pub fn strike_out(edit job: Job, at: Int, seen: EarlierReading) {
+  spec before = old job
+  claim if before.earlier.get(at) == seen {
+    job.earlier == before.earlier[..at] + before.earlier[at + 1..]
+      and job == Job { ..before, earlier: job.earlier }
+  } else {
+    job == before
+  }
+
+  if job.earlier.get(at) == seen { job.earlier.remove(at) }
+}
