@@ -190,7 +190,7 @@ article select {
 }
 
 .verdict-good { --verdict: #2c6136 }
-.verdict-spoiled, .verdict-no_tolerance { --verdict: var(--red) }
+.verdict-spoiled, .verdict-disagree, .verdict-no_tolerance { --verdict: var(--red) }
 
 .answer { display: flex; align-items: baseline; gap: 0.6rem }
 .headline { margin: 0; font-size: 1.9rem; font-style: italic; line-height: 1.25; color: var(--verdict) }

@@ -4,6 +4,7 @@ import ./cooling {
 }
 import ./entries { Entry, printed_number_reads_back }
 import ./job { Body, Feature, Job, Leeway }
+import ./readings { readings_agree, widest_gap }
 import ./sheet { Sheet }
 import ./units { celsius, millimeter, notation }
 import ./verdict {
@@ -19,24 +20,37 @@ pub table headline(verdict: Verdict, feature: Feature) -> Str {
   :too_close    | _      => "Too close to call."
   :spoiled      | :shaft => "Already too small."
   :spoiled      | :bore  => "Already too large."
+  :disagree     | _      => "The readings disagree."
   :no_tolerance | _      => "Check the limits."
 }
 
 pub proof fn headline_is_true(sheet: Sheet) {
   spec job = sheet.job
   spec words = headline(sheet.verdict(), job.feature)
+  spec agree = readings_agree(job)
+  claim (words == "The readings disagree.") == (job.lower < job.upper and not agree)
   claim (words == "Good as it is.")
-    == (job.lower < job.upper
+    == (agree
+      and job.lower < job.upper
       and job.lower <= band_of(job).least
       and band_of(job).most <= job.upper)
   claim (words == "Cut now.") == (last_cut(job, sheet.units) is not none)
   claim (words == "Rough it closer.") == (roughing_cut(job, sheet.units) is not none)
   claim (words == "Already too small.")
-    == (job.feature == :shaft and band_of(job).most < job.lower < job.upper)
+    == (agree and job.feature == :shaft and band_of(job).most < job.lower < job.upper)
   claim (words == "Already too large.")
-    == (job.feature == :bore and job.lower < job.upper < band_of(job).least)
+    == (agree and job.feature == :bore and job.lower < job.upper < band_of(job).least)
   claim (words == "Wait.") == (verdict_of(job) == :wait)
   claim (words == "Too close to call.") == (verdict_of(job) == :too_close)
+}
+
+// In either unit, the part is never passed, cut or given up on readings that can't all be right.
+pub proof fn disagreeing_readings_decide_nothing(sheet: Sheet) {
+  require not readings_agree(sheet.job)
+
+  claim headline(sheet.verdict(), sheet.job.feature) is "The readings disagree."
+    | "Check the limits."
+  claim cut_for(sheet.job, sheet.units) is none
 }
 
 // What she should do next.
@@ -65,6 +79,7 @@ pub fn instruction(sheet: Sheet) -> Text {
     :wait => how_to_wait(sheet)
     :too_close => remedy(largest_doubt(sheet.job))
     :spoiled => "No cut can put metal back. Measure it again at {sheet.amount(:temperature, 0)} before you scrap it."
+    :disagree => "Two of the bands are {the_gap(sheet)} apart. Check the readings and temperatures, strike one out, or press “I took a cut”."
     :no_tolerance => "The first limit has to be smaller than the second."
   }
 }
@@ -77,6 +92,7 @@ pub fn reason(sheet: Sheet) -> Text {
     :rough => "{band_position(sheet)} {why_not_cut(sheet)} So there is no last cut yet. {what_roughing_does(sheet, the_cut(sheet))}"
     :wait | :too_close => "{band_position(sheet)} {why_not_cut(sheet)}"
     :spoiled => "{band_position(sheet)} A cut would only carry it further."
+    :disagree => "No one size lies in every band, earlier and present, so they cannot all be right."
     :no_tolerance =>
       "These limits leave no tolerance, so there is nothing to judge the band against."
   }
@@ -116,6 +132,10 @@ pub fn caution(sheet: Sheet) -> Text? {
 
 pub proof fn caution_outlasts_a_switch(job: Job) {
   claim caution(Sheet { job, units: :metric }) == caution(Sheet { job, units: :imperial })
+}
+
+fn the_gap(sheet: Sheet) -> Text {
+  sheet.length(widest_gap(sheet.job) else panic("these readings agree"), rounding: :up)
 }
 
 fn the_cut(sheet: Sheet) -> Cut {

@@ -17,6 +17,48 @@ pub fn earlier_band(job: Job, earlier: EarlierReading) -> Band {
   })
 }
 
+spec fn is_in_every_band(job: Job, size: Int) -> Bool {
+  band_of(job).least <= size <= band_of(job).most and every earlier in job.earlier {
+    earlier_band(job, earlier).least <= size <= earlier_band(job, earlier).most
+  }
+}
+
+pub spec fn readings_agree(job: Job) -> Bool {
+  any size: Int { is_in_every_band(job, size) }
+}
+
+// The earlier readings are numbered from 0, and the present one comes last.
+spec fn nth_band(job: Job, number: Int) -> Band {
+  if job.earlier.get(number) is some(earlier) { earlier_band(job, earlier) } else { band_of(job) }
+}
+
+// The widest gap between two bands. It's none if the readings agree.
+pub fn widest_gap(job: Job) -> Int? {
+  claim never panics
+  claim (result is none) == readings_agree(job)
+  spec last = job.earlier.size
+  claim if result is some(gap) {
+    every high in 0..=last {
+      every low in 0..=last { nth_band(job, high).least - nth_band(job, low).most <= gap }
+    }
+  }
+
+  claim if result is some(gap) {
+    any high in 0..=last {
+      any low in 0..=last { nth_band(job, high).least - nth_band(job, low).most == gap }
+    }
+  }
+
+  var highest_start = band_of(job).least, lowest_end = band_of(job).most
+  for earlier in job.earlier {
+    band = earlier_band(job, earlier)
+    highest_start = max(highest_start, band.least)
+    lowest_end = min(lowest_end, band.most)
+  }
+
+  if highest_start > lowest_end { highest_start - lowest_end } else { none }
+}
+
 pub fn can_measure_again(job: Job) -> Bool {
   claim result == (job.earlier.size < 8)
 

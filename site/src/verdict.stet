@@ -1,6 +1,7 @@
 // Decides what to do with a part, and what cut to take.
 import ./cooling { guess_matters }
 import ./job { Job, greatest_diameter }
+import ./readings { readings_agree, widest_gap }
 import ./units { Units, inch, micron, millimeter, notation, tenth }
 import ./working { Band, band_of }
 
@@ -11,6 +12,7 @@ pub type Verdict =
   | wait
   | too_close  // To call, though the guess at the part's temperature has stopped mattering.
   | spoiled
+  | disagree      // No one size lies in the bands of all her readings.
   | no_tolerance  // The limits are equal or crossed.
 
 // A cut is printed to 0.0001 mm or 0.00001 in on the radius. The coarser of those moves the
@@ -60,8 +62,9 @@ pub fn verdict_of(job: Job) -> Verdict {
   claim never panics
   spec sizes = band_of(job)
   claim (result == :no_tolerance) == (job.upper <= job.lower)
-  claim (result == :good)
-    == (job.lower < job.upper and job.lower <= sizes.least and sizes.most <= job.upper)
+  claim (result == :disagree) == (job.lower < job.upper and not readings_agree(job))
+  spec can_judge = job.lower < job.upper and readings_agree(job)
+  claim (result == :good) == (can_judge and job.lower <= sizes.least and sizes.most <= job.upper)
 
   // A part is never given up while it could be good, or could be cut to size.
   spec is_lost = if job.feature == :shaft {
@@ -70,7 +73,7 @@ pub fn verdict_of(job: Job) -> Verdict {
     sizes.least > job.upper
   }
 
-  claim (result == :spoiled) == (job.lower < job.upper and is_lost)
+  claim (result == :spoiled) == (can_judge and is_lost)
 
   // She's never kept waiting for a guess that doesn't matter, or for a cut that's needed and safe.
   claim if result == :wait { guess_matters(job) }
@@ -81,7 +84,7 @@ pub fn verdict_of(job: Job) -> Verdict {
   }
 
   spec has_room = sizes.most - sizes.least + 2 * inch / 100_000 <= job.upper - job.lower
-  claim if is_full and has_room { result == :cut }
+  claim if can_judge and is_full and has_room { result == :cut }
 
   // Nor is she told to cut a part that waiting might show to be good, or to give up on waiting.
   claim if result == :cut and not is_full { not guess_matters(job) }
@@ -94,7 +97,7 @@ pub fn verdict_of(job: Job) -> Verdict {
     job.lower - sizes.most >= millimeter / 5
   }
 
-  claim (result == :rough) == (job.lower < job.upper and has_plenty and not has_room)
+  claim (result == :rough) == (can_judge and has_plenty and not has_room)
 
   // With those, this leaves just one verdict for every job.
   spec may_be_full = if job.feature == :shaft {
@@ -103,9 +106,11 @@ pub fn verdict_of(job: Job) -> Verdict {
     sizes.least < job.lower
   }
 
-  claim (result == :cut) == (has_room and (is_full or (may_be_full and not guess_matters(job))))
+  claim (result == :cut)
+    == (can_judge and has_room and (is_full or (may_be_full and not guess_matters(job))))
 
   if job.tolerance() <= 0 { return :no_tolerance }
+  if widest_gap(job) is not none { return :disagree }
   band = band_of(job)
   stock = stock_of(job, band)
   if stock.needed <= 0 <= stock.allowed { return :good }
@@ -227,11 +232,20 @@ pub proof fn roughing_never_spoils_a_part(job: Job, units: Units, size: Int) {
 
 // However wide the band is, she's never left without a cut while there's plenty to take off.
 pub proof fn plenty_left_on_is_cut(job: Job, units: Units) {
-  require job.lower < job.upper
+  require job.lower < job.upper, readings_agree(job)
   require match job.feature {
     :shaft => band_of(job).least >= job.upper + 200 * micron
     :bore => band_of(job).most <= job.lower - 200 * micron
   }
 
   claim cut_for(job, units) is not none
+}
+
+pub proof fn agreeing_readings_change_nothing(job: Job, units: Units) {
+  require readings_agree(job)
+
+  spec alone = Job { ..job, earlier: [] }
+  claim band_of(job) == band_of(alone)
+  claim verdict_of(job) == verdict_of(alone)
+  claim cut_for(job, units) == cut_for(alone, units)
 }

@@ -1,4 +1,5 @@
 import ./job { Feature }
+import ./readings { measured_again }
 import ./samples { bronze, certain }
 import ./units { micron }
 
@@ -93,4 +94,37 @@ test "taking the cut puts the band within the limits" (
   after = band_after(job, cut)
   expect job.lower <= after.least and after.most <= job.upper
   expect (after.most < band_of(job).most) == (feature == :shaft)
+}
+
+// Readings of one part, in nanometers from the middle of its limits. Each is good to ±5 µm.
+fn read_as(feature: Feature, offsets: [Int]) -> Job {
+  var job = Job { ..certain, feature, reading_doubt: 5 * micron }
+  job.reading += offsets[0]
+  for offset in offsets[1..] {
+    job = measured_again(job, :metric, 0, certain.reading + offset)
+  }
+
+  job
+}
+
+test "bands that touch agree, and those a nanometer apart don't" {
+  side = each(-1, 1)
+  expect verdict_of(read_as(:shaft, [0, side * 10_000])) == :good
+  expect verdict_of(read_as(:shaft, [0, side * 10_001])) == :disagree
+}
+
+test "two earlier readings can disagree, though each agrees with the present one" {
+  job = read_as(:shaft, [-8000, 3000, 9000, 0])
+  expect verdict_of(job) == :disagree and widest_gap(job) == 7000
+}
+
+test "a disagreement comes before every verdict but that on the limits" {
+  job = read_as(each(Feature.all), [900_000, each(-500_000, -20_000, 0, 20_000, 500_000)])
+  expect verdict_of(job) == :disagree and cut_for(job, each(Units.all)) is none
+  expect verdict_of(Job { ..job, part: bronze(20, 15) }) == :disagree
+  expect verdict_of(Job { ..job, lower: job.upper }) == :no_tolerance
+}
+
+test "an earlier reading doesn't narrow the band, even where that would pass the part" {
+  expect verdict_of(read_as(:shaft, [10_000, 18_000])) == :cut
 }

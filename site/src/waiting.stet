@@ -37,6 +37,8 @@ fn finding(sheet: Sheet) -> Text {
     "So it has stopped mattering already."
   } else if sheet.verdict() == :wait {
     "So let the part {the_wait(sheet)}."
+  } else if sheet.verdict() == :disagree {
+    "To be rid of it, let the part {the_wait(sheet)}. But first find why the readings disagree."
   } else {
     "To be rid of it, let the part {the_wait(sheet)}. But the answer holds without waiting."
   }
