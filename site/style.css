@@ -200,6 +200,29 @@ article select {
 /* While a number is half typed, the answer is still that of the old one. */
 .book:has(.pending) :is(.pinned > *, .advice) { opacity: 0.4 }
 
+/* The buttons by the answer, and their dialog */
+
+.follow-ups { display: flex; flex-wrap: wrap; gap: 0.3rem 0.75rem; margin-top: 0.7rem }
+
+:is(.follow-ups, dialog) :is(button, input) {
+  border: 1px solid;
+  background: none;
+  box-shadow: none;
+  font: inherit;
+  font-size: 1rem;
+  color: var(--pen);
+}
+
+:is(.follow-ups, dialog) button:enabled:hover { background: #1d4a8618 }
+
+dialog { width: 23rem; border: 1px solid var(--ink); background: var(--plate); color: var(--ink) }
+dialog form { gap: 0.4rem }
+dialog label { font: inherit; font-size: 1rem }
+dialog input[aria-invalid=true] { border-color: var(--red) }
+
+/* A refusal's line is always there, so that the buttons don't move as she reaches for one. */
+.refusal, .no-room { min-height: 1.4em; margin: 0; font-size: 0.92rem; font-style: italic; line-height: 1.4; color: var(--red) }
+
 /* The figures */
 
 figure { margin: 0 }
@@ -315,7 +338,7 @@ article > footer::before { content: "* * *"; display: block; letter-spacing: 0.4
 
 @media print {
   body { background: none; box-shadow: none }
-  .running-head div, .examples, #problem .note, #rates > button { display: none }
+  .running-head div, .examples, .follow-ups, #problem .note, #rates > button { display: none }
   .plate { position: static }
   figure, .sum { break-inside: avoid }
 }

@@ -5,6 +5,7 @@ import widgets/toasts
 import ./editor { Draft, Editor }
 import ./entries { Entry }
 import ./examples { Example }
+import ./form { Form }
 import ./job { Feature }
 import ./materials { Material }
 import ./sheet { Sheet }
@@ -65,6 +66,12 @@ pub fn set_part_material(material: Material) { change(it => it.job.part.material
 
 pub fn set_micrometer_material(material: Material) {
   change(it => it.job.micrometer.material = material)
+}
+
+// Returns false if the form can't be confirmed, which another tab's change may have brought about.
+pub fn confirm(filled: Form) -> Bool {
+  apply((it, next) => it.confirm(edit next, filled)) catch _ { return false }
+  true
 }
 
 pub fn typed_in(field: Str) -> Text? {

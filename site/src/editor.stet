@@ -3,6 +3,7 @@
 import extra/undo { History }
 
 import ./entries { Entry, Refusal }
+import ./form { Form }
 import ./sheet { Sheet }
 import ./units { Units }
 
@@ -73,6 +74,21 @@ pub fn Editor.enter(edit self, edit kept: Sheet, draft: Draft) fails Refusal {
   if draft.units != kept.units { return }
   value = draft.entry.read(draft.units, draft.text)
   @change(edit kept, it => draft.entry.put(edit it.job, value))
+}
+
+pub data Unconfirmed {}
+
+pub fn Editor.confirm(edit self, edit kept: Sheet, filled: Form) fails Unconfirmed {
+  spec outcome = filled.outcome((old self).shown(old kept))
+  claim fails == (outcome is none)
+  claim if fails {
+    identical(kept, old kept)
+  } else {
+    outcome == kept.job and kept.units == old kept.units and identical(@shown(kept), kept)
+  }
+
+  job = filled.outcome(@shown(kept)) else fail Unconfirmed {}
+  @change(edit kept, it => it.job = copy job)
 }
 
 pub fn Editor.can_undo(self) -> Bool { @history.can_undo() }

@@ -121,7 +121,13 @@ pub fn Entry.read(self, units: Units, typed: Str) -> Int fails Refusal {
   claim succeeds
     == (meant is some(grains) and @least <= grains <= @most and not is_too_long(typed.trim()))
 
-  written = @notation(units)
+  read_between(@quantity, units, @least, @most, typed)
+}
+
+// Every field reads its number with this, so they all refuse the same slips in the same words.
+pub fn read_between(quantity: Quantity, units: Units, least: Int, most: Int, typed: Str) -> Int
+    fails Refusal {
+  written = notation(quantity, units)
   value = written.read(typed) catch misread {
     fail match misread {
       :not_a_number => Refusal { reason: "Type a number" }
@@ -129,11 +135,11 @@ pub fn Entry.read(self, units: Units, typed: Str) -> Int fails Refusal {
       :too_many_places => Refusal {
         reason: "Use at most {written.places.with_noun("decimal place", "decimal places")}",
       }
-      :out_of_range => @out_of_range(written)
+      :out_of_range => out_of_range(written, least, most)
     }
   }
 
-  if not @least <= value <= @most { fail @out_of_range(written) }
+  if not least <= value <= most { fail out_of_range(written, least, most) }
   value
 }
 
@@ -153,7 +159,7 @@ pub proof fn printed_number_reads_back(
   }
 }
 
-fn Entry.out_of_range(self, written: Notation) -> Refusal {
-  (least, most) = (written.short(@least, rounding: :up), written.short(@most, rounding: :down))
-  Refusal { reason: "Type a number from {least} to {most} {written.symbol}" }
+fn out_of_range(written: Notation, least: Int, most: Int) -> Refusal {
+  (from, to) = (written.short(least, rounding: :up), written.short(most, rounding: :down))
+  Refusal { reason: "Type a number from {from} to {to} {written.symbol}" }
 }

@@ -1,6 +1,8 @@
 // The things that she can do to the page, for tests that try each of them.
 import test_tabs { BrowserTab, css }
 
+import ./reading_back { enter, minutes_since }
+
 pub fn entry(field: Str) -> Text { css(".entry:has([aria-label^=\"{field}\"])") }
 
 pub fn slide_finger(tab: BrowserTab, field: Str, pixels: F64) {
@@ -8,8 +10,16 @@ pub fn slide_finger(tab: BrowserTab, field: Str, pixels: F64) {
   tab.finger_move(entry(field), 5.0 + pixels, 12.0)
 }
 
-// Every way to change the sheet without the keyboard.
-pub type Gesture = drag | example | switch | undo | restore_rates | feature | material
+// Every way to change the sheet without typing in the prose.
+pub type Gesture =
+  | drag
+  | example
+  | switch
+  | undo
+  | restore_rates
+  | feature
+  | material
+  | measure_again
 
 // As on some phones, a drag or a button leaves the focus where it was.
 pub fn perform(tab: BrowserTab, gesture: Gesture) {
@@ -24,5 +34,10 @@ pub fn perform(tab: BrowserTab, gesture: Gesture) {
     :restore_rates => tab.fire_event("Restore the book’s rates", "click")
     :feature => tab.type("Shaft or bore", "bore")
     :material => tab.type("Part material", "brass")
+    :measure_again => {
+      tab.fire_event("Measure again", "click")
+      tab.type(minutes_since, "26")
+      enter(tab, "New reading (mm)", "40.015")
+    }
   }
 }

@@ -1,5 +1,6 @@
 import ./advice { caution, headline, instruction }
 import ./band_figure { BandFigure }
+import ./follow_up { FollowUps }
 import ./sheet { Sheet }
 import ./vignette { Vignette }
 
@@ -18,5 +19,6 @@ pub view Plate(sheet: Sheet) {
       <p class="instruction">{instruction(sheet)}</p>
       if caution(sheet) is some(words) { <p class="caution">{words}</p> }
     </div>
+    <FollowUps/>
   </div>
 }

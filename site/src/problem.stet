@@ -30,7 +30,8 @@ pub view Problem() {
       <Number entry={:lower}/>
       " and "
       <Number entry={:upper} stop="."/>
-      " Fresh from the lathe it reads " <Number entry={:reading} stop=","/>
+      if job.earlier.is_empty() { " Fresh from the lathe" } else { " Measured again," }
+      " it reads " <Number entry={:reading} stop=","/>
       " give or take " <Number entry={:reading_doubt} stop=","/> " on a micrometer of "
       <span class="unbroken">
         <MaterialChoice

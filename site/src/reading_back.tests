@@ -6,6 +6,15 @@ pub fn enter(tab: BrowserTab, field: Str, text: Str) {
   tab.press("enter")
 }
 
+pub const minutes_since = "Minutes since the present reading (min)"
+
+pub fn measure_again(tab: BrowserTab, minutes: Int, reading: Str, unit: Str = "mm") {
+  tab.click("Measure again")
+  tab.type(minutes_since, "{minutes}")
+  tab.type("New reading ({unit})", reading)
+  tab.click("Confirm")
+}
+
 // What the elements that match a selector say, with every space made a plain one.
 pub fn lines(tab: BrowserTab, selector: Str) -> List<Text> {
   tab.texts(css(selector)).map(text => text.replace("\u{a0}", " "))

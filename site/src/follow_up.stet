@@ -1,0 +1,78 @@
+// The buttons by the answer, and the dialog that each opens.
+import widgets/dialog
+
+import ./desk
+import ./form { Form, Question }
+import ./readings { can_measure_again }
+
+pub view FollowUps() {
+  var is_asking = false
+
+  <div class="follow-ups">
+    <button
+      disabled={not can_measure_again(desk.sheet.job)}
+      on.click={
+        desk.finish_typing()
+        @is_asking = true
+      }
+    >
+      "Measure again"
+    </button>
+    <NoRoom/>
+  </div>
+  if @is_asking {
+    <dialog.Dialog aria-labelledby="follow-up-title" on.close={@is_asking = false}>
+      // Another tab may switch the units, and what she has typed was meant for the old.
+      <Questions key={desk.sheet.units} on.close={@is_asking = false}/>
+    </dialog.Dialog>
+  }
+}
+
+view NoRoom() {
+  if not can_measure_again(desk.sheet.job) {
+    <p class="no-room">
+      "There are eight earlier readings. Strike one out before measuring again."
+    </p>
+  }
+}
+
+view Questions(on.close) {
+  var filled = Form { units: desk.sheet.units }
+
+  <form on.submit={if desk.confirm(@filled) { on.close() }}>
+    <h2 id="follow-up-title">"Measure again."</h2>
+    for question in Question.all { <Field question={question} filled={edit @filled}/> }
+    <NoRoom/>
+    <footer>
+      <button type="button" on.click={on.close()}>"Cancel"</button>
+      <button disabled={@filled.outcome(desk.sheet) is none}>"Confirm"</button>
+    </footer>
+  </form>
+}
+
+// As in the prose, a number isn't refused until she presses Enter or leaves its field.
+view Field(question: Question, edit filled: Form) {
+  var is_finished = false
+  live refusal = if @is_finished { @filled.refusal(question) } else { none }
+
+  <div>
+    <label>
+      "{question.label} ({desk.sheet.symbol(question.quantity)})"
+      <input
+        inputmode="decimal"
+        autocomplete="off"
+        aria-invalid={@refusal is not none}
+        value={@filled.text(question)}
+        on.input={
+          @filled.typed[question] = value
+          @is_finished = false
+        }
+        on.blur={@is_finished = @filled.typed.has(question)}
+        on.keydown.enter={@is_finished = true}
+      />
+    </label>
+    <p class="refusal" aria-live="polite">
+      if @refusal is some(reason) { "{reason}." }
+    </p>
+  </div>
+}

@@ -1,0 +1,115 @@
+import test_tabs { BrowserTab, css, open_tab }
+
+import ./reading_back { enter, line, lines, measure_again, minutes_since }
+
+with test_tabs
+
+fn part(tab: BrowserTab, symbol: Str = "°C") -> Text {
+  "{tab.value("Part temperature ({symbol})")} ± {tab.value("Part, give or take ({symbol})")}"
+}
+
+test "nothing changes until both fields are filled and confirmed, and they start empty each time" {
+  tab = open_tab("/")
+  before = tab.screen()
+  tab.click("Measure again")
+  (field, text) = each((minutes_since, "26"), ("New reading (mm)", "40.015"))
+  enter(tab, field, text)
+  expect tab.is_disabled("Confirm") and tab.stored(:local, "sheet") is none
+  if each(true, false) { tab.click("Cancel") } else { tab.press("escape") }
+  expect tab.screen() == before and tab.is_disabled("Undo")
+  tab.click("Measure again")
+  expect tab.value(minutes_since) == "" and tab.value("New reading (mm)") == ""
+}
+
+test "the bearing seat is measured again, as one step to undo" {
+  tab = open_tab("/")
+  example = line(tab, ".plate, article")
+  expect line(tab, "#problem").contains("Fresh from the lathe it reads")
+  measure_again(tab, 26, "40.015")
+  expect part(tab) == "26.6 ± 1.7" and lines(tab, "#doubts b") == ["40.0111 mm", "40.0164 mm"]
+  expect line(tab, ".headline") == "Good as it is."
+  expect not line(tab, "#problem").contains("lathe")
+  measured = line(tab, ".plate, article")
+  tab.click("Undo")
+  expect line(tab, ".plate, article") == example and tab.is_disabled("Undo")
+  tab.click("Redo")
+  tab.reload()
+  expect line(tab, ".plate, article") == measured and part(tab) == "26.6 ± 1.7"
+}
+
+test "in inches the clock rounds in Fahrenheit" {
+  tab = open_tab("/")
+  tab.click("Inches")
+  measure_again(tab, 26, "1.5754", unit: "in")
+  expect part(tab, symbol: "°F") == "79.9 ± 3" and tab.value("Reading (in)") == "1.5754"
+}
+
+test "a bad number is refused in the usual words, once she has finished it" {
+  (field, slip, reason) = each(
+    (minutes_since, "10001", "Type a number from 0 to 10000 min."),
+    (minutes_since, "-1", "Type a number from 0 to 10000 min."),
+    (minutes_since, "2.5", "Type a whole number."),
+    ("New reading (mm)", "4o.01", "Type a number."),
+    ("New reading (mm)", "40.01501", "Use at most 4 decimal places."),
+    ("New reading (mm)", "0", "Type a number from 0.100 to 1000.000 mm."),
+  )
+  tab = open_tab("/")
+  tab.click("Measure again")
+  tab.type(minutes_since, "10000")
+  tab.type("New reading (mm)", "40,015")
+  expect tab.is_enabled("Confirm")
+  for key in ["enter", "tab"] {
+    tab.type(field, slip)
+    expect tab.is_disabled("Confirm") and line(tab, ".refusal").is_blank()
+    tab.press(key)
+    expect line(tab, ".refusal").trim() == reason and tab.stored(:local, "sheet") is none
+  }
+}
+
+test "a misread barrel gets no cut in either unit, and can be retyped" {
+  tab = open_tab("/")
+  measure_again(tab, 26, "40.515")
+  for (units, gap) in [("Inches", "0.01922 in"), ("Millimeters", "0.4882 mm")] {
+    tab.click(units)
+    expect line(tab, ".headline") == "The readings disagree."
+    expect line(tab, ".advice p")
+      == "Two of the bands are {gap} apart. Check the readings and temperatures, strike one out, or press “I took a cut”."
+    expect not tab.screen().contains("on the diameter") and tab.count(css(".to-come")) == 0
+  }
+
+  expect line(tab, ".finding").ends_with("But first find why the readings disagree.")
+  enter(tab, "Reading (mm)", "40.015")
+  expect line(tab, ".headline") == "Good as it is."
+}
+
+test "the readings disagree just when their bands part, even within the limits" {
+  tab = open_tab("/")
+  measure_again(tab, 26, "40.015")
+  enter(tab, "Reading (mm)", "40.026")
+  expect line(tab, ".conclusion").starts_with("Cut now. Turn 0.014 mm off the diameter.")
+  expect lines(tab, "#doubts b") == ["40.0221 mm", "40.0274 mm"]
+  for (reading, answer) in [
+    ("40.027", "The readings disagree. Two of the bands are 0.0002 mm apart."),
+    ("40.008", "Good as it is."),
+    ("40.007", "The readings disagree. Two of the bands are 0.0003 mm apart."),
+  ] {
+    enter(tab, "Reading (mm)", reading)
+    expect line(tab, ".conclusion").starts_with(answer)
+  }
+
+  enter(tab, "Lower limit (mm)", "40.02")
+  expect line(tab, ".headline") == "Check the limits."
+}
+
+test "a reading begun in millimeters isn't read in inches, even if the tab hasn't heard the switch" {
+  (tab, other) = (open_tab("/"), open_tab("/", browser: "other"))
+  tab.click("Measure again")
+  tab.type(minutes_since, "26")
+  tab.type("New reading (mm)", "25")
+  other.click("Inches")
+  is_heard = each(true, false)
+  tab.store(:local, "sheet", other.stored(:local, "sheet"), is_heard: is_heard)
+  if not is_heard { tab.click("Confirm") }
+  expect tab.value("New reading (in)") == "" and tab.is_disabled("Confirm")
+  expect tab.stored(:local, "sheet") == other.stored(:local, "sheet")
+}
