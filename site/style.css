@@ -260,14 +260,14 @@ svg .tinted.cold { --tint: #5f9cc9 }
 svg .knurled { fill: url(#knurl); stroke-width: 0.8 }
 svg .center-line { stroke-dasharray: 12 3 2 3 }
 
-/* The table of rates, and the last word */
+/* The tables, and the last word */
 
 #rates { margin-top: 2.5rem }
-#rates > div { margin: 0.8rem 0 0.4rem; border: 0; border-block: 3px double var(--ink); border-radius: 0; background: none }
-#rates :is(table, tr, th, td) { height: auto; border: 0; background: none; box-shadow: none; font: inherit; color: inherit }
-#rates :is(th, td) { padding: 0.12rem 0.4rem; font-size: 0.94em }
-#rates th { border-bottom: 1px solid var(--ink); font-style: italic; white-space: normal }
-#rates td:first-child { white-space: normal }
+.ruled > div { margin: 0.8rem 0 0.4rem; border: 0; border-block: 3px double var(--ink); border-radius: 0; background: none }
+.ruled :is(table, tr, th, td) { height: auto; border: 0; background: none; box-shadow: none; font: inherit; color: inherit }
+.ruled :is(th, td) { padding: 0.12rem 0.4rem; font-size: 0.94em }
+.ruled th { border-bottom: 1px solid var(--ink); font-style: italic; white-space: normal }
+#rates td:first-child, #earlier td { white-space: normal }
 #rates > button { font-size: 0.95rem }
 
 article > footer {
@@ -307,7 +307,7 @@ article > footer::before { content: "* * *"; display: block; letter-spacing: 0.4
     text-align: left;
   }
 
-  section, figure, .equation, .sum, #rates > div { clear: both }
+  section, figure, .equation, .sum, .ruled > div { clear: both }
   #problem { font-size: 1.15rem; line-height: 1.85 }
   #problem .note { float: none; width: auto; margin: 0.4rem 0 0.6rem }
 }
@@ -328,7 +328,7 @@ article > footer::before { content: "* * *"; display: block; letter-spacing: 0.4
   .advice { min-height: 4.4em; margin-top: 0.5rem }
   .sum { font-size: 1rem }
   #cooling-figure :is(svg, .aside) { font-size: 18px }
-  #rates :is(th, td) { padding: 0.3rem 0.15rem; font-size: 0.85em }
+  .ruled :is(th, td) { padding: 0.3rem 0.15rem; font-size: 0.85em }
 }
 
 @media screen and (max-width: 46rem) and (min-height: 34rem) {
@@ -338,7 +338,7 @@ article > footer::before { content: "* * *"; display: block; letter-spacing: 0.4
 
 @media print {
   body { background: none; box-shadow: none }
-  .running-head div, .examples, .follow-ups, #problem .note, #rates > button { display: none }
+  .running-head div, .examples, .follow-ups, #problem .note, #earlier button, #rates > button { display: none }
   .plate { position: static }
   figure, .sum { break-inside: avoid }
 }

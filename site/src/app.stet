@@ -4,6 +4,7 @@ import widgets/toasts
 import ./decision { Decision }
 import ./desk
 import ./drawing { Patterns }
+import ./earlier_table { EarlierTable }
 import ./examples { Example }
 import ./plate { Plate }
 import ./problem { Problem }
@@ -26,6 +27,7 @@ view Page() {
     <Plate sheet={desk.sheet}/>
     <article>
       <Problem/>
+      if not desk.sheet.job.earlier.is_empty() { <EarlierTable sheet={desk.sheet}/> }
       <PartGrowth sheet={desk.sheet}/>
       <MicrometerGrowth sheet={desk.sheet}/>
       <CoolSize sheet={desk.sheet}/>

@@ -6,8 +6,9 @@ import ./editor { Draft, Editor }
 import ./entries { Entry }
 import ./examples { Example }
 import ./form { Form }
-import ./job { Feature }
+import ./job { EarlierReading, Feature }
 import ./materials { Material }
+import ./readings
 import ./sheet { Sheet }
 import ./units { Units }
 
@@ -72,6 +73,10 @@ pub fn set_micrometer_material(material: Material) {
 pub fn confirm(filled: Form) -> Bool {
   apply((it, next) => it.confirm(edit next, filled)) catch _ { return false }
   true
+}
+
+pub fn strike_out(at: Int, seen: EarlierReading) {
+  change(it => readings.strike_out(edit it.job, at, seen))
 }
 
 pub fn typed_in(field: Str) -> Text? {

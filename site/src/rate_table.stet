@@ -42,7 +42,7 @@ pub view RateTable(sheet: Sheet) {
   )
   live table = data_table.table(@rows, row => row.name(), @columns)
 
-  <section id="rates">
+  <section id="rates" class="ruled">
     <aside class="note">
       "These are typical values near room temperature. Alloys differ, so put in your supplier’s figure if you have it."
     </aside>

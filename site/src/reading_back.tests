@@ -22,6 +22,11 @@ pub fn lines(tab: BrowserTab, selector: Str) -> List<Text> {
 
 pub fn line(tab: BrowserTab, selector: Str) -> Text { lines(tab, selector).join(" ") }
 
+// Each row of the table in a section, with bars between its cells.
+pub fn table_rows(tab: BrowserTab, section: Str) -> List<Text> {
+  lines(tab, "{section} td").chunks(tab.count(css("{section} th"))).map(row => row.join(" | "))
+}
+
 // A coordinate of a shape in a figure.
 pub fn coordinate(tab: BrowserTab, selector: Str, name: Str) -> F64 {
   tab.attribute(css(selector), name)?.to_float() else panic("the shape has no such coordinate")

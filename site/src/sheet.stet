@@ -52,6 +52,11 @@ pub fn Sheet.amount(self, quantity: Quantity, grains: Int, rounding: Rounding = 
   @with_unit(quantity, @number(quantity, grains, rounding: rounding))
 }
 
+// A temperature and its give or take, as in "50 ± 10".
+pub fn Sheet.guess(self, warmth: Int, leeway: Int) -> Text {
+  "{@number(:temperature, warmth)} ±\u{a0}{@number(:degrees, leeway)}"
+}
+
 // A length that's no finer than it looks, so it has no trailing zeros, as in "0.4 mm".
 pub fn Sheet.coarse_length(self, nanometers: Int) -> Text {
   claim @meaning(:length, result) == notation(:length, @units).rounded(nanometers, :nearest)

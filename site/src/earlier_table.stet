@@ -1,0 +1,70 @@
+import fields
+import extra/data_table
+
+import ./desk
+import ./job { EarlierReading }
+import ./readings { earlier_band }
+import ./sheet { Sheet }
+
+data Row {
+  at: Int,
+  minutes: Text,
+  reading: Text,
+  part: Text,
+  micrometer: Text,
+  band: Text,
+  kept: EarlierReading,
+}
+
+Row is fields.Fields
+
+fn row_for(sheet: Sheet, at: Int) -> Row {
+  kept = sheet.job.earlier[at]
+  (least, most) = sheet.ends(earlier_band(sheet.job, kept))
+  Row {
+    at,
+    minutes: "{kept.minutes_before}",
+    reading: sheet.number(:length, kept.reading),
+    part: sheet.guess(kept.part_warmth, kept.part_leeway),
+    micrometer: sheet.guess(kept.micrometer.warmth, kept.micrometer.leeway),
+    band: "{least} to {most}",
+    kept,
+  }
+}
+
+pub view EarlierTable(sheet: Sheet) {
+  live columns = [
+    data_table.column("minutes", "Minutes before", sortable: false),
+    data_table.column("reading", "Reading, {sheet.symbol(:length)}", sortable: false),
+    data_table.column("part", "Part, {sheet.symbol(:temperature)}", sortable: false),
+    data_table.column("micrometer", "Micrometer, {sheet.symbol(:temperature)}", sortable: false),
+    data_table.column("band", "Band, {sheet.symbol(:length)}", sortable: false),
+    data_table.actions_column("Strike out"),
+  ]
+  live rows = List.filled_by(sheet.job.earlier.size, at => row_for(sheet, at))
+  live table = data_table.table(@rows, row => "{row.at}", @columns)
+
+  <section id="earlier" class="ruled">
+    <aside class="note">
+      "Cooling does not change the size that a part will come to, so its bands should overlap. "
+      "They are a check on one another, and never narrow the present one."
+    </aside>
+    <h2>"Earlier readings."</h2>
+    <p>"The oldest comes first."</p>
+    <data_table.Table table={@table} label="Earlier readings" cards={false}>
+      view cell(row, field) {
+        if field == "actions" {
+          <button
+            class="plain"
+            aria-label="Strike out reading {row.at + 1}"
+            on.click={desk.strike_out(row.at, row.kept)}
+          >
+            "Strike out"
+          </button>
+        } else {
+          "{@table.cell_text(row, field)}"
+        }
+      }
+    </data_table.Table>
+  </section>
+}
