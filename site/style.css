@@ -248,6 +248,7 @@ svg .hatched { fill: url(#hatch); stroke-width: 1.2 }
 svg .arrow { marker-end: url(#arrow); stroke-width: 1 }
 svg .outside { fill: #dd7a5e }
 svg .inside { fill: #cddbb4 }
+svg .earlier { fill: var(--faded); stroke: var(--faded); stroke-width: 0.5 }
 svg .to-come { stroke-width: 1.1; stroke-dasharray: 3 2 }
 svg .dashed { stroke-dasharray: 5 3 }
 svg .funnel { fill: #efc79a; stroke: currentColor; stroke-width: 0.8 }

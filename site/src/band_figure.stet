@@ -2,6 +2,7 @@
 import ./advice { awaited_job }
 import ./drawing { Label }
 import ./job { Job }
+import ./readings { earlier_band }
 import ./scale { Scale, multiples, round_step }
 import ./sheet { Sheet }
 import ./units { micron, notation }
@@ -11,10 +12,15 @@ import ./working { Band, band_of, working_of }
 const width = 420.0
 
 // The sizes from one edge of the figure to the other. The limits stay put while the band slides,
-// until the figure has to zoom out to keep the band and the reading in it.
+// until the figure has to zoom out to keep every band and the reading in it.
 fn sizes_shown(job: Job) -> Band {
   (band, middle) = (band_of(job), (job.lower + job.upper) / 2)
-  farthest = max(max(band.most, job.reading) - middle, middle - min(band.least, job.reading))
+  var farthest = max(max(band.most, job.reading) - middle, middle - min(band.least, job.reading))
+  for earlier in job.earlier {
+    Band { least, most } = earlier_band(job, earlier)
+    farthest = max(farthest, max(most - middle, middle - least))
+  }
+
   reach = max(max(job.tolerance().abs(), micron) * 7 / 4, farthest * 11 / 10)
   Band { least: middle - reach, most: middle + reach }
 }
@@ -35,6 +41,7 @@ pub view BandFigure(sheet: Sheet) {
     >
       <Limits sheet={sheet} shown={shown}/>
       <Ruler shown={shown} division={division}/>
+      <EarlierBands job={sheet.job} shown={shown}/>
       <CoolBand sheet={sheet} shown={shown}/>
       <Reading sheet={sheet} shown={shown}/>
       if band_to_come(sheet) is some((band, words)) {
@@ -50,7 +57,9 @@ pub view BandFigure(sheet: Sheet) {
     </svg>
     <figcaption>
       <b>"Fig. 1."</b>
-      " The band of possible sizes. One division is {sheet.amount(:length, division)}."
+      " The band of possible sizes"
+      if not sheet.job.earlier.is_empty() { ", with each earlier one above it" }
+      ". One division is {sheet.amount(:length, division)}."
     </figcaption>
   </figure>
 }
@@ -111,6 +120,20 @@ view Ruler(shown: Band, division: Int) {
   }
   <text class="aside" x="0" y="209">"too small"</text>
   <text class="aside" x={width} y="209" text-anchor="end">"too large"</text>
+}
+
+// These share the room between the reading and the present band, with the oldest at the top.
+view EarlierBands(job: Job, shown: Band) {
+  for at, earlier in job.earlier key at {
+    pitch = min(6.0, 20.0 / F64(job.earlier.size))
+    <Bar
+      class="earlier"
+      band={earlier_band(job, earlier)}
+      shown={shown}
+      y={91.0 - pitch * F64(job.earlier.size - at)}
+      height={pitch / 2.0}
+    />
+  }
 }
 
 view CoolBand(sheet: Sheet, shown: Band) {

@@ -1,6 +1,6 @@
 import test_tabs { BrowserTab, css, open_tab }
 
-import ./reading_back { coordinate, enter, line }
+import ./reading_back { coordinate, enter, line, measure_again }
 
 with test_tabs
 
@@ -70,4 +70,15 @@ test "the limits stay put while the band slides, and the figure zooms out to kee
   expect bar(tab, ".inside") == bar(tab, ".outside") and tab.count(css(".to-come")) == 0
   enter(tab, "Reading (mm)", each("0.1", "1000"))
   expect 0.0 < coordinate(tab, ".outside", "x") < width
+}
+
+test "each earlier band is marked, and kept in sight" {
+  tab = open_tab("/")
+  expect tab.count(css(".earlier")) == 0
+  measure_again(tab, 26, "40.515")
+  expect bar(tab, ".earlier") == "8.6 to 23.0"
+  measure_again(tab, 0, "40.015")
+  second = ".earlier + .earlier"
+  expect bar(tab, second) == "511.2 to 516.3" and bar(tab, ".outside") == "11.2 to 16.3"
+  expect coordinate(tab, second, "x") + coordinate(tab, second, "width") < width
 }
