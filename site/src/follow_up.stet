@@ -2,28 +2,32 @@
 import widgets/dialog
 
 import ./desk
-import ./form { Form, Question }
+import ./form { FollowUp, Form, Question }
 import ./readings { can_measure_again }
 
 pub view FollowUps() {
-  var is_asking = false
+  var asking: FollowUp? = none
+
+  fn ask(follow_up: FollowUp) {
+    desk.finish_typing()
+    @asking = follow_up
+  }
 
   <div class="follow-ups">
-    <button
-      disabled={not can_measure_again(desk.sheet.job)}
-      on.click={
-        desk.finish_typing()
-        @is_asking = true
-      }
-    >
-      "Measure again"
-    </button>
+    for follow_up in FollowUp.all {
+      <button
+        disabled={follow_up == :measure_again and not can_measure_again(desk.sheet.job)}
+        on.click={ask(follow_up)}
+      >
+        {follow_up.title}
+      </button>
+    }
     <NoRoom/>
   </div>
-  if @is_asking {
-    <dialog.Dialog aria-labelledby="follow-up-title" on.close={@is_asking = false}>
+  if @asking is some(follow_up) {
+    <dialog.Dialog aria-labelledby="follow-up-title" on.close={@asking = none}>
       // Another tab may switch the units, and what she has typed was meant for the old.
-      <Questions key={desk.sheet.units} on.close={@is_asking = false}/>
+      <Questions key={desk.sheet.units} follow_up={follow_up} on.close={@asking = none}/>
     </dialog.Dialog>
   }
 }
@@ -36,13 +40,13 @@ view NoRoom() {
   }
 }
 
-view Questions(on.close) {
-  var filled = Form { units: desk.sheet.units }
+view Questions(follow_up: FollowUp, on.close) {
+  var filled = Form { follow_up, units: desk.sheet.units }
 
   <form on.submit={if desk.confirm(@filled) { on.close() }}>
-    <h2 id="follow-up-title">"Measure again."</h2>
-    for question in Question.all { <Field question={question} filled={edit @filled}/> }
-    <NoRoom/>
+    <h2 id="follow-up-title">"{follow_up.title}."</h2>
+    for question in follow_up.questions() { <Field question={question} filled={edit @filled}/> }
+    if follow_up == :measure_again { <NoRoom/> }
     <footer>
       <button type="button" on.click={on.close()}>"Cancel"</button>
       <button disabled={@filled.outcome(desk.sheet) is none}>"Confirm"</button>

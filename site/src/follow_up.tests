@@ -113,3 +113,47 @@ test "a reading begun in millimeters isn't read in inches, even if the tab hasn'
   expect tab.value("New reading (in)") == "" and tab.is_disabled("Confirm")
   expect tab.stored(:local, "sheet") == other.stored(:local, "sheet")
 }
+
+const after_the_cut = [
+  ("New reading (mm)", "62.031"),
+  ("Part temperature after the cut (°C)", "32"),
+  ("Give or take (°C)", "3"),
+]
+
+test "a housing is measured again and cut, and one Undo brings back its earlier reading" {
+  tab = open_tab("/")
+  tab.click("An aluminum housing")
+  enter(tab, "Part, give or take (°C)", "10")
+  measure_again(tab, 6, "61.992")
+  expect part(tab) == "29.5 ± 5"
+  expect line(tab, ".conclusion").starts_with("Cut now. Open the bore by 0.036 mm on the diameter.")
+  uncut = line(tab, ".plate, article")
+  tab.click("I took a cut")
+  for (field, number) in after_the_cut { tab.type(field, number) }
+  tab.click("Confirm")
+  expect tab.count(css("#earlier, dialog")) == 0 and part(tab) == "32 ± 3"
+  expect lines(tab, "#doubts b") == ["62.0065 mm", "62.0232 mm"]
+  expect line(tab, ".headline") == "Good as it is."
+  tab.click("Undo")
+  expect line(tab, ".plate, article") == uncut and tab.count(css("#earlier")) == 1
+}
+
+test "a cut can't be confirmed while any field is empty or out of range" {
+  tab = open_tab("/")
+  tab.click("I took a cut")
+  (at, slip, reason) = each(
+    (0, "1000.0001", "Type a number from 0.100 to 1000.000 mm."),
+    (1, "-20.1", "Type a number from −20 to 200 °C."),
+    (2, "50.1", "Type a number from 0 to 50 °C."),
+  )
+  for index, (field, number) in after_the_cut {
+    expect tab.value(field) == ""
+    if index != at { enter(tab, field, number) }
+  }
+
+  expect tab.is_disabled("Confirm")
+  enter(tab, after_the_cut[at].0, slip)
+  expect tab.is_disabled("Confirm") and line(tab, ".refusal").trim() == reason
+  tab.click("Cancel")
+  expect tab.stored(:local, "sheet") is none
+}

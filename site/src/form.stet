@@ -1,15 +1,17 @@
 // What a button by the answer asks for, and what confirming it does.
 import ./cooling { longest_interval }
 import ./entries { Refusal, read_between }
-import ./job { Job, greatest_diameter, least_diameter }
+import ./job { Job, coldest, greatest_diameter, greatest_leeway, hottest, least_diameter }
 import ./numerals { is_too_long }
-import ./readings { can_measure_again, measured_again }
+import ./readings { can_measure_again, measured_after_a_cut, measured_again }
 import ./sheet { Sheet }
 import ./units { Quantity, Units, notation }
 
 pub table Question | label: Str                          | quantity: Quantity | least: Int     | most: Int {
   minutes          | "Minutes since the present reading" | :minutes           | 0              | longest_interval
   reading          | "New reading"                       | :length            | least_diameter | greatest_diameter
+  warmth           | "Part temperature after the cut"    | :temperature       | coldest        | hottest
+  leeway           | "Give or take"                      | :degrees           | 0              | greatest_leeway
 }
 
 pub fn Question.read(self, units: Units, typed: Str) -> Int fails Refusal {
@@ -22,8 +24,20 @@ pub fn Question.read(self, units: Units, typed: Str) -> Int fails Refusal {
   read_between(@quantity, units, @least, @most, typed)
 }
 
+pub table FollowUp | title: Str {
+  measure_again    | "Measure again"
+  took_a_cut       | "I took a cut"
+}
+
+pub fn FollowUp.questions(self) -> List<Question> {
+  match self {
+    :measure_again => [:minutes, :reading]
+    :took_a_cut => [:reading, :warmth, :leeway]
+  }
+}
+
 // What she has typed, and the units that the fields were asking for.
-pub data Form { units: Units, typed: Map<Question, Text> = Map() }
+pub data Form { follow_up: FollowUp, units: Units, typed: Map<Question, Text> = Map() }
 
 pub fn Form.text(self, question: Question) -> Text { @typed.get(question) else "" }
 
@@ -39,6 +53,12 @@ pub fn Form.refusal(self, question: Question) -> Text? {
 
 // The job that confirming would leave. It's none if the form can't be confirmed.
 pub fn Form.outcome(self, sheet: Sheet) -> Job? {
-  if @units != sheet.units or not can_measure_again(sheet.job) { return none }
-  measured_again(sheet.job, @units, try @answer(:minutes), try @answer(:reading))
+  if @units != sheet.units { return none }
+  reading = try @answer(:reading)
+  match @follow_up {
+    :measure_again if not can_measure_again(sheet.job) => none
+    :measure_again => measured_again(sheet.job, @units, try @answer(:minutes), reading)
+    :took_a_cut =>
+      measured_after_a_cut(sheet.job, reading, try @answer(:warmth), try @answer(:leeway))
+  }
 }

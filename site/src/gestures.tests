@@ -20,6 +20,7 @@ pub type Gesture =
   | feature
   | material
   | measure_again
+  | took_a_cut
 
 // As on some phones, a drag or a button leaves the focus where it was.
 pub fn perform(tab: BrowserTab, gesture: Gesture) {
@@ -38,6 +39,12 @@ pub fn perform(tab: BrowserTab, gesture: Gesture) {
       tab.fire_event("Measure again", "click")
       tab.type(minutes_since, "26")
       enter(tab, "New reading (mm)", "40.015")
+    }
+    :took_a_cut => {
+      tab.fire_event("I took a cut", "click")
+      tab.type("New reading (mm)", "40.015")
+      tab.type("Part temperature after the cut (°C)", "32")
+      enter(tab, "Give or take (°C)", "3")
     }
   }
 }
