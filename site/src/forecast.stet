@@ -1,0 +1,123 @@
+// Works out Table II: what the part should read as it cools, and what she'd be told then.
+import ./cooling { Interval, guess_matters, part_after }
+import ./job { Body, Diameter, Job, greatest_diameter, least_diameter }
+import ./readings { can_measure_again, measured_again }
+import ./sheet { Sheet }
+import ./units { Units, notation }
+import ./verdict { Verdict, verdict_of }
+import ./working { Band, band_of, specks_per_nanometer }
+
+const most_halvings = 8
+
+// The minutes from now at which the table has a row.
+pub fn row_minutes(sheet: Sheet) -> List<Interval> {
+  claim result.is_empty() == (sheet.verdict() is :no_tolerance | :disagree)
+  claim result.size <= 9
+  claim every at, minutes in result { minutes == at * sheet.job.half_life }
+
+  // It ends with the first row whose give or take wouldn't matter, or after eight halvings.
+  claim every at, minutes in result {
+    at == 8 or guess_matters(job_after(sheet, minutes)) == (at < result.size - 1)
+  }
+
+  var found = List<Interval>()
+  if sheet.verdict() is :no_tolerance | :disagree { return found }
+  for halvings in 0..=most_halvings {
+    minutes = halvings * sheet.job.half_life
+    found.push(minutes)
+    if not guess_matters(job_after(sheet, minutes)) { break }
+  }
+
+  found
+}
+
+// The job with its part cooled by the clock, and not yet measured again.
+fn job_after(sheet: Sheet, minutes: Interval) -> Job {
+  Job { ..sheet.job, part: part_after(sheet.job, sheet.units, minutes) }
+}
+
+// The present reading, less what the part will have shrunk by. It may be too large or small to
+// enter.
+pub fn likeliest_reading(sheet: Sheet, minutes: Interval) -> Int {
+  claim if minutes == 0 { result == sheet.job.reading }
+  spec digit = notation(:length, sheet.units).digit
+  spec exact = sheet.job.reading * specks_per_nanometer
+    - sheet.job.reading * sheet.job.rate_of(:part) * (
+      sheet.job.part.warmth - part_after(sheet.job, sheet.units, minutes).warmth
+    )
+  claim if minutes > 0 {
+    result % digit == 0
+      and 2 * (result * specks_per_nanometer - exact).abs() <= digit * specks_per_nanometer
+  }
+
+  job = sheet.job
+  if minutes == 0 { return job.reading }
+  fall = job.part.warmth - part_after(job, sheet.units, minutes).warmth
+
+  // Halfway between two figures is a whole nanometer, so dropping the fraction can't tip it.
+  shrinkage = (job.reading * job.rate_of(:part) * fall).ceil_div(specks_per_nanometer)
+  notation(:length, sheet.units).round(job.reading - shrinkage, :nearest)
+}
+
+// What "Measure again" would make of the likeliest reading. It's none if that would be refused.
+pub fn likeliest_verdict(sheet: Sheet, minutes: Interval) -> Verdict? {
+  require sheet.verdict() is not (:no_tolerance | :disagree)
+  spec likeliest = Diameter.of(likeliest_reading(sheet, minutes))
+  claim (result is none) == (likeliest is none)
+  claim if likeliest is some(entered) and can_measure_again(sheet.job) {
+    result == verdict_of(measured_again(sheet.job, sheet.units, minutes, entered))
+  }
+
+  reading = try Diameter.of(likeliest_reading(sheet, minutes))
+  later = Job { ..job_after(sheet, minutes), reading }
+
+  // The list may have no room for the present reading, so that one is compared here.
+  (now, then) = (band_of(sheet.job), band_of(later))
+  if now.most < then.least or then.most < now.least { :disagree } else { verdict_of(later) }
+}
+
+// The least and the greatest reading that she could type then, and have its band within the limits.
+pub fn good_readings(sheet: Sheet, minutes: Interval) -> Band? {
+  (later, digit) = (job_after(sheet, minutes), notation(:length, sheet.units).digit)
+  first = first_past(later, sheet.units, :lower)
+  last = first_past(later, sheet.units, :upper) - 1
+  if first <= last { Band { least: first * digit, most: last * digit } } else { none }
+}
+
+type Limit = lower | upper
+
+// Whether this reading's band has wholly cleared the lower limit, or begun to pass the upper.
+fn is_past(job: Job, limit: Limit, reading: Diameter) -> Bool {
+  band = band_of(Job { ..job, reading })
+  if limit == :lower { band.least >= job.lower } else { band.most > job.upper }
+}
+
+// The least reading that's past the limit, counted in its last digit. If none is, it's one more
+// than the greatest. A band rises with its reading, so the search can go by halves.
+fn first_past(job: Job, units: Units, limit: Limit) -> Int {
+  digit = notation(:length, units).digit
+  var low = least_diameter.ceil_div(digit), high = greatest_diameter / digit + 1
+  while low < high {
+    middle = (low + high) / 2
+    if is_past(job, limit, middle * digit) { high = middle } else { low = middle + 1 }
+  }
+
+  low
+}
+
+// A reading within a row's range is good unless the readings disagree. One outside it never is.
+pub proof fn range_holds_just_the_good_readings(
+  sheet: Sheet,
+  minutes: Interval,
+  reading: Diameter,
+) {
+  require sheet.job.lower < sheet.job.upper, can_measure_again(sheet.job)
+  require reading % notation(:length, sheet.units).digit == 0
+
+  spec verdict = verdict_of(measured_again(sheet.job, sheet.units, minutes, reading))
+  claim if good_readings(sheet, minutes) is some(range) and range.least <= reading <= range.most {
+    verdict is :good | :disagree
+  } else {
+    verdict != :good
+  }
+}
