@@ -263,12 +263,12 @@ svg .center-line { stroke-dasharray: 12 3 2 3 }
 
 /* The tables, and the last word */
 
-#rates { margin-top: 2.5rem }
+#forecast, #rates { margin-top: 2.5rem }
 .ruled > div { margin: 0.8rem 0 0.4rem; border: 0; border-block: 3px double var(--ink); border-radius: 0; background: none }
 .ruled :is(table, tr, th, td) { height: auto; border: 0; background: none; box-shadow: none; font: inherit; color: inherit }
 .ruled :is(th, td) { padding: 0.12rem 0.4rem; font-size: 0.94em }
 .ruled th { border-bottom: 1px solid var(--ink); font-style: italic; white-space: normal }
-#rates td:first-child, #earlier td { white-space: normal }
+#rates td:first-child, :is(#earlier, #forecast) td { white-space: normal }
 #rates > button { font-size: 0.95rem }
 
 article > footer {

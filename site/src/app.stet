@@ -6,6 +6,7 @@ import ./desk
 import ./drawing { Patterns }
 import ./earlier_table { EarlierTable }
 import ./examples { Example }
+import ./forecast_table { ForecastTable }
 import ./plate { Plate }
 import ./problem { Problem }
 import ./rate_table { RateTable }
@@ -34,6 +35,7 @@ view Page() {
       <Doubts sheet={desk.sheet}/>
       <Decision sheet={desk.sheet}/>
       <Waiting sheet={desk.sheet}/>
+      <ForecastTable sheet={desk.sheet}/>
       <RateTable sheet={desk.sheet}/>
       <footer>
         "The working supposes a part that is evenly warm and free to expand, a micrometer that reads "

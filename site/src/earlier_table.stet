@@ -20,14 +20,13 @@ Row is fields.Fields
 
 fn row_for(sheet: Sheet, at: Int) -> Row {
   kept = sheet.job.earlier[at]
-  (least, most) = sheet.ends(earlier_band(sheet.job, kept))
   Row {
     at,
     minutes: "{kept.minutes_before}",
     reading: sheet.number(:length, kept.reading),
     part: sheet.guess(kept.part_warmth, kept.part_leeway),
     micrometer: sheet.guess(kept.micrometer.warmth, kept.micrometer.leeway),
-    band: "{least} to {most}",
+    band: sheet.span(earlier_band(sheet.job, kept)),
     kept,
   }
 }

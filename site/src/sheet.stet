@@ -89,3 +89,9 @@ pub fn Sheet.ends(self, band: Band) -> (Text, Text) {
   lengths = notation(:length, @units)
   (lengths.full(band.least, rounding: :down), lengths.full(band.most, rounding: :up))
 }
+
+// Both ends together, as in "40.0085 to 40.0230".
+pub fn Sheet.span(self, band: Band) -> Text {
+  (least, most) = @ends(band)
+  "{least} to {most}"
+}
