@@ -3,6 +3,7 @@ import ./cooling {
   is_measured_again, minutes_to_settle, next_leeway, part_when, settled_job, settled_part,
 }
 import ./entries { Entry, printed_number_reads_back }
+import ./forecast { first_look }
 import ./job { Body, Feature, Job, Leeway }
 import ./readings { readings_agree, widest_gap }
 import ./sheet { Sheet }
@@ -132,6 +133,14 @@ pub fn caution(sheet: Sheet) -> Text? {
 
 pub proof fn caution_outlasts_a_switch(job: Job) {
   claim caution(Sheet { job, units: :metric }) == caution(Sheet { job, units: :imperial })
+}
+
+// Says when a shorter wait may do.
+pub fn early_look(sheet: Sheet) -> Text? {
+  if sheet.verdict() != :wait { return none }
+  wait = whole_minutes(minutes_to_settle(sheet.job, the_awaited_part(sheet)))
+  look = try first_look(sheet, wait)
+  "By Table II, it is worth a look after {look.with_noun("minute", "minutes")}."
 }
 
 fn the_gap(sheet: Sheet) -> Text {
@@ -378,8 +387,10 @@ pub fn change_to_settle(sheet: Sheet, settled: Body) -> Text {
   sheet.amount(:degrees, (from - to).abs())
 }
 
+fn whole_minutes(minutes: F64) -> Int { minutes.ceil().to_int() else panic("every wait ends") }
+
 pub fn duration_text(minutes: F64) -> Text {
-  whole = minutes.ceil().to_int() else panic("every wait ends")
+  whole = whole_minutes(minutes)
   if whole <= 120 { whole.with_noun("minute", "minutes") } else { "{whole.ceil_div(60)} hours" }
 }
 

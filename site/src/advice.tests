@@ -1,6 +1,6 @@
 import test_tabs { BrowserTab, open_tab }
 
-import ./reading_back { enter, line }
+import ./reading_back { enter, line, table_rows }
 
 with test_tabs
 
@@ -341,6 +341,45 @@ test "she isn't told to wait for a temperature that's past the shop's" {
   enter(tab, "Part temperature (°C)", part)
   expect advice.ends_with("{tab.value("Shop temperature (°C)")} °C")
   expect line(tab, ".instruction").cut(',').0 == advice
+}
+
+test "a wait keeps its figures, and names the first row that's worth a look" {
+  tab = open_tab("/")
+  expect line(tab, ".early-look") == ""
+  enter(tab, "Reading (mm)", "40.024")
+  expect line(tab, ".advice p")
+    == "Let it cool to 26.7 °C, which takes roughly 26 minutes. Then measure again, with a give or take of 1.7 °C. By Table II, it is worth a look after 10 minutes."
+  expect line(tab, ".conclusion") == "Wait. {line(tab, ".advice p")}"
+  expect table_rows(tab, "#forecast")[1].ends_with("| 40.0174 | Good as it is.")
+}
+
+test "a row that would cut is worth a look too, but only in a wait" {
+  tab = open_tab("/")
+  tab.click("An aluminum housing")
+  expect line(tab, ".early-look") == ""
+  enter(tab, "Part, give or take (°C)", "10")
+  expect line(tab, ".headline") == "Wait." and number_after(tab, "roughly") == "20"
+  expect line(tab, ".early-look").ends_with("worth a look after 6 minutes.")
+  expect table_rows(tab, "#forecast")[1].ends_with("| Cut now.")
+}
+
+test "a row with as many minutes as the wait isn't an earlier look" {
+  // ±6.8 °C is just two halvings from ±1.7 °C.
+  (leeway, wait, look) =
+    each(("6.8", "20", ""), ("6.9", "21", "By Table II, it is worth a look after 20 minutes."))
+  tab = open_tab("/")
+  enter(tab, "Reading (mm)", "40.027")
+  enter(tab, "Part, give or take (°C)", leeway)
+  expect table_rows(tab, "#forecast")[2].ends_with("| Good as it is.")
+  expect number_after(tab, "roughly") == wait and line(tab, ".early-look") == look
+}
+
+test "nor is a row that only seems earlier because the wait is rounded up to hours" {
+  tab = open_tab("/")
+
+  // The wait is 128 minutes, and the row that would cut is at 150.
+  enter(tab, "Time to cool halfway (min)", "50")
+  expect line(tab, ".instruction").contains("3 hours") and line(tab, ".early-look") == ""
 }
 
 test "limits may cross while a new pair is entered" {

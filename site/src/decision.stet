@@ -1,4 +1,4 @@
-import ./advice { caution, headline, instruction, reason }
+import ./advice { caution, early_look, headline, instruction, reason }
 import ./sheet { Sheet }
 
 pub view Decision(sheet: Sheet) {
@@ -11,6 +11,7 @@ pub view Decision(sheet: Sheet) {
     <p class="conclusion">
       <b>{headline(sheet.verdict(), sheet.job.feature)}</b> " {instruction(sheet)}"
       if caution(sheet) is some(words) { " " <em>{words}</em> }
+      if early_look(sheet) is some(words) { " {words}" }
     </p>
   </section>
 }

@@ -76,6 +76,28 @@ pub fn likeliest_verdict(sheet: Sheet, minutes: Interval) -> Verdict? {
   if now.most < then.least or then.most < now.least { :disagree } else { verdict_of(later) }
 }
 
+// The minutes of the first row that would pass the part or give its last cut, if they're fewer than
+// a wait's.
+pub fn first_look(sheet: Sheet, wait: Int) -> Interval? {
+  claim if result is some(look) {
+    look < wait and row_minutes(sheet).has(look) and would_decide(sheet, look)
+  }
+
+  claim every minutes in row_minutes(sheet) {
+    if minutes < wait and would_decide(sheet, minutes) { result is some(look) and look <= minutes }
+  }
+
+  for minutes in row_minutes(sheet) {
+    if minutes < wait and likeliest_verdict(sheet, minutes) is some(:good | :cut) { return minutes }
+  }
+
+  none
+}
+
+spec fn would_decide(sheet: Sheet, minutes: Interval) -> Bool {
+  likeliest_verdict(sheet, minutes) == :good or likeliest_verdict(sheet, minutes) == :cut
+}
+
 // The least and the greatest reading that she could type then, and have its band within the limits.
 pub fn good_readings(sheet: Sheet, minutes: Interval) -> Band? {
   (later, digit) = (job_after(sheet, minutes), notation(:length, sheet.units).digit)

@@ -1,4 +1,4 @@
-import ./advice { caution, headline, instruction }
+import ./advice { caution, early_look, headline, instruction }
 import ./band_figure { BandFigure }
 import ./follow_up { FollowUps }
 import ./sheet { Sheet }
@@ -18,6 +18,7 @@ pub view Plate(sheet: Sheet) {
     <div class="advice">
       <p class="instruction">{instruction(sheet)}</p>
       if caution(sheet) is some(words) { <p class="caution">{words}</p> }
+      if early_look(sheet) is some(words) { <p class="early-look">{words}</p> }
     </div>
     <FollowUps/>
   </div>
