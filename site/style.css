@@ -269,6 +269,8 @@ svg .center-line { stroke-dasharray: 12 3 2 3 }
 .ruled :is(th, td) { padding: 0.12rem 0.4rem; font-size: 0.94em }
 .ruled th { border-bottom: 1px solid var(--ink); font-style: italic; white-space: normal }
 #rates td:first-child, :is(#earlier, #forecast) td { white-space: normal }
+#earlier :is(th, td) { padding: 0.3rem; font-size: 0.85em; line-height: 1.15 }
+#earlier th:is(:nth-child(-n+2), :nth-child(4)) { width: 1px }
 #rates > button { font-size: 0.95rem }
 
 article > footer {
@@ -287,6 +289,11 @@ article > footer::before { content: "* * *"; display: block; letter-spacing: 0.4
 /* The engraving gives way, so that the answer stays in sight. */
 @media screen and (max-height: 44rem) {
   #vignette { display: none }
+}
+
+/* Earlier readings make the plate taller, and its buttons have to stay in sight too. */
+@media screen and (max-height: 50rem) {
+  .plate:has(.earlier) #vignette { display: none }
 }
 
 /* With no room for a margin, the notes are cut into the text. */
@@ -330,6 +337,7 @@ article > footer::before { content: "* * *"; display: block; letter-spacing: 0.4
   .sum { font-size: 1rem }
   #cooling-figure :is(svg, .aside) { font-size: 18px }
   .ruled :is(th, td) { padding: 0.3rem 0.15rem; font-size: 0.85em }
+  #earlier :is(th, td) { padding-inline: 0.15rem; font-size: 0.8em }
 }
 
 @media screen and (max-width: 46rem) and (min-height: 34rem) {

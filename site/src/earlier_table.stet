@@ -44,12 +44,9 @@ pub view EarlierTable(sheet: Sheet) {
   live table = data_table.table(@rows, row => "{row.at}", @columns)
 
   <section id="earlier" class="ruled">
-    <aside class="note">
-      "Cooling does not change the size that a part will come to, so its bands should overlap. "
-      "They are a check on one another, and never narrow the present one."
-    </aside>
+    <aside class="note">"They check the band, and never narrow it."</aside>
     <h2>"Earlier readings."</h2>
-    <p>"The oldest comes first."</p>
+    <p>"Every reading of one part should allow the same size when cool."</p>
     <data_table.Table table={@table} label="Earlier readings" cards={false}>
       view cell(row, field) {
         if field == "actions" {

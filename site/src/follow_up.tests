@@ -157,3 +157,16 @@ test "a cut can't be confirmed while any field is empty or out of range" {
   tab.click("Cancel")
   expect tab.stored(:local, "sheet") is none
 }
+
+test "the buttons stay in sight beside the text, under the longest answers" {
+  set_time_limit(120s)
+  tab = open_tab("/")
+  enter(tab, "Reading, give or take (mm)", "0.01")
+  for _ in 0..each(0, 8) { measure_again(tab, 1, "40.515") }
+  for (width, height) in [(768, 1024), (1024, 720), (1280, 600), (1280, 720), (1440, 810)] {
+    tab.resize(width, height)
+    tab.hover(css(".finding"))
+    buttons = tab.bounding_box(css(".follow-ups"))
+    expect 0.0 <= buttons.y <= F64(height) - buttons.height
+  }
+}
