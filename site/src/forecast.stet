@@ -1,11 +1,11 @@
 // Works out Table II: what the part should read as it cools, and what she'd be told then.
 import ./cooling { Interval, guess_matters, part_after }
 import ./job { Body, Diameter, Job, greatest_diameter, least_diameter }
-import ./readings { can_measure_again, measured_again }
+import ./readings { can_measure_again, measured_again, new_reading_is_checked_in_two_parts }
 import ./sheet { Sheet }
 import ./units { Units, notation }
 import ./verdict { Verdict, verdict_of }
-import ./working { Band, band_of, specks_per_nanometer }
+import ./working { Band, band_of, band_rises_with_its_reading, specks_per_nanometer }
 
 const most_halvings = 8
 
@@ -64,16 +64,18 @@ pub fn likeliest_verdict(sheet: Sheet, minutes: Interval) -> Verdict? {
   require sheet.verdict() is not (:no_tolerance | :disagree)
   spec likeliest = Diameter.of(likeliest_reading(sheet, minutes))
   claim (result is none) == (likeliest is none)
-  claim if likeliest is some(entered) and can_measure_again(sheet.job) {
-    result == verdict_of(measured_again(sheet.job, sheet.units, minutes, entered))
+  claim if likeliest is some(entered)
+      and can_measure_again(sheet.job)
+      and measured_again(sheet.job, sheet.units, minutes, entered) returns measured {
+    result == verdict_of(measured)
   }
 
   reading = try Diameter.of(likeliest_reading(sheet, minutes))
   later = Job { ..job_after(sheet, minutes), reading }
+  proof new_reading_is_checked_in_two_parts(sheet.job, reading, later.part)
 
   // The list may have no room for the present reading, so that one is compared here.
-  (now, then) = (band_of(sheet.job), band_of(later))
-  if now.most < then.least or then.most < now.least { :disagree } else { verdict_of(later) }
+  if band_of(sheet.job).meets(band_of(later)) { verdict_of(later) } else { :disagree }
 }
 
 // The minutes of the first row that would pass the part or give its last cut, if they're fewer than
@@ -100,6 +102,22 @@ spec fn would_decide(sheet: Sheet, minutes: Interval) -> Bool {
 
 // The least and the greatest reading that she could type then, and have its band within the limits.
 pub fn good_readings(sheet: Sheet, minutes: Interval) -> Band? {
+  spec step = notation(:length, sheet.units).digit
+  claim if result is some(range) {
+    range.least % step == 0
+      and range.most % step == 0
+      and least_diameter <= range.least
+      and range.most <= greatest_diameter
+  }
+
+  claim every reading: Diameter {
+    if reading % step == 0 {
+      (result is some(range) and range.least <= reading <= range.most)
+        == (is_past(job_after(sheet, minutes), :lower, reading)
+          and not is_past(job_after(sheet, minutes), :upper, reading))
+    }
+  }
+
   (later, digit) = (job_after(sheet, minutes), notation(:length, sheet.units).digit)
   first = first_past(later, sheet.units, :lower)
   last = first_past(later, sheet.units, :upper) - 1
@@ -117,11 +135,39 @@ fn is_past(job: Job, limit: Limit, reading: Diameter) -> Bool {
 // The least reading that's past the limit, counted in its last digit. If none is, it's one more
 // than the greatest. A band rises with its reading, so the search can go by halves.
 fn first_past(job: Job, units: Units, limit: Limit) -> Int {
+  claim never panics
+  claim terminates
+  spec step = notation(:length, units).digit
+  claim least_diameter <= result * step <= greatest_diameter + step
+  claim every reading: Diameter {
+    if reading % step == 0 { is_past(job, limit, reading) == (reading >= result * step) }
+  }
+
   digit = notation(:length, units).digit
   var low = least_diameter.ceil_div(digit), high = greatest_diameter / digit + 1
   while low < high {
+    invariant least_diameter <= low * digit
+      and low <= high
+      and high * digit <= greatest_diameter + digit
+    invariant every reading: Diameter {
+      if reading % digit == 0 and reading < low * digit { not is_past(job, limit, reading) }
+    }
+
+    invariant every reading: Diameter {
+      if reading >= high * digit { is_past(job, limit, reading) }
+    }
+
     middle = (low + high) / 2
-    if is_past(job, limit, middle * digit) { high = middle } else { low = middle + 1 }
+    tried: Diameter = middle * digit
+    prove every reading: Diameter {
+      (if reading <= tried and is_past(job, limit, reading) { is_past(job, limit, tried) })
+        and (if tried <= reading and is_past(job, limit, tried) { is_past(job, limit, reading) })
+    } by {
+      band_rises_with_its_reading(job, reading, tried)
+      band_rises_with_its_reading(job, tried, reading)
+    }
+
+    if is_past(job, limit, tried) { high = middle } else { low = middle + 1 }
   }
 
   low
@@ -136,10 +182,12 @@ pub proof fn range_holds_just_the_good_readings(
   require sheet.job.lower < sheet.job.upper, can_measure_again(sheet.job)
   require reading % notation(:length, sheet.units).digit == 0
 
-  spec verdict = verdict_of(measured_again(sheet.job, sheet.units, minutes, reading))
-  claim if good_readings(sheet, minutes) is some(range) and range.least <= reading <= range.most {
-    verdict is :good | :disagree
-  } else {
-    verdict != :good
+  claim if measured_again(sheet.job, sheet.units, minutes, reading) returns measured
+      and good_readings(sheet, minutes) returns good {
+    if good is some(range) and range.least <= reading <= range.most {
+      verdict_of(measured) is :good | :disagree
+    } else {
+      verdict_of(measured) != :good
+    }
   }
 }

@@ -49,14 +49,62 @@ pub fn widest_gap(job: Job) -> Int? {
     }
   }
 
+  prove nth_band(job, job.earlier.size) == band_of(job)
   var highest_start = band_of(job).least, lowest_end = band_of(job).most
-  for earlier in job.earlier {
+  for at, earlier in job.earlier {
+    invariant highest_start >= band_of(job).least and lowest_end <= band_of(job).most
+    invariant every done in 0..at {
+      highest_start >= nth_band(job, done).least and lowest_end <= nth_band(job, done).most
+    }
+
+    invariant any high in 0..=job.earlier.size { nth_band(job, high).least == highest_start }
+    invariant any low in 0..=job.earlier.size { nth_band(job, low).most == lowest_end }
+
+    prove nth_band(job, at) == earlier_band(job, earlier)
     band = earlier_band(job, earlier)
     highest_start = max(highest_start, band.least)
     lowest_end = min(lowest_end, band.most)
   }
 
+  prove if highest_start <= lowest_end { is_in_every_band(job, highest_start) }
   if highest_start > lowest_end { highest_start - lowest_end } else { none }
+}
+
+// Whether her readings would agree, with one more that has this band.
+spec fn would_agree(job: Job, band: Band) -> Bool {
+  any size: Int {
+    is_in_every_band(job, size) and band.least <= size <= band.most
+  }
+}
+
+// Where her readings agree, it's enough to hold a new one against the present one, and then against
+// the earlier ones.
+pub proof fn new_reading_is_checked_in_two_parts(job: Job, reading: Diameter, part: Body) {
+  require readings_agree(job), part.material == job.part.material
+
+  spec later = Job { ..job, reading, part }
+  spec meets = band_of(job).meets(band_of(later))
+  claim would_agree(job, band_of(later)) == (meets and readings_agree(later))
+
+  prove every earlier in job.earlier { earlier_band(later, earlier) == earlier_band(job, earlier) }
+  prove every size: Int {
+    if is_in_every_band(job, size) and band_of(later).least <= size <= band_of(later).most {
+      is_in_every_band(later, size)
+    }
+  }
+
+  prove every first: Int {
+    every second: Int {
+      if meets and is_in_every_band(job, first) and is_in_every_band(later, second) {
+        would_agree(job, band_of(later))
+      }
+    }
+  } by {
+    // Of those two sizes and one where the two bands meet, the middle one is in every band.
+    spec shared = max(band_of(job).least, band_of(later).least)
+    spec middle = max(min(first, second), min(max(first, second), shared))
+    prove is_in_every_band(job, middle)
+  }
 }
 
 pub fn can_measure_again(job: Job) -> Bool {
@@ -81,6 +129,8 @@ pub fn measured_again(job: Job, units: Units, minutes: Interval, reading: Diamet
       and earlier_band(result, result.earlier[at]) == earlier_band(job, earlier)
   }
 
+  claim readings_agree(result) == would_agree(job, band_of(result))
+
   present = EarlierReading {
     minutes_before: minutes,
     reading: job.reading,
@@ -93,7 +143,18 @@ pub fn measured_again(job: Job, units: Units, minutes: Interval, reading: Diamet
   var earlier = copy job.earlier
   for edit older in earlier { older.minutes_before += minutes }
   earlier.push(present)
-  Job { ..job, reading, part: part_after(job, units, minutes), earlier }
+  measured = Job { ..job, reading, part: part_after(job, units, minutes), earlier }
+  prove earlier_band(measured, measured.earlier[count]) == band_of(job)
+  prove every at, older in job.earlier {
+    earlier_band(measured, measured.earlier[at]) == earlier_band(job, older)
+  }
+
+  prove every size: Int {
+    is_in_every_band(measured, size)
+      == (is_in_every_band(job, size) and band_of(measured).least <= size <= band_of(measured).most)
+  }
+
+  measured
 }
 
 // A cut changes the part's size, so the readings from before it no longer say anything.

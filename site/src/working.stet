@@ -1,6 +1,6 @@
 // Works out the band of sizes that a part may have at the reference temperature, by the textbook's
 // rule that a growth is a length, times a rate, times a rise in temperature.
-import ./job { Job, Role, Warmth }
+import ./job { Diameter, Job, Role, Warmth }
 import ./materials { Rate }
 import ./units { celsius, millionth_per_celsius }
 
@@ -11,6 +11,8 @@ pub const specks_per_nanometer = 1_000_000 * millionth_per_celsius * celsius
 pub data Band { least: Int, most: Int } where least <= most
 
 pub fn Band.width(self) -> Int { @most - @least }
+
+pub fn Band.meets(self, other: Band) -> Bool { @least <= other.most and other.least <= @most }
 
 // In specks: how much a body has grown, and how far off that may be for each of two reasons.
 data Growth { estimate: Int, guess_doubt: Int, rate_doubt: Int }
@@ -146,6 +148,46 @@ pub proof fn steps_lead_to_the_band(job: Job) {
     + doubt_from(job, :reading)
   claim 0 <= steps.size - doubts - band_of(job).least <= 3
   claim 0 <= band_of(job).most - (steps.size + doubts) <= 4
+}
+
+// A larger reading never gives a lower band, since the corrections grow far more slowly than it
+// does.
+pub proof fn band_rises_with_its_reading(job: Job, less: Diameter, more: Diameter) {
+  spec low = Job { ..job, reading: less }
+  spec high = Job { ..job, reading: more }
+  claim if less <= more {
+    band_of(low).least <= band_of(high).least and band_of(low).most <= band_of(high).most
+  }
+
+  if less < more {
+    growth_changes_slowly(job, :part, less, more)
+    growth_changes_slowly(job, :micrometer, less, more)
+  }
+}
+
+proof fn growth_changes_slowly(job: Job, role: Role, less: Diameter, more: Diameter) {
+  require less < more
+
+  spec low = growth_of(Job { ..job, reading: less }, role)
+  spec high = growth_of(Job { ..job, reading: more }, role)
+  spec bound = (more - less) * (specks_per_nanometer / 10)
+  claim -bound <= high.estimate - low.estimate <= bound
+  claim -bound <= high.guess_doubt - low.guess_doubt <= bound
+  claim -bound <= high.rate_doubt - low.rate_doubt <= bound
+
+  spec body = job.body(role)
+  spec rate = job.rate_of(role)
+  spec farthest = body.warmth.abs() + body.leeway
+  spec step = more - less
+  product_is_bounded(step, step, rate * body.warmth, specks_per_nanometer / 10)
+  product_is_bounded(step, step, rate * body.leeway, specks_per_nanometer / 10)
+  product_is_bounded(step, step, rate * farthest, specks_per_nanometer / 10)
+  product_is_bounded(
+    (more * rate * farthest).ceil_div(100) - (less * rate * farthest).ceil_div(100),
+    step * (specks_per_nanometer / 500),
+    job.rate_doubt_percent,
+    50,
+  )
 }
 
 // Whether a body's true rate and temperature are as near to the job's as the job says.
