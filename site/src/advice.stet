@@ -71,6 +71,9 @@ pub fn instruction(sheet: Sheet) -> Text {
   }
 
   claim if sheet.verdict() == :wait { ends_the_wait(sheet, result) }
+  claim if sheet.verdict() == :disagree and widest_gap(sheet.job) is some(gap) {
+    states_length(sheet, result, notation(:length, sheet.units).rounded(gap, :up), " apart")
+  }
 
   match sheet.verdict() {
     :good => "Every size in the band is within the limits. Take no more off."

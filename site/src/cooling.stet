@@ -183,6 +183,14 @@ pub fn part_after(job: Job, units: Units, minutes: Interval) -> Body {
   spec tenth = notation(:degrees, units).digit
   claim if minutes > 0 { result.warmth % tenth == 0 and result.leeway % tenth == 0 }
 
+  // At each of Table II's halvings, both are the law's figures, rounded as they should be.
+  claim if minutes % job.half_life == 0 and 1 <= minutes / job.half_life <= 8 {
+    times = 2.power(minutes / job.half_life)
+    error = (result.warmth - job.shop) * times - (job.part.warmth - job.shop)
+    -tenth * times < 2 * error <= tenth * times
+      and (result.leeway - tenth) * times < job.part.leeway <= result.leeway * times
+  }
+
   if minutes == 0 { return job.part }
   digit = notation(:degrees, units).digit
 
@@ -199,8 +207,21 @@ pub fn part_after(job: Job, units: Units, minutes: Interval) -> Body {
 // What's left of a difference after some minutes, rounded down. The whole halvings are done in
 // integers, which keep a tie exact, and don't lose the last of a give or take in a long wait.
 fn left_after(job: Job, minutes: Interval, difference: Int) -> Int {
-  share = share_left(job, F64(minutes % job.half_life))
-  var left = (F64(difference) * share).floor().to_int() else panic("a share is at most one")
-  for _ in 0..minutes / job.half_life { left = left.floor_div(2) }
+  spec times = 2.power(minutes / job.half_life)
+  claim if minutes % job.half_life == 0 { result * times <= difference < (result + 1) * times }
+
+  var left = difference
+  if minutes % job.half_life > 0 {
+    share = share_left(job, F64(minutes % job.half_life))
+    left = (F64(difference) * share).floor().to_int() else panic("a share is at most one")
+  }
+
+  spec start = left
+  for halvings in 0..minutes / job.half_life {
+    invariant left * 2.power(halvings) <= start < (left + 1) * 2.power(halvings)
+
+    left = left.floor_div(2)
+  }
+
   left
 }

@@ -43,6 +43,10 @@ pub fn Form.text(self, question: Question) -> Text { @typed.get(question) else "
 
 // It's none while the field is empty, or its number is refused.
 pub fn Form.answer(self, question: Question) -> Int? {
+  spec typed = @text(question)
+  claim (result is not none) == (question.read(@units, typed) succeeds)
+  claim result is none or result == notation(question.quantity, @units).meaning(typed.trim())
+
   question.read(@units, @text(question)) catch _ { return none }
 }
 
@@ -53,6 +57,24 @@ pub fn Form.refusal(self, question: Question) -> Text? {
 
 // The job that confirming would leave. It's none if the form can't be confirmed.
 pub fn Form.outcome(self, sheet: Sheet) -> Job? {
+  spec is_ready = match @follow_up {
+    :measure_again => @answer(:minutes) is not none and can_measure_again(sheet.job)
+    :took_a_cut => @answer(:warmth) is not none and @answer(:leeway) is not none
+  }
+
+  claim (result is not none)
+    == (@units == sheet.units and @answer(:reading) is not none and is_ready)
+  claim if result is some(job) {
+    @answer(:reading) == job.reading and match @follow_up {
+      :measure_again => @answer(:minutes) is some(minutes)
+        and job == measured_again(sheet.job, sheet.units, minutes, job.reading)
+      :took_a_cut => @answer(:warmth) == job.part.warmth
+        and @answer(:leeway) == job.part.leeway
+        and job.part.material == sheet.job.part.material
+        and job == Job { ..sheet.job, reading: job.reading, part: job.part, earlier: [] }
+    }
+  }
+
   if @units != sheet.units { return none }
   reading = try @answer(:reading)
   match @follow_up {
