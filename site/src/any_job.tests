@@ -2,7 +2,7 @@
 import json
 import test_tabs { open_blank_tab, open_tab }
 
-import ./advice { caution, headline, instruction, reason }
+import ./advice { caution, early_look, headline, instruction, reason }
 import ./job { Body, Feature, Job, Warmth }
 import ./reading_back { line, lines }
 import ./samples { bronze, certain }
@@ -10,8 +10,15 @@ import ./sheet { Sheet }
 import ./units { Units, notation }
 import ./working { band_of, working_of }
 
-test "every verdict can be put into words, and only a cut names one" (sheet: Sheet) {
-  words = "{instruction(sheet)} {reason(sheet)} {caution(sheet) else ""}"
+// Generated readings nearly always disagree, which would hide every other verdict.
+fn without_earlier(sheet: Sheet) -> Sheet {
+  Sheet { ..sheet, job: Job { ..sheet.job, earlier: [] } }
+}
+
+test "every verdict can be put into words, and only a cut names one" (drawn: Sheet) {
+  sheet = each(drawn, without_earlier(drawn))
+  words =
+    "{instruction(sheet)} {reason(sheet)} {caution(sheet) else ""} {early_look(sheet) else ""}"
   expect words.contains("on the diameter") == (sheet.verdict() is :cut | :rough)
 }
 
@@ -64,8 +71,9 @@ fn leeway_after(job: Job, minutes: F64) -> F64 {
   F64(job.part.leeway) / (2.0).pow(minutes / F64(job.half_life))
 }
 
-test "the page draws any sheet, and its sums agree with the rules'" (sheet: Sheet) with test_tabs {
+test "the page draws any sheet, and its sums agree with the rules'" (drawn: Sheet) with test_tabs {
   set_time_limit(300s)
+  sheet = each(drawn, without_earlier(drawn))
   tab = open_blank_tab()
   tab.store(:local, "sheet", json.encode(sheet))
   tab.visit("/")
@@ -75,6 +83,8 @@ test "the page draws any sheet, and its sums agree with the rules'" (sheet: Shee
   expect line(tab, ".headline") == headline(sheet.verdict(), sheet.job.feature)
   expect line(tab, ".conclusion") == line(tab, ".headline, .advice p")
   expect lines(tab, "figcaption b") == ["Fig. 1.", "Fig. 2."]
+  expect lines(tab, "#earlier button").size == sheet.job.earlier.size
+  expect lines(tab, "#forecast").is_empty() == (sheet.verdict() is :no_tolerance | :disagree)
 }
 
 test "the page survives someone who presses things at random" with test_tabs {

@@ -90,3 +90,17 @@ test "the clock follows the law of cooling" (job: Job, units: Units, drawn: Inte
   least = if job.part.leeway > 0 { tenth } else { 0.0 }
   expect F64(part.leeway) == max((F64(job.part.leeway) * share / tenth).ceil() * tenth, least)
 }
+
+test "the clock stays within the ranges, from either end of them" {
+  (degrees, shop) = (each(-20, 200), each(-20, 200))
+  job = Job {
+    ..certain,
+    part: bronze(degrees, 50),
+    shop: bronze(shop, 0).warmth,
+    half_life: each(1, 7, 600),
+  }
+
+  part = part_after(job, each(Units.all), each(1, longest_interval))
+  expect min(job.shop, job.part.warmth) <= part.warmth <= max(job.shop, job.part.warmth)
+  expect 0 < part.leeway <= job.part.leeway
+}

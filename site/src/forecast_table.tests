@@ -1,5 +1,6 @@
 import test_tabs { css, open_tab }
 
+import ./gestures { slide_finger }
 import ./reading_back { enter, line, lines, measure_again, table_rows }
 
 with test_tabs
@@ -80,4 +81,13 @@ test "every column fits on a phone, here and among the earlier readings" {
   for section in ["#forecast", "#earlier"] {
     expect tab.bounding_box(css("{section} table")).width <= tab.bounding_box(css(section)).width
   }
+}
+
+test "a drag in Table I is kept, though it takes away the table above" {
+  tab = open_tab("/")
+  measure_again(tab, 26, "40.0265")
+  slide_finger(tab, "Approximate rate of carbon steel", 162.0)
+  expect tab.count(css("#forecast")) == 0
+  tab.finger_up()
+  expect tab.value("Approximate rate of the part (millionths per °C)") == "13.7"
 }
