@@ -149,6 +149,8 @@ fn first_past(job: Job, units: Units, limit: Limit) -> Int {
     invariant least_diameter <= low * digit
       and low <= high
       and high * digit <= greatest_diameter + digit
+
+    // No reading below the search is past the limit, and every one above it is.
     invariant every reading: Diameter {
       if reading % digit == 0 and reading < low * digit { not is_past(job, limit, reading) }
     }

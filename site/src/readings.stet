@@ -86,7 +86,6 @@ pub proof fn new_reading_is_checked_in_two_parts(job: Job, reading: Diameter, pa
   spec meets = band_of(job).meets(band_of(later))
   claim would_agree(job, band_of(later)) == (meets and readings_agree(later))
 
-  prove every earlier in job.earlier { earlier_band(later, earlier) == earlier_band(job, earlier) }
   prove every size: Int {
     if is_in_every_band(job, size) and band_of(later).least <= size <= band_of(later).most {
       is_in_every_band(later, size)
@@ -145,9 +144,6 @@ pub fn measured_again(job: Job, units: Units, minutes: Interval, reading: Diamet
   earlier.push(present)
   measured = Job { ..job, reading, part: part_after(job, units, minutes), earlier }
   prove earlier_band(measured, measured.earlier[count]) == band_of(job)
-  prove every at, older in job.earlier {
-    earlier_band(measured, measured.earlier[at]) == earlier_band(job, older)
-  }
 
   prove every size: Int {
     is_in_every_band(measured, size)

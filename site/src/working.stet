@@ -181,7 +181,6 @@ proof fn growth_changes_slowly(job: Job, role: Role, less: Diameter, more: Diame
   spec step = more - less
   product_is_bounded(step, step, rate * body.warmth, specks_per_nanometer / 10)
   product_is_bounded(step, step, rate * body.leeway, specks_per_nanometer / 10)
-  product_is_bounded(step, step, rate * farthest, specks_per_nanometer / 10)
   product_is_bounded(
     (more * rate * farthest).ceil_div(100) - (less * rate * farthest).ceil_div(100),
     step * (specks_per_nanometer / 500),
