@@ -10,7 +10,8 @@ pub fn slide_finger(tab: BrowserTab, field: Str, pixels: F64) {
   tab.finger_move(entry(field), 5.0 + pixels, 12.0)
 }
 
-// Every way to change the sheet without typing in the prose.
+// Every way to change the sheet without typing in the prose, but for striking out a reading, which
+// needs one to be there.
 pub type Gesture =
   | drag
   | example
