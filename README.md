@@ -2,7 +2,7 @@
 
 A page that shows what a freshly machined diameter will measure once it cools, and whether to take the last cut now or wait. It reads as a worked example in an old textbook, with your own numbers in it.
 
-Start from one of the five examples. Drag any blue number sideways, or click it and type, or step it with the up and down arrows. Escape calls off a drag or an entry. Fig. 1 shows the band of possible sizes against the limits, and Fig. 2 shows how far the part must cool. Your sheet and your own expansion rates are kept in the browser.
+Start from one of the five examples. Drag any blue number sideways, or click it and type, or step it with the up and down arrows. Escape calls off a drag or an entry. Fig. 1 shows the band of possible sizes against the limits, and Fig. 2 shows how far the part must cool. Table II shows what it should read meanwhile. Press "Measure again" after a wait, and "I took a cut" after a cut. Your sheet and your own expansion rates are kept in the browser.
 
 It's written in Stet, whose pages are experimental, and has been tried only in Chromium. These commands need Node 22.15 or later, and some tests need Chromium.
 
@@ -10,6 +10,11 @@ It's written in Stet, whose pages are experimental, and has been tried only in C
     stet prove          # proves the claims
     stet test           # runs the tests
     stet release        # writes the site to site/dist
+
+## Open questions
+
+- **Is a row an earlier look, if it's only earlier than a wait that was rounded up to hours?** For now it isn't. A wait of 128 minutes is printed as "roughly 3 hours", and a row at 150 minutes isn't named.
+- **With eight earlier readings, which should Table II's headlines go by?** For now it's all eight, since nobody knows which you'll strike out. So a row may say that the readings would disagree, where they won't once you have.
 
 ## Where the brief was silent
 
@@ -25,7 +30,7 @@ It's written in Stet, whose pages are experimental, and has been tried only in C
 - **Inches come with Fahrenheit.** A converted number is shown rounded and kept exactly, so a converted limit may seem to disagree with the verdict by its last digit. The bearing seat at 40.023 mm is good, though in inches its band ends at 1.57552 against a limit of 1.57551.
 - **Diameters** run from 0.1 to 1000 mm, and temperatures from −20 to 200 °C. A typed number that's out of range, or has too many places, is refused. A comma is a decimal point, so "1,000" is 1. Limits that are equal or crossed get no verdict.
 - **A change in the middle of a drag** keeps the drag, as its own step to undo. Undo, a reload or another tab's change calls the drag off. A half-typed number counts when you leave its field or change anything else. It's dropped at a reload, or if another tab changes its units or its material.
-- **An example** replaces the whole job, with the shop's temperature and the rates' give or take, but not your rates. Only Undo brings the job back, and only until the page is reloaded or another tab changes the sheet.
+- **An example** replaces the whole job, with the shop's temperature, the rates' give or take and the earlier readings, but not your rates. Only Undo brings the job back, and only until the page is reloaded or another tab changes the sheet.
 
 ## Following one part through its readings
 
@@ -41,29 +46,35 @@ And this is how it works:
 - **An earlier reading** keeps its give or take, both temperatures with theirs, and its micrometer's material. Its band follows the present part's material, rates and rates' give or take. With eight, you must strike one out before measuring again. They're saved with the sheet, and an example clears them. The problem calls the part fresh from the lathe whenever there are none.
 - **"The readings disagree"** when no one size lies in every band, earlier and present. Bands that touch agree. Only "Check the limits" comes before it. The instruction gives the widest gap between two bands, rounded up.
 - **"I took a cut"** asks for the new reading, and the part's temperature and give or take, and clears the earlier readings.
-- **Both buttons' fields** start empty, and can't be confirmed until each has a number that's accepted. A bad one stays in its field with the reason under it. They're emptied if another tab switches the units.
-- **Table II** has a row for now, and one for each halving by the clock, until the give or take wouldn't matter at the present reading, or for eight halvings. It's left out while the limits need checking or the readings disagree. Its ranges hold only readings that can be entered, and a likeliest reading that can't be gets "Out of range." for a headline. With eight earlier readings, its headlines go by all eight.
-- **A wait is worth a look sooner** if a row with fewer minutes says "Good as it is" or "Cut now". A wait that's printed in hours is compared by its minutes, before they're rounded up to hours.
+- **Both buttons' fields** start empty, and can't be confirmed until each has a number that's accepted. A bad one stays in its field with the reason under it. They're emptied if another tab switches the units. Confirming or striking out is one step to undo, unless it changes nothing.
+- **Table II** has a row for now, and one for each halving by the clock, until the give or take wouldn't matter at the present reading, or for eight halvings. It's left out while the limits need checking or the readings disagree. Its ranges hold only readings that can be entered, and a likeliest reading that can't be gets "Out of range." for a headline. The first row's reading is judged as it's kept, and shown rounded like any converted number.
+- **A wait is worth a look sooner** if a row with fewer minutes says "Good as it is" or "Cut now". The answer names the first.
 
 ## The rules that it keeps
 
 | Rule | Proved, for any numbers that can be entered | Only tested |
 |-|-|-|
-| A part is good only when its whole band is within tolerance. | The headline is "Good as it is." exactly then, given limits that leave a tolerance. | The other sentences about where the band lies. |
+| A part is good only when its whole band is within tolerance. | The headline is "Good as it is." exactly then, given limits that leave a tolerance and readings that agree. | The other sentences about where the band lies. |
 | The band is the textbook's. | If each guess is within its give or take, the size by the formula below is in the band. Its ends are within 2 nm of that formula's size, less and plus the four doubts. Each step of the working is within 1 nm of the formula, and the steps add up to the band within 4 nm. | The book's rates, and looking one up. |
 | A cut always removes metal, and says whether it's radius or diameter. | A last cut makes a shaft smaller or a bore larger, leaves every size in the band within the limits, and aims within 0.001 mm or 0.0001 in of their middle. The instruction gives exactly the cut, of either kind, on the diameter and on the radius, each by its name. The band after it is the same band, moved by the cut. | The second sentence, which repeats the cut and gives the band after it. |
 | A roughing cut leaves enough for the last. | In either unit it removes metal, leaves every size in the band at least 0.1 mm outside the limit, and is the largest multiple that does. It has a caution just when the cut in millimeters is over 1 mm, and so whenever the cut in inches is. The instruction ends by saying to measure again. | The caution's words, and step 5's reason. |
-| There's one right verdict for each job. | A part is too small or too large just when its whole band is past the limit that no cut can mend. It gets its last cut just when there's room, and either it surely needs a cut, or it may and the guess doesn't matter. It's roughed just when there's no room, and the whole band has 0.2 mm to come off. Any other that isn't good gets "wait" if the guess matters, and "too close" if it doesn't. Each of those has its own headline. | The other cautions, and which doubt is called the largest. |
+| There's one right verdict for each job. | Where the limits leave a tolerance and the readings agree, a part is too small or too large just when its whole band is past the limit that no cut can mend. It gets its last cut just when there's room, and either it surely needs a cut, or it may and the guess doesn't matter. It's roughed just when there's no room, and the whole band has 0.2 mm to come off. Any other that isn't good gets "wait" if the guess matters, and "too close" if it doesn't. Each of those has its own headline. | The other cautions, and which doubt is called the largest. |
 | A wait is long enough, and no longer. | The give or take after it is the largest that won't matter. The instruction prints it, rounded down in either unit, unless that makes it zero. It can be typed back, and the verdict is then not "wait". That holds for any temperatures, with the same limits and rate, and any second reading that the formula allows at the given rates, with both bodies drifting toward the shop's temperature and both readings within their give or take. The temperature to cool to closes on the shop's in the ratio that the guess must shrink by, to reach the give or take that's printed, if one is. It's printed to within its last digit, and that give or take has been earned by then, unless the figure is the shop's own. Fig. 2's fall is the difference of the two printed temperatures. | That the minutes earn the give or take, and one fewer wouldn't, and putting the temperature's phrase in its sentences. |
 | A typed number is taken exactly, or refused. | It's accepted just when it's a decimal number in range, with at most nine digits before its point and only zeros past the last place. Its value is then what the digits say, and no other number or choice changes, as none does in a drag. A refused one changes nothing. | The words of a refusal, and the keys and gestures that finish an entry. |
 | A printed number means what's kept. | It's off by at most half of its last digit, or by less than one in the direction that's asked for. A band's ends are rounded outward, and are within a limit that was entered in those units just when the band's are. A metric figure and an imperial one stand for the same value just when they agree by 25.4 mm to the inch, or 9 °F to 5 °C. | The units' names, and which way the other figures are rounded. |
 | Switching units never changes the verdict. | A switch leaves the job that's on the screen, and its verdict, as they were, even in the middle of a drag. Undo and Redo of a switch change only the units. A number that was typed in one unit is never read in the other. A saved sheet reads back the same. There's a cut in both units or in neither, though its rounding differs, and the caution is the same. | That the buttons and fields call those rules, the browser's storage, and other tabs. |
 | A part's rate never changes a micrometer's, or the other way round. | Typing or dragging one rate changes no other, and leaves the other body's growth as it was. An earlier sheet's rates go to both, and restoring puts back the book's for both. | That each field and button calls the right rule, reading an earlier sheet, and carrying over the rest of its job. |
-| An example keeps your rates. | Every material has the rates that it had, for a part and for a micrometer. | |
+| An example keeps your rates. | Every material has the rates that it had, for a part and for a micrometer. No earlier reading is left. | |
+| Readings that disagree decide nothing. | Given limits that leave a tolerance, the headline is "The readings disagree." just when no size lies in every band. There's then no cut in either unit, and the instruction gives the widest gap between two bands, rounded up. Measuring again leaves every reading with the band that it had, and adds to its minutes. | Which later changes an earlier band follows, and the words that say what to check. |
+| Readings that agree change nothing. | The band, the verdict and the cut are those of the same job with no earlier readings. | |
+| A row's range has just the good readings. | A reading that can be typed in the units shown, and is entered with the row's minutes, is good or disagrees if it's within the range. It's never good if it's outside, or if the row has none. | Printing the range in its row. |
+| Table II says what "Measure again" would. | It has a row for each halving, and ends or is left out as described above. A later row's likeliest reading is within half a digit of the formula's. With fewer than eight earlier readings, its verdict is the one that measuring again gives. The look that's found is the first row under a given number of minutes that would pass the part or give its last cut. | The headlines with eight, and comparing with the wait's minutes and naming the look. |
+| The clock follows the law of cooling. | After 0 minutes nothing changes, and after any others both figures are whole tenths of a degree. After one to eight whole halvings they're exactly the law's, rounded as described above. | Their values after any other minutes. |
+| Nothing changes until a button's fields are confirmed. | They can be just when each number is accepted, the units haven't changed, and for "Measure again" there are fewer than eight earlier readings. The job then gets just the numbers that were typed, and the clock's. A cut clears the earlier readings, and striking one out removes only that one. | Each field's range, Cancel, and that each is one step to undo. |
 
 **The proofs stop at the views, and at `desk`.** That each text is put in its place on the page is only tested, and so are both figures, how far a drag moves a number, Undo of anything but a switch, and the layout. The page tests read back the working and the figures, and compare them with answers worked by hand, and with a plain calculation from the page's own numbers. Generated sessions of drags, typing, switches and Undo are compared with a plain list of versions.
 
-**Checked at run time:** a saved sheet's ranges, as it's read, and the arithmetic in printing, wording, dragging and drawing. Reading a typed number, the band, the verdict, both kinds of cut, the give or take and the part at the end of a wait are proved never to panic. The other proofs are about calls that return.
+**Checked at run time:** a saved sheet's ranges, as it's read, and the arithmetic in the clock, the earlier readings' minutes, the likeliest reading, printing, wording, dragging and drawing. Reading a typed number, the band, the verdict, both kinds of cut, the give or take and the part at the end of a wait are proved never to panic. The other proofs are about calls that return.
 
 The proofs are about the arithmetic, and not about metal. A growth is taken to be the reading × the rate × the rise above 20 °C. That's the textbook's formula, and it leaves out terms of the second order, which are under a quarter of a percent of the growth for aluminum at 100 °C. So it can pass a part that's just out of tolerance. Aluminum that reads 200.370 ± 0.001 mm at 100 ± 1 °C, on a tool steel micrometer at 20 ± 1 °C and with no doubt in the rates, is called good against an upper limit of 200 mm. It could be 200.0004 mm.
 
@@ -73,11 +84,11 @@ The rates are approximate. The part is supposed to be evenly warm, the micromete
 
 It's all in site/src, with each file's tests beside it.
 
-- **The rules** have no vars or views: `numerals` (reading and writing numbers), `units`, `materials`, `job`, `job_v1` (a job as it used to be saved), `working` (the band), `cooling`, `verdict` (and the cut), `entries`, `sheet`, `examples`, `editor` (drags, entries and Undo), and `advice`, which has the words. The lemmas about numerals are in `proofs/numerals`.
+- **The rules** have no vars or views: `numerals` (reading and writing numbers), `units`, `materials`, `job`, `job_v1` (a job as it used to be saved), `working` (the band), `cooling` (and the clock), `readings` (the earlier ones), `verdict` (and the cut), `forecast` (Table II), `entries`, `form` (what the two buttons ask for), `sheet`, `examples`, `editor` (drags, entries and Undo), and `advice`, which has the words. The lemmas about numerals are in `proofs/numerals`.
 - **The state** is in `desk`, which holds what's being typed, and joins the editor to the browser's storage.
 - **The views** are the rest, starting from `app`. `number` is the number that can be dragged.
 
-Of Stet's own parts it uses the look, extra/data_table, extra/undo and toasts. It leaves these:
+Of Stet's own parts it uses the look, extra/data_table, extra/undo, dialog and toasts. It leaves these:
 
 - Tabs, since an example is a place to start from, and stops being the chosen one once it's changed.
 - The combobox and menus, since ten materials fit in a plain select, which can sit in a sentence.
