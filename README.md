@@ -13,8 +13,8 @@ It's written in Stet, whose pages are experimental, and has been tried only in C
 
 ## Open questions
 
-- **Is a row an earlier look, if it's only earlier than a wait that was rounded up to hours?** For now it isn't. A wait of 128 minutes is printed as "roughly 3 hours", and a row at 150 minutes isn't named.
-- **With eight earlier readings, which should Table II's headlines go by?** For now it's all eight, since nobody knows which you'll strike out. So a row may say that the readings would disagree, where they won't once you have.
+- **What if no line on the dial gives a safe cut?** The nearest count can be zero, or leave the band outside the limits, and one graduation can be more than roughing may take. For now the page then gives the cut that it would with no dial, with no count, and says that the dial is too coarse. The housing gets that with a dial that reads the diameter by 0.05 mm, since one graduation could leave it at 62.0394 mm.
+- **How should a metric dial's cut be stated in inches?** No figure is exact, so for now it's rounded like any converted number: 4 graduations of 0.01 mm are 0.00157 in. Where the nearest figure would be an unsafe cut, it's rounded the other way.
 
 ## Where the brief was silent
 
@@ -23,14 +23,14 @@ It's written in Stet, whose pages are experimental, and has been tried only in C
 - **A wait** names a temperature, rounded toward the shop's but never past the shop's own figure, and a give or take for the next reading. It lasts until the guess has shrunk to that give or take as it's printed, so it may differ between the units. Where none is printed, it lasts until the guess stops mattering. The caution that a wait won't be enough always goes by that point, so it's the same in both units.
 - **The give or take after a wait** allows for a reading that's larger, because the part has warmed, the micrometer has cooled, or either reading is off by its give or take. If it's under 0.5 °C, the page asks for a thermometer too. If it's under a tenth of a degree, the page names none, and says that even a tenth may matter.
 - **A last cut** is suggested only if it brings the whole band within the limits. The band has to be 0.00002 in (0.0005 mm) narrower than the tolerance, so that a safe cut can be printed in either unit. If the part may need no cut and the guess still matters, the page says to wait.
-- **"Rough it closer"** takes the place of "Wait" and "Too close to call" when the whole band is at least 0.2 mm above a shaft's upper limit, or below a bore's lower one. Its cut is the largest multiple of 0.01 mm or 0.001 in on the diameter that leaves the whole band 0.1 mm outside that limit, and is printed without trailing zeros. You must then measure again.
+- **"Rough it closer"** takes the place of "Wait" and "Too close to call" when the whole band is at least 0.2 mm above a shaft's upper limit, or below a bore's lower one. Its cut is the largest multiple of 0.01 mm or 0.001 in on the diameter, or of your dial's graduation, that leaves the whole band 0.1 mm outside that limit, and is printed without trailing zeros. You must then measure again.
 - **A cut of over 1 mm** on the diameter, of either kind, comes with a caution. In both units it's the cut in millimeters that's weighed.
 - **"Too close to call"** is for a band that can't be passed, cut or given up, though the guess has stopped mattering. The page names the largest doubt that's left.
 - **A micrometer has its own rate,** for each of its four materials, which Table I lists after the part's. In a sheet that was saved when the two shared a rate, each of your rates goes to both, so it opens with the band that it had.
 - **Inches come with Fahrenheit.** A converted number is shown rounded and kept exactly, so a converted limit may seem to disagree with the verdict by its last digit. The bearing seat at 40.023 mm is good, though in inches its band ends at 1.57552 against a limit of 1.57551.
 - **Diameters** run from 0.1 to 1000 mm, and temperatures from −20 to 200 °C. A typed number that's out of range, or has too many places, is refused. A comma is a decimal point, so "1,000" is 1. Limits that are equal or crossed get no verdict.
 - **A change in the middle of a drag** keeps the drag, as its own step to undo. Undo, a reload or another tab's change calls the drag off. A half-typed number counts when you leave its field or change anything else. It's dropped at a reload, or if another tab changes its units or its material.
-- **An example** replaces the whole job, with the shop's temperature, the rates' give or take and the earlier readings, but not your rates. Only Undo brings the job back, and only until the page is reloaded or another tab changes the sheet.
+- **An example** replaces the whole job, with the shop's temperature, the rates' give or take and the earlier readings, but not your rates or your dial. Only Undo brings the job back, and only until the page is reloaded or another tab changes the sheet.
 
 ## Following one part through its readings
 
@@ -47,8 +47,24 @@ And this is how it works:
 - **"The readings disagree"** when no one size lies in every band, earlier and present. Bands that touch agree. Only "Check the limits" comes before it. The instruction gives the widest gap between two bands, rounded up.
 - **"I took a cut"** asks for the new reading, and the part's temperature and give or take, and clears the earlier readings.
 - **Both buttons' fields** start empty, and can't be confirmed until each has a number that's accepted. A bad one stays in its field with the reason under it. They're emptied if another tab switches the units. Confirming or striking out is one step to undo, unless it changes nothing.
-- **Table II** has a row for now, and one for each halving by the clock, until the give or take wouldn't matter at the present reading, or for eight halvings. It's left out while the limits need checking or the readings disagree. Its ranges hold only readings that can be entered, and a likeliest reading that can't be gets "Out of range." for a headline. The first row's reading is judged as it's kept, and shown rounded like any converted number.
-- **A wait is worth a look sooner** if a row with fewer minutes says "Good as it is" or "Cut now". The answer names the first.
+- **Table II** has a row for now, and one for each halving by the clock, until the give or take wouldn't matter at the present reading, or for eight halvings. It's left out while the limits need checking or the readings disagree. Its ranges hold only readings that can be entered, and a likeliest reading that can't be gets "Out of range." for a headline. The first row's reading is judged as it's kept, and shown rounded like any converted number. With eight earlier readings, the headlines go by all eight.
+- **A wait is worth a look sooner** if a row with fewer minutes says "Good as it is" or "Cut now". The answer names the first. The wait counts as it is before it's rounded up to hours.
+
+## The cut as your dial reads it
+
+These must always hold:
+
+- Any count that the page gives comes to the cut that it states, and is the same in either unit.
+- The dial changes no headline, nor the band before the cut.
+- While it's not given, it changes no answer.
+- With any dial, a cut still removes metal, a last cut brings the whole band within the limits, and roughing leaves 0.1 mm. This comes before rounding to a line.
+
+And this is how it works:
+
+- **The dial** is chosen in step 5. It's "not given" at first and in older sheets, or it "reads the diameter" or "reads the radius". One graduation is from 0.001 to 0.1 mm, starts at 0.01 mm, and outlasts a change of that choice. Both are saved, an example keeps them, and each change is one step to undo.
+- **A last cut** is the count that brings the band's middle nearest to the limits' middle, and a tie goes to the fewer. **Roughing** takes as many whole graduations as leave 0.1 mm. The band after the cut and the caution go by that cut.
+- **The count** comes right after the diameter and the radius. It has no commas, since a comma is a decimal point here.
+- **The cut is stated exactly,** to as many as six places if it needs them, so 15 graduations of 0.0025 mm on the diameter are 0.01875 mm on the radius. Only a metric dial's cut in inches is rounded.
 
 ## The rules that it keeps
 
