@@ -6,7 +6,7 @@ import ./editor { Draft, Editor }
 import ./entries { Entry }
 import ./examples { Example }
 import ./form { Form }
-import ./job { EarlierReading, Feature }
+import ./job { Dial, EarlierReading, Feature }
 import ./materials { Material }
 import ./readings
 import ./sheet { Sheet }
@@ -62,6 +62,8 @@ pub fn restore_rates() { change(it => it.job.restore_rates()) }
 pub fn switch_to(units: Units) { act((it, next) => it.switch_to(edit next, units)) }
 
 pub fn set_feature(feature: Feature) { change(it => it.job.feature = feature) }
+
+pub fn set_dial(dial: Dial) { change(it => it.job.dial = dial) }
 
 pub fn set_part_material(material: Material) { change(it => it.job.part.material = material) }
 

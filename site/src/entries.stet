@@ -1,26 +1,27 @@
 // The numbers in a job that she can type or drag.
 import ./job {
-  Job, Role, coldest, greatest_diameter, greatest_leeway, greatest_rate_doubt,
-  greatest_reading_doubt, hottest, least_diameter, longest_half_life,
+  Job, Role, coarsest_graduation, coldest, finest_graduation, greatest_diameter, greatest_leeway,
+  greatest_rate_doubt, greatest_reading_doubt, hottest, least_diameter, longest_half_life,
 }
 import ./materials { Material, greatest_rate }
 import ./numerals { is_too_long }
 import ./units { Notation, Quantity, Rounding, Units, notation }
 import ./working { working_of }
 
-pub table Entry                        | name: Str                  | quantity: Quantity | least: Int     | most: Int {
-  lower                                | "Lower limit"              | :length            | least_diameter | greatest_diameter
-  upper                                | "Upper limit"              | :length            | least_diameter | greatest_diameter
-  reading                              | "Reading"                  | :length            | least_diameter | greatest_diameter
-  reading_doubt                        | "Reading, give or take"    | :length            | 0              | greatest_reading_doubt
-  part_warmth                          | "Part temperature"         | :temperature       | coldest        | hottest
-  part_leeway                          | "Part, give or take"       | :degrees           | 0              | greatest_leeway
-  micrometer_warmth                    | "Micrometer temperature"   | :temperature       | coldest        | hottest
-  micrometer_leeway                    | "Micrometer, give or take" | :degrees           | 0              | greatest_leeway
-  rate(role: Role, material: Material) | "Approximate rate"         | :rate              | 0              | greatest_rate
-  rate_doubt                           | "Rates, give or take"      | :percent           | 0              | greatest_rate_doubt
-  shop                                 | "Shop temperature"         | :temperature       | coldest        | hottest
-  half_life                            | "Time to cool halfway"     | :minutes           | 1              | longest_half_life
+pub table Entry                        | name: Str                  | quantity: Quantity | least: Int        | most: Int {
+  lower                                | "Lower limit"              | :length            | least_diameter    | greatest_diameter
+  upper                                | "Upper limit"              | :length            | least_diameter    | greatest_diameter
+  reading                              | "Reading"                  | :length            | least_diameter    | greatest_diameter
+  reading_doubt                        | "Reading, give or take"    | :length            | 0                 | greatest_reading_doubt
+  part_warmth                          | "Part temperature"         | :temperature       | coldest           | hottest
+  part_leeway                          | "Part, give or take"       | :degrees           | 0                 | greatest_leeway
+  micrometer_warmth                    | "Micrometer temperature"   | :temperature       | coldest           | hottest
+  micrometer_leeway                    | "Micrometer, give or take" | :degrees           | 0                 | greatest_leeway
+  rate(role: Role, material: Material) | "Approximate rate"         | :rate              | 0                 | greatest_rate
+  rate_doubt                           | "Rates, give or take"      | :percent           | 0                 | greatest_rate_doubt
+  shop                                 | "Shop temperature"         | :temperature       | coldest           | hottest
+  half_life                            | "Time to cool halfway"     | :minutes           | 1                 | longest_half_life
+  graduation                           | "One graduation"           | :length            | finest_graduation | coarsest_graduation
 }
 
 pub fn Entry.label(self) -> Text {
@@ -47,6 +48,7 @@ pub fn Entry.value_in(self, job: Job) -> Int {
     :rate_doubt => job.rate_doubt_percent
     :shop => job.shop
     :half_life => job.half_life
+    :graduation => job.graduation
   }
 }
 
@@ -55,6 +57,7 @@ pub spec fn Entry.is_all_that_differs(self, job: Job, before: Job) -> Bool {
     and job.part.material == before.part.material
     and job.micrometer.material == before.micrometer.material
     and job.earlier == before.earlier
+    and job.dial == before.dial
     and every other: Entry {
       other == self or other.value_in(job) == other.value_in(before)
     }
@@ -62,6 +65,7 @@ pub spec fn Entry.is_all_that_differs(self, job: Job, before: Job) -> Bool {
 
 pub fn Entry.put(self, edit job: Job, value: Int) {
   require @least <= value <= @most
+  require self != :graduation or value % 2 == 0
   claim @value_in(job) == value
   claim @is_all_that_differs(job, old job)
   claim if value == @value_in(old job) { identical(job, old job) }
@@ -82,6 +86,7 @@ pub fn Entry.put(self, edit job: Job, value: Int) {
     :rate_doubt => job.rate_doubt_percent = value
     :shop => job.shop = value
     :half_life => job.half_life = value
+    :graduation => job.graduation = value
   }
 }
 

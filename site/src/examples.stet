@@ -21,9 +21,10 @@ pub fn Example.sheet(self) -> Sheet {
   }
 }
 
-// Her own rates belong to her shop and not to one job, so they carry over.
+// Her own rates and her dial belong to her shop and not to one job, so they carry over.
 pub fn Example.in_place_of(self, current: Sheet) -> Sheet {
   claim result.job.earlier.is_empty()
+  claim result.job.dial == current.job.dial and result.job.graduation == current.job.graduation
   claim every role: Role {
     every material: Material {
       result.job.rate(role, material) == current.job.rate(role, material)
@@ -33,6 +34,8 @@ pub fn Example.in_place_of(self, current: Sheet) -> Sheet {
   var next = @sheet()
   next.job.part_rates = copy current.job.part_rates
   next.job.micrometer_rates = copy current.job.micrometer_rates
+  next.job.dial = current.job.dial
+  next.job.graduation = current.job.graduation
   next
 }
 

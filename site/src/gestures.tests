@@ -20,6 +20,7 @@ pub type Gesture =
   | restore_rates
   | feature
   | material
+  | dial
   | measure_again
   | took_a_cut
 
@@ -36,6 +37,7 @@ pub fn perform(tab: BrowserTab, gesture: Gesture) {
     :restore_rates => tab.fire_event("Restore the book’s rates", "click")
     :feature => tab.type("Shaft or bore", "bore")
     :material => tab.type("Part material", "brass")
+    :dial => tab.type("Dial", "reads the radius")
     :measure_again => {
       tab.fire_event("Measure again", "click")
       tab.type(minutes_since, "26")

@@ -15,6 +15,8 @@ pub const greatest_leeway = 50 * celsius
 pub const greatest_rate_doubt = 50
 pub const longest_half_life = 600
 pub const most_earlier_readings = 8
+pub const finest_graduation = micron
+pub const coarsest_graduation = millimeter / 10
 
 pub type Diameter = Int where least_diameter <= it <= greatest_diameter
 
@@ -25,6 +27,12 @@ pub type Warmth = Int where coldest <= it <= hottest
 pub type Leeway = Int where 0 <= it <= greatest_leeway
 
 pub type Feature = shaft | bore
+
+// What the dial on her cross-slide reads.
+pub type Dial = not_given | diameter | radius
+
+// Any length that she can enter is even, so half of a graduation is a whole number of nanometers.
+pub type Graduation = Int where finest_graduation <= it <= coarsest_graduation and it % 2 == 0
 
 pub type Role = part | micrometer
 
@@ -60,6 +68,8 @@ pub data Job {
   half_life: Int where 1 <= it <= longest_half_life = 10,
   // The oldest is first.
   earlier: List<EarlierReading> where it.size <= most_earlier_readings = [],
+  dial: Dial = :not_given,
+  graduation: Graduation = 10 * micron,
 }
 
 pub Job is Json {
