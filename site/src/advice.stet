@@ -59,10 +59,10 @@ pub fn instruction(sheet: Sheet) -> Text {
   // The cut that she reads is exactly the one that's proved safe, and each figure has its name.
   claim if cut_for(sheet.job, sheet.units) is some(cut) {
     match sheet.job.feature {
-      :shaft => states_length(sheet, result, 2 * cut.radius, " off the diameter")
-        and states_length(sheet, result, cut.radius, " on the radius, toward the axis")
-      :bore => states_length(sheet, result, 2 * cut.radius, " on the diameter")
-        and states_length(sheet, result, cut.radius, " on the radius, away from the axis")
+      :shaft => states_cut(sheet, result, 2 * cut.radius, " off the diameter")
+        and states_cut(sheet, result, cut.radius, " on the radius, toward the axis")
+      :bore => states_cut(sheet, result, 2 * cut.radius, " on the diameter")
+        and states_cut(sheet, result, cut.radius, " on the radius, away from the axis")
     }
   }
 
@@ -155,13 +155,11 @@ fn the_cut(sheet: Sheet) -> Cut {
 }
 
 fn cut_length(sheet: Sheet, length: Int) -> Text {
-  claim sheet.meaning(:length, result) == notation(:length, sheet.units).rounded(length, :nearest)
+  claim sheet.length_meant(result) == length
 
-  if sheet.verdict() == :rough {
-    sheet.coarse_length(length)
-  } else {
-    sheet.amount(:length, length)
-  }
+  // A roughing cut is no finer than it looks, so it has no trailing zeros, as in "0.4 mm".
+  usual_places = notation(:length, sheet.units).least_places
+  sheet.exact_length(length, if sheet.verdict() == :rough { 0 } else { usual_places })
 }
 
 fn how_to_cut(sheet: Sheet, cut: Cut) -> Text {
@@ -176,6 +174,13 @@ fn how_to_cut(sheet: Sheet, cut: Cut) -> Text {
 spec fn states_length(sheet: Sheet, words: [u8], length: Int, of_what: [u8]) -> Bool {
   any figure: Text {
     sheet.meaning(:length, figure) == length and words.contains(" " + figure + of_what)
+  }
+}
+
+// The same for a cut, whose figure may have more places.
+spec fn states_cut(sheet: Sheet, words: [u8], length: Int, of_what: [u8]) -> Bool {
+  any figure: Text {
+    sheet.length_meant(figure) == length and words.contains(" " + figure + of_what)
   }
 }
 

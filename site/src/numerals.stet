@@ -2,7 +2,7 @@
 // four places is 400120.
 part proofs/numerals
 
-pub type Places = Int where 0 <= it <= 5
+pub type Places = Int where 0 <= it <= 6
 
 spec data Numeral { is_negative: Bool, whole: [u8], fraction: [u8] }
 
@@ -71,7 +71,7 @@ fn digits_of(whole: [u8], fraction: [u8], places: Places) -> Int? {
   spec numerator = value_of_digits(whole + fraction, 10) * 10.power(places)
   claim (result is not none) == (numerator % 10.power(fraction.size) == 0)
   claim if result is some(digits) { digits == numerator / 10.power(fraction.size) }
-  claim if result is some(digits) { 0 <= digits < 10.power(14) }
+  claim if result is some(digits) { 0 <= digits < 10.power(9 + places) }
 
   end = min(places, fraction.size)
   (kept, dropped) = (concat([whole, fraction[..end]]), fraction[end..])

@@ -1,7 +1,7 @@
 import json { Json }
 
 import ./job { Job }
-import ./units { Notation, Quantity, Rounding, Units, notation }
+import ./units { Quantity, Rounding, Units, exact_meaning, is_exact_in, notation, write_exactly }
 import ./verdict { Verdict, verdict_of }
 import ./working { Band }
 
@@ -57,11 +57,17 @@ pub fn Sheet.guess(self, warmth: Int, leeway: Int) -> Text {
   "{@number(:temperature, warmth)} ±\u{a0}{@number(:degrees, leeway)}"
 }
 
-// A length that's no finer than it looks, so it has no trailing zeros, as in "0.4 mm".
-pub fn Sheet.coarse_length(self, nanometers: Int) -> Text {
-  claim @meaning(:length, result) == notation(:length, @units).rounded(nanometers, :nearest)
+// A length that isn't rounded, as in "0.01875 mm". It has no trailing zeros past `least_places`.
+pub fn Sheet.exact_length(self, nanometers: Int, least_places: Int) -> Text {
+  require is_exact_in(@units, nanometers)
+  claim @length_meant(result) == nanometers
 
-  @with_unit(:length, Notation { ..notation(:length, @units), least_places: 0 }.short(nanometers))
+  @with_unit(:length, write_exactly(@units, nanometers, least_places))
+}
+
+// The length that such a number and its unit stand for.
+pub spec fn Sheet.length_meant(self, text: [u8]) -> Int? {
+  exact_meaning(@units, try text.strip_suffix("\u{a0}" + notation(:length, @units).symbol))
 }
 
 // A length that the page has worked out, which gets every decimal place, as in "0.0140 mm".

@@ -108,6 +108,25 @@ pub fn Notation.short(self, grains: Int, rounding: Rounding = :nearest) -> Text 
   write_short_numeral(@digits(grains, rounding), @places, @least_places)
 }
 
+// Whether six decimal places give a length exactly. In millimeters they always do, and in inches
+// they do for half of any length that can be typed.
+pub fn is_exact_in(units: Units, length: Int) -> Bool { units == :metric or length % 127 == 0 }
+
+// Writes a length with no rounding, which may take more places than a typed one can have.
+pub fn write_exactly(units: Units, length: Int, least_places: Int) -> Text {
+  require is_exact_in(units, length)
+  claim exact_meaning(units, result) == length
+
+  millionths = if units == :metric { length } else { length / 127 * 5 }
+  write_short_numeral(millionths, 6, least_places)
+}
+
+// The length that a text of up to six places stands for, exactly.
+pub spec fn exact_meaning(units: Units, text: [u8]) -> Int? {
+  millionths = try digits_meant(text, 6) * (if units == :metric { millimeter } else { inch })
+  if millionths % 1_000_000 == 0 { millionths / 1_000_000 } else { none }
+}
+
 // The grains that a text stands for, exactly.
 pub spec fn Notation.meaning(self, text: [u8]) -> Int? {
   (try digits_meant(text, @places) - @origin) * @digit

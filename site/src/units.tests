@@ -61,3 +61,21 @@ test "a nudge lands on a round number" {
   expect millimeters.nudged(40_000_400, 0) == 40_000_400
   expect in_fahrenheit.short(in_fahrenheit.nudged(celsius, 1)) == "70"
 }
+
+test write_exactly {
+  :metric, 40_000, 3    => "0.040"
+  :metric, 400_000, 0   => "0.4"
+  :metric, 18_750, 3    => "0.01875"
+  :metric, 3175, 3      => "0.003175"
+  :imperial, 101_600, 4 => "0.0040"
+  :imperial, 3175, 4    => "0.000125"
+}
+
+test "a length that needs no more places is written exactly just as it's written short" (
+  units: Units,
+  digits: u32,
+) {
+  lengths = notation(:length, units)
+  length = lengths.digit * digits
+  expect write_exactly(units, length, lengths.least_places) == lengths.short(length)
+}

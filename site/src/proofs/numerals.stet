@@ -29,7 +29,7 @@ proof fn point_is_moved(kept: [u8], dropped: [u8], end: Int, places: Places) {
   spec digits = value_of_digits(kept, 10) * 10.power(places - end)
   claim numerator / denominator == digits
   claim (numerator % denominator == 0) == every byte in dropped { byte == '0' }
-  claim value_of_digits(kept, 10) <= digits < 10.power(14)
+  claim value_of_digits(kept, 10) <= digits < 10.power(9 + places)
 
   digits_join(kept, dropped)
   digits_are_bounded(kept)
@@ -37,7 +37,7 @@ proof fn point_is_moved(kept: [u8], dropped: [u8], end: Int, places: Places) {
   power_of_sum(10, end, dropped.size)
   power_of_sum(10, end, places - end)
   power_of_sum(10, kept.size, places - end)
-  power_grows_with_exponent(10, kept.size + places - end, 14)
+  power_grows_with_exponent(10, kept.size + places - end, 9 + places)
 }
 
 pub proof fn more_places_add_zeros(text: [u8], places: Int, more: Int) {
