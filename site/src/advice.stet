@@ -9,7 +9,8 @@ import ./readings { readings_agree, widest_gap }
 import ./sheet { Sheet }
 import ./units { celsius, millimeter, notation }
 import ./verdict {
-  Cut, Verdict, band_after, band_fits, cut_for, last_cut, roughing_cut, may_be_spoiled, verdict_of,
+  Cut, Verdict, band_after, band_fits, cut_for, last_cut, roughing_cut, may_be_spoiled, stated_cut,
+  verdict_of,
 }
 import ./working { Source, band_of, doubt_from }
 
@@ -58,11 +59,12 @@ pub proof fn disagreeing_readings_decide_nothing(sheet: Sheet) {
 pub fn instruction(sheet: Sheet) -> Text {
   // The cut that she reads is exactly the one that's proved safe, and each figure has its name.
   claim if cut_for(sheet.job, sheet.units) is some(cut) {
+    stated = stated_cut(sheet.job, sheet.units, cut)
     match sheet.job.feature {
-      :shaft => states_cut(sheet, result, 2 * cut.radius, " off the diameter")
-        and states_cut(sheet, result, cut.radius, " on the radius, toward the axis")
-      :bore => states_cut(sheet, result, 2 * cut.radius, " on the diameter")
-        and states_cut(sheet, result, cut.radius, " on the radius, away from the axis")
+      :shaft => states_cut(sheet, result, stated.diameter, " off the diameter")
+        and states_cut(sheet, result, stated.radius, " on the radius, toward the axis")
+      :bore => states_cut(sheet, result, stated.diameter, " on the diameter")
+        and states_cut(sheet, result, stated.radius, " on the radius, away from the axis")
     }
   }
 
@@ -106,12 +108,14 @@ pub fn reason(sheet: Sheet) -> Text {
 const heaviest_finishing_cut = millimeter
 
 pub fn caution(sheet: Sheet) -> Text? {
-  claim if roughing_cut(sheet.job, :metric) is some(cut) {
+  claim if cut_for(sheet.job, :metric) is some(cut) {
     (result is not none) == (2 * cut.radius > millimeter)
   }
 
   // So no roughing cut of over 1 mm goes without one, even in inches.
-  claim if roughing_cut(sheet.job, sheet.units) is some(cut) and 2 * cut.radius > millimeter {
+  claim if sheet.verdict() == :rough
+      and cut_for(sheet.job, sheet.units) is some(cut)
+      and 2 * cut.radius > millimeter {
     result is not none
   }
 
@@ -163,7 +167,8 @@ fn cut_length(sheet: Sheet, length: Int) -> Text {
 }
 
 fn how_to_cut(sheet: Sheet, cut: Cut) -> Text {
-  (diameter, radius) = (cut_length(sheet, cut.diameter()), cut_length(sheet, cut.radius))
+  stated = stated_cut(sheet.job, sheet.units, cut)
+  (diameter, radius) = (cut_length(sheet, stated.diameter), cut_length(sheet, stated.radius))
   match sheet.job.feature {
     :shaft => "Turn {diameter} off the diameter. That is {radius} on the radius, toward the axis."
     :bore => "Open the bore by {diameter} on the diameter. That is {radius} on the radius, away from the axis."
@@ -184,12 +189,16 @@ spec fn states_cut(sheet: Sheet, words: [u8], length: Int, of_what: [u8]) -> Boo
   }
 }
 
+fn stated_diameter(sheet: Sheet, cut: Cut) -> Text {
+  cut_length(sheet, stated_cut(sheet.job, sheet.units, cut).diameter)
+}
+
 fn what_the_cut_does(sheet: Sheet, cut: Cut) -> Text {
-  "A cut of {cut_length(sheet, cut.diameter())} on the diameter brings all of it within the limits, to {range_after(sheet, cut)}."
+  "A cut of {stated_diameter(sheet, cut)} on the diameter brings all of it within the limits, to {range_after(sheet, cut)}."
 }
 
 fn what_roughing_does(sheet: Sheet, cut: Cut) -> Text {
-  "A roughing cut of {cut_length(sheet, cut.diameter())} on the diameter stops well short of the limit, with the band {range_after(sheet, cut)}."
+  "A roughing cut of {stated_diameter(sheet, cut)} on the diameter stops well short of the limit, with the band {range_after(sheet, cut)}."
 }
 
 fn range_after(sheet: Sheet, cut: Cut) -> Text {

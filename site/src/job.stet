@@ -105,4 +105,13 @@ pub fn Job.materials_for(self, role: Role) -> List<Material> {
   Material.all.filter(it => role == :part or it.suits_micrometer or it == @micrometer.material)
 }
 
+// What one graduation takes off the diameter. It's none if her dial isn't given.
+pub fn Job.dial_step(self) -> Int? {
+  match @dial {
+    :not_given => none
+    :diameter => @graduation
+    :radius => 2 * @graduation
+  }
+}
+
 pub fn Job.tolerance(self) -> Int { @upper - @lower }

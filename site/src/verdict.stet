@@ -2,7 +2,7 @@
 import ./cooling { guess_matters }
 import ./job { Job, greatest_diameter }
 import ./readings { readings_agree, widest_gap }
-import ./units { Units, inch, micron, millimeter, notation, tenth }
+import ./units { Units, inch, is_exact_in, micron, millimeter, notation, tenth }
 import ./working { Band, band_of }
 
 pub type Verdict =
@@ -125,7 +125,11 @@ pub fn verdict_of(job: Job) -> Verdict {
 }
 
 // The tool moves by the radius, and the metal comes off both sides.
-pub data Cut { radius: Int where 0 < it <= greatest_diameter }
+pub data Cut {
+  radius: Int where 0 < it <= greatest_diameter,
+  // It has a count only if it ends on a line of her dial.
+  graduations: Int? = none,
+}
 
 pub fn Cut.diameter(self) -> Int { 2 * @radius }
 
@@ -133,9 +137,66 @@ pub fn Cut.diameter(self) -> Int { 2 * @radius }
 pub fn cut_for(job: Job, units: Units) -> Cut? {
   claim never panics
   claim (result is not none) == (verdict_of(job) is :cut | :rough)
-  claim result == last_cut(job, units) or result == roughing_cut(job, units)
+  claim if dialed_cut(job) is some(dialed) {
+    result == dialed
+  } else {
+    result == last_cut(job, units) or result == roughing_cut(job, units)
+  }
 
+  if dialed_cut(job) is some(cut) { return cut }
   if verdict_of(job) == :rough { roughing_cut(job, units) } else { last_cut(job, units) }
+}
+
+// The cut in whole graduations of her dial. It's none if no count would be safe.
+pub fn dialed_cut(job: Job) -> Cut? {
+  step = try job.dial_step()
+  stock = stock_of(job, band_of(job))
+  count = match verdict_of(job) {
+    // This is the nearest to the middle of the safe cuts, and the fewer in a tie.
+    :cut => (stock.needed + stock.allowed + step - 1) / (2 * step)
+    :rough => (sure_excess(job) - left_for_last_cut) / step
+    else => return none
+  }
+
+  if not is_safe(job, count * step) { return none }
+  Cut { radius: count * step / 2, graduations: count }
+}
+
+// Whether a cut on the diameter does what the verdict asks of it.
+fn is_safe(job: Job, diameter: Int) -> Bool {
+  if verdict_of(job) == :rough { return 0 < diameter <= sure_excess(job) - left_for_last_cut }
+  stock = stock_of(job, band_of(job))
+  stock.needed <= diameter <= stock.allowed
+}
+
+// The lengths that are printed for a cut.
+pub data StatedCut { diameter: Int, radius: Int }
+
+// Only a metric dial's cut has to be rounded, and only in inches. She may go by either figure, so
+// each has to be safe too.
+pub fn stated_cut(job: Job, units: Units, cut: Cut) -> StatedCut {
+  if is_exact_in(units, cut.radius) {
+    return StatedCut { diameter: cut.diameter(), radius: cut.radius }
+  }
+
+  digit = notation(:length, units).digit
+  StatedCut {
+    diameter: safe_multiple(job, cut.diameter(), digit),
+    radius: safe_multiple(job, cut.diameter(), 2 * digit) / 2,
+  }
+}
+
+// The multiple of `step` that's nearest to a cut on the diameter, or if that one isn't safe, the
+// one on its other side.
+fn safe_multiple(job: Job, diameter: Int, step: Int) -> Int {
+  below = diameter / step * step
+  (nearer, farther) = if 2 * (diameter - below) < step {
+    (below, below + step)
+  } else {
+    (below + step, below)
+  }
+
+  if is_safe(job, nearer) { nearer } else { farther }
 }
 
 // The largest round cut that leaves enough for the last.

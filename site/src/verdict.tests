@@ -1,4 +1,4 @@
-import ./job { Feature }
+import ./job { Dial, Feature, Graduation }
 import ./readings { measured_again }
 import ./samples { bronze, certain }
 import ./units { micron }
@@ -94,6 +94,92 @@ test "taking the cut puts the band within the limits" (
   after = band_after(job, cut)
   expect job.lower <= after.least and after.most <= job.upper
   expect (after.most < band_of(job).most) == (feature == :shaft)
+}
+
+fn dialed(job: Job, dial: Dial, microns: Int) -> Job {
+  Job { ..job, dial, graduation: microns * micron }
+}
+
+test "a last cut is the nearest count in either unit, and a tie goes to the fewer" {
+  (feature, side) = each((Feature.shaft, 1), (Feature.bore, -1))
+  (dial, microns) = each((Dial.diameter, 10), (Dial.radius, 5))
+  units = each(Units.all)
+  job = dialed(part(feature, side * 45, 5), dial, microns)
+  expect cut_for(job, units) == Cut { radius: 20 * micron, graduations: 4 }
+  expect cut_for(Job { ..job, lower: job.lower - side }, units)
+    == Cut { radius: 25 * micron, graduations: 5 }
+}
+
+test "a count may bring the band to a limit, but not a nanometer past it" {
+  (feature, side) = each((Feature.shaft, 1), (Feature.bore, -1))
+
+  // The safe cuts are within 11 µm of the offset, and the nearest line is at 100 µm.
+  (offset, nudge) = each((89, side), (111, -side))
+  job = dialed(part(feature, side * offset, 5), :diameter, 100)
+  expect cut_for(job, :metric) == Cut { radius: 50 * micron, graduations: 1 }
+  past = Job { ..job, lower: job.lower + nudge, upper: job.upper + nudge }
+  units = each(Units.all)
+  expect cut_for(past, units) == cut_for(Job { ..past, dial: :not_given }, units)
+}
+
+test "a cut is never rounded to no graduations" {
+  last = dialed(part(:shaft, 41, 5), :radius, 100)
+  expect cut_for(last, :metric) == Cut { radius: 21 * micron }
+
+  // One graduation is 0.2 mm on the diameter, which would leave 0.099 mm in the first.
+  rough = dialed(part(:shaft, 346, 15), :radius, 100)
+  expect cut_for(rough, :metric) == Cut { radius: 95 * micron }
+  expect cut_for(dialed(part(:shaft, 347, 15), :radius, 100), :metric)
+    == Cut { radius: 100 * micron, graduations: 1 }
+}
+
+test "a metric dial's cut is stated to the nearest figure in inches, unless that isn't safe" {
+  // 0.1 mm is 393.7 of the last digit, and half of it 196.9.
+  for (offset, leeway, diameter, radius) in [
+    (100, 5, 394, 197), (89, 5, 393, 196), (247, 15, 393, 196),
+  ] {
+    job = dialed(part(:shaft, offset, leeway), :diameter, 100)
+    expect stated_cut(job, :imperial, Cut { radius: 50 * micron, graduations: 1 })
+      == StatedCut { diameter: diameter * 254, radius: radius * 254 }
+  }
+
+  // 0.04 mm is 157.48, and here it's the least that's safe.
+  job = dialed(part(:shaft, 51, 5), :diameter, 40)
+  expect stated_cut(job, :imperial, Cut { radius: 20 * micron, graduations: 1 }).diameter
+    == 158 * 254
+}
+
+// Tries each count in turn, as she would with a pencil.
+fn count_by_trial(job: Job) -> Int? {
+  band = band_of(job)
+  change = job.graduation * (if job.dial == :radius { 2 } else { 1 })
+  var best: Int? = none, least_miss = Int.max_value()
+  for count in 1..1000 {
+    moved = count * if job.feature == :shaft { -change } else { change }
+    (least, most) = (band.least + moved, band.most + moved)
+    left = if job.feature == :shaft { least - job.upper } else { job.lower - most }
+    miss = (least + most - job.lower - job.upper).abs()
+    if verdict_of(job) == :rough and left >= 100 * micron { best = count }
+    if verdict_of(job) == :cut and job.lower <= least and most <= job.upper and miss < least_miss {
+      best = count
+      least_miss = miss
+    }
+  }
+
+  best
+}
+
+test "the count is the one that's found by trying them all" (
+  feature: Feature,
+  units: Units,
+  graduation: Graduation,
+  offset: u8,
+  leeway: u8,
+) {
+  plain = part(feature, Int(offset) * if feature == :shaft { 3 } else { -3 }, leeway % 16)
+  job = Job { ..plain, dial: each(:diameter, :radius), graduation }
+  expect cut_for(job, units)?.graduations == count_by_trial(job)
+  if count_by_trial(job) is none { expect cut_for(job, units) == cut_for(plain, units) }
 }
 
 // Readings of one part, in nanometers from the middle of its limits. Each is good to ±5 µm.
