@@ -169,9 +169,21 @@ fn cut_length(sheet: Sheet, length: Int) -> Text {
 fn how_to_cut(sheet: Sheet, cut: Cut) -> Text {
   stated = stated_cut(sheet.job, sheet.units, cut)
   (diameter, radius) = (cut_length(sheet, stated.diameter), cut_length(sheet, stated.radius))
+  feed = how_to_feed(sheet.job, cut)
   match sheet.job.feature {
-    :shaft => "Turn {diameter} off the diameter. That is {radius} on the radius, toward the axis."
-    :bore => "Open the bore by {diameter} on the diameter. That is {radius} on the radius, away from the axis."
+    :shaft =>
+      "Turn {diameter} off the diameter. That is {radius} on the radius, toward the axis.{feed}"
+    :bore => "Open the bore by {diameter} on the diameter. That is {radius} on the radius, away from the axis.{feed}"
+  }
+}
+
+// The count has no commas, since on this page a comma is a decimal point.
+fn how_to_feed(job: Job, cut: Cut) -> Text {
+  match cut.graduations {
+    some(1) => " Feed 1 graduation on your dial."
+    some(count) => " Feed {count} graduations on your dial."
+    none if job.dial == :not_given => ""
+    none => " Your dial is too coarse for this cut, which falls between two lines."
   }
 }
 

@@ -317,6 +317,10 @@ test "the heaviest roughing cut that the ranges allow can be given" {
 
   // The part will grow by 8 mm, and the micrometer has hidden 36 mm.
   expect line(tab, ".instruction").starts_with("Turn 1043.79 mm off the diameter.")
+  tab.type("Dial", "reads the diameter")
+  enter(tab, "One graduation (mm)", "0.001")
+  expect line(tab, ".instruction").starts_with("Turn 1043.798 mm off the diameter.")
+  expect line(tab, ".instruction").contains("Feed 1043798 graduations")
 }
 
 test "a chilled part is left to warm, and one at the shop's temperature to stand" {

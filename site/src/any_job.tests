@@ -3,7 +3,8 @@ import json
 import test_tabs { open_blank_tab, open_tab }
 
 import ./advice { caution, early_look, headline, instruction, reason }
-import ./job { Body, Feature, Job, Warmth }
+import ./job { Body, Dial, Feature, Graduation, Job, Warmth }
+import ./numerals { read_numeral }
 import ./reading_back { line, lines }
 import ./samples { bronze, certain }
 import ./sheet { Sheet }
@@ -35,6 +36,41 @@ test "the cut in the sentence is safe, and says which figure is which" (
   expect diameter > 0 and diameter == 2 * figure_for(words, "radius,", units)
   change = if words[0] == "Open" { diameter } else { -diameter }
   expect job.lower <= band_of(job).least + change and band_of(job).most + change <= job.upper
+}
+
+test "a count comes to the cut in the sentence, and each figure there is safe" (
+  feature: Feature,
+  graduation: Graduation,
+  stock: u16,
+  leeway: u8,
+) {
+  extra = (45_000 + 7 * Int(stock)) * if feature == :shaft { 1 } else { -1 }
+  (dial, sides) = each((Dial.diameter, 1), (Dial.radius, 2))
+  part = bronze(20, leeway % 11)
+  job = Job { ..certain, feature, reading: certain.reading + extra, part, dial, graduation }
+  metric = instruction(Sheet { job, units: :metric }).replace("\u{a0}", " ").split(' ').list()
+  imperial = instruction(Sheet { job, units: :imperial }).replace("\u{a0}", " ").split(' ').list()
+  expect word_after(metric, "Feed") == word_after(imperial, "Feed")
+  count = word_after(metric, "Feed")?.to_int() else {
+    expect metric.has("coarse") and imperial.has("coarse")
+    return
+  }
+
+  for (noun, times) in [("diameter.", 1), ("radius,", 2)] {
+    // Both are in tenths of a nanometer, on the diameter.
+    exact = millionths_for(metric, noun) * times * 10
+    rounded = millionths_for(imperial, noun) * times * 254
+    expect exact == count * graduation * sides * 10 and (rounded - exact).abs() < times * 2540
+    for cut in [exact, rounded] {
+      change = if feature == :bore { cut } else { -cut }
+      expect 10 * job.lower <= 10 * band_of(job).least + change
+      expect 10 * band_of(job).most + change <= 10 * job.upper
+    }
+  }
+}
+
+fn millionths_for(words: [Str], noun: Str) -> Int {
+  read_numeral(words[(words.find(noun) else panic("the sentence doesn't say")) - 4], 6)
 }
 
 // Reads the length in a phrase such as "0.020 mm on the radius".

@@ -62,6 +62,19 @@ test "a roughing cut is shown in the same way, stopping 0.1 mm short of the limi
   expect bar(tab, ".to-come") == "125.6 to 145.0"
 }
 
+test "the band after a cut follows her dial" {
+  (reading, leeway, after) = each(("40.062", "10", "3.6 to 18.0"), ("40.3", "15", "122.0 to 141.4"))
+  tab = open_tab("/")
+  enter(tab, "Reading (mm)", reading)
+  enter(tab, "Part, give or take (°C)", leeway)
+  before = bar(tab, ".outside")
+
+  // These are 3 and 12 graduations, in place of 0.040 and 0.15 mm.
+  tab.type("Dial", "reads the diameter")
+  enter(tab, "One graduation (mm)", "0.013")
+  expect bar(tab, ".outside") == before and bar(tab, ".to-come") == after
+}
+
 test "the limits stay put while the band slides, and the figure zooms out to keep it in sight" {
   tab = open_tab("/")
   lower = coordinate(tab, ".lower line", "x1")
