@@ -170,3 +170,22 @@ test "the buttons stay in sight beside the text, under the longest answers" {
     expect 0.0 <= buttons.y <= F64(height) - buttons.height
   }
 }
+
+test "so do they under a heavy roughing cut, with what's said about her dial" {
+  set_time_limit(120s)
+  tab = open_tab("/")
+  tab.type("Shaft or bore", "bore")
+  enter(tab, "Reading, give or take (mm)", "0.01")
+  tab.type("Dial", "reads the radius")
+  (reading, graduation, words) = each(("38", "0.0013", "Feed"), ("39.75", "0.1", "too coarse"))
+  enter(tab, "Reading (mm)", reading)
+  enter(tab, "One graduation (mm)", graduation)
+  for _ in 0..each(0, 1) { measure_again(tab, 0, reading) }
+  expect line(tab, ".headline") == "Rough it closer." and line(tab, ".instruction").contains(words)
+  for (width, height) in [(768, 1024), (1024, 720), (1280, 600), (1280, 720), (1440, 810)] {
+    tab.resize(width, height)
+    tab.hover(css(".finding"))
+    buttons = tab.bounding_box(css(".follow-ups"))
+    expect 0.0 <= buttons.y <= F64(height) - buttons.height
+  }
+}
