@@ -57,15 +57,10 @@ pub proof fn disagreeing_readings_decide_nothing(sheet: Sheet) {
 
 // What she should do next.
 pub fn instruction(sheet: Sheet) -> Text {
-  // The cut that she reads is exactly the one that's proved safe, and each figure has its name.
-  claim if cut_for(sheet.job, sheet.units) is some(cut) {
-    stated = stated_cut(sheet.job, sheet.units, cut)
-    match sheet.job.feature {
-      :shaft => states_cut(sheet, result, stated.diameter, " off the diameter")
-        and states_cut(sheet, result, stated.radius, " on the radius, toward the axis")
-      :bore => states_cut(sheet, result, stated.diameter, " on the diameter")
-        and states_cut(sheet, result, stated.radius, " on the radius, away from the axis")
-    }
+  // The figures that she reads are exactly those that are proved safe, and each has its name.
+  claim if cut_for(sheet.job, sheet.units) is some(cut) { gives_figures(sheet, result, cut) }
+  claim if cut_for(sheet.job, sheet.units)?.graduations is some(count) {
+    gives_count(result, count)
   }
 
   claim if sheet.verdict() == :rough {
@@ -167,6 +162,10 @@ fn cut_length(sheet: Sheet, length: Int) -> Text {
 }
 
 fn how_to_cut(sheet: Sheet, cut: Cut) -> Text {
+  require cut_for(sheet.job, sheet.units) == cut
+  claim gives_figures(sheet, result, cut)
+  claim if cut.graduations is some(count) { gives_count(result, count) }
+
   stated = stated_cut(sheet.job, sheet.units, cut)
   (diameter, radius) = (cut_length(sheet, stated.diameter), cut_length(sheet, stated.radius))
   feed = how_to_feed(sheet.job, cut)
@@ -185,6 +184,21 @@ fn how_to_feed(job: Job, cut: Cut) -> Text {
     none if job.dial == :not_given => ""
     none => " Your dial is too coarse for this cut, which falls between two lines."
   }
+}
+
+spec fn gives_figures(sheet: Sheet, words: [u8], cut: Cut) -> Bool {
+  stated = stated_cut(sheet.job, sheet.units, cut)
+  match sheet.job.feature {
+    :shaft => states_cut(sheet, words, stated.diameter, " off the diameter")
+      and states_cut(sheet, words, stated.radius, " on the radius, toward the axis")
+    :bore => states_cut(sheet, words, stated.diameter, " on the diameter")
+      and states_cut(sheet, words, stated.radius, " on the radius, away from the axis")
+  }
+}
+
+spec fn gives_count(words: [u8], count: Int) -> Bool {
+  if count == 1 { return words.contains(" Feed 1 graduation on your dial.") }
+  words.contains(" Feed {count} graduations on your dial.")
 }
 
 // Whether the words have a figure for exactly this length, followed by what it's the length of.

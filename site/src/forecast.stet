@@ -1,6 +1,6 @@
 // Works out Table II: what the part should read as it cools, and what she'd be told then.
 import ./cooling { Interval, guess_matters, part_after }
-import ./job { Body, Diameter, Job, greatest_diameter, least_diameter }
+import ./job { Body, Dial, Diameter, Graduation, Job, greatest_diameter, least_diameter }
 import ./readings { can_measure_again, measured_again, new_reading_is_checked_in_two_parts }
 import ./sheet { Sheet }
 import ./units { Units, notation }
@@ -76,6 +76,21 @@ pub fn likeliest_verdict(sheet: Sheet, minutes: Interval) -> Verdict? {
 
   // The list may have no room for the present reading, so that one is compared here.
   if band_of(sheet.job).meets(band_of(later)) { verdict_of(later) } else { :disagree }
+}
+
+pub proof fn dial_changes_no_headline(
+  sheet: Sheet,
+  minutes: Interval,
+  dial: Dial,
+  graduation: Graduation,
+) {
+  require sheet.verdict() is not (:no_tolerance | :disagree)
+
+  spec other = Sheet { ..sheet, job: Job { ..sheet.job, dial, graduation } }
+  claim if likeliest_verdict(sheet, minutes) returns before
+      and likeliest_verdict(other, minutes) returns after {
+    before == after
+  }
 }
 
 // The minutes of the first row that would pass the part or give its last cut, if they're fewer than

@@ -1,6 +1,6 @@
 // Decides what to do with a part, and what cut to take.
 import ./cooling { guess_matters }
-import ./job { Job, greatest_diameter }
+import ./job { Dial, Graduation, Job, greatest_diameter }
 import ./readings { readings_agree, widest_gap }
 import ./units { Units, inch, is_exact_in, micron, millimeter, notation, tenth }
 import ./working { Band, band_of }
@@ -143,12 +143,40 @@ pub fn cut_for(job: Job, units: Units) -> Cut? {
     result == last_cut(job, units) or result == roughing_cut(job, units)
   }
 
+  claim if result is some(cut) { is_sound(job, 2 * cut.radius) }
+
   if dialed_cut(job) is some(cut) { return cut }
   if verdict_of(job) == :rough { roughing_cut(job, units) } else { last_cut(job, units) }
 }
 
 // The cut in whole graduations of her dial. It's none if no count would be safe.
 pub fn dialed_cut(job: Job) -> Cut? {
+  claim never panics
+  claim if job.dial == :not_given { result is none }
+  claim if job.dial != :not_given and result is none {
+    every count: Int { not is_sound(job, fed(job, count)) }
+  }
+
+  claim if result is some(cut) {
+    cut.graduations is some(count)
+      and 2 * cut.radius == fed(job, count)
+      and is_sound(job, fed(job, count))
+  }
+
+  claim if verdict_of(job) == :cut and result?.graduations is some(count) {
+    every other: Int {
+      if other < count {
+        off_middle(job, fed(job, count)) < off_middle(job, fed(job, other))
+      } else {
+        off_middle(job, fed(job, count)) <= off_middle(job, fed(job, other))
+      }
+    }
+  }
+
+  claim if verdict_of(job) == :rough and result?.graduations is some(count) {
+    not leaves_enough(job, fed(job, count + 1))
+  }
+
   step = try job.dial_step()
   stock = stock_of(job, band_of(job))
   count = match verdict_of(job) {
@@ -160,6 +188,35 @@ pub fn dialed_cut(job: Job) -> Cut? {
 
   if not is_safe(job, count * step) { return none }
   Cut { radius: count * step / 2, graduations: count }
+}
+
+// What comes off the diameter, if she feeds this many graduations.
+pub spec fn fed(job: Job, count: Int) -> Int {
+  if job.dial == :radius { 2 * (count * job.graduation) } else { count * job.graduation }
+}
+
+// The band's ends, after this cut on the diameter.
+spec fn ends_after(job: Job, diameter: Int) -> (Int, Int) {
+  match job.feature {
+    :shaft => (band_of(job).least - diameter, band_of(job).most - diameter)
+    :bore => (band_of(job).least + diameter, band_of(job).most + diameter)
+  }
+}
+
+// Twice the distance from the band's middle to the limits', after this cut on the diameter.
+spec fn off_middle(job: Job, diameter: Int) -> Int {
+  (least, most) = ends_after(job, diameter)
+  (least + most - job.lower - job.upper).abs()
+}
+
+// Whether a cut on the diameter removes metal, and leaves the band where the verdict promises to.
+spec fn is_sound(job: Job, diameter: Int) -> Bool {
+  (least, most) = ends_after(job, diameter)
+  diameter > 0 and match verdict_of(job) {
+    :cut => job.lower <= least and most <= job.upper
+    :rough => leaves_enough(job, diameter)
+    else => false
+  }
 }
 
 // Whether a cut on the diameter does what the verdict asks of it.
@@ -175,6 +232,20 @@ pub data StatedCut { diameter: Int, radius: Int }
 // Only a metric dial's cut has to be rounded, and only in inches. She may go by either figure, so
 // each has to be safe too.
 pub fn stated_cut(job: Job, units: Units, cut: Cut) -> StatedCut {
+  require cut_for(job, units) == cut
+  claim never panics
+  claim is_exact_in(units, result.diameter) and is_exact_in(units, result.radius)
+
+  // A graduation in inches is a multiple of their last digit.
+  spec digit_in_inches = inch / 100_000
+  claim if units == :metric or cut.graduations is none or job.graduation % digit_in_inches == 0 {
+    result.diameter == 2 * cut.radius and result.radius == cut.radius
+  }
+
+  claim (result.diameter - 2 * cut.radius).abs() < digit_in_inches
+  claim (result.radius - cut.radius).abs() < digit_in_inches
+  claim is_sound(job, result.diameter) and is_sound(job, 2 * result.radius)
+
   if is_exact_in(units, cut.radius) {
     return StatedCut { diameter: cut.diameter(), radius: cut.radius }
   }
@@ -300,6 +371,29 @@ pub proof fn plenty_left_on_is_cut(job: Job, units: Units) {
   }
 
   claim cut_for(job, units) is not none
+}
+
+// However coarse her dial is, a count that she's given is the cut, and the same in either unit.
+pub proof fn count_comes_to_the_cut(job: Job, units: Units, other_units: Units) {
+  claim if cut_for(job, units) is some(cut) and cut.graduations is some(count) {
+    cut_for(job, other_units) == cut and count > 0 and match job.dial {
+      :not_given => false
+      :diameter => count * job.graduation == 2 * cut.radius
+      :radius => count * job.graduation == cut.radius
+    }
+  }
+}
+
+pub proof fn dial_only_rounds_the_cut(job: Job, units: Units, dial: Dial, graduation: Graduation) {
+  spec other = Job { ..job, dial, graduation }
+  claim band_of(other) == band_of(job)
+  claim verdict_of(other) == verdict_of(job)
+
+  // Where there's no count, the cut is the one that takes no notice of a dial.
+  claim if dial == :not_given or cut_for(other, units)?.graduations is none {
+    cut_for(other, units)
+      == if verdict_of(job) == :rough { roughing_cut(job, units) } else { last_cut(job, units) }
+  }
 }
 
 pub proof fn agreeing_readings_change_nothing(job: Job, units: Units) {
