@@ -2,7 +2,7 @@
 
 A page that shows what a freshly machined diameter will measure once it cools, and whether to take the last cut now or wait. It reads as a worked example in an old textbook, with your own numbers in it.
 
-Start from one of the five examples. Drag any blue number sideways, or click it and type, or step it with the up and down arrows. Escape calls off a drag or an entry. Fig. 1 shows the band of possible sizes against the limits, and Fig. 2 shows how far the part must cool. Table II shows what it should read meanwhile. Press "Measure again" after a wait, and "I took a cut" after a cut. Your sheet and your own expansion rates are kept in the browser.
+Start from one of the five examples. Drag any blue number sideways, or click it and type, or step it with the up and down arrows. Escape calls off a drag or an entry. Fig. 1 shows the band of possible sizes against the limits, and Fig. 2 shows how far the part must cool. Table II shows what it should read meanwhile. Press "Measure again" after a wait, and "I took a cut" after a cut. Give your cross-slide's dial in step 5, and the cut comes in its graduations. Your sheet, your dial and your own expansion rates are kept in the browser.
 
 It's written in Stet, whose pages are experimental, and has been tried only in Chromium. These commands need Node 22.15 or later, and some tests need Chromium.
 
@@ -72,15 +72,17 @@ And this is how it works:
 |-|-|-|
 | A part is good only when its whole band is within tolerance. | The headline is "Good as it is." exactly then, given limits that leave a tolerance and readings that agree. | The other sentences about where the band lies. |
 | The band is the textbook's. | If each guess is within its give or take, the size by the formula below is in the band. Its ends are within 2 nm of that formula's size, less and plus the four doubts. Each step of the working is within 1 nm of the formula, and the steps add up to the band within 4 nm. | The book's rates, and looking one up. |
-| A cut always removes metal, and says whether it's radius or diameter. | A last cut makes a shaft smaller or a bore larger, leaves every size in the band within the limits, and aims within 0.001 mm or 0.0001 in of their middle. The instruction gives exactly the cut, of either kind, on the diameter and on the radius, each by its name. The band after it is the same band, moved by the cut. | The second sentence, which repeats the cut and gives the band after it. |
+| A cut always removes metal, and says whether it's radius or diameter. | A last cut makes a shaft smaller or a bore larger, leaves every size in the band within the limits, and without a count aims within 0.001 mm or 0.0001 in of their middle. The instruction gives the cut, of either kind, on the diameter and on the radius, each by its name. Both figures are exact, but for a metric dial's count in inches, where each is off by less than 0.00001 in and is a safe cut itself. The band after it is the same band, moved by the cut. | The second sentence, which repeats the cut and gives the band after it, and that a rounded figure is the nearest safe one. |
 | A roughing cut leaves enough for the last. | In either unit it removes metal, leaves every size in the band at least 0.1 mm outside the limit, and is the largest multiple that does. It has a caution just when the cut in millimeters is over 1 mm, and so whenever the cut in inches is. The instruction ends by saying to measure again. | The caution's words, and step 5's reason. |
+| A count comes to the cut. | It's at least 1, that many graduations of her dial are exactly the cut, and both are the same in either unit. A last cut's count brings the band's middle nearest to the limits', with a tie to the fewer, and a roughing cut's is the most that leaves 0.1 mm. With a dial there's a count just when some count is safe, and the instruction then says to feed it. | That the count comes right after the radius and nowhere else, and the words for a dial that's too coarse. |
+| The dial only rounds the cut. | It changes neither the band, nor the verdict, nor that of a row in Table II. Where it's not given, or there's no count, the cut is the one that's worked out with no dial. A last cut has a caution just when the rounded cut in millimeters is over 1 mm. | That the words are the same as they were with no dial, that changing the choice keeps the graduation, and reading an older sheet. |
 | There's one right verdict for each job. | Where the limits leave a tolerance and the readings agree, a part is too small or too large just when its whole band is past the limit that no cut can mend. It gets its last cut just when there's room, and either it surely needs a cut, or it may and the guess doesn't matter. It's roughed just when there's no room, and the whole band has 0.2 mm to come off. Any other that isn't good gets "wait" if the guess matters, and "too close" if it doesn't. Each of those has its own headline. | The other cautions, and which doubt is called the largest. |
 | A wait is long enough, and no longer. | The give or take after it is the largest that won't matter. The instruction prints it, rounded down in either unit, unless that makes it zero. It can be typed back, and the verdict is then not "wait". That holds for any temperatures, with the same limits and rate, and any second reading that the formula allows at the given rates, with both bodies drifting toward the shop's temperature and both readings within their give or take. The temperature to cool to closes on the shop's in the ratio that the guess must shrink by, to reach the give or take that's printed, if one is. It's printed to within its last digit, and that give or take has been earned by then, unless the figure is the shop's own. Fig. 2's fall is the difference of the two printed temperatures. | That the minutes earn the give or take, and one fewer wouldn't, and putting the temperature's phrase in its sentences. |
 | A typed number is taken exactly, or refused. | It's accepted just when it's a decimal number in range, with at most nine digits before its point and only zeros past the last place. Its value is then what the digits say, and no other number or choice changes, as none does in a drag. A refused one changes nothing. | The words of a refusal, and the keys and gestures that finish an entry. |
 | A printed number means what's kept. | It's off by at most half of its last digit, or by less than one in the direction that's asked for. A band's ends are rounded outward, and are within a limit that was entered in those units just when the band's are. A metric figure and an imperial one stand for the same value just when they agree by 25.4 mm to the inch, or 9 °F to 5 °C. | The units' names, and which way the other figures are rounded. |
 | Switching units never changes the verdict. | A switch leaves the job that's on the screen, and its verdict, as they were, even in the middle of a drag. Undo and Redo of a switch change only the units. A number that was typed in one unit is never read in the other. A saved sheet reads back the same. There's a cut in both units or in neither, though its rounding differs, and the caution is the same. | That the buttons and fields call those rules, the browser's storage, and other tabs. |
 | A part's rate never changes a micrometer's, or the other way round. | Typing or dragging one rate changes no other, and leaves the other body's growth as it was. An earlier sheet's rates go to both, and restoring puts back the book's for both. | That each field and button calls the right rule, reading an earlier sheet, and carrying over the rest of its job. |
-| An example keeps your rates. | Every material has the rates that it had, for a part and for a micrometer. No earlier reading is left. | |
+| An example keeps your rates and your dial. | Every material has the rates that it had, for a part and for a micrometer, and the dial and its graduation are as they were. No earlier reading is left. | |
 | Readings that disagree decide nothing. | Given limits that leave a tolerance, the headline is "The readings disagree." just when no size lies in every band. There's then no cut in either unit, and the instruction gives the widest gap between two bands, rounded up. Measuring again leaves every reading with the band that it had, and adds to its minutes. | Which later changes an earlier band follows, and the words that say what to check. |
 | Readings that agree change nothing. | The band, the verdict and the cut are those of the same job with no earlier readings. | |
 | A row's range has just the good readings. | A reading that can be typed in the units shown, and is entered with the row's minutes, is good or disagrees if it's within the range. It's never good if it's outside, or if the row has none. | Printing the range in its row. |
@@ -90,7 +92,7 @@ And this is how it works:
 
 **The proofs stop at the views, and at `desk`.** That each text is put in its place on the page is only tested, and so are both figures, how far a drag moves a number, Undo of anything but a switch, and the layout. The page tests read back the working and the figures, and compare them with answers worked by hand, and with a plain calculation from the page's own numbers. Generated sessions of drags, typing, switches and Undo are compared with a plain list of versions.
 
-**Checked at run time:** a saved sheet's ranges, as it's read, and the arithmetic in the clock, the earlier readings' minutes, the likeliest reading, printing, wording, dragging and drawing. Reading a typed number, the band, the verdict, both kinds of cut, the give or take and the part at the end of a wait are proved never to panic. The other proofs are about calls that return.
+**Checked at run time:** a saved sheet's ranges, as it's read, that a graduation is an even number of nanometers, and the arithmetic in the clock, the earlier readings' minutes, the likeliest reading, printing, wording, dragging and drawing. Reading a typed number, the band, the verdict, both kinds of cut, the count, the give or take and the part at the end of a wait are proved never to panic. The other proofs are about calls that return.
 
 The proofs are about the arithmetic, and not about metal. A growth is taken to be the reading × the rate × the rise above 20 °C. That's the textbook's formula, and it leaves out terms of the second order, which are under a quarter of a percent of the growth for aluminum at 100 °C. So it can pass a part that's just out of tolerance. Aluminum that reads 200.370 ± 0.001 mm at 100 ± 1 °C, on a tool steel micrometer at 20 ± 1 °C and with no doubt in the rates, is called good against an upper limit of 200 mm. It could be 200.0004 mm.
 
@@ -100,14 +102,14 @@ The rates are approximate. The part is supposed to be evenly warm, the micromete
 
 It's all in site/src, with each file's tests beside it.
 
-- **The rules** have no vars or views: `numerals` (reading and writing numbers), `units`, `materials`, `job`, `job_v1` (a job as it used to be saved), `working` (the band), `cooling` (and the clock), `readings` (the earlier ones), `verdict` (and the cut), `forecast` (Table II), `entries`, `form` (what the two buttons ask for), `sheet`, `examples`, `editor` (drags, entries and Undo), and `advice`, which has the words. The lemmas about numerals are in `proofs/numerals`.
+- **The rules** have no vars or views: `numerals` (reading and writing numbers), `units`, `materials`, `job`, `job_v1` (a job as it used to be saved), `working` (the band), `cooling` (and the clock), `readings` (the earlier ones), `verdict` (and the cut, with its count), `forecast` (Table II), `entries`, `form` (what the two buttons ask for), `sheet`, `examples`, `editor` (drags, entries and Undo), and `advice`, which has the words. The lemmas about numerals are in `proofs/numerals`.
 - **The state** is in `desk`, which holds what's being typed, and joins the editor to the browser's storage.
 - **The views** are the rest, starting from `app`. `number` is the number that can be dragged.
 
 Of Stet's own parts it uses the look, extra/data_table, extra/undo, dialog and toasts. It leaves these:
 
 - Tabs, since an example is a place to start from, and stops being the chosen one once it's changed.
-- The combobox and menus, since ten materials fit in a plain select, which can sit in a sentence.
+- The combobox and menus, since ten materials or three kinds of dial fit in a plain select, which can sit in a sentence.
 - Tooltips, since the margin has the explanations, and shortcuts, since the only keys are a field's own.
 - The range slider, since the limits are dragged in the prose.
 - Zoomable and panes, since the figures scale themselves and the page is laid out as a book.
