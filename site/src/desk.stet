@@ -21,6 +21,7 @@ var typing: Typing? = none
 
 pub live sheet = @editing.shown(@kept.value)
 pub live dragged = @editing.dragged()
+pub live is_typing = @typing is not none
 pub live can_undo = @editing.can_undo()
 pub live can_redo = @editing.can_redo()
 

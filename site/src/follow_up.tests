@@ -189,3 +189,15 @@ test "so do they under a heavy roughing cut, with what's said about her dial" {
     expect 0.0 <= buttons.y <= F64(height) - buttons.height
   }
 }
+
+test "a button takes her click, though her half-typed number changes the answer above it" {
+  tab = open_tab("/")
+  tab.click("An aluminum housing")
+  before = tab.bounding_box(css(".follow-ups")).y
+  tab.type("Reading (mm)", "0.5")
+  button = each("Measure again", "I took a cut")
+  tab.click(button)
+  expect line(tab, "dialog h2") == "{button}."
+  tab.click("Cancel")
+  expect tab.value("Reading (mm)") == "0.500" and tab.bounding_box(css(".follow-ups")).y > before
+}
