@@ -68,35 +68,67 @@ And this is how it works:
 
 ## The rules that it keeps
 
-| Rule | Proved, for any numbers that can be entered | Only tested |
+What's proved here holds for any numbers that can be entered. The rules about a verdict suppose limits that leave a tolerance and, unless they say otherwise, readings that agree.
+
+**The proofs cover the calculations and the words that are named below, and stop short of the screen.** These are only tested, for every rule:
+
+- That each field, button and key does its job, and that each answer is put in its place on the page.
+- All the other wording, both figures, the layout, and how far a drag moves a number.
+- The book's rates, looking one up, and where each field's range ends.
+- The browser's storage, other tabs, reading an older sheet, and Undo of anything but a switch of units.
+
+REVIEWS.md lists the known bugs, which lie in those parts.
+
+### The band and the verdict
+
+| Rule | Proved | Only tested |
 |-|-|-|
-| A part is good only when its whole band is within tolerance. | The headline is "Good as it is." exactly then, given limits that leave a tolerance and readings that agree. | The other sentences about where the band lies. |
-| The band is the textbook's. | If each guess is within its give or take, the size by the formula below is in the band. Its ends are within 2 nm of that formula's size, less and plus the four doubts. Each step of the working is within 1 nm of the formula, and the steps add up to the band within 4 nm. | The book's rates, and looking one up. |
-| A cut always removes metal, and says whether it's radius or diameter. | A last cut makes a shaft smaller or a bore larger, leaves every size in the band within the limits, and without a count aims within 0.001 mm or 0.0001 in of their middle. The instruction gives the cut, of either kind, on the diameter and on the radius, each by its name. Both figures are exact, but for a metric dial's count in inches, where each is off by less than 0.00001 in and is a safe cut itself. The band after it is the same band, moved by the cut. | The second sentence, which repeats the cut and gives the band after it, and that a rounded figure is the nearest safe one. |
-| A roughing cut leaves enough for the last. | In either unit it removes metal, leaves every size in the band at least 0.1 mm outside the limit, and is the largest multiple that does. It has a caution just when the cut in millimeters is over 1 mm, and so whenever the cut in inches is. The instruction ends by saying to measure again. | The caution's words, and step 5's reason. |
-| A count comes to the cut. | It's at least 1, that many graduations of her dial are exactly the cut, and both are the same in either unit. A last cut's count brings the band's middle nearest to the limits', with a tie to the fewer, and a roughing cut's is the most that leaves 0.1 mm. With a dial there's a count just when some count is safe, and the instruction then says to feed it. | That the count comes right after the radius and nowhere else, and the words for a dial that's too coarse. |
-| The dial only rounds the cut. | It changes neither the band, nor the verdict, nor that of a row in Table II. Where it's not given, or there's no count, the cut is the one that's worked out with no dial. A last cut has a caution just when the rounded cut in millimeters is over 1 mm. | That the words are the same as they were with no dial, that changing the choice keeps the graduation, and reading an older sheet. |
-| There's one right verdict for each job. | Where the limits leave a tolerance and the readings agree, a part is too small or too large just when its whole band is past the limit that no cut can mend. It gets its last cut just when there's room, and either it surely needs a cut, or it may and the guess doesn't matter. It's roughed just when there's no room, and the whole band has 0.2 mm to come off. Any other that isn't good gets "wait" if the guess matters, and "too close" if it doesn't. Each of those has its own headline. | The other cautions, and which doubt is called the largest. |
-| A wait is long enough, and no longer. | The give or take after it is the largest that won't matter. The instruction prints it, rounded down in either unit, unless that makes it zero. It can be typed back, and the verdict is then not "wait". That holds for any temperatures, with the same limits and rate, and any second reading that the formula allows at the given rates, with both bodies drifting toward the shop's temperature and both readings within their give or take. The temperature to cool to closes on the shop's in the ratio that the guess must shrink by, to reach the give or take that's printed, if one is. It's printed to within its last digit, and that give or take has been earned by then, unless the figure is the shop's own. Fig. 2's fall is the difference of the two printed temperatures. | That the minutes earn the give or take, and one fewer wouldn't, and putting the temperature's phrase in its sentences. |
-| A typed number is taken exactly, or refused. | It's accepted just when it's a decimal number in range, with at most nine digits before its point and only zeros past the last place. Its value is then what the digits say, and no other number or choice changes, as none does in a drag. A refused one changes nothing. | The words of a refusal, and the keys and gestures that finish an entry. |
-| A printed number means what's kept. | It's off by at most half of its last digit, or by less than one in the direction that's asked for. A band's ends are rounded outward, and are within a limit that was entered in those units just when the band's are. A metric figure and an imperial one stand for the same value just when they agree by 25.4 mm to the inch, or 9 °F to 5 °C. | The units' names, and which way the other figures are rounded. |
-| Switching units never changes the verdict. | A switch leaves the job that's on the screen, and its verdict, as they were, even in the middle of a drag. Undo and Redo of a switch change only the units. A number that was typed in one unit is never read in the other. A saved sheet reads back the same. There's a cut in both units or in neither, though its rounding differs, and the caution is the same. | That the buttons and fields call those rules, the browser's storage, and other tabs. |
-| A part's rate never changes a micrometer's, or the other way round. | Typing or dragging one rate changes no other, and leaves the other body's growth as it was. An earlier sheet's rates go to both, and restoring puts back the book's for both. | That each field and button calls the right rule, reading an earlier sheet, and carrying over the rest of its job. |
-| An example keeps your rates and your dial. | Every material has the rates that it had, for a part and for a micrometer, and the dial and its graduation are as they were. No earlier reading is left. | |
-| Readings that disagree decide nothing. | Given limits that leave a tolerance, the headline is "The readings disagree." just when no size lies in every band. There's then no cut in either unit, and the instruction gives the widest gap between two bands, rounded up. Measuring again leaves every reading with the band that it had, and adds to its minutes. | Which later changes an earlier band follows, and the words that say what to check. |
+| A part is good only when its whole band is within tolerance. | The headline is "Good as it is." exactly then. | |
+| The band is the textbook's. | If each guess is within its give or take, the size by the formula below is in the band. The band is that size, give or take the four doubts. It and the steps that lead to it are right to a few nanometers. | |
+| There's one right verdict for each job. | A part is too small or too large just when its whole band is past the limit that no cut can mend. It gets its last cut just when the band is narrow enough, and either it surely needs a cut, or it may need one and the guess doesn't matter. It's roughed just when the band is too wide for that, and all of it has 0.2 mm to come off. Any other part that isn't good gets "Wait" if the guess matters, and "Too close to call" if it doesn't. | Which doubt is called the largest, and the caution that a wait won't be enough. |
+
+### The cut
+
+| Rule | Proved | Only tested |
+|-|-|-|
+| A cut always removes metal, and says whether it's radius or diameter. | Either kind makes a shaft smaller or a bore larger. The instruction gives it on the diameter and on the radius, each by its name. Both figures are exact, except that a metric dial's count is rounded in inches, by less than 0.00001 in, to a cut that's still safe. The band after the cut is the same band, moved by the cut. | That a rounded figure is the nearest safe one. |
+| A last cut brings the part to size. | It leaves the whole band within the limits. Without a count, it aims within 0.001 mm or 0.0001 in of their middle. | |
+| A roughing cut leaves enough for the last. | It's the largest multiple of 0.01 mm, 0.001 in or your graduation that leaves the whole band 0.1 mm outside the limit. The instruction ends by saying to measure again. | |
+| A heavy cut has a caution. | Either kind has one just when the cut is over 1 mm, as it's given in millimeters. | |
+| A count comes to the cut. | With a dial, there's a count just when some count is safe, and the instruction says to feed it. It's the same in either unit, and that many graduations, as you entered them, are exactly the cut. In the other unit the graduation is shown rounded, so the printed figures may not multiply out. A last cut's count centers the band best, with a tie to the fewer. | That no count is printed where there's none. |
+| The dial only rounds the cut. | It changes neither the band, nor the verdict, nor a headline in Table II. Where there's no count, the cut is the one that you'd get with no dial. | That the words are the same with no dial given, and that changing the choice keeps the graduation. |
+
+### Waiting and measuring again
+
+| Rule | Proved | Only tested |
+|-|-|-|
+| A wait is long enough, and no longer. | The give or take that it names is the largest that won't matter at the next reading, rounded down. By the temperature that it names, the guess has shrunk that far, unless that temperature is the shop's own. Type that give or take, and you aren't told to wait again. That holds for any second reading that the formula allows at the same rates, as the part and the micrometer drift toward the shop's temperature. Where the give or take would round to zero, none is named, and you may be told to wait again. Fig. 2's fall is the difference of the two printed temperatures. | The minutes, and putting the temperature in its sentences. |
+| The clock follows the law of cooling. | After 0 minutes nothing changes. After one to eight whole halvings, the temperature and its give or take are the law's, rounded as described above. | Their values after any other minutes, of which it's only proved that they're whole tenths of a degree. |
+| Readings that disagree decide nothing. | The headline is "The readings disagree." just when no size lies in every band. There's then no cut in either unit, and the instruction gives the widest gap, rounded up. Measuring again leaves every reading with the band that it had, and adds to its minutes. | How an earlier band follows your later changes, such as a new material. |
 | Readings that agree change nothing. | The band, the verdict and the cut are those of the same job with no earlier readings. | |
-| A row's range has just the good readings. | A reading that can be typed in the units shown, and is entered with the row's minutes, is good or disagrees if it's within the range. It's never good if it's outside, or if the row has none. | Printing the range in its row. |
-| Table II says what "Measure again" would. | It has a row for each halving, and ends or is left out as described above. A later row's likeliest reading is within half a digit of the formula's. With fewer than eight earlier readings, its verdict is the one that measuring again gives. The look that's found is the first row under a given number of minutes that would pass the part or give its last cut. | The headlines with eight, and comparing with the wait's minutes and naming the look. |
-| The clock follows the law of cooling. | After 0 minutes nothing changes, and after any others both figures are whole tenths of a degree. After one to eight whole halvings they're exactly the law's, rounded as described above. | Their values after any other minutes. |
-| Nothing changes until a button's fields are confirmed. | They can be just when each number is accepted, the units haven't changed, and for "Measure again" there are fewer than eight earlier readings. The job then gets just the numbers that were typed, and the clock's. A cut clears the earlier readings, and striking one out removes only that one. | Each field's range, Cancel, and that each is one step to undo. |
+| A row's range has just the good readings. | Entered with the row's minutes, a reading within the range is good unless the readings disagree. Any other is never good. | |
+| Table II says what "Measure again" would. | It has the rows described above. Each later row's likeliest reading is the formula's, to the nearest digit. With fewer than eight earlier readings, each row's verdict is the one that measuring again gives. The row that's worth a look is the first that would pass the part or give its last cut. | The headlines with eight earlier readings, and that a look is named just when it's sooner than the wait's end. |
+| Nothing changes until a button's fields are confirmed. | They can be confirmed just when each number is accepted, the units haven't changed, and for "Measure again" there are fewer than eight earlier readings. The job then gets only those numbers, and the clock's. A cut clears the earlier readings. Each click on "Strike out" removes only its own reading. | That filling in the fields, or Cancel, changes nothing. |
 
-**The proofs stop at the views, and at `desk`.** That each text is put in its place on the page is only tested, and so are both figures, how far a drag moves a number, Undo of anything but a switch, and the layout. The page tests read back the working and the figures, and compare them with answers worked by hand, and with a plain calculation from the page's own numbers. Generated sessions of drags, typing, switches and Undo are compared with a plain list of versions.
+### Your numbers
 
-**Checked at run time:** a saved sheet's ranges, as it's read, that a graduation is an even number of nanometers, and the arithmetic in the clock, the earlier readings' minutes, the likeliest reading, printing, wording, dragging and drawing. Reading a typed number, the band, the verdict, both kinds of cut, the count, the give or take and the part at the end of a wait are proved never to panic. The other proofs are about calls that return.
+| Rule | Proved | Only tested |
+|-|-|-|
+| A typed number is taken exactly, or refused. | It's accepted just when it's a decimal number in range, with at most nine digits before its point and only zeros past the last place. It's then kept as typed. Typing or dragging one number changes no other, and a refused one changes nothing. | |
+| A printed number means what's kept. | A length, temperature or rate is off by at most half of its last digit, or by less than one where it's rounded up or down. A band's ends are rounded outward, and look to be within a limit just when they are, if you entered it in those units. An inch is exactly 25.4 mm, and 9 °F is 5 °C. | Minutes, the units' names, and which way the other figures are rounded. |
+| Switching units never changes the verdict. | The switch itself leaves the job and its verdict as they were, even in the middle of a drag, and so do Undo and Redo of it. A number that was typed in one unit is never read in the other. There's a cut in both units or in neither, with the same caution. A saved sheet reads back the same. | That a converted number stays exact while you leave it alone. It doesn't if you press Ctrl+Z after a switch, which can change the verdict or the count (see REVIEWS.md). |
+| A part's rate never changes a micrometer's, or the other way round. | Changing one rate changes no other, nor the other body's growth. Restoring puts back the book's for both. An older sheet's rates go to both. | |
+| An example keeps your rates and your dial. | Every rate, the dial and its graduation are as they were. No earlier reading is left. | |
+
+### What else is checked
+
+The page tests read back the working and the figures, and compare them with answers worked by hand, and with a plain calculation from the page's own numbers. Generated sessions of drags, typing, switches and Undo are compared with a plain list of versions.
+
+Reading a typed number, and working out the band, the verdict, either kind of cut, the count, and the temperature and give or take at the end of a wait, are proved never to crash. The other proofs say nothing about a calculation that crashes. The rest of the arithmetic is checked as it runs, and so are a saved sheet's ranges, and that a graduation is an even number of nanometers.
 
 The proofs are about the arithmetic, and not about metal. A growth is taken to be the reading × the rate × the rise above 20 °C. That's the textbook's formula, and it leaves out terms of the second order, which are under a quarter of a percent of the growth for aluminum at 100 °C. So it can pass a part that's just out of tolerance. Aluminum that reads 200.370 ± 0.001 mm at 100 ± 1 °C, on a tool steel micrometer at 20 ± 1 °C and with no doubt in the rates, is called good against an upper limit of 200 mm. It could be 200.0004 mm.
 
-The rates are approximate. The part is supposed to be evenly warm, the micrometer true at 20 °C, and the cut just what's dialed.
+The rates are approximate. The part is supposed to be evenly warm, the micrometer true at 20 °C, and the cut just what's dialed. "Measure again" takes the micrometer to be as warm as it was, so change its temperature yourself if it has cooled.
 
 ## The code
 
