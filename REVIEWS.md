@@ -39,3 +39,37 @@ It happens to the number that she typed last, and does most harm to the graduati
 5. **Should she be told when her saved sheet can't be read?** With the saved text cut short, the page opens on the first example and says nothing. Her own rates are back to the book's, so later jobs use those. Full storage does get a warning.
 
 The coarse dial and the aluminum part that's passed at 200.370 mm both behave as README.md says.
+
+## 2027-01-08, a second review, at 7f771d4
+
+The code is as it was at the first review, so its findings stand. I tried the built page in Chromium, where that review didn't look. Phones and tablets were emulated, with no keyboard on the screen.
+
+- 3,831 generated jobs, each in both units, with up to eight earlier readings, against a separate calculation. The earlier bands, the disagreements, the minutes of each wait, and the temperatures and good ranges in 24,045 rows of Table II all matched. Nothing crashed, and no figure's words overlapped or strayed from it.
+- Going straight from a typed number to each other number or button in sight in the text, by mouse and by finger, at four sizes of screen.
+- Back after another tab's change, with and without the browser's cache, a double click on "Confirm", a selection dragged out of the dialog, Tab through the problem, dark mode and short screens.
+
+Each case below starts from the bearing seat, in millimeters.
+
+### Bugs
+
+**1. On a phone, a tap on the next number can open a different one.** What she types then replaces that one, which can pass a part that may be undersize.
+
+- *Input:* On a touch screen of 390 × 844, scroll down 200 pixels. Tap the reading, and type 40.02 without Enter. Tap the micrometer's give or take (1 °C), type 2, and press Enter.
+- *Right answer:* "Wait.", with a band of 40.0001 to 40.0155 mm, against a lower limit of 40.002. That's what she gets if she presses Enter after the reading, and README.md says that a half-typed number counts when she leaves its field.
+- *What it did:* The text moved under her finger, and the tap opened the *part's* give or take, on the line above. That went from 10 °C to 2, and the micrometer's stayed at 1. It says "Good as it is.", at 40.0045 to 40.0111 mm, with no warning.
+
+Likewise a tap on the micrometer's temperature opens the part's, so typing 22 replaces her 50 °C, and that outlasts a reload. Other taps open a choice of material, or nothing. It takes a first number that changes the length of the answer. It happened at every scroll that I tried from 60 to 260 pixels, and not from 280 on, and also at 375 × 667. At 820 × 1100, some taps are only lost.
+
+**2. "Restore the book's rates" can ignore her click.** This is minor, since a second click works.
+
+- *Input:* With a mouse, at 1366 × 768, type 20 as the rate of brass in Table I, and press Enter. Type 17.3 for carbon steel without Enter, and click "Restore the book's rates".
+- *Right answer:* Both are the book's again, 20.5 and 11.7, as they are if she types 13 in place of 17.3.
+- *What it did:* The button moved down a line while it was pressed, and nothing was restored. Carbon steel is now 17.3, and brass is still 20.
+
+### For the owner to decide
+
+1. **Should "Measure again" show what the clock assumes?** It goes by the shop's temperature and the time to cool halfway, which are far down in step 6, are the example's until she changes them, and have no give or take. Put the reading at 40.02, and measure again after 26 minutes as 40.0085. It's "Good as it is.", at 40.0046 to 40.0099 mm. Now correct the time to cool halfway from 10 minutes to 20, and it's still good, with the same band. Had she corrected it first, it would be "Wait.", at 40.0001 to 40.0080 mm. Nothing tells her that the part's temperature still comes from the old figure.
+2. **Should a look at another tab finish a half-typed number?** Put the reading at 40.012. Type 40.00 as the lower limit, look at the drawing in another tab, come back, and type the last 2. The 2 replaces the whole number, so the limit is 2.000 mm, and a band of 39.9926 to 40.0070 mm is "Good as it is."
+3. **Should a second click select a number too?** Click the part's give or take, type 2, and press Enter. Click it again, type 3, and press Enter. It's now 23 °C, since only the first click selects the number. Dragging across its digits to select them changes its value.
+4. **Should the buttons be in reach on a phone that's held sideways?** At 844 × 340, the answer is cut off by the screen's edge, and stays so as she scrolls. "Measure again" and "I took a cut" appear only in the last 125 of 3,637 pixels of scrolling. With a reading of 41.5, "Cut now." shows without its caution, though step 5 has both.
+5. **Should the caution about a wait go by the wait that's printed?** README.md says that it doesn't, and so it can be untrue. Make the part 304 stainless, with limits of 80 and 80.016, a reading of 80.07, and the micrometer's give or take at 5.7 °C. It says to wait 44 minutes, and "Even then the band will be too wide for a sure cut." Measure again after 44 minutes as 80.033, and it's "Cut now." This errs on the safe side, and was rare in the generated jobs.
