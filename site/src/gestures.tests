@@ -10,6 +10,12 @@ pub fn slide_finger(tab: BrowserTab, field: Str, pixels: F64) {
   tab.finger_move(entry(field), 5.0 + pixels, 12.0)
 }
 
+pub type Hand = mouse | finger
+
+pub fn Hand.press(self, tab: BrowserTab, target: Str) {
+  if self == :mouse { tab.click(target) } else { tab.tap(target) }
+}
+
 // Every way to change the sheet without typing in the prose, but for striking out a reading, which
 // needs one to be there.
 pub type Gesture =

@@ -6,6 +6,11 @@ pub fn enter(tab: BrowserTab, field: Str, text: Str) {
   tab.press("enter")
 }
 
+// Types wherever the focus and the caret are, as `tab.type` doesn't.
+pub fn key_in(tab: BrowserTab, text: Str) {
+  for key in text.chars { tab.press("{key}") }
+}
+
 pub const minutes_since = "Minutes since the present reading (min)"
 
 pub fn measure_again(tab: BrowserTab, minutes: Int, reading: Str, unit: Str = "mm") {
@@ -21,6 +26,9 @@ pub fn lines(tab: BrowserTab, selector: Str) -> List<Text> {
 }
 
 pub fn line(tab: BrowserTab, selector: Str) -> Text { lines(tab, selector).join(" ") }
+
+// The headline and the band, as in "Wait. 40.0085 mm 40.0230 mm".
+pub fn answer(tab: BrowserTab) -> Text { line(tab, ".headline, #doubts b") }
 
 // Each row of the table in a section, with bars between its cells.
 pub fn table_rows(tab: BrowserTab, section: Str) -> List<Text> {
