@@ -2,7 +2,7 @@
 import test_tabs { BrowserTab, css, open_blank_tab, open_tab }
 
 import ./gestures { Hand, entry }
-import ./reading_back { answer, enter, key_in }
+import ./reading_back { answer, enter, key_in, line, measure_again }
 
 with test_tabs
 
@@ -44,4 +44,58 @@ test "the book's rates are restored, though her half-typed rate moves the button
   tab.type(steel, "17.3")
   each(Hand.all).press(tab, "Restore the book’s rates")
   expect (tab.value(brass), tab.value(steel)) == ("20.5", "11.7")
+}
+
+// The whole page is in sight, so the browser can't hide a move by scrolling.
+fn tall_phone(browser: Str = "tab") -> BrowserTab { phone(390, 7000, 0.0, browser: browser) }
+
+// The names of the controls that `screen` writes after this mark, such as "[" for a button.
+fn names_after(tab: BrowserTab, mark: u8, end: u8) -> List<Text> {
+  tab.screen().split(mark).list()[1..].map(rest => "{rest.cut(end).0}")
+}
+
+test "a press on any number opens that one, and what was half typed counts" {
+  set_time_limit(300s)
+  hand = each(Hand.all)
+  tab = tall_phone()
+  tab.type("Dial", "reads the radius")
+  fields = names_after(tab, '<', ':').filter(name => name.ends_with(")") and name != "Reading (mm)")
+  expect fields.size == tab.count(css(".entry")) - 1
+  for at, field in fields {
+    (reading, headline) = if at % 2 == 0 {
+      ("40.020", "Wait.")
+    } else {
+      ("40.022", "Good as it is.")
+    }
+
+    before = tab.bounding_box(css("#problem")).y
+    tab.type("Reading (mm)", reading)
+    hand.press(tab, entry(field))
+    expect tab.is_focused(field) and line(tab, ".headline") == headline
+    expect tab.bounding_box(css("#problem")).y != before
+  }
+}
+
+test "a press on any button does what it would have after Enter" {
+  set_time_limit(300s)
+  hand = each(Hand.all)
+  (hasty, careful) = (tall_phone(), tall_phone(browser: "other"))
+  measure_again(careful, 0, "40.028")
+  saved = careful.stored(:local, "sheet")
+  buttons =
+    names_after(careful, '[', ']').map(name => "{name.cut(',').0}").filter(name => name != "Redo")
+  expect buttons.size == careful.count(css("button")) - 1
+  for button in buttons {
+    for tab in [hasty, careful] {
+      tab.store(:local, "sheet", saved)
+      enter(tab, "Approximate rate of brass (millionths per °C)", "20")
+      tab.type("Reading (mm)", "41")
+    }
+
+    careful.press("enter")
+    for tab in [hasty, careful] { hand.press(tab, button) }
+    expect hasty.screen() == careful.screen()
+    expect hasty.stored(:local, "sheet") == careful.stored(:local, "sheet")
+    for tab in [hasty, careful] { tab.press("escape") }
+  }
 }
