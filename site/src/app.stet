@@ -1,3 +1,4 @@
+import browser
 import site
 import widgets/toasts
 
@@ -18,7 +19,7 @@ import ./waiting { Waiting }
 const config = site.Config { base: "./" }
 
 view Page() {
-  <main class="book light" on.keydown.escape={desk.cancel_drag()}>
+  <main class="book light" on.mount={watch_presses()} on.keydown.escape={desk.cancel_drag()}>
     <RunningHead/>
     <header class="title">
       <h1>"Measuring a Warm Part"</h1>
@@ -47,6 +48,17 @@ view Page() {
     <Patterns/>
     <toasts.ToastList/>
   </main>
+}
+
+// A tap sends these two as well, once the finger lifts. A select is left out, since it opens at the
+// press, and its list may swallow the release.
+fn watch_presses() {
+  window.on_mousedown(event => {
+    control = event.target?.as<Element>()?.closest("button, .entry")
+    if event.button == 0 and control is not none { desk.begin_press() }
+  })
+
+  window.on_mouseup(_ => desk.end_press())
 }
 
 table name_of(units: Units) -> Str {

@@ -13,15 +13,15 @@ import ./sheet { Sheet }
 import ./units { Units }
 
 // Some entries have two fields, so this says which one she's typing in.
-data Typing { field: Text, draft: Draft }
+data Typing { field: Text, draft: Draft, has_left: Bool = false }
 
 live kept = storage.slot("sheet", Example.bearing_seat.sheet(), on.outside_change: forget())
 var editing = Editor()
 var typing: Typing? = none
+var is_pressing = false
 
 pub live sheet = @editing.shown(@kept.value)
 pub live dragged = @editing.dragged()
-pub live is_typing = @typing is not none
 pub live can_undo = @editing.can_undo()
 pub live can_redo = @editing.can_redo()
 
@@ -87,6 +87,7 @@ pub fn typed_in(field: Str) -> Text? {
 }
 
 pub fn type_in(field: Str, entry: Entry, text: Str) {
+  if @typing?.field != field { finish_typing() }
   @typing = Typing { field, draft: Draft { entry, units: @sheet.units, text } }
   apply((it, next) => it.end_drag(edit next))
 }
@@ -109,13 +110,31 @@ pub fn finish_typing() -> ignorable Bool {
   true
 }
 
+// When a number counts, the new answer may move the text. So if she leaves its field by pressing
+// another number or a button, it waits for the release, when the browser has settled what she hit.
+pub fn leave_field() {
+  if edit @typing is some(typing) { typing.has_left = true }
+  if not @is_pressing { finish_typing() }
+}
+
+pub fn begin_press() { @is_pressing = true }
+
+pub fn end_press() {
+  @is_pressing = false
+  if @typing?.has_left == true { finish_typing() }
+}
+
 pub fn nudge(entry: Entry, notches: Int) {
   if finish_typing() { change(it => entry.nudge(edit it.job, it.units, notches)) }
 }
 
-pub fn grab(entry: Entry, pointer: Int, x: F64) { act((it, _) => it.grab(entry, pointer, x)) }
+pub fn grab(entry: Entry, pointer: Int, x: F64) { apply((it, _) => it.grab(entry, pointer, x)) }
 
-pub fn drag_to(pointer: Int, x: F64) { @editing.drag_to(pointer, x) }
+// Until a press moves its number it may yet be a tap, so what she has typed only counts then.
+pub fn drag_to(pointer: Int, x: F64) {
+  if @editing.would_move(pointer, x) { finish_typing() }
+  @editing.drag_to(pointer, x)
+}
 
 pub fn let_go(pointer: Int) { apply((it, next) => it.let_go(edit next, pointer)) }
 

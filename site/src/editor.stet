@@ -11,6 +11,8 @@ const pixels_per_notch = 8.0
 
 data Drag { entry: Entry, pointer: Int, start_x: F64, notches: Int = 0, has_moved: Bool = false }
 
+fn Drag.notches_at(self, x: F64) -> Int? { ((x - @start_x) / pixels_per_notch).trunc().to_int() }
+
 pub type Editor { history: History<Sheet>, drag: Drag? }
   claim if @drag is some(drag) { drag.has_moved or drag.notches == 0 }
   claim @history.max_steps > 0
@@ -114,9 +116,13 @@ pub fn Editor.grab(edit self, entry: Entry, pointer: Int, x: F64) {
   if @dragged() is none { @drag = Drag { entry, pointer, start_x: x } }
 }
 
+pub fn Editor.would_move(self, pointer: Int, x: F64) -> Bool {
+  @drag is some(drag) and drag.pointer == pointer and drag.notches_at(x) != drag.notches
+}
+
 pub fn Editor.drag_to(edit self, pointer: Int, x: F64) {
   if edit @drag is some(drag) and drag.pointer == pointer {
-    drag.notches = ((x - drag.start_x) / pixels_per_notch).trunc().to_int() else return
+    drag.notches = drag.notches_at(x) else return
     if drag.notches != 0 { drag.has_moved = true }
   }
 }

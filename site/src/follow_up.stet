@@ -13,13 +13,10 @@ pub view FollowUps() {
     @asking = follow_up
   }
 
-  // A press leaves the focus in a half-typed number. Otherwise the number would count at once, and
-  // the new answer could move the button away before she lets go.
   <div class="follow-ups">
     for follow_up in FollowUp.all {
       <button
         disabled={follow_up == :measure_again and not can_measure_again(desk.sheet.job)}
-        on.mousedown={if desk.is_typing { event.prevent_default() }}
         on.click={ask(follow_up)}
       >
         {follow_up.title}

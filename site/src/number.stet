@@ -43,6 +43,8 @@ pub view Number(entry: Entry, label: Str? = none, stop: Str = "") {
     on.pointercancel={desk.lose_pointer(event.id)}
     on.lostpointercapture={desk.lose_pointer(event.id)}
     on.dragstart={event.prevent_default()}
+    // A browser may take a short drag for a tap, on whatever has moved under the finger.
+    on.touchend={if @was_dragged { event.prevent_default() }}
     on.click={if @was_dragged { event.prevent_default() }}
   >
     <input
@@ -53,7 +55,7 @@ pub view Number(entry: Entry, label: Str? = none, stop: Str = "") {
       value={@text}
       on.input={desk.type_in(@field, entry, value)}
       on.mount={select_on_focus(element)}
-      on.blur={desk.finish_typing()}
+      on.blur={desk.leave_field()}
       on.keydown.enter={desk.finish_typing()}
       on.keydown.up.prevent={desk.nudge(entry, 1)}
       on.keydown.down.prevent={desk.nudge(entry, -1)}

@@ -1,7 +1,7 @@
 // A half-typed number may change the length of the answer when it counts, which moves the text.
 import test_tabs { BrowserTab, css, open_blank_tab, open_tab }
 
-import ./gestures { Hand, entry }
+import ./gestures { Hand, entry, slide_finger }
 import ./reading_back { answer, enter, key_in, line, measure_again }
 
 with test_tabs
@@ -98,4 +98,12 @@ test "a press on any button does what it would have after Enter" {
     expect hasty.stored(:local, "sheet") == careful.stored(:local, "sheet")
     for tab in [hasty, careful] { tab.press("escape") }
   }
+}
+
+test "a finger's drag of one notch isn't also a tap on whatever moves under it" {
+  tab = phone(390, 844, 200.0)
+  tab.type("Reading (mm)", "40.02")
+  slide_finger(tab, "Micrometer, give or take", 10.0)
+  tab.finger_up()
+  expect tab.value("Micrometer, give or take (°C)") == "1.5" and tab.is_focused("Reading (mm)")
 }
