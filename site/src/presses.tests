@@ -107,3 +107,13 @@ test "a finger's drag of one notch isn't also a tap on whatever moves under it" 
   tab.finger_up()
   expect tab.value("Micrometer, give or take (°C)") == "1.5" and tab.is_focused("Reading (mm)")
 }
+
+test "a dialog's button takes her tap at its very edge, though a long refusal appears above it" {
+  set_time_limit(120s)
+  tab = phone(each(320, 340, 360), 667, 0.0)
+  for button in ["Inches", "I took a cut"] { tab.click(button) }
+  tab.type("New reading (in)", "0")
+  tab.finger_down("Cancel", 20.0, 2.0)
+  tab.finger_up()
+  expect tab.count(css("dialog")) == 0
+}
