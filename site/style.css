@@ -223,6 +223,10 @@ dialog input[aria-invalid=true] { border-color: var(--red) }
 /* A refusal's line is always there, so that the buttons don't move as she reaches for one. */
 .refusal, .no-room { min-height: 1.4em; margin: 0; font-size: 0.92rem; font-style: italic; line-height: 1.4; color: var(--red) }
 
+@media (max-width: 25rem) {
+  .refusal { min-height: 2.8em }
+}
+
 /* The figures */
 
 figure { margin: 0 }
