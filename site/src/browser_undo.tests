@@ -1,0 +1,73 @@
+// The browser has an undo of its own, whose steps are the keystrokes in every field of the page.
+import test_tabs { BrowserTab, css, open_tab }
+
+import ./reading_back { answer, enter, key_in, line, minutes_since }
+
+with test_tabs
+
+// The simulated browser has no such undo, and asking for a box moves a test to Chromium.
+fn open_in_chromium() -> BrowserTab {
+  tab = open_tab("/")
+  _ = tab.bounding_box(css("h1"))
+  tab
+}
+
+test "Ctrl+Z after a switch of units leaves her reading exact" {
+  tab = open_in_chromium()
+  enter(tab, "Reading (mm)", "40.023")
+  tab.click("Inches")
+  for key in each("ctrl+z", "ctrl+z ctrl+z ctrl+z ctrl+shift+z").words() {
+    tab.press(key)
+    expect tab.count(css(".pending")) == 0
+  }
+
+  tab.click("Millimeters")
+  expect answer(tab) == "Good as it is. 40.0035 mm 40.0180 mm"
+  tab.reload()
+  expect answer(tab) == "Good as it is. 40.0035 mm 40.0180 mm"
+}
+
+test "and her graduation" {
+  tab = open_in_chromium()
+  enter(tab, "Part temperature (°C)", "20")
+  enter(tab, "Part, give or take (°C)", "1")
+  enter(tab, "Micrometer temperature (°C)", "20")
+  enter(tab, "Reading (mm)", "40.9")
+  tab.type("Dial", "reads the diameter")
+  enter(tab, "One graduation (mm)", "0.01")
+  tab.click("Inches")
+  tab.press("ctrl+z")
+  tab.click("Millimeters")
+  expect tab.value("One graduation (mm)") == "0.010"
+  expect line(tab, ".instruction").starts_with("Turn 0.890 mm off the diameter.")
+  expect line(tab, ".instruction").contains("Feed 89 graduations on your dial.")
+}
+
+test "keystrokes in a converted number can be restored, or taken back to leave it exact" {
+  tab = open_in_chromium()
+  enter(tab, "Reading (mm)", "40.023")
+  tab.click("Inches")
+  tab.type("Reading (in)", "1.6")
+  for _ in 0..3 { tab.press("ctrl+z") }
+  expect tab.value("Reading (in)") == "1.57571" and tab.count(css(".pending")) == 0
+  is_restored = each(false, true)
+  if is_restored {
+    for _ in 0..3 { tab.press("ctrl+shift+z") }
+  }
+
+  tab.click("Millimeters")
+  expect tab.value("Reading (mm)") == if is_restored { "40.640" } else { "40.023" }
+  expect is_restored or answer(tab) == "Good as it is. 40.0035 mm 40.0180 mm"
+}
+
+test "in a dialog it reaches neither the other field nor the prose" {
+  tab = open_in_chromium()
+  enter(tab, "Reading (mm)", "40.02")
+  tab.click("Measure again")
+  key_in(tab, "26")
+  tab.press("tab")
+  key_in(tab, "40.01")
+  for _ in 0..8 { tab.press("ctrl+z") }
+  expect tab.value("New reading (mm)") == "" and tab.value(minutes_since) == "26"
+  expect tab.value("Reading (mm)") == "40.020" and tab.count(css(".pending")) == 0
+}
