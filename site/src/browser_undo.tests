@@ -1,6 +1,8 @@
 // The browser has an undo of its own, whose steps are the keystrokes in every field of the page.
+import random
 import test_tabs { BrowserTab, css, open_tab }
 
+import ./gestures { entry }
 import ./reading_back { answer, enter, key_in, line, minutes_since }
 
 with test_tabs
@@ -70,4 +72,45 @@ test "in a dialog it reaches neither the other field nor the prose" {
   for _ in 0..8 { tab.press("ctrl+z") }
   expect tab.value("New reading (mm)") == "" and tab.value(minutes_since) == "26"
   expect tab.value("Reading (mm)") == "40.020" and tab.count(css(".pending")) == 0
+}
+
+// What three fields hold, whether one is half-typed, and what's saved.
+fn state(tab: BrowserTab, fields: [Text]) -> (List<Text>, Int, Text?) {
+  values = fields.map(field => tab.value("{entry(field)} input"))
+  (values, tab.count(css(".pending")), tab.stored(:local, "sheet"))
+}
+
+// The browser's steps have to pile up, so these are a few long sessions and not many short ones.
+test "in any session, undo and redo only revisit what the number being typed has been" {
+  set_time_limit(300s)
+  var rng = random.new(each(1, 2))
+  fields: List<Text> = ["Reading (", "Part temperature", "Part, give or take"]
+  tab = open_in_chromium()
+  var since_she_began = [state(tab, fields)].list(), changes = 0
+  for _ in 0..150 {
+    step = rng.below(12)
+    match step {
+      0..=3 => {
+        before = state(tab, fields)
+        tab.press(if step == 0 { "ctrl+shift+z" } else { "ctrl+z" })
+        after = state(tab, fields)
+        expect since_she_began.has(after)
+        if after != before { changes += 1 }
+        continue
+      }
+      4..=6 => tab.press(["1", "3", "backspace"][step - 4])
+      7 => tab.press(["enter", "escape", "up"][rng.below(3)])
+      8 => tab.click(["Inches", "Millimeters"][rng.below(2)])
+      else => {
+        field = "{entry(fields[step - 9])} input"
+        if tab.is_focused(field) { continue }
+        tab.focus(field)
+      }
+    }
+
+    if step >= 7 and tab.count(css(".pending")) == 0 { since_she_began.clear() }
+    since_she_began.push(state(tab, fields))
+  }
+
+  expect changes > 0
 }
