@@ -31,6 +31,7 @@ It's written in Stet, whose pages are experimental, and has been tried only in C
 - **Diameters** run from 0.1 to 1000 mm, and temperatures from −20 to 200 °C. A typed number that's out of range, or has too many places, is refused. A comma is a decimal point, so "1,000" is 1. Limits that are equal or crossed get no verdict.
 - **A change in the middle of a drag** keeps the drag, as its own step to undo. Undo, a reload or another tab's change calls the drag off. A half-typed number counts when you leave its field or change anything else. It's dropped at a reload, or if another tab changes its units or its material.
 - **A click or tap** acts on the number or button that was under it when it came down. A half-typed number counts when that press ends, or when it starts to drag, since a new answer may move the text.
+- **The browser's own undo and redo** take back or restore keystrokes in the number that you're typing, and otherwise change nothing. Once they're all taken back, the number is no longer half-typed, and is kept exactly as it was.
 - **An example** replaces the whole job, with the shop's temperature, the rates' give or take and the earlier readings, but not your rates or your dial. Only Undo brings the job back, and only until the page is reloaded or another tab changes the sheet.
 
 ## Following one part through its readings
@@ -117,7 +118,7 @@ REVIEWS.md lists the known bugs, which lie in those parts.
 |-|-|-|
 | A typed number is taken exactly, or refused. | It's accepted just when it's a decimal number in range, with at most nine digits before its point and only zeros past the last place. It's then kept as typed. Typing or dragging one number changes no other, and a refused one changes nothing. | |
 | A printed number means what's kept. | A length, temperature or rate is off by at most half of its last digit, or by less than one where it's rounded up or down. A band's ends are rounded outward, and look to be within a limit just when they are, if you entered it in those units. An inch is exactly 25.4 mm, and 9 °F is 5 °C. | Minutes, the units' names, and which way the other figures are rounded. |
-| Switching units never changes the verdict. | The switch itself leaves the job and its verdict as they were, even in the middle of a drag, and so do Undo and Redo of it. A number that was typed in one unit is never read in the other. There's a cut in both units or in neither, with the same caution. A saved sheet reads back the same. | That a converted number stays exact while you leave it alone. It doesn't if you press Ctrl+Z after a switch, which can change the verdict or the count (see REVIEWS.md). |
+| Switching units never changes the verdict. | The switch itself leaves the job and its verdict as they were, even in the middle of a drag, and so do Undo and Redo of it. A number that was typed in one unit is never read in the other. There's a cut in both units or in neither, with the same caution. A saved sheet reads back the same. | That a converted number stays exact while you leave it alone, or use the browser's undo and redo. |
 | A part's rate never changes a micrometer's, or the other way round. | Changing one rate changes no other, nor the other body's growth. Restoring puts back the book's for both. An older sheet's rates go to both. | |
 | An example keeps your rates and your dial. | Every rate, the dial and its graduation are as they were. No earlier reading is left. | |
 
@@ -137,7 +138,7 @@ It's all in site/src, with each file's tests beside it.
 
 - **The rules** have no vars or views: `numerals` (reading and writing numbers), `units`, `materials`, `job`, `job_v1` (a job as it used to be saved), `working` (the band), `cooling` (and the clock), `readings` (the earlier ones), `verdict` (and the cut, with its count), `forecast` (Table II), `entries`, `form` (what the two buttons ask for), `sheet`, `examples`, `editor` (drags, entries and Undo), and `advice`, which has the words. The lemmas about numerals are in `proofs/numerals`.
 - **The state** is in `desk`, which holds what's being typed, and joins the editor to the browser's storage.
-- **The views** are the rest, starting from `app`. `number` is the number that can be dragged.
+- **The views** are the rest, starting from `app`. `number` is the number that can be dragged, and `field_events` tells your own typing from what the browser does to a field.
 
 Of Stet's own parts it uses the look, extra/data_table, extra/undo, dialog and toasts. It leaves these:
 

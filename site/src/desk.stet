@@ -13,7 +13,15 @@ import ./sheet { Sheet }
 import ./units { Units }
 
 // Some entries have two fields, so this says which one she's typing in.
-data Typing { field: Text, draft: Draft, has_left: Bool = false }
+data Typing {
+  field: Text,
+  draft: Draft,
+  // What the field has held after each of her keystrokes.
+  texts: List<Text>,
+  // The browser's undo has taken them all back, though its redo may yet restore them.
+  is_undone: Bool = false,
+  has_left: Bool = false,
+}
 
 live kept = storage.slot("sheet", Example.bearing_seat.sheet(), on.outside_change: forget())
 var editing = Editor()
@@ -82,24 +90,38 @@ pub fn strike_out(at: Int, seen: EarlierReading) {
   change(it => readings.strike_out(edit it.job, at, seen))
 }
 
+pub fn is_typing_in(field: Str) -> Bool { @typing?.field == field }
+
 pub fn typed_in(field: Str) -> Text? {
-  if @typing is some(typing) and typing.field == field { typing.draft.text } else { none }
+  if @typing is some(typing) and typing.field == field and not typing.is_undone { typing.draft.text } else { none }
 }
 
 pub fn type_in(field: Str, entry: Entry, text: Str) {
-  if @typing?.field != field { finish_typing() }
-  @typing = Typing { field, draft: Draft { entry, units: @sheet.units, text } }
+  if not is_typing_in(field) { finish_typing() }
+  var texts: List<Text> = @typing?.texts else []
+  texts.push(text)
+  @typing = Typing { field, draft: Draft { entry, units: @sheet.units, text }, texts }
   apply((it, next) => it.end_drag(edit next))
 }
 
+// The browser's undo or redo has put this text in a field. Any but one of her own stands for the
+// number as it's kept, and so does the number as it's shown, which may be a rounded conversion.
+pub fn revisit(field: Str, text: Str, shown: Str) {
+  if edit @typing is some(typing) and typing.field == field {
+    typing.is_undone = text == shown or not typing.texts.has(text)
+    typing.draft.text = text
+  }
+}
+
 pub fn cancel_typing(field: Str) {
-  if typed_in(field) is not none { @typing = none }
+  if is_typing_in(field) { @typing = none }
 }
 
 // Returns false if what she typed is refused. A field that wasn't typed in is never read back,
 // since it may be showing a rounded conversion.
 pub fn finish_typing() -> ignorable Bool {
-  Typing { draft, .. } = @typing.take() else return true
+  Typing { draft, is_undone, .. } = @typing.take() else return true
+  if is_undone { return true }
   apply((it, next) => it.enter(edit next, draft)) catch refusal {
     entry = draft.entry
     amount = @sheet.amount(entry.quantity, entry.value_in(@sheet.job))

@@ -2,6 +2,7 @@
 import widgets/dialog
 
 import ./desk
+import ./field_events { is_at_focus, replay_of }
 import ./form { FollowUp, Form, Question }
 import ./readings { can_measure_again }
 
@@ -67,6 +68,9 @@ view Field(question: Question, edit filled: Form) {
         autocomplete="off"
         aria-invalid={@refusal is not none}
         value={@filled.text(question)}
+        on.beforeinput={
+          if replay_of(event.handle) is not none and not is_at_focus(event.handle) { event.prevent_default() }
+        }
         on.input={
           @filled.typed[question] = value
           @is_finished = false

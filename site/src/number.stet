@@ -2,6 +2,7 @@ import browser
 
 import ./desk
 import ./entries { Entry }
+import ./field_events { Replay, replay_of }
 
 // One of her numbers, set in the prose. She can drag it sideways, step it with the arrow keys, or
 // type over it. What she types counts once she presses Enter or turns to anything else. `stop` is
@@ -11,7 +12,8 @@ pub view Number(entry: Entry, label: Str? = none, stop: Str = "") {
   var was_dragged = false
   live field: Text = label else entry.label()
   live typed = desk.typed_in(@field)
-  live text = @typed else desk.sheet.number(entry.quantity, entry.value_in(desk.sheet.job))
+  live shown = desk.sheet.number(entry.quantity, entry.value_in(desk.sheet.job))
+  live text = @typed else @shown
 
   // Another tab may switch the units or the material, and what she has typed was meant for the old.
   task drop_stale_typing {
@@ -30,6 +32,14 @@ pub view Number(entry: Entry, label: Str? = none, stop: Str = "") {
   fn move(event: PointerEvent) {
     desk.drag_to(event.id, event.client_x)
     if desk.dragged == entry { @was_dragged = true }
+  }
+
+  fn may_edit(replay: Replay?) -> Bool {
+    match replay {
+      none => true
+      some(:undo) => @typed is not none
+      some(:redo) => desk.is_typing_in(@field)
+    }
   }
 
   <label
@@ -53,7 +63,14 @@ pub view Number(entry: Entry, label: Str? = none, stop: Str = "") {
       autocomplete="off"
       style.--figures={@text.char_count()}
       value={@text}
-      on.input={desk.type_in(@field, entry, value)}
+      on.beforeinput={if not may_edit(replay_of(event.handle)) { event.prevent_default() }}
+      on.input={
+        if replay_of(event.handle) is none {
+          desk.type_in(@field, entry, value)
+        } else {
+          desk.revisit(@field, value, @shown)
+        }
+      }
       on.mount={select_on_focus(element)}
       on.blur={desk.leave_field()}
       on.keydown.enter={desk.finish_typing()}
