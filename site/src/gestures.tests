@@ -16,6 +16,16 @@ pub fn Hand.press(self, tab: BrowserTab, target: Str) {
   if self == :mouse { tab.click(target) } else { tab.tap(target) }
 }
 
+// The browser blurs a field when its tab or window loses the focus, though it's still the page's
+// focused element, and focuses it again when she comes back. `hide` and `show` leave that out.
+pub fn look_away(tab: BrowserTab, field: Str, meanwhile: fn()) {
+  tab.fire_event(field, "blur")
+  tab.hide()
+  meanwhile()
+  tab.show()
+  if tab.count(css(":focus")) > 0 { tab.fire_event(css(":focus"), "focus") }
+}
+
 // Every way to change the sheet without typing in the prose, but for striking out a reading, which
 // needs one to be there.
 pub type Gesture =

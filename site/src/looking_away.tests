@@ -1,0 +1,54 @@
+import test_tabs { css, open_tab }
+
+import ./gestures { look_away }
+import ./reading_back { answer, enter, key_in, line }
+
+with test_tabs
+
+test "she looks at the drawing in the middle of a limit, and then finishes it or calls it off" {
+  tab = open_tab("/")
+  enter(tab, "Reading (mm)", "40.012")
+  enter(tab, "Lower limit (mm)", "39.99")
+  tab.type("Lower limit (mm)", "40.00")
+  look_away(tab, "Lower limit (mm)", () => {})
+  if each(true, false) {
+    for key in ["2", "enter"] { tab.press(key) }
+    expect tab.value("Lower limit (mm)") == "40.002"
+    expect answer(tab) == "Wait. 39.9926 mm 40.0070 mm"
+  } else {
+    tab.press("escape")
+    expect tab.value("Lower limit (mm)") == "39.990" and tab.count(css(".pending")) == 0
+  }
+}
+
+test "meanwhile another tab's units or material drop it, even if they're changed back" {
+  (tab, other) = (open_tab("/"), open_tab("/"))
+  field = "Approximate rate of the part (millionths per °C)"
+  tab.type(field, "12")
+  is_units = each(true, false)
+  look_away(tab, field, () => if is_units {
+    for units in ["Inches", "Millimeters"] { other.click(units) }
+  } else {
+    for material in ["bronze", "carbon steel"] { other.type("Part material", material) }
+  })
+
+  expect tab.value(field) == "11.7" and tab.count(css(".pending")) == 0
+  key_in(tab, "13")
+  expect tab.value(field) == "13"
+}
+
+test "so does a reload" {
+  tab = open_tab("/")
+  tab.type("Lower limit (mm)", "40.00")
+  look_away(tab, "Lower limit (mm)", () => tab.reload())
+  expect tab.value("Lower limit (mm)") == "40.002"
+}
+
+test "a graduation whose field another tab takes away doesn't count unseen" {
+  (tab, other) = (open_tab("/"), open_tab("/"))
+  tab.type("Dial", "reads the radius")
+  tab.type("One graduation (mm)", "0.002")
+  look_away(tab, "One graduation (mm)", () => other.type("Dial", "not given"))
+  tab.type("Dial", "reads the radius")
+  expect tab.value("One graduation (mm)") == "0.010"
+}
