@@ -1,7 +1,7 @@
 import test_tabs { css, open_tab }
 
 import ./gestures { look_away }
-import ./reading_back { answer, enter, key_in, line }
+import ./reading_back { answer, enter, key_in, number_fields }
 
 with test_tabs
 
@@ -51,4 +51,25 @@ test "a graduation whose field another tab takes away doesn't count unseen" {
   look_away(tab, "One graduation (mm)", () => other.type("Dial", "not given"))
   tab.type("Dial", "reads the radius")
   expect tab.value("One graduation (mm)") == "0.010"
+}
+
+test "in any field, a look away changes nothing, and she types on from where the caret was" {
+  set_time_limit(120s)
+  tab = open_tab("/")
+  tab.type("Dial", "reads the radius")
+  in_prose = number_fields(tab)
+  button: Str? = each(none, some("Measure again"), some("I took a cut"))
+  if button is some(title) { tab.click(title) }
+  fields = number_fields(tab).filter(field => button is none or not in_prose.has(field))
+  expect fields.size == tab.count(css(if button is none { "input" } else { "dialog input" }))
+  for field in fields {
+    tab.type(field, "-.")
+    tab.press("left")
+    before = (tab.screen(), tab.stored(:local, "sheet"))
+    look_away(tab, field, () => {})
+    expect (tab.screen(), tab.stored(:local, "sheet")) == before
+    tab.press("3")
+    expect tab.value(field) == "-3."
+    if button is none { tab.press("escape") }
+  }
 }

@@ -2,7 +2,7 @@
 import test_tabs { BrowserTab, css, open_blank_tab, open_tab }
 
 import ./gestures { Hand, entry, slide_finger }
-import ./reading_back { answer, enter, key_in, line, measure_again }
+import ./reading_back { answer, button_names, enter, key_in, line, measure_again, number_fields }
 
 with test_tabs
 
@@ -49,17 +49,12 @@ test "the book's rates are restored, though her half-typed rate moves the button
 // The whole page is in sight, so the browser can't hide a move by scrolling.
 fn tall_phone(browser: Str = "tab") -> BrowserTab { phone(390, 7000, 0.0, browser: browser) }
 
-// The names of the controls that `screen` writes after this mark, such as "[" for a button.
-fn names_after(tab: BrowserTab, mark: u8, end: u8) -> List<Text> {
-  tab.screen().split(mark).list()[1..].map(rest => "{rest.cut(end).0}")
-}
-
 test "a press on any number opens that one, and what was half typed counts" {
   set_time_limit(300s)
   hand = each(Hand.all)
   tab = tall_phone()
   tab.type("Dial", "reads the radius")
-  fields = names_after(tab, '<', ':').filter(name => name.ends_with(")") and name != "Reading (mm)")
+  fields = number_fields(tab).filter(name => name != "Reading (mm)")
   expect fields.size == tab.count(css(".entry")) - 1
   for at, field in fields {
     (reading, headline) = if at % 2 == 0 {
@@ -82,8 +77,7 @@ test "a press on any button does what it would have after Enter" {
   (hasty, careful) = (tall_phone(), tall_phone(browser: "other"))
   measure_again(careful, 0, "40.028")
   saved = careful.stored(:local, "sheet")
-  buttons =
-    names_after(careful, '[', ']').map(name => "{name.cut(',').0}").filter(name => name != "Redo")
+  buttons = button_names(careful).filter(name => name != "Redo")
   expect buttons.size == careful.count(css("button")) - 1
   for button in buttons {
     for tab in [hasty, careful] {
