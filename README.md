@@ -29,7 +29,8 @@ It's written in Stet, whose pages are experimental, and has been tried only in C
 - **A micrometer has its own rate,** for each of its four materials, which Table I lists after the part's. In a sheet that was saved when the two shared a rate, each of your rates goes to both, so it opens with the band that it had.
 - **Inches come with Fahrenheit.** A converted number is shown rounded and kept exactly, so a converted limit may seem to disagree with the verdict by its last digit. The bearing seat at 40.023 mm is good, though in inches its band ends at 1.57552 against a limit of 1.57551.
 - **Diameters** run from 0.1 to 1000 mm, and temperatures from −20 to 200 °C. A typed number that's out of range, or has too many places, is refused. A comma is a decimal point, so "1,000" is 1. Limits that are equal or crossed get no verdict.
-- **A change in the middle of a drag** keeps the drag, as its own step to undo. Undo, a reload or another tab's change calls the drag off. A half-typed number counts when you leave its field or change anything else. It's dropped at a reload, or if another tab changes its units or its material.
+- **A change in the middle of a drag** keeps the drag, as its own step to undo. Undo, a reload or another tab's change calls the drag off.
+- **A half-typed number** counts when you leave its field or change anything else. A look at another tab or window leaves it half-typed, with the caret where it was. It's dropped at a reload, or if another tab changes its units or its material, or takes its field away.
 - **A click or tap** acts on the number or button that was under it when it came down. A half-typed number counts when that press ends, or when it starts to drag, since a new answer may move the text.
 - **The browser's own undo and redo** take back or restore keystrokes in the number that you're typing, and otherwise change nothing. Once they're all taken back, the number is no longer half-typed, and is kept exactly as it was.
 - **An example** replaces the whole job, with the shop's temperature, the rates' give or take and the earlier readings, but not your rates or your dial. Only Undo brings the job back, and only until the page is reloaded or another tab changes the sheet.

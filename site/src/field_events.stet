@@ -13,6 +13,8 @@ pub fn replay_of(handle: EventHandle) -> Replay? {
   }
 }
 
+// Whether the event's field is the page's focused element. One that's blurred by a look at another
+// tab or window still is.
 pub fn is_at_focus(handle: EventHandle) -> Bool {
   browser.event_of(handle)?.target?.as<Element>() == document.active_element
 }

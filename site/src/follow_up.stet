@@ -75,7 +75,7 @@ view Field(question: Question, edit filled: Form) {
           @filled.typed[question] = value
           @is_finished = false
         }
-        on.blur={@is_finished = @filled.typed.has(question)}
+        on.blur={if not is_at_focus(event.handle) { @is_finished = @filled.typed.has(question) }}
         on.keydown.enter={@is_finished = true}
       />
     </label>

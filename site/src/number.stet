@@ -2,7 +2,7 @@ import browser
 
 import ./desk
 import ./entries { Entry }
-import ./field_events { Replay, replay_of }
+import ./field_events { Replay, is_at_focus, replay_of }
 
 // One of her numbers, set in the prose. She can drag it sideways, step it with the arrow keys, or
 // type over it. What she types counts once she presses Enter or turns to anything else. `stop` is
@@ -16,10 +16,12 @@ pub view Number(entry: Entry, label: Str? = none, stop: Str = "") {
   live text = @typed else @shown
 
   // Another tab may switch the units or the material, and what she has typed was meant for the old.
+  // It may also take this field away, and what she can't see mustn't count.
   task drop_stale_typing {
     restart on desk.sheet.units, entry
 
-    desk.cancel_typing(@field)
+    on_exit(() => desk.cancel_typing(@field))
+    await until false
   }
 
   fn press(event: PointerEvent) {
@@ -32,6 +34,11 @@ pub view Number(entry: Entry, label: Str? = none, stop: Str = "") {
   fn move(event: PointerEvent) {
     desk.drag_to(event.id, event.client_x)
     if desk.dragged == entry { @was_dragged = true }
+  }
+
+  // A half-typed number gets the focus again when she comes back from another tab or window.
+  fn select_on_focus(input: HTMLInputElement) {
+    input.on_focus(_ => if @typed is none { input.select() })
   }
 
   fn may_edit(replay: Replay?) -> Bool {
@@ -72,7 +79,7 @@ pub view Number(entry: Entry, label: Str? = none, stop: Str = "") {
         }
       }
       on.mount={select_on_focus(element)}
-      on.blur={desk.leave_field()}
+      on.blur={if not is_at_focus(event.handle) { desk.leave_field() }}
       on.keydown.enter={desk.finish_typing()}
       on.keydown.up.prevent={desk.nudge(entry, 1)}
       on.keydown.down.prevent={desk.nudge(entry, -1)}
@@ -82,5 +89,3 @@ pub view Number(entry: Entry, label: Str? = none, stop: Str = "") {
     if not stop.is_empty() { <span class="stop">{stop}</span> }
   </label>
 }
-
-fn select_on_focus(field: HTMLInputElement) { field.on_focus(_ => field.select()) }
