@@ -1,7 +1,7 @@
 import test_tabs { BrowserTab, open_tab }
 
-import ./gestures { entry, slide_finger }
-import ./reading_back { coordinate, line }
+import ./gestures { Hand, entry, slide_finger }
+import ./reading_back { answer, coordinate, key_in, line }
 
 with test_tabs
 
@@ -204,4 +204,34 @@ test "a reload in the middle of a drag leaves no trace of it" {
   pull(tab, "Reading (in)", 42.0)
   tab.reload()
   expect tab.value("Reading (in)") == "1.57591"
+}
+
+// Presses the figures themselves, where a browser would put the caret after the first of them.
+fn press_figures(tab: BrowserTab, hand: Hand, field: Str) {
+  if hand == :mouse {
+    tab.point_at(entry(field), 7.0, 12.0)
+    tab.pointer_down()
+    tab.pointer_up()
+  } else {
+    tab.finger_down(entry(field), 7.0, 12.0)
+    tab.finger_up()
+  }
+}
+
+test "a second click or tap selects the number again" {
+  hand = each(Hand.all)
+  tab = open_tab("/")
+  for (field, first, second, expected) in [
+    ("Part, give or take (°C)", "2", "3", "Wait. 40.0120 mm 40.0196 mm"),
+    ("Part temperature (°C)", "30", "25", "Cut now. 40.0243 mm 40.0307 mm"),
+  ] {
+    for number in [first, second] {
+      press_figures(tab, hand, field)
+      key_in(tab, number)
+      tab.press("enter")
+      expect tab.value(field) == number
+    }
+
+    expect answer(tab) == expected
+  }
 }
