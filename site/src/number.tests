@@ -235,3 +235,31 @@ test "a second click or tap selects the number again" {
     expect answer(tab) == expected
   }
 }
+
+test "whatever came just before, a press selects all of a number unless it's half-typed" {
+  set_time_limit(120s)
+  hand = each(Hand.all)
+  field = "Part temperature (°C)"
+  tab = open_tab("/")
+  for before in ["", "3 enter", "3 escape", "up", "left", "x enter", "3 ctrl+z", "3 tab", "drag"] {
+    press_figures(tab, hand, field)
+    for key in before.words() {
+      if key == "drag" {
+        slide_finger(tab, field, 42.0)
+        tab.finger_up()
+      } else {
+        tab.press(key)
+      }
+    }
+
+    press_figures(tab, hand, field)
+    key_in(tab, "45")
+    expect tab.value(field) == "45"
+
+    tab.type(field, "15")
+    press_figures(tab, hand, field)
+    tab.press("0")
+    expect tab.value(field) == "105"
+    tab.press("enter")
+  }
+}
