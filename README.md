@@ -31,7 +31,7 @@ It's written in Stet, whose pages are experimental, and has been tried only in C
 - **Diameters** run from 0.1 to 1000 mm, and temperatures from −20 to 200 °C. A typed number that's out of range, or has too many places, is refused. A comma is a decimal point, so "1,000" is 1. Limits that are equal or crossed get no verdict.
 - **A change in the middle of a drag** keeps the drag, as its own step to undo. Undo, a reload or another tab's change calls the drag off.
 - **A half-typed number** counts when you leave its field or change anything else. A look at another tab or window leaves it half-typed, with the caret where it was. It's dropped at a reload, or if another tab changes its units or its material, or takes its field away.
-- **A click or tap** acts on the number or button that was under it when it came down. A half-typed number counts when that press ends, or when it starts to drag, since a new answer may move the text.
+- **A click or tap** acts on the number or button that was under it when it came down. A half-typed number counts when that press ends, or when it starts to drag, since a new answer may move the text. Every click or tap on a blue number selects all of it, unless it's half-typed, when it places the caret.
 - **The browser's own undo and redo** take back or restore keystrokes in the number that you're typing, and otherwise change nothing. Once they're all taken back, the number is no longer half-typed, and is kept exactly as it was.
 - **An example** replaces the whole job, with the shop's temperature, the rates' give or take and the earlier readings, but not your rates or your dial. Only Undo brings the job back, and only until the page is reloaded or another tab changes the sheet.
 

@@ -36,9 +36,13 @@ pub view Number(entry: Entry, label: Str? = none, stop: Str = "") {
     if desk.dragged == entry { @was_dragged = true }
   }
 
-  // A half-typed number gets the focus again when she comes back from another tab or window.
-  fn select_on_focus(input: HTMLInputElement) {
+  // A half-typed number keeps its caret, as when she comes back from another tab or window.
+  fn select_to_type_over(input: HTMLInputElement) {
     input.on_focus(_ => if @typed is none { input.select() })
+    input.on_click(_ => if @typed is none { input.select() })
+
+    // Otherwise a click within the selection would end by placing the caret.
+    input.on_mousedown(event => if event.button == 0 and @typed is none { event.prevent_default() })
   }
 
   fn may_edit(replay: Replay?) -> Bool {
@@ -78,7 +82,7 @@ pub view Number(entry: Entry, label: Str? = none, stop: Str = "") {
           desk.revisit(@field, value, @shown)
         }
       }
-      on.mount={select_on_focus(element)}
+      on.mount={select_to_type_over(element)}
       on.blur={if not is_at_focus(event.handle) { desk.leave_field() }}
       on.keydown.enter={desk.finish_typing()}
       on.keydown.up.prevent={desk.nudge(entry, 1)}
