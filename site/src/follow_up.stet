@@ -69,7 +69,9 @@ view Field(question: Question, edit filled: Form) {
         aria-invalid={@refusal is not none}
         value={@filled.text(question)}
         on.beforeinput={
-          if replay_of(event.handle) is not none and not is_at_focus(event.handle) { event.prevent_default() }
+          if replay_of(event.handle) is not none and not is_at_focus(event.handle) {
+            event.prevent_default()
+          }
         }
         on.input={
           @filled.typed[question] = value

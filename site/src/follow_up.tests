@@ -1,6 +1,6 @@
 import test_tabs { BrowserTab, css, open_tab }
 
-import ./reading_back { enter, line, lines, measure_again, minutes_since }
+import ./reading_back { answer, enter, line, lines, measure_again, minutes_since }
 
 with test_tabs
 
@@ -200,4 +200,60 @@ test "a button takes her click, though her half-typed number changes the answer 
   expect line(tab, "dialog h2") == "{button}."
   tab.click("Cancel")
   expect tab.value("Reading (mm)") == "0.500" and tab.bounding_box(css(".follow-ups")).y > before
+}
+
+const supposed = "dialog form > p"
+
+test "measuring again says what it will suppose, and the micrometer is corrected afterward" {
+  tab = open_tab("/")
+  enter(tab, "Micrometer temperature (°C)", "33")
+  enter(tab, "Reading (mm)", "40.0104")
+  for (units, shop, micrometer) in [
+    ("Inches", "71.6 °F", "91.4 ± 1.8 °F"),
+    ("Millimeters", "22 °C", "33 ± 1 °C"),
+  ] {
+    tab.click(units)
+    tab.click("Measure again")
+    expect lines(tab, supposed) == [
+      "The part is taken to go halfway to the shop’s {shop} every 10 minutes. If that is wrong, cancel and correct step 6 first.",
+      "The micrometer is taken to be still at {micrometer}. If that has changed, correct it after you confirm.",
+    ]
+    tab.click("Cancel")
+  }
+
+  measure_again(tab, 26, "40.0026")
+  expect answer(tab) == "Good as it is. 40.0027 mm 40.0083 mm"
+  enter(tab, "Micrometer temperature (°C)", "22")
+  expect answer(tab) == "Too close to call. 39.9979 mm 40.0030 mm"
+}
+
+test "she cancels, corrects step 6, and measures again by the new figure" {
+  tab = open_tab("/")
+  enter(tab, "Reading (mm)", "40.02")
+  tab.click("Measure again")
+  tab.click("Cancel")
+  tab.type("Time to cool halfway (min)", "20")
+  tab.click("Measure again")
+  expect line(tab, supposed).contains(" every 20 minutes.")
+  tab.type(minutes_since, "26")
+  enter(tab, "New reading (mm)", "40.0085")
+  expect part(tab) == "33.4 ± 4.1" and answer(tab) == "Wait. 40.0001 mm 40.0080 mm"
+  tab.click("I took a cut")
+  expect line(tab, "dialog")
+    == "I took a cut. New reading (mm) Part temperature after the cut (°C) Give or take (°C) Cancel Confirm"
+}
+
+test "on a small phone, all that it supposes is in sight above the fields, with Confirm" {
+  set_time_limit(120s)
+  tab = open_tab("/")
+  tab.resize(375, 667)
+  tab.click(each("Millimeters", "Inches"))
+  tab.click("Measure again")
+  (frame, confirm) = (tab.bounding_box(css("dialog")), tab.bounding_box("Confirm"))
+  for words in tab.bounding_boxes(css(supposed)) {
+    expect 0.0 <= frame.y <= words.y and words.y + words.height <= tab.bounding_box(minutes_since).y
+  }
+
+  expect confirm.y + confirm.height <= frame.y + frame.height <= 667.0
+  expect not tab.overflows_horizontally(css("dialog"))
 }
