@@ -1,3 +1,4 @@
+import random
 import test_tabs { BrowserTab, css, open_tab }
 
 import ./reading_back { answer, enter, line, lines, measure_again, minutes_since }
@@ -256,4 +257,33 @@ test "on a small phone, all that it supposes is in sight above the fields, with 
 
   expect confirm.y + confirm.height <= frame.y + frame.height <= 667.0
   expect not tab.overflows_horizontally(css("dialog"))
+}
+
+test "for any figures, what measuring again does can be worked out from what it says" {
+  set_time_limit(120s)
+  var rng = random.new(1)
+  (units, symbol, length) = each(("Millimeters", "°C", "mm"), ("Inches", "°F", "in"))
+  tab = open_tab("/")
+  tab.click(units)
+  for half_life in [1, 7, 45, 600] {
+    enter(tab, "Time to cool halfway (min)", "{half_life}")
+    for name in ["Shop temperature", "Micrometer temperature", "Micrometer, give or take"] {
+      enter(tab, "{name} ({symbol})", "{rng.below(50)}.{rng.below(10)}")
+    }
+
+    (start, minutes) = (100 + rng.below(100), 1 + rng.below(3 * half_life))
+    enter(tab, "Part temperature ({symbol})", "{start}")
+    tab.click("Measure again")
+    said = line(tab, supposed).words().list().filter_map(word => word.to_float())
+    expect said.size == 5
+    [shop, halfway, _step, warmth, leeway] = said else return
+    tab.type(minutes_since, "{minutes}")
+    enter(tab, "New reading ({length})", "2")
+
+    by_the_law = shop + (F64(start) - shop) / (2.0).pow(F64(minutes) / halfway)
+    expect tab.value("Part temperature ({symbol})").to_float() is some(now)
+      and (now - by_the_law).abs() <= 0.0501
+    expect tab.value("Micrometer temperature ({symbol})").to_float() == warmth
+    expect tab.value("Micrometer, give or take ({symbol})").to_float() == leeway
+  }
 }
