@@ -45,7 +45,8 @@ These must always hold:
 
 And this is how it works:
 
-- **"Measure again"** asks for the whole minutes since the present reading (0 to 10000) and the new reading, and keeps the present one as an earlier reading. The part's temperature and give or take go *by the clock*: step 6's law of cooling, to a tenth of a degree in the units shown. The temperature goes to the nearest, a tie to the warmer, and the give or take goes up, so it never reaches zero. After 0 minutes both stay exactly.
+- **"Measure again"** asks for the whole minutes since the present reading (0 to 10000) and the new reading, and keeps the present one as an earlier reading. The part's temperature and give or take go *by the clock*: step 6's law of cooling, to a tenth of a degree in the units shown. The temperature goes to the nearest, a tie to the warmer, and the give or take goes up, so it never reaches zero. After 0 minutes both stay exactly. Above its fields it says what it will suppose, in the units shown: the shop's temperature, the time to cool halfway, and the micrometer's temperature with its give or take.
+- **The clock trusts step 6's figures with no give or take, so wrong ones can pass a bad part.** They're the example's until you change them. Correct them first, since a correction after you confirm leaves the band as it is. The micrometer is taken to be as warm as it was, so correct it after you confirm if it has changed.
 - **An earlier reading** keeps its give or take, both temperatures with theirs, and its micrometer's material. Its band follows the present part's material, rates and rates' give or take. With eight, you must strike one out before measuring again. They're saved with the sheet, and an example clears them. The problem calls the part fresh from the lathe whenever there are none.
 - **"The readings disagree"** when no one size lies in every band, earlier and present. Bands that touch agree. Only "Check the limits" comes before it. The instruction gives the widest gap between two bands, rounded up.
 - **"I took a cut"** asks for the new reading, and the part's temperature and give or take, and clears the earlier readings.
@@ -111,7 +112,7 @@ REVIEWS.md lists the known bugs, which lie in those parts.
 | Readings that agree change nothing. | The band, the verdict and the cut are those of the same job with no earlier readings. | |
 | A row's range has just the good readings. | Entered with the row's minutes, a reading within the range is good unless the readings disagree. Any other is never good. | |
 | Table II says what "Measure again" would. | It has the rows described above. Each later row's likeliest reading is the formula's, to the nearest digit. With fewer than eight earlier readings, each row's verdict is the one that measuring again gives. The row that's worth a look is the first that would pass the part or give its last cut. | The headlines with eight earlier readings, and that a look is named just when it's sooner than the wait's end. |
-| Nothing changes until a button's fields are confirmed. | They can be confirmed just when each number is accepted, the units haven't changed, and for "Measure again" there are fewer than eight earlier readings. The job then gets only those numbers, and the clock's. A cut clears the earlier readings. Each click on "Strike out" removes only its own reading. | That filling in the fields, or Cancel, changes nothing. |
+| Nothing changes until a button's fields are confirmed. | They can be confirmed just when each number is accepted, the units haven't changed, and for "Measure again" there are fewer than eight earlier readings. The job then gets only those numbers, and the clock's. A cut clears the earlier readings. Each click on "Strike out" removes only its own reading. | That filling in the fields, or Cancel, changes nothing, and what "Measure again" says that it will suppose. |
 
 ### Your numbers
 
@@ -131,7 +132,7 @@ Reading a typed number, and working out the band, the verdict, either kind of cu
 
 The proofs are about the arithmetic, and not about metal. A growth is taken to be the reading × the rate × the rise above 20 °C. That's the textbook's formula, and it leaves out terms of the second order, which are under a quarter of a percent of the growth for aluminum at 100 °C. So it can pass a part that's just out of tolerance. Aluminum that reads 200.370 ± 0.001 mm at 100 ± 1 °C, on a tool steel micrometer at 20 ± 1 °C and with no doubt in the rates, is called good against an upper limit of 200 mm. It could be 200.0004 mm.
 
-The rates are approximate. The part is supposed to be evenly warm, the micrometer true at 20 °C, and the cut just what's dialed. "Measure again" takes the micrometer to be as warm as it was, so change its temperature yourself if it has cooled.
+The rates are approximate. The part is supposed to be evenly warm, the micrometer true at 20 °C, and the cut just what's dialed. No proof can say that step 6's figures are your shop's, or that the micrometer is still as warm as it was.
 
 ## The code
 

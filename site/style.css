@@ -217,6 +217,7 @@ article select {
 
 dialog { width: 23rem; border: 1px solid var(--ink); background: var(--plate); color: var(--ink) }
 dialog form { gap: 0.4rem }
+.supposed { margin: 0 0 0.3rem; font-size: 1rem; line-height: 1.35; color: var(--ink) }
 dialog label { font: inherit; font-size: 1rem }
 dialog input[aria-invalid=true] { border-color: var(--red) }
 

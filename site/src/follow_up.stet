@@ -5,6 +5,7 @@ import ./desk
 import ./field_events { is_at_focus, replay_of }
 import ./form { FollowUp, Form, Question }
 import ./readings { can_measure_again }
+import ./sheet { Sheet }
 
 pub view FollowUps() {
   var asking: FollowUp? = none
@@ -46,6 +47,7 @@ view Questions(follow_up: FollowUp, on.close) {
 
   <form on.submit={if desk.confirm(@filled) { on.close() }}>
     <h2 id="follow-up-title">"{follow_up.title}."</h2>
+    if follow_up == :measure_again { <Supposed sheet={desk.sheet}/> }
     for question in follow_up.questions() { <Field question={question} filled={edit @filled}/> }
     if follow_up == :measure_again { <NoRoom/> }
     <footer>
@@ -53,6 +55,22 @@ view Questions(follow_up: FollowUp, on.close) {
       <button disabled={@filled.outcome(desk.sheet) is none}>"Confirm"</button>
     </footer>
   </form>
+}
+
+// The page can't know whether these figures are right, and wrong ones can pass a bad part.
+view Supposed(sheet: Sheet) {
+  job = sheet.job
+  micrometer = sheet.guess(job.micrometer.warmth, job.micrometer.leeway)
+
+  <p class="supposed">
+    "The part is taken to go halfway to the shop’s {sheet.amount(:temperature, job.shop)} every "
+    "{job.half_life.with_noun("minute", "minutes")}. If that is wrong, cancel and correct step 6 first."
+  </p>
+  <p class="supposed">
+    "The micrometer is taken to be still at "
+    <span class="unbroken">{sheet.with_unit(:temperature, micrometer)}</span>
+    ". If that has changed, correct it after you confirm."
+  </p>
 }
 
 // As in the prose, a number isn't refused until she presses Enter or leaves its field.

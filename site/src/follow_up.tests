@@ -203,7 +203,7 @@ test "a button takes her click, though her half-typed number changes the answer 
   expect tab.value("Reading (mm)") == "0.500" and tab.bounding_box(css(".follow-ups")).y > before
 }
 
-const supposed = "dialog form > p"
+const supposed = ".supposed"
 
 test "measuring again says what it will suppose, and the micrometer is corrected afterward" {
   tab = open_tab("/")
