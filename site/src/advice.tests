@@ -1,6 +1,6 @@
 import test_tabs { BrowserTab, open_tab }
 
-import ./reading_back { enter, line, table_rows }
+import ./reading_back { answer, enter, line, minutes_since, table_rows }
 
 with test_tabs
 
@@ -384,6 +384,16 @@ test "nor is a row that only seems earlier because the wait is rounded up to hou
   // The wait is 128 minutes, and the row that would cut is at 150.
   enter(tab, "Time to cool halfway (min)", "50")
   expect line(tab, ".instruction").contains("3 hours") and line(tab, ".early-look") == ""
+}
+
+test "a look after a thousand minutes can be entered as it's printed" {
+  tab = open_tab("/")
+  enter(tab, "Reading (mm)", "40.026")
+  enter(tab, "Time to cool halfway (min)", "500")
+  tab.click("Measure again")
+  tab.type(minutes_since, line(tab, ".early-look").words().list()[9])
+  enter(tab, "New reading (mm)", "40.0162")
+  expect answer(tab) == "Good as it is. 40.0108 mm 40.0169 mm"
 }
 
 test "limits may cross while a new pair is entered" {
