@@ -3,7 +3,8 @@ import json
 import test_tabs { open_blank_tab, open_tab }
 
 import ./advice { caution, early_look, headline, instruction, reason }
-import ./job { Body, Dial, Feature, Graduation, Job, Warmth }
+import ./examples { Example }
+import ./job { Body, Dial, Feature, Graduation, Job, Warmth, longest_half_life }
 import ./numerals { read_numeral }
 import ./reading_back { line, lines }
 import ./samples { bronze, certain }
@@ -126,4 +127,16 @@ test "the page draws any sheet, and its sums agree with the rules'" (drawn: Shee
 test "the page survives someone who presses things at random" with test_tabs {
   set_time_limit(300s)
   open_tab("/").run_random_steps(60)
+}
+
+test "however slowly the part cools, no figure in the answer has a comma that she could retype" {
+  var sheet = Example.bearing_seat.sheet()
+  sheet.units = each(Units.all)
+  sheet.job.reading = each(40_024_000, 40_026_000, 40_900_000)
+  for half_life in 1..=longest_half_life {
+    sheet.job.half_life = half_life
+    said =
+      "{instruction(sheet)} {reason(sheet)} {caution(sheet) else ""} {early_look(sheet) else ""}"
+    expect said.words().list().filter(word => word.cut(',').1?.is_empty() == false) == []
+  }
 }
