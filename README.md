@@ -52,7 +52,7 @@ And this is how it works:
 - **"I took a cut"** asks for the new reading, and the part's temperature and give or take, and clears the earlier readings.
 - **Both buttons' fields** start empty, and can't be confirmed until each has a number that's accepted. A bad one stays in its field with the reason under it. They're emptied if another tab switches the units. Confirming or striking out is one step to undo, unless it changes nothing.
 - **Table II** has a row for now, and one for each halving by the clock, until the give or take wouldn't matter at the present reading, or for eight halvings. It's left out while the limits need checking or the readings disagree. Its ranges hold only readings that can be entered, and a likeliest reading that can't be gets "Out of range." for a headline. The first row's reading is judged as it's kept, and shown rounded like any converted number. With eight earlier readings, the headlines go by all eight.
-- **A wait is worth a look sooner** if a row with fewer minutes says "Good as it is" or "Cut now". The answer names the first. The wait counts as it is before it's rounded up to hours.
+- **A wait is worth a look sooner** if a row with fewer minutes says "Good as it is" or "Cut now". The answer names the first, with no comma in its minutes. The wait counts as it is before it's rounded up to hours.
 
 ## The cut as your dial reads it
 

@@ -142,7 +142,9 @@ pub fn early_look(sheet: Sheet) -> Text? {
   if sheet.verdict() != :wait { return none }
   wait = whole_minutes(minutes_to_settle(sheet.job, the_awaited_part(sheet)))
   look = try first_look(sheet, wait)
-  "By Table II, it is worth a look after {look.with_noun("minute", "minutes")}."
+
+  // `with_noun` would write 1,000, and a comma is a decimal point when she types it back.
+  "By Table II, it is worth a look after {look} {if look == 1 { "minute" } else { "minutes" }}."
 }
 
 fn the_gap(sheet: Sheet) -> Text {
