@@ -111,3 +111,14 @@ test "a dialog's button takes her tap at its very edge, though a long refusal ap
   tab.finger_up()
   expect tab.count(css("dialog")) == 0
 }
+
+test "a half-typed number counts when a press slides off its button, even onto a disabled one" {
+  tab = open_tab("/")
+  tab.type("Reading (mm)", "40.022")
+  to_redo = tab.bounding_box("Redo").x - tab.bounding_box("Millimeters").x
+  tab.point_at("Millimeters", 5.0, 12.0)
+  tab.pointer_down()
+  tab.point_at("Millimeters", 5.0 + to_redo, each(12.0, 100.0))
+  tab.pointer_up()
+  expect line(tab, ".headline") == "Good as it is." and tab.count(css(".pending")) == 0
+}
