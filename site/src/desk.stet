@@ -93,7 +93,11 @@ pub fn strike_out(at: Int, seen: EarlierReading) {
 pub fn is_typing_in(field: Str) -> Bool { @typing?.field == field }
 
 pub fn typed_in(field: Str) -> Text? {
-  if @typing is some(typing) and typing.field == field and not typing.is_undone { typing.draft.text } else { none }
+  if @typing is some(typing) and typing.field == field and not typing.is_undone {
+    typing.draft.text
+  } else {
+    none
+  }
 }
 
 pub fn type_in(field: Str, entry: Entry, text: Str) {
