@@ -11,11 +11,6 @@ It's written in Stet, whose pages are experimental, and has been tried only in C
     stet test           # runs the tests
     stet release        # writes the site to site/dist
 
-## Open questions
-
-- **What if no line on the dial gives a safe cut?** The nearest count can be zero, or leave the band outside the limits, and one graduation can be more than roughing may take. For now the page then gives the cut that it would with no dial, with no count, and says that the dial is too coarse. The housing gets that with a dial that reads the diameter by 0.05 mm, since one graduation could leave it at 62.0394 mm.
-- **How should a metric dial's cut be stated in inches?** No figure is exact, so for now it's rounded like any converted number: 4 graduations of 0.01 mm are 0.00157 in. Where the nearest figure would be an unsafe cut, it's rounded the other way.
-
 ## Where the brief was silent
 
 - **The band** adds four doubts at their worst: the two temperatures, the rates and the reading. A size exactly on a limit is within it.
@@ -30,10 +25,20 @@ It's written in Stet, whose pages are experimental, and has been tried only in C
 - **Inches come with Fahrenheit.** A converted number is shown rounded and kept exactly, so a converted limit may seem to disagree with the verdict by its last digit. The bearing seat at 40.023 mm is good, though in inches its band ends at 1.57552 against a limit of 1.57551.
 - **Diameters** run from 0.1 to 1000 mm, and temperatures from −20 to 200 °C. A typed number that's out of range, or has too many places, is refused. A comma is a decimal point, so "1,000" is 1. Limits that are equal or crossed get no verdict.
 - **A change in the middle of a drag** keeps the drag, as its own step to undo. Undo, a reload or another tab's change calls the drag off.
+- **An example** replaces the whole job, with the shop's temperature, the rates' give or take and the earlier readings, but not your rates or your dial. Only Undo brings the job back, and only until the page is reloaded or another tab changes the sheet.
+
+## Typing a number
+
+These must always hold:
+
+- A number changes only when you change it, and to just what you typed.
+- Switching units never changes the verdict or the count, and a converted number stays exact until you change it.
+
+And this is how it works:
+
 - **A half-typed number** counts when you leave its field or change anything else. A look at another tab or window leaves it half-typed, with the caret where it was. It's dropped at a reload, or if another tab changes its units or its material, or takes its field away.
 - **A click or tap** acts on the number or button that was under it when it came down. A half-typed number counts when that press ends, or when it starts to drag, since a new answer may move the text. Every click or tap on a blue number selects all of it, unless it's half-typed, when it places the caret.
 - **The browser's own undo and redo** take back or restore keystrokes in the number that you're typing, and otherwise change nothing. Once they're all taken back, the number is no longer half-typed, and is kept exactly as it was.
-- **An example** replaces the whole job, with the shop's temperature, the rates' give or take and the earlier readings, but not your rates or your dial. Only Undo brings the job back, and only until the page is reloaded or another tab changes the sheet.
 
 ## Following one part through its readings
 
@@ -67,8 +72,9 @@ And this is how it works:
 
 - **The dial** is chosen in step 5. It's "not given" at first and in older sheets, or it "reads the diameter" or "reads the radius". One graduation is from 0.001 to 0.1 mm, starts at 0.01 mm, and outlasts a change of that choice. Both are saved, an example keeps them, and each change is one step to undo.
 - **A last cut** is the count that brings the band's middle nearest to the limits' middle, and a tie goes to the fewer. **Roughing** takes as many whole graduations as leave 0.1 mm. The band after the cut and the caution go by that cut.
+- **If no line on the dial gives a safe cut,** the page gives the cut that it would with no dial, with no count, and says that the dial is too coarse. The nearest count can be zero, or leave the band outside the limits, and one graduation can be more than roughing may take. The housing gets that with a dial that reads the diameter by 0.05 mm, since one graduation could leave it at 62.0394 mm.
 - **The count** comes right after the diameter and the radius. It has no commas, since a comma is a decimal point here.
-- **The cut is stated exactly,** to as many as six places if it needs them, so 15 graduations of 0.0025 mm on the diameter are 0.01875 mm on the radius. Only a metric dial's cut in inches is rounded.
+- **The cut is stated exactly,** to as many as six places if it needs them, so 15 graduations of 0.0025 mm on the diameter are 0.01875 mm on the radius. Only a metric dial's cut in inches is rounded, since no figure is exact: 4 graduations of 0.01 mm are 0.00157 in. Where the nearest figure would be an unsafe cut, it's rounded the other way.
 
 ## The rules that it keeps
 
@@ -77,11 +83,12 @@ What's proved here holds for any numbers that can be entered. The rules about a 
 **The proofs cover the calculations and the words that are named below, and stop short of the screen.** These are only tested, for every rule:
 
 - That each field, button and key does its job, and that each answer is put in its place on the page.
+- Which number a click or tap opens, what it selects, when a half-typed number counts, and the browser's own undo and redo.
 - All the other wording, both figures, the layout, and how far a drag moves a number.
 - The book's rates, looking one up, and where each field's range ends.
 - The browser's storage, other tabs, reading an older sheet, and Undo of anything but a switch of units.
 
-REVIEWS.md lists the known bugs, which lie in those parts.
+REVIEWS.md has what two reviews found in those parts, and what became of it.
 
 ### The band and the verdict
 
@@ -126,7 +133,7 @@ REVIEWS.md lists the known bugs, which lie in those parts.
 
 ### What else is checked
 
-The page tests read back the working and the figures, and compare them with answers worked by hand, and with a plain calculation from the page's own numbers. Generated sessions of drags, typing, switches and Undo are compared with a plain list of versions.
+The page tests read back the working and the figures, and compare them with answers worked by hand, and with a plain calculation from the page's own numbers. Generated sessions of drags, typing, switches and Undo are compared with a plain list of versions. Every number and button but Redo is pressed after a half-typed number, by mouse and by an emulated finger, with no keyboard on the screen. A look at another tab is imitated, by the events that Chromium sends for one.
 
 Reading a typed number, and working out the band, the verdict, either kind of cut, the count, and the temperature and give or take at the end of a wait, are proved never to crash. The other proofs say nothing about a calculation that crashes. The rest of the arithmetic is checked as it runs, and so are a saved sheet's ranges, and that a graduation is an even number of nanometers.
 

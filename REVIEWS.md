@@ -1,5 +1,7 @@
 # Reviews
 
+All four bugs below have since been fixed. Of the questions, the owner had "Measure again" say what it supposes, a look at another tab leave a number half-typed, and a second click select a number. The rest need no change.
+
 ## 2027-01-08, at 4bc1674
 
 I tried the built page in Chromium, with mouse, key and touch events, at desktop and phone sizes.
