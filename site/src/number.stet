@@ -72,6 +72,7 @@ pub view Number(entry: Entry, label: Str? = none, stop: Str = "") {
       aria-label="{@field} ({desk.sheet.symbol(entry.quantity)})"
       inputmode="decimal"
       autocomplete="off"
+      data-allow-double-press=""
       style.--figures={@text.char_count()}
       value={@text}
       on.beforeinput={if not may_edit(replay_of(event.handle)) { event.prevent_default() }}
