@@ -50,8 +50,8 @@ view Page() {
   </main>
 }
 
-// A tap sends a mousedown and a mouseup too, once the finger has lifted. A select is left out, since
-// it opens at the press, and its list may swallow the release.
+// A tap sends a mousedown and a mouseup too, once the finger has lifted. A select is left out,
+// since it opens at the press, and its list may swallow the release.
 fn watch_presses() {
   window.on_mousedown(event => {
     control = event.target?.as<Element>()?.closest("button, .entry")
