@@ -199,11 +199,64 @@ test "when it's too close to call, she's told which doubt to go after" {
   expect line(tab, ".reason").starts_with("The band runs past both limits.")
 }
 
+test "where the rates are the largest doubt, she's told to look up her alloys" {
+  tab = open_tab("/")
+  enter(tab, "Part, give or take (°C)", "1")
+  enter(tab, "Rates, give or take (percent)", "50")
+  expect answer(tab) == "Too close to call. 40.0054 mm 40.0262 mm"
+  expect line(tab, ".instruction")
+    == "The largest doubt is in the rates. Look up your alloys, or measure nearer the reference temperature."
+}
+
+test "where the part's temperature is the largest doubt, she's told to let it stand" {
+  tab = open_tab("/")
+  enter(tab, "Part temperature (°C)", "20")
+  enter(tab, "Part, give or take (°C)", "1.5")
+  enter(tab, "Micrometer temperature (°C)", "20")
+  enter(tab, "Micrometer, give or take (°C)", "0.5")
+  enter(tab, "Reading (mm)", "40.002")
+  enter(tab, "Reading, give or take (mm)", "0")
+  expect answer(tab) == "Too close to call. 40.0010 mm 40.0030 mm"
+  expect line(tab, ".instruction")
+    == "The largest doubt is the part’s temperature. Let it stand longer, and measure again."
+}
+
 test "a shaft that may be too small isn't cut" {
   tab = open_tab("/")
   enter(tab, "Reading (mm)", "40.016")
   expect line(tab, ".reason")
     == "The band runs 0.0054 mm past the lower limit. Too much metal may be gone already, and a cut would only take more."
+}
+
+test "a bore whose band runs past either limit waits, and she's told why" {
+  (reading, why) = each(
+    (
+      "62.03",
+      "The band runs 0.0053 mm past the lower limit. But some of it is inside, so the bore may need no cut at all.",
+    ),
+    (
+      "62.05",
+      "The band runs 0.0054 mm past the upper limit. Too much metal may be gone already, and a cut would only take more.",
+    ),
+  )
+  tab = open_tab("/")
+  tab.click("An aluminum housing")
+  enter(tab, "Reading (mm)", reading)
+  expect line(tab, ".headline") == "Wait." and line(tab, ".reason") == why
+}
+
+test "a bore that's too large is measured at the reference before it's scrapped" {
+  tab = open_tab("/")
+  tab.click("An aluminum housing")
+  enter(tab, "Reading (mm)", "62.08")
+  expect answer(tab) == "Already too large. 62.0447 mm 62.0654 mm"
+  expect line(tab, ".reason")
+    == "The whole band lies above the upper limit. A cut would only carry it further."
+  for (units, reference) in [("Millimeters", "20 °C"), ("Inches", "68 °F")] {
+    tab.click(units)
+    expect line(tab, ".instruction")
+      == "No cut can put metal back. Measure it again at {reference} before you scrap it."
+  }
 }
 
 test "a band that's barely past a limit isn't said to be 0.0000 mm past it" {

@@ -1,6 +1,6 @@
 import test_tabs { css, open_tab }
 
-import ./reading_back { enter, line, lines }
+import ./reading_back { answer, enter, line, lines }
 
 with test_tabs
 
@@ -33,6 +33,15 @@ test "she enters a job of her own, with a part that's colder than the reference"
   expect line(tab, "#part-growth").contains("The part is 10 °C below the reference")
   expect lines(tab, "#cool-size dd") == ["100.0000 mm", "+ 0.0180 mm", "− 0.0042 mm", "100.0138 mm"]
   expect lines(tab, "#doubts b") == ["100.0043 mm", "100.0233 mm"]
+}
+
+test "a micrometer that's colder than the reference has shrunk" {
+  tab = open_tab("/")
+  enter(tab, "Micrometer temperature (°C)", "10")
+  expect line(tab, "#micrometer-growth").contains("The micrometer is 10 °C below the reference")
+  expect line(tab, "#micrometer-growth").contains("Being cold, it has shrunk:")
+  expect line(tab, "#micrometer-growth .equation").ends_with("× −10 = −0.0046 mm")
+  expect answer(tab) == "Good as it is. 40.0020 mm 40.0167 mm"
 }
 
 test "wherever a sentence gives one of her numbers, it's a field" {

@@ -45,6 +45,19 @@ test "in inches the clock rounds in Fahrenheit" {
   expect part(tab, symbol: "°F") == "79.9 ± 3" and tab.value("Reading (in)") == "1.5754"
 }
 
+test "a part that cools quickly is worth a look after 1 minute, and is then good" {
+  tab = open_tab("/")
+  enter(tab, "Reading (mm)", "40.024")
+  enter(tab, "Time to cool halfway (min)", "1")
+  expect line(tab, ".headline") == "Wait."
+    and line(tab, ".instruction").contains("roughly 3 minutes.")
+  expect line(tab, ".early-look") == "By Table II, it is worth a look after 1 minute."
+  measure_again(tab, 1, "40.0174")
+  expect part(tab) == "36 ± 5" and answer(tab) == "Good as it is. 40.0073 mm 40.0162 mm"
+  expect line(tab, ".instruction")
+    == "Every size in the band is within the limits. Take no more off."
+}
+
 test "a bad number is refused in the usual words, once she has finished it" {
   (field, slip, reason) = each(
     (minutes_since, "10001", "Type a number from 0 to 10000 min."),
@@ -137,6 +150,20 @@ test "a housing is measured again and cut, and one Undo brings back its earlier 
   expect line(tab, ".headline") == "Good as it is."
   tab.click("Undo")
   expect line(tab, ".plate, article") == uncut and tab.count(css("#earlier")) == 1
+}
+
+test "a cut is entered in inches and Fahrenheit, and clears a reading in millimeters" {
+  tab = open_tab("/")
+  measure_again(tab, 26, "40.015")
+  tab.click("Inches")
+  tab.click("I took a cut")
+  tab.type("New reading (in)", "1.5755")
+  tab.type("Part temperature after the cut (°F)", "90")
+  tab.type("Give or take (°F)", "4")
+  tab.click("Confirm")
+  expect tab.count(css("#earlier")) == 0 and answer(tab) == "Good as it is. 1.57523 in 1.57547 in"
+  tab.click("Millimeters")
+  expect answer(tab) == "Good as it is. 40.0108 mm 40.0168 mm" and part(tab) == "32.2 ± 2.2"
 }
 
 test "a cut can't be confirmed while any field is empty or out of range" {

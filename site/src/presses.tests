@@ -122,3 +122,15 @@ test "a half-typed number counts when a press slides off its button, even onto a
   tab.pointer_up()
   expect line(tab, ".headline") == "Good as it is." and tab.count(css(".pending")) == 0
 }
+
+test "a click on plain text counts a half-typed number, as one step to undo" {
+  tab = open_tab("/")
+  tab.click(entry("Reading ("))
+  key_in(tab, "40.022")
+  expect line(tab, ".headline") == "Wait."
+  tab.click(css("h1"))
+  expect answer(tab) == "Good as it is. 40.0025 mm 40.0170 mm"
+  tab.click("Undo")
+  expect tab.value("Reading (mm)") == "40.028" and line(tab, ".headline") == "Wait."
+  expect tab.is_disabled("Undo")
+}
