@@ -1,16 +1,18 @@
 // Puts a verdict into words.
-import ./cooling {
-  is_measured_again, minutes_to_settle, next_leeway, part_when, settled_job, settled_part,
-}
+import ./cooling { minutes_until }
 import ./entries { Entry, printed_number_reads_back }
 import ./forecast { first_look }
-import ./job { Body, Feature, Job, Leeway }
+import ./job { Body, Feature, Job }
 import ./readings { readings_agree, widest_gap }
 import ./sheet { Sheet }
 import ./units { celsius, millimeter, notation }
 import ./verdict {
   Cut, Verdict, band_after, band_fits, cut_for, last_cut, roughing_cut, may_be_spoiled, stated_cut,
   verdict_of,
+}
+import ./wait {
+  awaited_part, awaited_temperature, is_measured_again, next_leeway, printed_leeway, settled_job,
+  whole_minutes,
 }
 import ./working { Source, band_of, doubt_from }
 
@@ -140,7 +142,7 @@ pub proof fn caution_outlasts_a_switch(job: Job) {
 // Says when a shorter wait may do.
 pub fn early_look(sheet: Sheet) -> Text? {
   if sheet.verdict() != :wait { return none }
-  wait = whole_minutes(minutes_to_settle(sheet.job, the_awaited_part(sheet)))
+  wait = whole_minutes(minutes_until(sheet.job, the_awaited_part(sheet)))
   look = try first_look(sheet, wait)
 
   // `with_noun` would write 1,000, and a comma is a decimal point when she types it back.
@@ -153,6 +155,10 @@ fn the_gap(sheet: Sheet) -> Text {
 
 fn the_cut(sheet: Sheet) -> Cut {
   cut_for(sheet.job, sheet.units) else panic("a verdict of cut always has one")
+}
+
+fn the_awaited_part(sheet: Sheet) -> Body {
+  awaited_part(sheet) else panic("there's nothing to wait for")
 }
 
 fn cut_length(sheet: Sheet, length: Int) -> Text {
@@ -265,36 +271,6 @@ fn why_not_cut(sheet: Sheet) -> Text {
 // Nobody can tell temperatures apart more finely than this without an instrument.
 const finest_guess = celsius / 2
 
-// The give or take that she's told to enter after a wait, if she's told one.
-fn printed_leeway(sheet: Sheet) -> Leeway? {
-  claim if result is some(printed) {
-    next_leeway(sheet.job) is some(leeway)
-      and printed == notation(:degrees, sheet.units).rounded(leeway, :down)
-  }
-
-  if sheet.verdict() != :wait { return none }
-  leeway = notation(:degrees, sheet.units).round(try next_leeway(sheet.job), :down)
-  if leeway > 0 { leeway } else { none }
-}
-
-// The part at the end of the wait, for every sentence and figure that gives one. That's when the
-// printed give or take has been earned, or if there's none, when the guess stops mattering.
-pub fn awaited_part(sheet: Sheet) -> Body? {
-  claim never panics
-  claim (result is none) == (settled_part(sheet.job) is none)
-  claim if sheet.verdict() != :wait { result == settled_part(sheet.job) }
-  claim if result is some(part) { part == part_when(sheet.job, part.leeway) }
-
-  leeway = printed_leeway(sheet) else return settled_part(sheet.job)
-  part_when(sheet.job, leeway)
-}
-
-pub fn awaited_job(sheet: Sheet) -> Job? { Job { ..sheet.job, part: try awaited_part(sheet) } }
-
-fn the_awaited_part(sheet: Sheet) -> Body {
-  awaited_part(sheet) else panic("there's nothing to wait for")
-}
-
 // Whether she can type this figure as the part's give or take, and not be told to wait again.
 spec fn is_fine_enough(sheet: Sheet, figure: Str) -> Bool {
   opaque
@@ -341,27 +317,6 @@ fn how_to_wait(sheet: Sheet) -> Text {
   measure_with(start, care, leeway < finest_guess)
 }
 
-// The wait ends where the guess has shrunk to the very give or take that's printed. It has by the
-// printed temperature too, unless that's the shop's own figure, which a wait never passes.
-pub proof fn wait_earns_its_give_or_take(sheet: Sheet, leeway: Int, settled: Body) {
-  spec told = notation(:degrees, sheet.units).rounded(leeway, :down)
-
-  require sheet.verdict() == :wait, next_leeway(sheet.job) == leeway, told > 0
-  require awaited_part(sheet) == settled
-
-  spec job = sheet.job
-  claim settled.leeway == told
-  claim sheet.meaning(:temperature, settled_temperature(sheet, settled)) is some(shown)
-    and ((shown - job.shop).abs() * job.part.leeway <= (job.part.warmth - job.shop).abs() * told
-      or shown == notation(:temperature, sheet.units).rounded(job.shop, :nearest))
-
-  // The figure is no farther from the shop's temperature than the part is when the wait ends.
-  spec reached = warmth_to_reach(sheet, settled)
-  prove sheet.meaning(:temperature, settled_temperature(sheet, settled)) == reached
-  prove (settled.warmth - job.shop).abs() * job.part.leeway
-    <= (job.part.warmth - job.shop).abs() * told
-}
-
 fn measure_with(start: Str, care: Str, needs_thermometer: Bool) -> Text {
   claim result.contains(care)
   claim if needs_thermometer { result.contains("a thermometer") }
@@ -377,62 +332,20 @@ fn measure_with(start: Str, care: Str, needs_thermometer: Bool) -> Text {
 pub fn the_wait(sheet: Sheet) -> Text {
   claim if awaited_part(sheet) is some(part)
       and sheet.job.part.warmth - part.warmth >= celsius / 2 {
-    result.starts_with("cool to {settled_temperature(sheet, part)},")
+    result.starts_with("cool to {awaited_temperature(sheet, part)},")
   }
 
   claim if awaited_part(sheet) is some(part)
       and part.warmth - sheet.job.part.warmth >= celsius / 2 {
-    result.starts_with("warm to {settled_temperature(sheet, part)},")
+    result.starts_with("warm to {awaited_temperature(sheet, part)},")
   }
 
-  settled = the_awaited_part(sheet)
-  fall = sheet.job.part.warmth - settled.warmth
-  time = duration_text(minutes_to_settle(sheet.job, settled))
+  awaited = the_awaited_part(sheet)
+  fall = sheet.job.part.warmth - awaited.warmth
+  time = duration_text(minutes_until(sheet.job, awaited))
   if fall.abs() < finest_guess { return "stand for roughly {time}" }
-  "{if fall > 0 { "cool" } else { "warm" }} to {settled_temperature(sheet, settled)}, which takes roughly {time}"
+  "{if fall > 0 { "cool" } else { "warm" }} to {awaited_temperature(sheet, awaited)}, which takes roughly {time}"
 }
-
-pub fn settled_temperature(sheet: Sheet, settled: Body) -> Text {
-  spec written = notation(:temperature, sheet.units)
-  spec shop_shown = written.rounded(sheet.job.shop, :nearest)
-  claim sheet.meaning(:temperature, result) is some(shown)
-    and (shown - settled.warmth).abs() < written.digit
-    and min(shop_shown, settled.warmth) <= shown <= max(shop_shown, settled.warmth)
-
-  sheet.amount(:temperature, warmth_to_reach(sheet, settled))
-}
-
-// This is rounded toward the shop's temperature, so that she doesn't stop waiting too soon. But
-// the part will never pass the shop's, so if no figure lies between the two, it's the shop's own.
-fn warmth_to_reach(sheet: Sheet, settled: Body) -> Int {
-  claim result % notation(:temperature, sheet.units).digit == 0
-  claim (result - sheet.job.shop).abs() <= (settled.warmth - sheet.job.shop).abs()
-    or result == notation(:temperature, sheet.units).rounded(sheet.job.shop, :nearest)
-
-  (shop, written) = (sheet.job.shop, notation(:temperature, sheet.units))
-  if written.round(min(shop, settled.warmth), :up) > max(shop, settled.warmth) {
-    return written.round(shop, :nearest)
-  }
-
-  written.round(settled.warmth, if settled.warmth > shop { :down } else { :up })
-}
-
-// How far the part has to cool or warm, which is the difference of the two figures that she reads.
-pub fn change_to_settle(sheet: Sheet, settled: Body) -> Text {
-  spec start = notation(:temperature, sheet.units).rounded(sheet.job.part.warmth, :nearest)
-  claim sheet.meaning(:temperature, settled_temperature(sheet, settled)) is some(end)
-    and sheet.meaning(:degrees, result) == (start - end).abs()
-
-  from = notation(:temperature, sheet.units).round(sheet.job.part.warmth, :nearest)
-  to = warmth_to_reach(sheet, settled)
-
-  // Both are printed as they are, so their difference needs no rounding either.
-  prove sheet.meaning(:temperature, settled_temperature(sheet, settled)) == to
-  prove (from - to).abs() % notation(:degrees, sheet.units).digit == 0
-  sheet.amount(:degrees, (from - to).abs())
-}
-
-fn whole_minutes(minutes: F64) -> Int { minutes.ceil().to_int() else panic("every wait ends") }
 
 pub fn duration_text(minutes: F64) -> Text {
   whole = whole_minutes(minutes)

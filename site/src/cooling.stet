@@ -1,50 +1,22 @@
 // By Newton's law of cooling, a part loses half of its difference from the shop's temperature in
 // each half-life. That goes for the hottest and the coldest that it might be, so the give or take
 // on a guess halves along with it.
-import ./job { Body, Job, Leeway }
+import ./job { Body, Job }
 import ./units { Units, notation }
 import ./working { specks_per_nanometer }
 
 // The gauge maker's rule is that a doubt stops mattering when it spans a tenth of the tolerance. A
 // guess can be off either way, so each way gets half of that. This is in specks.
-fn allowance(job: Job) -> Int { job.tolerance() * (specks_per_nanometer / 20) }
+pub fn allowance(job: Job) -> Int { job.tolerance() * (specks_per_nanometer / 20) }
 
-fn growth_per_grain(job: Job) -> Int { job.reading * job.rate_of(:part) }
+// In specks, for each grain of temperature.
+pub fn growth_per_grain(job: Job) -> Int { job.reading * job.rate_of(:part) }
 
 pub fn guess_matters(job: Job) -> Bool {
   spec span = 2 * job.part.leeway * job.reading * job.rate_of(:part)
   claim result == (10 * span > job.tolerance() * specks_per_nanometer)
 
   growth_per_grain(job) * job.part.leeway > allowance(job)
-}
-
-// The part as it will be when the guess at its temperature first stops mattering. It's none if
-// there's nothing to wait for.
-pub fn settled_part(job: Job) -> Body? {
-  claim never panics
-  claim (result is none) == (job.upper <= job.lower or not guess_matters(job))
-  claim if result is some(part) {
-    part.leeway < job.part.leeway
-      and min(job.shop, job.part.warmth) <= part.warmth <= max(job.shop, job.part.warmth)
-  }
-
-  // The wait is long enough, and no longer.
-  claim if result is some(part) {
-    every leeway: Leeway {
-      guess_matters(Job { ..job, part: Body { ..part, leeway } }) == (leeway > part.leeway)
-    }
-  }
-
-  // Its difference from the shop has shrunk in the same ratio as the give or take, to a grain.
-  claim if result is some(part) {
-    (before, after) = ((job.part.warmth - job.shop).abs(), (part.warmth - job.shop).abs())
-    after * job.part.leeway <= before * part.leeway < (after + 1) * job.part.leeway
-  }
-
-  claim if result is some(part) { part.material == job.part.material }
-
-  if job.tolerance() <= 0 or not guess_matters(job) { return none }
-  part_when(job, allowance(job) / growth_per_grain(job))
 }
 
 // The part as it will be when the give or take on its temperature has shrunk to `leeway`.
@@ -63,111 +35,13 @@ pub fn part_when(job: Job, leeway: Int) -> Body {
   Body { ..job.part, warmth: job.shop + excess, leeway }
 }
 
-pub fn settled_job(job: Job) -> Job? { Job { ..job, part: try settled_part(job) } }
-
-// In a wait, the part may warm from the coldest that it could be, and the micrometer cool from the
-// hottest. The first reading may also have been low, and the second be high.
-spec fn largest_next_reading(job: Job) -> Int {
-  rise = max(job.shop - (job.part.warmth - job.part.leeway), 0)
-  fall = max(job.micrometer.warmth + job.micrometer.leeway - job.shop, 0)
-  gain = job.reading * job.rate_of(:part) * rise + job.reading * job.rate_of(:micrometer) * fall
-  job.reading + 2 * job.reading_doubt + gain / specks_per_nanometer
-}
-
-// Whether `later` could be the same part, measured again after a wait.
-pub spec fn is_measured_again(job: Job, later: Job) -> Bool {
-  (later.lower, later.upper) == (job.lower, job.upper)
-    and later.rate_of(:part) == job.rate_of(:part)
-    and later.reading <= largest_next_reading(job)
-}
-
-// Whether a body could truly start at one temperature, and come to the other by being left alone.
-spec fn can_drift(job: Job, body: Body, from: Int, to: Int) -> Bool {
-  (from - body.warmth).abs() <= body.leeway and min(from, job.shop) <= to <= max(from, job.shop)
-}
-
-// That takes in every second reading that the textbook allows, after a wait of any length.
-pub proof fn any_honest_reading_is_measured_again(
-  job: Job,
-  later: Job,
-  part: (Int, Int),
-  micrometer: (Int, Int),
-  misreading: (Int, Int),
-) {
-  require (later.lower, later.upper) == (job.lower, job.upper)
-  require later.rate_of(:part) == job.rate_of(:part)
-  require can_drift(job, job.part, part.0, part.1)
-  require can_drift(job, job.micrometer, micrometer.0, micrometer.1)
-  require misreading.0.abs() <= job.reading_doubt, misreading.1.abs() <= job.reading_doubt
-  require (later.reading - misreading.1 - (job.reading - misreading.0)) * specks_per_nanometer
-    <= job.reading * job.rate_of(:part) * (part.1 - part.0)
-      + job.reading * job.rate_of(:micrometer) * (micrometer.0 - micrometer.1)
-
-  claim is_measured_again(job, later)
-
-  // Neither body drifts further than from its worst case to the shop's temperature.
-  less_grows_less(
-    job.reading * job.rate_of(:part),
-    part.1 - part.0,
-    max(job.shop - (job.part.warmth - job.part.leeway), 0),
-  )
-  less_grows_less(
-    job.reading * job.rate_of(:micrometer),
-    micrometer.0 - micrometer.1,
-    max(job.micrometer.warmth + job.micrometer.leeway - job.shop, 0),
-  )
-}
-
-proof fn less_grows_less(per_grain: Int, drift: Int, greatest_drift: Int) {
-  require per_grain >= 0, drift <= greatest_drift
-  claim per_grain * drift <= per_grain * greatest_drift
-}
-
-// The give or take to enter after the wait. The next reading may be larger, and the same guess is
-// then worth more, so this can be a little less than the settled part's.
-pub fn next_leeway(job: Job) -> Leeway? {
-  claim never panics
-  claim (result is none) == (settled_part(job) is none)
-  claim if result is some(leeway) {
-    every later: Job {
-      if is_measured_again(job, later) and later.part.leeway <= leeway { not guess_matters(later) }
-    }
-  }
-
-  // It's no finer than it has to be.
-  claim if result is some(leeway) {
-    span = 2 * (leeway + 1) * largest_next_reading(job) * job.rate_of(:part)
-    10 * span > job.tolerance() * specks_per_nanometer
-  }
-
-  if settled_part(job) is none { return none }
-  rise = max(job.shop - job.part.warmth + job.part.leeway, 0)
-  fall = max(job.micrometer.warmth + job.micrometer.leeway - job.shop, 0)
-  gain = growth_per_grain(job) * rise + job.reading * job.rate_of(:micrometer) * fall
-  next_reading = job.reading + 2 * job.reading_doubt + gain / specks_per_nanometer
-  rate = job.rate_of(:part)
-  roughest = allowance(job) / (next_reading * rate)
-  prove every later: Job {
-    if is_measured_again(job, later) and later.part.leeway <= roughest { not guess_matters(later) }
-  } by {
-    less_is_worth_less(later, next_reading, rate, roughest)
-  }
-
-  roughest
-}
-
-proof fn less_is_worth_less(job: Job, reading: Int, rate: Int, leeway: Int) {
-  require job.reading <= reading, job.rate_of(:part) == rate, job.part.leeway <= leeway
-  require reading * rate * leeway <= allowance(job)
-  claim not guess_matters(job)
-}
-
 // The share of the part's difference from the shop that's left after some minutes.
 pub fn share_left(job: Job, minutes: F64) -> F64 { (0.5).pow(minutes / F64(job.half_life)) }
 
-pub fn minutes_to_settle(job: Job, settled: Body) -> F64 {
+// How long the part's give or take needs, to shrink to that of `later`.
+pub fn minutes_until(job: Job, later: Body) -> F64 {
   // Halving never reaches zero, so less than a grain is counted as half of one.
-  F64(job.half_life) * (F64(job.part.leeway) / max(F64(settled.leeway), 0.5)).log2()
+  F64(job.half_life) * (F64(job.part.leeway) / max(F64(later.leeway), 0.5)).log2()
 }
 
 pub const longest_interval = 10_000

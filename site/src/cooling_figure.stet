@@ -1,10 +1,10 @@
 // Figure 2 shows the hottest and the coldest that the part may be, closing in as it cools.
-import ./advice { awaited_job, awaited_part, change_to_settle, settled_temperature }
-import ./cooling { minutes_to_settle, share_left }
+import ./cooling { minutes_until, share_left }
 import ./job { Job }
 import ./scale { Scale, multiples, round_step }
 import ./sheet { Sheet }
 import ./units { celsius, notation }
+import ./wait { awaited_change, awaited_job, awaited_part, awaited_temperature }
 import ./working { doubt_from }
 
 const left = 78.0
@@ -26,7 +26,7 @@ fn warmths_shown(job: Job) -> (Int, Int) {
 }
 
 fn minutes_shown(sheet: Sheet) -> Int {
-  wait = if awaited_part(sheet) is some(part) { minutes_to_settle(sheet.job, part) } else { 0.0 }
+  wait = if awaited_part(sheet) is some(part) { minutes_until(sheet.job, part) } else { 0.0 }
   max(4 * sheet.job.half_life, (1.7 * wait).ceil().to_int() else panic("every wait ends"))
 }
 
@@ -72,8 +72,8 @@ pub view CoolingFigure(sheet: Sheet) {
         <line class="thin" x1={left} x2={left} y1="2" y2={bottom}/>
         <text x={left + 7.0} y="14">"Now the guess is worth {worth(sheet, job)}."</text>
       </g>
-      if awaited_job(sheet) is some(settled) {
-        <Settling sheet={sheet} settled={settled} axes={axes}/>
+      if awaited_job(sheet) is some(awaited) {
+        <EndOfWait sheet={sheet} awaited={awaited} axes={axes}/>
       }
     </svg>
     <figcaption>
@@ -88,20 +88,20 @@ fn worth(sheet: Sheet, job: Job) -> Text { "± {sheet.length(doubt_from(job, :pa
 // The fall in temperature gets a dimension arrow only if there's this much height to draw it in.
 const shortest_arrow = 40.0
 
-view Settling(sheet: Sheet, settled: Job, axes: Axes) {
-  x = axes.time.at(minutes_to_settle(sheet.job, settled.part))
-  (from, to) = (axes.y(sheet.job.part.warmth), axes.y(settled.part.warmth))
-  fall = sheet.job.part.warmth - settled.part.warmth
+view EndOfWait(sheet: Sheet, awaited: Job, axes: Axes) {
+  x = axes.time.at(minutes_until(sheet.job, awaited.part))
+  (from, to) = (axes.y(sheet.job.part.warmth), axes.y(awaited.part.warmth))
+  fall = sheet.job.part.warmth - awaited.part.warmth
 
-  <g class="settled red">
+  <g class="awaited red">
     <path class="dashed" d="M {x} 28 V {bottom} M {tube_x + 5.0} {to} H {x}"/>
-    <text x={x + 7.0} y="40">"At {settled_temperature(sheet, settled.part)} it is worth"</text>
-    <text x={x + 7.0} y="58">"only {worth(sheet, settled)}."</text>
+    <text x={x + 7.0} y="40">"At {awaited_temperature(sheet, awaited.part)} it is worth"</text>
+    <text x={x + 7.0} y="58">"only {worth(sheet, awaited)}."</text>
     if (to - from).abs() >= shortest_arrow {
       <path class="dashed" d="M {tube_x + 5.0} {from} H {x + 5.0}"/>
       <path class="thin arrow" d="M {x} {from} V {to - 4.0 * F64(fall.sign())}"/>
       <text x={x + 7.0} y={(2.0 * from + to) / 3.0 + 5.0}>
-        "a {if fall > 0 { "fall" } else { "rise" }} of {change_to_settle(sheet, settled.part)}"
+        "a {if fall > 0 { "fall" } else { "rise" }} of {awaited_change(sheet, awaited.part)}"
       </text>
     }
     <circle class="solid" cx={x} cy={to} r="3.5"/>

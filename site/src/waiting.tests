@@ -40,12 +40,12 @@ test "the cooling is drawn to the scales on its axes" {
   expect point(tab, ".funnel", 121) == "25.9 °C at 22.0 min"
 }
 
-test "the figure marks where the guess stops mattering" {
+test "the figure marks where the wait ends" {
   tab = open_tab("/")
-  expect celsius_at(tab, coordinate(tab, ".settled circle", "cy")) == "26.8"
-  expect minutes_at(tab, coordinate(tab, ".settled circle", "cx")) == "25.6"
+  expect celsius_at(tab, coordinate(tab, ".awaited circle", "cy")) == "26.8"
+  expect minutes_at(tab, coordinate(tab, ".awaited circle", "cx")) == "25.6"
   expect line(tab, ".now text") == "Now the guess is worth ± 0.0047 mm."
-  expect line(tab, ".settled text") == "At 26.7 °C it is worth only ± 0.0008 mm. a fall of 23.3 °C"
+  expect line(tab, ".awaited text") == "At 26.7 °C it is worth only ± 0.0008 mm. a fall of 23.3 °C"
   expect line(tab, ".finding")
     .contains("here is ± 0.0008 mm. This one is worth ± 0.0047 mm. So let the part cool to 26.7 °C")
 }
@@ -67,8 +67,8 @@ test "a wait lasts until its give or take is earned, in the instruction, Fig. 2 
   expect line(tab, ".instruction")
     == "Let it {wait} Then measure again, with a give or take of {leeway}."
   expect line(tab, ".finding").ends_with("So let the part {wait}")
-  expect line(tab, ".settled text") == "At {temperature} it is worth only {figure}"
-  expect minutes_at(tab, coordinate(tab, ".settled circle", "cx")) == marked
+  expect line(tab, ".awaited text") == "At {temperature} it is worth only {figure}"
+  expect minutes_at(tab, coordinate(tab, ".awaited circle", "cx")) == marked
 }
 
 test "where no give or take is printed, the wait ends when the guess stops mattering" {
@@ -78,7 +78,7 @@ test "where no give or take is printed, the wait ends when the guess stops matte
 
   // That's at ±1.84 °F. To earn ±1.8 °F, it would have to cool to 77.4 °F.
   expect line(tab, ".finding").contains("cool to 77.6 °F, which takes roughly 12 minutes.")
-  expect line(tab, ".settled text").starts_with("At 77.6 °F")
+  expect line(tab, ".awaited text").starts_with("At 77.6 °F")
 }
 
 test "the fall in the figure doesn't take the part below the shop's temperature" {
@@ -90,7 +90,7 @@ test "the fall in the figure doesn't take the part below the shop's temperature"
   enter(tab, "Upper limit (mm)", "40.004")
   enter(tab, "Part temperature (°C)", "30")
   expect tab.value("Shop temperature (°C)") == "21.7"
-  expect line(tab, ".settled text") == "At 21.7 °C it is worth only ± 0.0001 mm. a fall of 8.3 °C"
+  expect line(tab, ".awaited text") == "At 21.7 °C it is worth only ± 0.0001 mm. a fall of 8.3 °C"
 }
 
 test "the thermometer is marked in round degrees Fahrenheit" {
@@ -114,7 +114,7 @@ test "she isn't told to wait when she needn't" {
   expect line(tab, ".finding").ends_with("But the answer holds without waiting.")
   tab.click("A plug gauge")
   expect line(tab, ".finding").ends_with("So it has stopped mattering already.")
-  expect tab.count(css(".settled")) == 0
+  expect tab.count(css(".awaited")) == 0
   enter(tab, "Upper limit (mm)", "50")
   expect line(tab, ".finding").ends_with("these limits leave none.")
 }
