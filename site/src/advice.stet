@@ -1,15 +1,14 @@
 // Puts a verdict into words.
 import ./cooling { minutes_until }
+import ./cut { Cut, band_after, cut_for, last_cut, roughing_cut }
 import ./entries { Entry, printed_number_reads_back }
 import ./forecast { first_look }
 import ./job { Body, Feature, Job }
 import ./readings { readings_agree, widest_gap }
 import ./sheet { Sheet }
+import ./stated_cut { stated_cut }
 import ./units { celsius, millimeter, notation }
-import ./verdict {
-  Cut, Verdict, band_after, band_fits, cut_for, last_cut, roughing_cut, may_be_spoiled, stated_cut,
-  verdict_of,
-}
+import ./verdict { Verdict, band_fits, may_be_spoiled, verdict_of }
 import ./wait {
   awaited_part, awaited_temperature, is_measured_again, next_leeway, printed_leeway, settled_job,
   whole_minutes,

@@ -1,11 +1,11 @@
 // Figure 1 shows the reading, and the band that it cools to, against the limits.
+import ./cut { band_after, cut_for }
 import ./drawing { Label }
 import ./job { Job }
 import ./readings { earlier_band }
 import ./scale { Scale, multiples, round_step }
 import ./sheet { Sheet }
 import ./units { micron, notation }
-import ./verdict { band_after, cut_for }
 import ./wait { awaited_job }
 import ./working { Band, band_of, working_of }
 
