@@ -1,6 +1,6 @@
 // Puts a verdict into words.
 import ./cooling { minutes_until }
-import ./cut { Cut, band_after, cut_for, last_cut, roughing_cut }
+import ./cut { Cut, band_after, cut_for, uncounted_last_cut, uncounted_roughing_cut }
 import ./entries { Entry, printed_number_reads_back }
 import ./forecast { first_look }
 import ./job { Body, Feature, Job }
@@ -37,8 +37,8 @@ pub proof fn headline_is_true(sheet: Sheet) {
       and job.lower < job.upper
       and job.lower <= band_of(job).least
       and band_of(job).most <= job.upper)
-  claim (words == "Cut now.") == (last_cut(job, sheet.units) is not none)
-  claim (words == "Rough it closer.") == (roughing_cut(job, sheet.units) is not none)
+  claim (words == "Cut now.") == (uncounted_last_cut(job, sheet.units) is not none)
+  claim (words == "Rough it closer.") == (uncounted_roughing_cut(job, sheet.units) is not none)
   claim (words == "Already too small.")
     == (agree and job.feature == :shaft and band_of(job).most < job.lower < job.upper)
   claim (words == "Already too large.")

@@ -1,4 +1,5 @@
-// Chooses the cut that a verdict calls for.
+// Chooses the cut that a verdict calls for, which is a last cut or a roughing one. Either is
+// *counted* in graduations of her dial if it can be. Otherwise it's a round number of her units.
 import ./job { Dial, Graduation, Job, greatest_diameter }
 import ./readings { readings_agree }
 import ./units { Units, inch, micron, millimeter, notation, tenth }
@@ -7,6 +8,9 @@ import ./working { Band, band_of }
 
 // Roughing leaves this much on the diameter.
 const left_for_last_cut = 100 * micron
+
+// The most that roughing may take off the diameter.
+fn room_for_roughing(job: Job) -> Int { sure_excess(job) - left_for_last_cut }
 
 // A roughing cut is a multiple of this, on the diameter.
 table roughing_step(units: Units) -> Int {
@@ -27,20 +31,24 @@ pub fn Cut.diameter(self) -> Int { 2 * @radius }
 pub fn cut_for(job: Job, units: Units) -> Cut? {
   claim never panics
   claim (result is not none) == (verdict_of(job) is :cut | :rough)
-  claim if dialed_cut(job) is some(dialed) {
-    result == dialed
+  claim if counted_cut(job) is some(counted) {
+    result == counted
   } else {
-    result == last_cut(job, units) or result == roughing_cut(job, units)
+    result == uncounted_last_cut(job, units) or result == uncounted_roughing_cut(job, units)
   }
 
   claim if result is some(cut) { is_sound(job, 2 * cut.radius) }
 
-  if dialed_cut(job) is some(cut) { return cut }
-  if verdict_of(job) == :rough { roughing_cut(job, units) } else { last_cut(job, units) }
+  if counted_cut(job) is some(cut) { return cut }
+  if verdict_of(job) == :rough {
+    uncounted_roughing_cut(job, units)
+  } else {
+    uncounted_last_cut(job, units)
+  }
 }
 
 // The cut in whole graduations of her dial. It's none if no count would be safe.
-pub fn dialed_cut(job: Job) -> Cut? {
+pub fn counted_cut(job: Job) -> Cut? {
   claim never panics
   claim if job.dial == :not_given { result is none }
   claim if job.dial != :not_given and result is none {
@@ -72,7 +80,7 @@ pub fn dialed_cut(job: Job) -> Cut? {
   count = match verdict_of(job) {
     // This is the nearest to the middle of the safe cuts, and the fewer in a tie.
     :cut => (stock.needed + stock.allowed + step - 1) / (2 * step)
-    :rough => (sure_excess(job) - left_for_last_cut) / step
+    :rough => room_for_roughing(job) / step
     else => return none
   }
 
@@ -81,7 +89,7 @@ pub fn dialed_cut(job: Job) -> Cut? {
 }
 
 // The cut that brings the band nearest to the middle of the limits, in a round number of `units`.
-pub fn last_cut(job: Job, units: Units) -> Cut? {
+pub fn uncounted_last_cut(job: Job, units: Units) -> Cut? {
   claim never panics
   claim (result is not none) == (verdict_of(job) == :cut)
 
@@ -109,8 +117,7 @@ pub fn last_cut(job: Job, units: Units) -> Cut? {
   stock = stock_of(job, band_of(job))
   lengths = notation(:length, units)
   round = middle_radius(stock, lengths.notch * lengths.digit)
-  is_safe = stock.needed <= 2 * round <= stock.allowed
-  Cut { radius: if is_safe { round } else { middle_radius(stock, lengths.digit) } }
+  Cut { radius: if stock.allows(2 * round) { round } else { middle_radius(stock, lengths.digit) } }
 }
 
 // The multiple of `step` that's nearest to the middle of the safe cuts, on the radius.
@@ -119,7 +126,7 @@ fn middle_radius(stock: Stock, step: Int) -> Int {
 }
 
 // The largest round cut that leaves enough for the last.
-pub fn roughing_cut(job: Job, units: Units) -> Cut? {
+pub fn uncounted_roughing_cut(job: Job, units: Units) -> Cut? {
   claim never panics
   claim (result is not none) == (verdict_of(job) == :rough)
   claim if result is some(cut) { cut.radius % notation(:length, units).digit == 0 }
@@ -132,15 +139,14 @@ pub fn roughing_cut(job: Job, units: Units) -> Cut? {
   }
 
   if verdict_of(job) != :rough { return none }
-  steps = (sure_excess(job) - left_for_last_cut) / roughing_step(units)
+  steps = room_for_roughing(job) / roughing_step(units)
   Cut { radius: steps * roughing_step(units) / 2 }
 }
 
 // Whether a cut on the diameter does what the verdict asks of it.
 pub fn is_safe(job: Job, diameter: Int) -> Bool {
-  if verdict_of(job) == :rough { return 0 < diameter <= sure_excess(job) - left_for_last_cut }
-  stock = stock_of(job, band_of(job))
-  stock.needed <= diameter <= stock.allowed
+  if verdict_of(job) == :rough { return 0 < diameter <= room_for_roughing(job) }
+  stock_of(job, band_of(job)).allows(diameter)
 }
 
 pub fn band_after(job: Job, cut: Cut) -> Band {
@@ -192,19 +198,16 @@ spec fn leaves_enough(job: Job, diameter: Int) -> Bool {
   }
 }
 
-pub proof fn band_after_the_cut_is_good(job: Job, units: Units) {
-  claim if verdict_of(job) == :cut and cut_for(job, units) is some(cut) {
-    job.lower <= band_after(job, cut).least and band_after(job, cut).most <= job.upper
-  }
-}
+// `cut_for` claims that a cut puts the band's two ends where they should be. This adds that those
+// are the ends that she's shown, and that the part is between them, whatever size it really is.
+pub proof fn band_after_holds_the_part(job: Job, cut: Cut, size: Int) {
+  require band_of(job).least <= size <= band_of(job).most
 
-// Whatever size the part really is, roughing removes metal, and leaves 0.1 mm for the last cut.
-pub proof fn roughing_never_spoils_a_part(job: Job, units: Units, size: Int) {
-  require verdict_of(job) == :rough, band_of(job).least <= size <= band_of(job).most
-
-  claim cut_for(job, units) is some(cut) and cut.radius > 0 and match job.feature {
-    :shaft => size - 2 * cut.radius - job.upper >= millimeter / 10
-    :bore => job.lower - (size + 2 * cut.radius) >= millimeter / 10
+  spec shown = band_after(job, cut)
+  claim (shown.least, shown.most) == ends_after(job, 2 * cut.radius)
+  claim match job.feature {
+    :shaft => shown.least <= size - 2 * cut.radius <= shown.most
+    :bore => shown.least <= size + 2 * cut.radius <= shown.most
   }
 }
 
@@ -238,7 +241,11 @@ pub proof fn dial_only_rounds_the_cut(job: Job, units: Units, dial: Dial, gradua
   // Where there's no count, the cut is the one that takes no notice of a dial.
   claim if dial == :not_given or cut_for(other, units)?.graduations is none {
     cut_for(other, units)
-      == if verdict_of(job) == :rough { roughing_cut(job, units) } else { last_cut(job, units) }
+      == if verdict_of(job) == :rough {
+        uncounted_roughing_cut(job, units)
+      } else {
+        uncounted_last_cut(job, units)
+      }
   }
 }
 

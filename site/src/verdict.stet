@@ -31,6 +31,9 @@ pub data Stock {
   allowed: Int,
 }
 
+// Whether taking this much off the diameter leaves the whole band within the limits.
+pub fn Stock.allows(self, diameter: Int) -> Bool { @needed <= diameter <= @allowed }
+
 pub fn stock_of(job: Job, band: Band) -> Stock {
   match job.feature {
     :shaft => Stock { needed: band.most - job.upper, allowed: band.least - job.lower }
@@ -106,7 +109,7 @@ pub fn verdict_of(job: Job) -> Verdict {
   if widest_gap(job) is not none { return :disagree }
   band = band_of(job)
   stock = stock_of(job, band)
-  if stock.needed <= 0 <= stock.allowed { return :good }
+  if stock.allows(0) { return :good }
   if stock.allowed + band.width() < 0 { return :spoiled }
 
   // Where the part may be good already and waiting could show it, waiting beats a whisker of a cut.
