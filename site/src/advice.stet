@@ -161,7 +161,7 @@ fn the_awaited_part(sheet: Sheet) -> Body {
 }
 
 fn cut_length(sheet: Sheet, length: Int) -> Text {
-  claim sheet.length_meant(result) == length
+  claim sheet.meaning(:length, result) == length
 
   // A roughing cut is no finer than it looks, so it has no trailing zeros, as in "0.4 mm".
   usual_places = notation(:length, sheet.units).least_places
@@ -196,10 +196,10 @@ fn how_to_feed(job: Job, cut: Cut) -> Text {
 spec fn gives_figures(sheet: Sheet, words: [u8], cut: Cut) -> Bool {
   stated = stated_cut(sheet.job, sheet.units, cut)
   match sheet.job.feature {
-    :shaft => states_cut(sheet, words, stated.diameter, " off the diameter")
-      and states_cut(sheet, words, stated.radius, " on the radius, toward the axis")
-    :bore => states_cut(sheet, words, stated.diameter, " on the diameter")
-      and states_cut(sheet, words, stated.radius, " on the radius, away from the axis")
+    :shaft => states_length(sheet, words, stated.diameter, " off the diameter")
+      and states_length(sheet, words, stated.radius, " on the radius, toward the axis")
+    :bore => states_length(sheet, words, stated.diameter, " on the diameter")
+      and states_length(sheet, words, stated.radius, " on the radius, away from the axis")
   }
 }
 
@@ -212,13 +212,6 @@ spec fn gives_count(words: [u8], count: Int) -> Bool {
 spec fn states_length(sheet: Sheet, words: [u8], length: Int, of_what: [u8]) -> Bool {
   any figure: Text {
     sheet.meaning(:length, figure) == length and words.contains(" " + figure + of_what)
-  }
-}
-
-// The same for a cut, whose figure may have more places.
-spec fn states_cut(sheet: Sheet, words: [u8], length: Int, of_what: [u8]) -> Bool {
-  any figure: Text {
-    sheet.length_meant(figure) == length and words.contains(" " + figure + of_what)
   }
 }
 

@@ -54,15 +54,15 @@ pub type Interval = Int where 0 <= it <= longest_interval
 pub fn part_after(job: Job, units: Units, minutes: Interval) -> Body {
   claim result.material == job.part.material
   claim if minutes == 0 { result == job.part }
-  spec tenth = notation(:degrees, units).digit
-  claim if minutes > 0 { result.warmth % tenth == 0 and result.leeway % tenth == 0 }
+  spec step = notation(:degrees, units).digit
+  claim if minutes > 0 { result.warmth % step == 0 and result.leeway % step == 0 }
 
   // At each of Table II's halvings, both are the law's figures, rounded as they should be.
   claim if minutes % job.half_life == 0 and 1 <= minutes / job.half_life <= 8 {
     times = 2.power(minutes / job.half_life)
     error = (result.warmth - job.shop) * times - (job.part.warmth - job.shop)
-    -tenth * times < 2 * error <= tenth * times
-      and (result.leeway - tenth) * times < job.part.leeway <= result.leeway * times
+    -step * times < 2 * error <= step * times
+      and (result.leeway - step) * times < job.part.leeway <= result.leeway * times
   }
 
   if minutes == 0 { return job.part }

@@ -32,14 +32,14 @@ test "the longest wait still leaves a give or take" {
 
 test "the clock follows the law of cooling" (job: Job, units: Units, drawn: Interval) {
   minutes = max(each(drawn, drawn % (9 * job.half_life), drawn % 9 * job.half_life), 1)
-  (part, tenth) = (part_after(job, units, minutes), if units == :metric { 9.0 } else { 5.0 })
+  (part, digit) = (part_after(job, units, minutes), if units == :metric { 9.0 } else { 5.0 })
   share = (2.0).pow(-F64(minutes) / F64(job.half_life))
   warmth = F64(job.shop) + F64(job.part.warmth - job.shop) * share
-  expect F64(part.warmth) == (warmth / tenth + 0.5).floor() * tenth
+  expect F64(part.warmth) == (warmth / digit + 0.5).floor() * digit
 
   // A float's share reaches zero, though the true one never does.
-  least = if job.part.leeway > 0 { tenth } else { 0.0 }
-  expect F64(part.leeway) == max((F64(job.part.leeway) * share / tenth).ceil() * tenth, least)
+  least = if job.part.leeway > 0 { digit } else { 0.0 }
+  expect F64(part.leeway) == max((F64(job.part.leeway) * share / digit).ceil() * digit, least)
 }
 
 test "the clock stays within the ranges, from either end of them" {

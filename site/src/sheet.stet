@@ -1,7 +1,10 @@
 import json { Json }
 
 import ./job { Job }
-import ./units { Quantity, Rounding, Units, exact_meaning, is_exact_in, notation, write_exactly }
+import ./units {
+  Quantity, Rounding, Units, is_exact_in, notation, printed_meaning, printed_meaning_agrees,
+  write_exactly,
+}
 import ./verdict { Verdict, verdict_of }
 import ./working { Band }
 
@@ -34,13 +37,13 @@ pub fn Sheet.symbol(self, quantity: Quantity) -> Text { notation(quantity, @unit
 
 // The grains that a number and its unit stand for, exactly.
 pub spec fn Sheet.meaning(self, quantity: Quantity, text: [u8]) -> Int? {
-  written = notation(quantity, @units)
-  written.meaning(try text.strip_suffix("\u{a0}" + written.symbol))
+  number = try text.strip_suffix("\u{a0}" + notation(quantity, @units).symbol)
+  printed_meaning(quantity, @units, number)
 }
 
 // Puts the unit after a number, with a space that a line won't break at.
 pub fn Sheet.with_unit(self, quantity: Quantity, number: Str) -> Text {
-  claim @meaning(quantity, result) == notation(quantity, @units).meaning(number)
+  claim @meaning(quantity, result) == printed_meaning(quantity, @units, number)
 
   "{number}\u{a0}{@symbol(quantity)}"
 }
@@ -49,7 +52,9 @@ pub fn Sheet.with_unit(self, quantity: Quantity, number: Str) -> Text {
 pub fn Sheet.amount(self, quantity: Quantity, grains: Int, rounding: Rounding = :nearest) -> Text {
   claim @meaning(quantity, result) == notation(quantity, @units).rounded(grains, rounding)
 
-  @with_unit(quantity, @number(quantity, grains, rounding: rounding))
+  number = @number(quantity, grains, rounding: rounding)
+  proof printed_meaning_agrees(quantity, @units, number)
+  @with_unit(quantity, number)
 }
 
 // A temperature and its give or take, as in "50 ± 10".
@@ -60,21 +65,18 @@ pub fn Sheet.guess(self, warmth: Int, leeway: Int) -> Text {
 // A length that isn't rounded, as in "0.01875 mm". It has no trailing zeros past `least_places`.
 pub fn Sheet.exact_length(self, nanometers: Int, least_places: Int) -> Text {
   require is_exact_in(@units, nanometers)
-  claim @length_meant(result) == nanometers
+  claim @meaning(:length, result) == nanometers
 
   @with_unit(:length, write_exactly(@units, nanometers, least_places))
-}
-
-// The length that such a number and its unit stand for.
-pub spec fn Sheet.length_meant(self, text: [u8]) -> Int? {
-  exact_meaning(@units, try text.strip_suffix("\u{a0}" + notation(:length, @units).symbol))
 }
 
 // A length that the page has worked out, which gets every decimal place, as in "0.0140 mm".
 pub fn Sheet.length(self, nanometers: Int, rounding: Rounding = :nearest) -> Text {
   claim @meaning(:length, result) == notation(:length, @units).rounded(nanometers, rounding)
 
-  @with_unit(:length, notation(:length, @units).full(nanometers, rounding: rounding))
+  number = notation(:length, @units).full(nanometers, rounding: rounding)
+  proof printed_meaning_agrees(:length, @units, number)
+  @with_unit(:length, number)
 }
 
 // The numbers for the two ends of a band, rounded outward.

@@ -108,28 +108,52 @@ pub fn Notation.short(self, grains: Int, rounding: Rounding = :nearest) -> Text 
   write_short_numeral(@digits(grains, rounding), @places, @least_places)
 }
 
+// Six decimal places count in millionths. A millionth of a millimeter is a nanometer, but one of an
+// inch is 25.4, so it takes five of those to make a whole number of nanometers.
+const exact_step_in_millionths = 5
+const exact_step = exact_step_in_millionths * inch / 1_000_000
+
 // Whether six decimal places give a length exactly. In millimeters they always do, and in inches
 // they do for half of any length that can be typed.
-pub fn is_exact_in(units: Units, length: Int) -> Bool { units == :metric or length % 127 == 0 }
+pub fn is_exact_in(units: Units, length: Int) -> Bool {
+  units == :metric or length % exact_step == 0
+}
 
 // Writes a length with no rounding, which may take more places than a typed one can have.
 pub fn write_exactly(units: Units, length: Int, least_places: Int) -> Text {
   require is_exact_in(units, length)
-  claim exact_meaning(units, result) == length
+  claim printed_meaning(:length, units, result) == length
 
-  millionths = if units == :metric { length } else { length / 127 * 5 }
+  millionths = if units == :metric {
+    length
+  } else {
+    length / exact_step * exact_step_in_millionths
+  }
+
   write_short_numeral(millionths, 6, least_places)
 }
 
-// The length that a text of up to six places stands for, exactly.
-pub spec fn exact_meaning(units: Units, text: [u8]) -> Int? {
+// The grains that a text stands for, exactly. It's none if it has digits past the last place.
+pub spec fn Notation.meaning(self, text: [u8]) -> Int? {
+  (try digits_meant(text, @places) - @origin) * @digit
+}
+
+// The same for any number that the page prints, where a length may go on to six places.
+pub spec fn printed_meaning(quantity: Quantity, units: Units, text: [u8]) -> Int? {
+  if quantity != :length { return notation(quantity, units).meaning(text) }
   millionths = try digits_meant(text, 6) * (if units == :metric { millimeter } else { inch })
   if millionths % 1_000_000 == 0 { millionths / 1_000_000 } else { none }
 }
 
-// The grains that a text stands for, exactly.
-pub spec fn Notation.meaning(self, text: [u8]) -> Int? {
-  (try digits_meant(text, @places) - @origin) * @digit
+// Allowing for more places changes the meaning of no number that does without them.
+pub proof fn printed_meaning_agrees(quantity: Quantity, units: Units, text: Str) {
+  spec written = notation(quantity, units)
+
+  require written.meaning(text) is not none
+
+  claim printed_meaning(quantity, units, text) == written.meaning(text)
+
+  more_places_add_zeros(text, written.places, 6)
 }
 
 // A metric figure and an imperial one stand for the same grains just when they're the same amount.

@@ -2,7 +2,7 @@
 import ./cooling { guess_matters }
 import ./job { Job }
 import ./readings { readings_agree, widest_gap }
-import ./units { inch, micron, millimeter }
+import ./units { inch, micron, millimeter, notation }
 import ./working { Band, band_of }
 
 pub type Verdict =
@@ -18,7 +18,7 @@ pub type Verdict =
 // A cut is printed to 0.0001 mm or 0.00001 in on the radius. The coarser of those moves the
 // diameter this many nanometers, so with this much room there's a safe cut to print in either
 // system.
-const room_to_round = 2 * 254
+const room_to_round = 2 * notation(:length, :imperial).digit
 
 // A part is roughed if it has this much to spare on the diameter.
 const plenty = 200 * micron
