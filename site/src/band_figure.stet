@@ -11,9 +11,16 @@ import ./working { Band, band_of, working_of }
 
 const width = 420.0
 
-// The sizes from one edge of the figure to the other. The limits stay put while the band slides,
-// until the figure has to zoom out to keep every band and the reading in it.
-fn sizes_shown(job: Job) -> Band {
+// The sizes at the figure's two edges.
+data Edges { left: Int, right: Int }
+
+fn Edges.x(self, size: Int) -> F64 {
+  Scale { from: F64(@left), to: F64(@right), start: 0.0, end: width }.at(F64(size))
+}
+
+// The limits stay put while the band slides, until the figure has to zoom out to keep every band
+// and the reading in it.
+fn edges_for(job: Job) -> Edges {
   (band, middle) = (band_of(job), (job.lower + job.upper) / 2)
   var farthest = max(max(band.most, job.reading) - middle, middle - min(band.least, job.reading))
   for earlier in job.earlier {
@@ -22,16 +29,12 @@ fn sizes_shown(job: Job) -> Band {
   }
 
   reach = max(max(job.tolerance().abs(), micron) * 7 / 4, farthest * 11 / 10)
-  Band { least: middle - reach, most: middle + reach }
-}
-
-fn x_of(shown: Band, size: Int) -> F64 {
-  Scale { from: F64(shown.least), to: F64(shown.most), start: 0.0, end: width }.at(F64(size))
+  Edges { left: middle - reach, right: middle + reach }
 }
 
 pub view BandFigure(sheet: Sheet) {
-  shown = sizes_shown(sheet.job)
-  division = round_step(shown.width(), 70, notation(:length, sheet.units).digit)
+  edges = edges_for(sheet.job)
+  division = round_step(edges.right - edges.left, 70, notation(:length, sheet.units).digit)
 
   <figure id="band-figure">
     <svg
@@ -39,17 +42,17 @@ pub view BandFigure(sheet: Sheet) {
       role="img"
       aria-label="The band of possible sizes, against the limits"
     >
-      <Limits sheet={sheet} shown={shown}/>
-      <Ruler shown={shown} division={division}/>
-      <EarlierBands job={sheet.job} shown={shown}/>
-      <CoolBand sheet={sheet} shown={shown}/>
-      <Reading sheet={sheet} shown={shown}/>
+      <Limits sheet={sheet} edges={edges}/>
+      <Ruler edges={edges} division={division}/>
+      <EarlierBands job={sheet.job} edges={edges}/>
+      <CoolBand sheet={sheet} edges={edges}/>
+      <Reading sheet={sheet} edges={edges}/>
       if band_to_come(sheet) is some((band, words)) {
-        <Bar class="to-come" band={band} shown={shown} y="148" height="11"/>
+        <Bar class="to-come" band={band} edges={edges} y="148" height="11"/>
         <Label
           class="aside"
           words={words}
-          x={x_of(shown, (band.least + band.most) / 2)}
+          x={edges.x((band.least + band.most) / 2)}
           y={175.0}
           width={width}
         />
@@ -74,8 +77,8 @@ fn band_to_come(sheet: Sheet) -> (Band, Text)? {
   (Band { least: size - doubt, most: size + doubt }, "its width after waiting")
 }
 
-view Limits(sheet: Sheet, shown: Band) {
-  (lower, upper) = (x_of(shown, sheet.job.lower), x_of(shown, sheet.job.upper))
+view Limits(sheet: Sheet, edges: Edges) {
+  (lower, upper) = (edges.x(sheet.job.lower), edges.x(sheet.job.upper))
 
   <rect class="shaded" x="0" y="40" width={lower} height="146"/>
   <rect class="shaded" x={upper} y="40" width={width - upper} height="146"/>
@@ -106,10 +109,10 @@ view Limit(name: Str, size: Str, x: F64, is_left: Bool, ...g) {
   </g>
 }
 
-view Ruler(shown: Band, division: Int) {
+view Ruler(edges: Edges, division: Int) {
   <line class="thick" x1="0" x2={width} y1="186" y2="186"/>
-  for size in multiples(division, shown.least, shown.most) {
-    x = x_of(shown, size)
+  for size in multiples(division, edges.left, edges.right) {
+    x = edges.x(size)
     <line
       class="thin tick"
       x1={x}
@@ -123,30 +126,30 @@ view Ruler(shown: Band, division: Int) {
 }
 
 // These share the room between the reading and the present band, with the oldest at the top.
-view EarlierBands(job: Job, shown: Band) {
+view EarlierBands(job: Job, edges: Edges) {
   for at, earlier in job.earlier key at {
     pitch = min(6.0, 20.0 / F64(job.earlier.size))
     <Bar
       class="earlier"
       band={earlier_band(job, earlier)}
-      shown={shown}
+      edges={edges}
       y={91.0 - pitch * F64(job.earlier.size - at)}
       height={pitch / 2.0}
     />
   }
 }
 
-view CoolBand(sheet: Sheet, shown: Band) {
+view CoolBand(sheet: Sheet, edges: Edges) {
   (job, band) = (sheet.job, band_of(sheet.job))
   (least, most) = (max(band.least, job.lower), min(band.most, job.upper))
-  middle = x_of(shown, working_of(job).size)
+  middle = edges.x(working_of(job).size)
   (from, to) = sheet.ends(band)
 
-  <Bar class="outside" band={band} shown={shown} y="92" height="26"/>
+  <Bar class="outside" band={band} edges={edges} y="92" height="26"/>
   if least <= most {
-    <Bar class="inside" band={Band { least, most }} shown={shown} y="92" height="26"/>
+    <Bar class="inside" band={Band { least, most }} edges={edges} y="92" height="26"/>
   }
-  <Bar class="hatched" band={band} shown={shown} y="92" height="26"/>
+  <Bar class="hatched" band={band} edges={edges} y="92" height="26"/>
   <line class="thick likeliest" x1={middle} x2={middle} y1="88" y2="121"/>
   <Label
     class="ends"
@@ -157,8 +160,8 @@ view CoolBand(sheet: Sheet, shown: Band) {
   />
 }
 
-view Reading(sheet: Sheet, shown: Band) {
-  (from, to) = (x_of(shown, sheet.job.reading), x_of(shown, working_of(sheet.job).size))
+view Reading(sheet: Sheet, edges: Edges) {
+  (from, to) = (edges.x(sheet.job.reading), edges.x(working_of(sheet.job).size))
 
   <g class="reading red">
     <Label
@@ -172,8 +175,8 @@ view Reading(sheet: Sheet, shown: Band) {
   </g>
 }
 
-view Bar(band: Band, shown: Band, ...rect) {
-  left = x_of(shown, band.least)
+view Bar(band: Band, edges: Edges, ...rect) {
+  left = edges.x(band.least)
 
-  <rect x={left} width={x_of(shown, band.most) - left} .../>
+  <rect x={left} width={edges.x(band.most) - left} .../>
 }

@@ -5,7 +5,7 @@ import ./readings { can_measure_again, measured_again, new_reading_is_checked_in
 import ./sheet { Sheet }
 import ./units { Units, notation }
 import ./verdict { Verdict, verdict_of }
-import ./working { Band, band_of, band_rises_with_its_reading, specks_per_nanometer }
+import ./working { band_of, band_rises_with_its_reading, specks_per_nanometer }
 
 const most_halvings = 8
 
@@ -115,8 +115,11 @@ spec fn would_decide(sheet: Sheet, minutes: Interval) -> Bool {
   likeliest_verdict(sheet, minutes) == :good or likeliest_verdict(sheet, minutes) == :cut
 }
 
+// Both ends are readings that she could type, so neither needs rounding.
+pub data ReadingRange { least: Int, most: Int } where least <= most
+
 // The least and the greatest reading that she could type then, and have its band within the limits.
-pub fn good_readings(sheet: Sheet, minutes: Interval) -> Band? {
+pub fn good_readings(sheet: Sheet, minutes: Interval) -> ReadingRange? {
   spec step = notation(:length, sheet.units).digit
   claim if result is some(range) {
     range.least % step == 0
@@ -136,7 +139,7 @@ pub fn good_readings(sheet: Sheet, minutes: Interval) -> Band? {
   (later, digit) = (job_after(sheet, minutes), notation(:length, sheet.units).digit)
   first = first_past(later, sheet.units, :lower)
   last = first_past(later, sheet.units, :upper) - 1
-  if first <= last { Band { least: first * digit, most: last * digit } } else { none }
+  if first <= last { ReadingRange { least: first * digit, most: last * digit } } else { none }
 }
 
 type Limit = lower | upper

@@ -8,7 +8,7 @@ const seat = Example.bearing_seat.sheet()
 
 test "the bearing seat's second row" {
   expect row_minutes(seat) == [0, 10, 20, 30]
-  expect good_readings(seat, 10) == Band { least: 40_012_100, most: 40_019_200 }
+  expect good_readings(seat, 10) == ReadingRange { least: 40_012_100, most: 40_019_200 }
   expect likeliest_reading(seat, 10) == 40_021_400 and likeliest_verdict(seat, 10) == :wait
 }
 
@@ -26,8 +26,12 @@ test "the rows stop after eight halvings" {
 
 test "a range stops at the readings that can be entered, and one beyond them gets no verdict" {
   (reading, degrees, range) = each(
-    (least_diameter, 100, Band { least: least_diameter, most: least_diameter + micron }),
-    (greatest_diameter, 0, Band { least: greatest_diameter - micron, most: greatest_diameter }),
+    (least_diameter, 100, ReadingRange { least: least_diameter, most: least_diameter + micron }),
+    (
+      greatest_diameter,
+      0,
+      ReadingRange { least: greatest_diameter - micron, most: greatest_diameter },
+    ),
   )
   job = Job { ..certain, lower: range.least, upper: range.most, reading, part: bronze(degrees, 0) }
   expect good_readings(Sheet { job, units: :metric }, 1000) == range

@@ -12,11 +12,15 @@ Row is fields.Fields
 
 fn row_for(sheet: Sheet, minutes: Interval) -> Row {
   part = part_after(sheet.job, sheet.units, minutes)
+  lengths = notation(:length, sheet.units)
   Row {
     minutes: "{minutes}",
     part: sheet.guess(part.warmth, part.leeway),
-    good: if good_readings(sheet, minutes) is some(range) { sheet.span(range) } else { "none" },
-    likeliest: notation(:length, sheet.units).full(likeliest_reading(sheet, minutes)),
+    good: match good_readings(sheet, minutes) {
+      some(range) => "{lengths.full(range.least)} to {lengths.full(range.most)}"
+      none => "none"
+    },
+    likeliest: lengths.full(likeliest_reading(sheet, minutes)),
     headline: match likeliest_verdict(sheet, minutes) {
       some(verdict) => headline(verdict, sheet.job.feature)
       none => "Out of range."

@@ -8,6 +8,7 @@ import ./units { celsius, millionth_per_celsius }
 // are exact in specks, and the band is rounded just once, outward.
 pub const specks_per_nanometer = 1_000_000 * millionth_per_celsius * celsius
 
+// The sizes that a part may have.
 pub data Band { least: Int, most: Int } where least <= most
 
 pub fn Band.width(self) -> Int { @most - @least }
