@@ -1,6 +1,8 @@
 import test_tabs { BrowserTab, open_tab }
 
-import ./reading_back { answer, enter, line, minutes_since, table_rows }
+import ./gestures { enter }
+import ./labels { minutes_since, rate_of }
+import ./reading_back { answer, line, table_rows }
 
 with test_tabs
 
@@ -365,7 +367,7 @@ test "the heaviest roughing cut that the ranges allow can be given" {
   for (body, temperature) in [("Part", "-20"), ("Micrometer", "200")] {
     enter(tab, "{body} temperature (°C)", temperature)
     enter(tab, "{body}, give or take (°C)", "0")
-    enter(tab, "Approximate rate of the {body.lower_ascii()} (millionths per °C)", "200")
+    enter(tab, rate_of("the {body.lower_ascii()}"), "200")
   }
 
   // The part will grow by 8 mm, and the micrometer has hidden 36 mm.

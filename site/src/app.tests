@@ -1,6 +1,8 @@
 import test_tabs { css, open_tab }
 
-import ./reading_back { answer, enter, line, lines }
+import ./gestures { enter }
+import ./labels { micrometer_rate, part_rate }
+import ./reading_back { answer, line, lines }
 
 with test_tabs
 
@@ -58,8 +60,8 @@ test "wherever a sentence gives one of her numbers, it's a field" {
     ("Part, give or take (°C)", "12.7"),
     ("Micrometer temperature (°C)", "23.4"),
     ("Micrometer, give or take (°C)", "2.6"),
-    ("Approximate rate of the part (millionths per °C)", "11.83"),
-    ("Approximate rate of the micrometer (millionths per °C)", "11.41"),
+    (part_rate, "11.83"),
+    (micrometer_rate, "11.41"),
     ("Rates, give or take (percent)", "7"),
     ("Shop temperature (°C)", "21.8"),
     ("Time to cool halfway (min)", "13"),

@@ -1,6 +1,7 @@
 import test_tabs { BrowserTab, css, open_tab }
 
-import ./reading_back { coordinate, enter, line, measure_again }
+import ./gestures { enter, measure_again }
+import ./reading_back { coordinate, line }
 
 with test_tabs
 

@@ -2,8 +2,9 @@
 import random
 import test_tabs { BrowserTab, css, open_tab }
 
-import ./gestures { entry }
-import ./reading_back { answer, enter, key_in, line, minutes_since }
+import ./gestures { enter, key_in }
+import ./labels { entry, minutes_since }
+import ./reading_back { answer, line }
 
 with test_tabs
 

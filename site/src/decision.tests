@@ -1,7 +1,7 @@
 import test_tabs { BrowserTab, css, open_blank_tab, open_tab }
 
-import ./gestures { slide_finger }
-import ./reading_back { enter, line, lines, table_rows }
+import ./gestures { enter, slide_finger }
+import ./reading_back { line, lines, table_rows }
 
 with test_tabs
 

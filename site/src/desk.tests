@@ -1,7 +1,8 @@
 import test_tabs { BrowserTab, css, open_blank_tab, open_tab }
 
-import ./gestures { Gesture, perform }
-import ./reading_back { enter, line }
+import ./gestures { Gesture, enter, perform }
+import ./labels { part_rate, rate_of }
+import ./reading_back { line }
 
 with test_tabs
 
@@ -9,7 +10,7 @@ test "her job, her units and her rates are there when she comes back" {
   tab = open_tab("/")
   tab.click("A bronze bushing")
   enter(tab, "Reading (in)", "1.5051")
-  enter(tab, "Approximate rate of the part (millionths per °F)", "9.85")
+  enter(tab, rate_of("the part", per: "°F"), "9.85")
   tab.reload()
   expect line(tab, "#part-growth .equation") == "1.5051 × 9.85 / 1,000,000 × 47 = 0.00070 in"
 }
@@ -27,7 +28,7 @@ test "Undo brings back the job that an example replaced, even if it was opened t
 test "two tabs work on one sheet, and neither undoes the other's change" {
   (first, second) = (open_tab("/"), open_tab("/"))
   enter(first, "Reading (mm)", "40.031")
-  first.type("Approximate rate of the part (millionths per °C)", "12")
+  first.type(part_rate, "12")
   enter(second, "Part temperature (°C)", "30")
   expect first.is_disabled("Undo")
   first.press("enter")
@@ -59,9 +60,9 @@ test "nor when a button changes the units and leaves the focus in the field, as 
 
 test "a rate begun for steel is dropped when another tab changes the material" {
   (first, second) = (open_tab("/"), open_tab("/"))
-  first.type("Approximate rate of the part (millionths per °C)", "12")
+  first.type(part_rate, "12")
   second.type("Part material", "bronze")
-  expect first.value("Approximate rate of the part (millionths per °C)") == "18.0"
+  expect first.value(part_rate) == "18.0"
   first.press("enter")
   expect first.is_disabled("Restore the book’s rates")
 }
@@ -112,17 +113,17 @@ test "the page still works when nothing can be saved" {
 
 test "a tab that was frozen doesn't erase the rate that she has since entered in another" {
   (frozen, other) = (open_tab("/"), open_tab("/", browser: "other"))
-  enter(other, "Approximate rate of bronze (millionths per °C)", "17")
+  enter(other, rate_of("bronze"), "17")
   frozen.store(:local, "sheet", other.stored(:local, "sheet"), is_heard: false)
   frozen.click("A plug gauge")
   frozen.reload()
-  expect frozen.value("Approximate rate of bronze (millionths per °C)") == "17.0"
+  expect frozen.value(rate_of("bronze")) == "17.0"
 }
 
 // A tab with a rate to restore and a step to undo, whose sheet another tab has since changed.
 fn overtaken_tab(is_heard: Bool) -> BrowserTab {
   tab = open_tab("/", browser: "heard {is_heard}")
-  enter(tab, "Approximate rate of bronze (millionths per °C)", "17")
+  enter(tab, rate_of("bronze"), "17")
   saved = tab.stored(:local, "sheet") else panic("nothing was saved")
   tab.store(:local, "sheet", saved.replace("40028000", "40022000"), is_heard: is_heard)
   tab
@@ -159,7 +160,7 @@ test "a half-typed number counts before any gesture, just as if she had pressed 
   gesture = each(Gesture.all)
   (hasty, careful) = (open_tab("/"), open_tab("/", browser: "other"))
   for tab in [hasty, careful] {
-    enter(tab, "Approximate rate of bronze (millionths per °C)", "17")
+    enter(tab, rate_of("bronze"), "17")
     tab.type("Part temperature (°C)", "35")
   }
 

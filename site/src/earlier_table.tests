@@ -1,7 +1,9 @@
 import test_tabs { css, open_blank_tab, open_tab }
 
 import ./examples { Example }
-import ./reading_back { enter, line, lines, measure_again, minutes_since, table_rows }
+import ./gestures { enter, measure_again }
+import ./labels { minutes_since }
+import ./reading_back { line, lines, table_rows }
 
 with test_tabs
 

@@ -1,7 +1,9 @@
 import random
 import test_tabs { BrowserTab, css, open_tab }
 
-import ./reading_back { answer, enter, line, lines, measure_again, minutes_since }
+import ./gestures { enter, measure_again }
+import ./labels { minutes_since }
+import ./reading_back { answer, line, lines }
 
 with test_tabs
 

@@ -1,7 +1,8 @@
 import test_tabs { css, open_tab }
 
-import ./gestures { slide_finger }
-import ./reading_back { enter, line, lines, measure_again, table_rows }
+import ./gestures { enter, measure_again, slide_finger }
+import ./labels { part_rate }
+import ./reading_back { line, lines, table_rows }
 
 with test_tabs
 
@@ -89,5 +90,5 @@ test "a drag in Table I is kept, though it takes away the table above" {
   slide_finger(tab, "Approximate rate of carbon steel", 162.0)
   expect tab.count(css("#forecast")) == 0
   tab.finger_up()
-  expect tab.value("Approximate rate of the part (millionths per °C)") == "13.7"
+  expect tab.value(part_rate) == "13.7"
 }

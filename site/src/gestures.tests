@@ -1,10 +1,33 @@
-// The things that she can do to the page, for tests that try each of them.
+// The things that she can do to the page, for the page tests.
 import test_tabs { BrowserTab, css }
 
-import ./reading_back { enter, minutes_since }
+import ./labels { entry, minutes_since }
 
-pub fn entry(field: Str) -> Text { css(".entry:has([aria-label^=\"{field}\"])") }
+pub fn enter(tab: BrowserTab, field: Str, text: Str) {
+  tab.type(field, text)
+  tab.press("enter")
+}
 
+// Types wherever the focus and the caret are, as `tab.type` doesn't.
+pub fn key_in(tab: BrowserTab, text: Str) {
+  for key in text.chars { tab.press("{key}") }
+}
+
+pub fn measure_again(tab: BrowserTab, minutes: Int, reading: Str, unit: Str = "mm") {
+  tab.click("Measure again")
+  tab.type(minutes_since, "{minutes}")
+  tab.type("New reading ({unit})", reading)
+  tab.click("Confirm")
+}
+
+// Presses a number and pulls it sideways, without letting go. A notch is 8 pixels.
+pub fn pull(tab: BrowserTab, field: Str, pixels: F64) {
+  tab.point_at(entry(field), 5.0, 12.0)
+  tab.pointer_down()
+  tab.point_at(entry(field), 5.0 + pixels, 12.0)
+}
+
+// The same, by touch.
 pub fn slide_finger(tab: BrowserTab, field: Str, pixels: F64) {
   tab.finger_down(entry(field), 5.0, 12.0)
   tab.finger_move(entry(field), 5.0 + pixels, 12.0)
@@ -14,6 +37,18 @@ pub type Hand = mouse | finger
 
 pub fn Hand.press(self, tab: BrowserTab, target: Str) {
   if self == :mouse { tab.click(target) } else { tab.tap(target) }
+}
+
+// Presses the figures themselves, where a browser would put the caret after the first of them.
+pub fn Hand.press_figures(self, tab: BrowserTab, field: Str) {
+  if self == :mouse {
+    tab.point_at(entry(field), 7.0, 12.0)
+    tab.pointer_down()
+    tab.pointer_up()
+  } else {
+    tab.finger_down(entry(field), 7.0, 12.0)
+    tab.finger_up()
+  }
 }
 
 // The browser blurs a field when its tab or window loses the focus, though it's still the page's

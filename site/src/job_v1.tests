@@ -1,9 +1,8 @@
 import test_tabs { open_blank_tab }
 
-import ./reading_back { enter, lines }
-
-const part_rate = "Approximate rate of the part (millionths per °C)"
-const micrometer_rate = "Approximate rate of the micrometer (millionths per °C)"
+import ./gestures { enter }
+import ./labels { micrometer_rate, part_rate }
+import ./reading_back { lines }
 
 // The plug gauge with tool steel at 10.4, just as the earlier page saved it.
 const saved_gauge = `{"job":{"feature":"shaft","lower":50000000,"upper":50006000,"reading":50000000,"reading_doubt":500,"part":{"material":"tool_steel","warmth":90,"leeway":45},"micrometer":{"material":"tool_steel","warmth":810,"leeway":360},"own_rates":[["tool_steel",5200]],"rate_doubt_percent":5,"shop":90,"half_life":10},"units":"metric"}`

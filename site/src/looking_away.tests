@@ -1,7 +1,8 @@
 import test_tabs { css, open_tab }
 
-import ./gestures { look_away }
-import ./reading_back { answer, enter, key_in, number_fields }
+import ./gestures { enter, key_in, look_away }
+import ./labels { part_rate }
+import ./reading_back { answer, number_fields }
 
 with test_tabs
 
@@ -23,18 +24,17 @@ test "she looks at the drawing in the middle of a limit, and then finishes it or
 
 test "meanwhile another tab's units or material drop it, even if they're changed back" {
   (tab, other) = (open_tab("/"), open_tab("/"))
-  field = "Approximate rate of the part (millionths per °C)"
-  tab.type(field, "12")
+  tab.type(part_rate, "12")
   is_units = each(true, false)
-  look_away(tab, field, () => if is_units {
+  look_away(tab, part_rate, () => if is_units {
     for units in ["Inches", "Millimeters"] { other.click(units) }
   } else {
     for material in ["bronze", "carbon steel"] { other.type("Part material", material) }
   })
 
-  expect tab.value(field) == "11.7" and tab.count(css(".pending")) == 0
+  expect tab.value(part_rate) == "11.7" and tab.count(css(".pending")) == 0
   key_in(tab, "13")
-  expect tab.value(field) == "13"
+  expect tab.value(part_rate) == "13"
 }
 
 test "so does a reload" {

@@ -1,16 +1,10 @@
-import test_tabs { BrowserTab, open_tab }
+import test_tabs { open_tab }
 
-import ./gestures { Hand, entry, slide_finger }
-import ./reading_back { answer, coordinate, key_in, line }
+import ./gestures { Hand, key_in, pull, slide_finger }
+import ./labels { entry, micrometer_rate, part_rate }
+import ./reading_back { answer, coordinate, line }
 
 with test_tabs
-
-// Presses a number and pulls it sideways, without letting go. A notch is 8 pixels.
-fn pull(tab: BrowserTab, field: Str, pixels: F64) {
-  tab.point_at(entry(field), 5.0, 12.0)
-  tab.pointer_down()
-  tab.point_at(entry(field), 5.0 + pixels, 12.0)
-}
 
 test "the band and the verdict follow a drag as it goes" {
   tab = open_tab("/")
@@ -33,8 +27,8 @@ test "every number can be dragged" {
     ("Part, give or take (°C)", "11"),
     ("Micrometer temperature (°C)", "26"),
     ("Micrometer, give or take (°C)", "2"),
-    ("Approximate rate of the part (millionths per °C)", "11.9"),
-    ("Approximate rate of the micrometer (millionths per °C)", "11.7"),
+    (part_rate, "11.9"),
+    (micrometer_rate, "11.7"),
     ("Rates, give or take (percent)", "7"),
     ("Shop temperature (°C)", "24"),
     ("Time to cool halfway (min)", "12"),
@@ -168,7 +162,7 @@ test "a click on a rate changes nothing, so a switch that was undone can still b
   tab = open_tab("/")
   tab.click("Inches")
   tab.click("Undo")
-  pull(tab, "Approximate rate of the part (millionths per °C)", 0.0)
+  pull(tab, part_rate, 0.0)
   tab.pointer_up()
   expect tab.is_disabled("Undo") and not tab.is_disabled("Redo")
 }
@@ -206,18 +200,6 @@ test "a reload in the middle of a drag leaves no trace of it" {
   expect tab.value("Reading (in)") == "1.57591"
 }
 
-// Presses the figures themselves, where a browser would put the caret after the first of them.
-fn press_figures(tab: BrowserTab, hand: Hand, field: Str) {
-  if hand == :mouse {
-    tab.point_at(entry(field), 7.0, 12.0)
-    tab.pointer_down()
-    tab.pointer_up()
-  } else {
-    tab.finger_down(entry(field), 7.0, 12.0)
-    tab.finger_up()
-  }
-}
-
 test "a second click or tap selects the number again" {
   hand = each(Hand.all)
   tab = open_tab("/")
@@ -226,7 +208,7 @@ test "a second click or tap selects the number again" {
     ("Part temperature (°C)", "30", "25", "Cut now. 40.0243 mm 40.0307 mm"),
   ] {
     for number in [first, second] {
-      press_figures(tab, hand, field)
+      hand.press_figures(tab, field)
       key_in(tab, number)
       tab.press("enter")
       expect tab.value(field) == number
@@ -242,7 +224,7 @@ test "whatever came just before, a press selects all of a number unless it's hal
   field = "Part temperature (°C)"
   tab = open_tab("/")
   for before in ["", "3 enter", "3 escape", "up", "left", "x enter", "3 ctrl+z", "3 tab", "drag"] {
-    press_figures(tab, hand, field)
+    hand.press_figures(tab, field)
     for key in before.words() {
       if key == "drag" {
         slide_finger(tab, field, 42.0)
@@ -252,12 +234,12 @@ test "whatever came just before, a press selects all of a number unless it's hal
       }
     }
 
-    press_figures(tab, hand, field)
+    hand.press_figures(tab, field)
     key_in(tab, "45")
     expect tab.value(field) == "45"
 
     tab.type(field, "15")
-    press_figures(tab, hand, field)
+    hand.press_figures(tab, field)
     tab.press("0")
     expect tab.value(field) == "105"
     tab.press("enter")

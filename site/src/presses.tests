@@ -1,8 +1,9 @@
 // A half-typed number may change the length of the answer when it counts, which moves the text.
 import test_tabs { BrowserTab, css, open_blank_tab, open_tab }
 
-import ./gestures { Hand, entry, slide_finger }
-import ./reading_back { answer, button_names, enter, key_in, line, measure_again, number_fields }
+import ./gestures { Hand, enter, key_in, measure_again, slide_finger }
+import ./labels { entry, rate_of }
+import ./reading_back { answer, button_names, line, number_fields }
 
 with test_tabs
 
@@ -34,10 +35,7 @@ test "she goes straight from a half-typed reading to one of the micrometer's num
 }
 
 test "the book's rates are restored, though her half-typed rate moves the button" {
-  (brass, steel) = (
-    "Approximate rate of brass (millionths per °C)",
-    "Approximate rate of carbon steel (millionths per °C)",
-  )
+  (brass, steel) = (rate_of("brass"), rate_of("carbon steel"))
   tab = open_tab("/")
   tab.resize(1366, 768)
   enter(tab, brass, "20")
@@ -82,7 +80,7 @@ test "a press on any button does what it would have after Enter" {
   for button in buttons {
     for tab in [hasty, careful] {
       tab.store(:local, "sheet", saved)
-      enter(tab, "Approximate rate of brass (millionths per °C)", "20")
+      enter(tab, rate_of("brass"), "20")
       tab.type("Reading (mm)", "41")
     }
 

@@ -1,12 +1,12 @@
 import test_tabs { css, open_tab }
 
-import ./reading_back { enter, line, lines }
+import ./gestures { enter, pull }
+import ./labels { micrometer_rate, part_rate, rate_of }
+import ./reading_back { line, lines }
 
 with test_tabs
 
-const steel = "Approximate rate of carbon steel (millionths per °C)"
-const part_rate = "Approximate rate of the part (millionths per °C)"
-const micrometer_rate = "Approximate rate of the micrometer (millionths per °C)"
+const steel_rate = rate_of("carbon steel")
 const micrometers: List<Text> = ["tool steel", "cast iron", "aluminum", "Invar"]
 
 test "the table lists each approximate rate, and what it does to this diameter" {
@@ -19,20 +19,20 @@ test "the table lists each approximate rate, and what it does to this diameter" 
   expect line(tab, "#rates td:last-child").replace(" mm", "")
     == "0.0059 0.0058 0.0087 0.0053 0.0118 0.0103 0.0090 0.0043 0.0007 0.0550 0.0058 0.0053 0.0118 0.0007"
   tab.click("Inches")
-  expect tab.value("Approximate rate of bronze (millionths per °F)") == "10.0"
+  expect tab.value(rate_of("bronze", per: "°F")) == "10.0"
   expect lines(tab, "#rates td:last-child")[6] == "0.00020 in"
 }
 
 test "a rate of her own is used in the working, outlasts an example, and can be put back" {
   tab = open_tab("/")
   expect tab.is_disabled("Restore the book’s rates")
-  enter(tab, steel, "13")
+  enter(tab, steel_rate, "13")
   tab.click("A plug gauge")
   tab.click("A steel bearing seat")
   expect tab.value(part_rate) == "13.0"
   expect line(tab, "#part-growth b") == "0.0156 mm"
   tab.click("Restore the book’s rates")
-  expect tab.value(steel) == "11.7" and line(tab, "#part-growth b") == "0.0140 mm"
+  expect tab.value(steel_rate) == "11.7" and line(tab, "#part-growth b") == "0.0140 mm"
 }
 
 test "a gauge and a micrometer of one steel each have a rate of their own" {
@@ -54,7 +54,7 @@ test "each micrometer's rate in the table is its own, outlasts an example, and c
   set_time_limit(120s)
   (material, book) =
     each(("tool steel", "11.5"), ("cast iron", "10.5"), ("aluminum", "23.6"), ("Invar", "1.3"))
-  listed = "Approximate rate of a micrometer of {material} (millionths per °C)"
+  listed = rate_of("a micrometer of {material}")
   tab = open_tab("/")
   expect tab.value(listed) == book
   enter(tab, listed, "9.1")
@@ -68,9 +68,8 @@ test "each micrometer's rate in the table is its own, outlasts an example, and c
 
 test "the diameter in the table's sentence can be dragged" {
   tab = open_tab("/")
-  tab.point_at(css("#rates > p .entry"), 5.0, 12.0)
-  tab.pointer_down()
-  tab.point_at(css("#rates > p .entry"), 25.0, 12.0)
+  expect tab.name_of(css("#rates > p input")) == "Diameter as read (mm)"
+  pull(tab, "Diameter as read", 20.0)
   expect tab.value("Reading (mm)") == "40.030"
 }
 

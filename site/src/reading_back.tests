@@ -1,24 +1,5 @@
-// Helpers for the page tests.
+// Reads what the page shows, for the page tests.
 import test_tabs { BrowserTab, css }
-
-pub fn enter(tab: BrowserTab, field: Str, text: Str) {
-  tab.type(field, text)
-  tab.press("enter")
-}
-
-// Types wherever the focus and the caret are, as `tab.type` doesn't.
-pub fn key_in(tab: BrowserTab, text: Str) {
-  for key in text.chars { tab.press("{key}") }
-}
-
-pub const minutes_since = "Minutes since the present reading (min)"
-
-pub fn measure_again(tab: BrowserTab, minutes: Int, reading: Str, unit: Str = "mm") {
-  tab.click("Measure again")
-  tab.type(minutes_since, "{minutes}")
-  tab.type("New reading ({unit})", reading)
-  tab.click("Confirm")
-}
 
 // What the elements that match a selector say, with every space made a plain one.
 pub fn lines(tab: BrowserTab, selector: Str) -> List<Text> {

@@ -2,6 +2,7 @@
 import test_tabs { BrowserTab, open_tab }
 
 import ./examples { Example }
+import ./labels { rate_of }
 import ./reading_back { line, lines }
 
 fn field(tab: BrowserTab, label: Str) -> F64 {
@@ -16,7 +17,7 @@ fn figures(tab: BrowserTab, selector: Str) -> List<F64> {
 data Worked { growth: F64, guess_doubt: F64, greatest_growth: F64 }
 
 fn work_out(tab: BrowserTab, body: Str, reading: F64, degree: Str) -> Worked {
-  rate = field(tab, "Approximate rate of the {body.lower_ascii()} (millionths per {degree})") / 1e6
+  rate = field(tab, rate_of("the {body.lower_ascii()}", per: degree)) / 1e6
   rise = field(tab, "{body} temperature ({degree})") - if degree == "°C" { 20.0 } else { 68.0 }
   leeway = field(tab, "{body}, give or take ({degree})")
   Worked {

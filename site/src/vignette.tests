@@ -1,6 +1,7 @@
 import test_tabs { css, open_tab }
 
-import ./reading_back { coordinate, enter, lines }
+import ./gestures { enter }
+import ./reading_back { coordinate, lines }
 
 test "the engraving shows this job, and no heat rises from a cold part" with test_tabs {
   tab = open_tab("/")

@@ -1,6 +1,7 @@
 import test_tabs { BrowserTab, css, open_tab }
 
-import ./reading_back { coordinate, enter, line, lines }
+import ./gestures { enter }
+import ./reading_back { coordinate, line, lines }
 
 with test_tabs
 
