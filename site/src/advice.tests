@@ -1,7 +1,7 @@
 import test_tabs { BrowserTab, open_tab }
 
 import ./gestures { enter }
-import ./labels { minutes_since, rate_of }
+import ./labels { graduation_field, minutes_since, rate_of }
 import ./reading_back { answer, line, table_rows }
 
 with test_tabs
@@ -373,7 +373,7 @@ test "the heaviest roughing cut that the ranges allow can be given" {
   // The part will grow by 8 mm, and the micrometer has hidden 36 mm.
   expect line(tab, ".instruction").starts_with("Turn 1043.79 mm off the diameter.")
   tab.type("Dial", "reads the diameter")
-  enter(tab, "One graduation (mm)", "0.001")
+  enter(tab, graduation_field, "0.001")
   expect line(tab, ".instruction").starts_with("Turn 1043.798 mm off the diameter.")
   expect line(tab, ".instruction").contains("Feed 1043798 graduations")
 }

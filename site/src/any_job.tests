@@ -1,9 +1,10 @@
 // The page has to cope with any numbers that can be entered, however unlikely.
 import json
-import test_tabs { open_blank_tab, open_tab }
+import test_tabs { open_tab }
 
 import ./advice { caution, early_look, headline, instruction, reason }
 import ./examples { Example }
+import ./gestures { open_saved }
 import ./job { Body, Dial, Feature, Graduation, Job, Warmth, longest_half_life }
 import ./numerals { read_numeral }
 import ./reading_back { line, lines }
@@ -111,9 +112,7 @@ fn leeway_after(job: Job, minutes: F64) -> F64 {
 test "the page draws any sheet, and its sums agree with the rules'" (drawn: Sheet) with test_tabs {
   set_time_limit(300s)
   sheet = each(drawn, without_earlier(drawn))
-  tab = open_blank_tab()
-  tab.store(:local, "sheet", json.encode(sheet))
-  tab.visit("/")
+  tab = open_saved(json.encode(sheet))
   band = band_of(sheet.job)
   ends = [sheet.length(band.least, rounding: :down), sheet.length(band.most, rounding: :up)]
   expect lines(tab, "#doubts b") == ends.map(end => end.replace("\u{a0}", " "))

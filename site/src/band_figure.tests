@@ -1,6 +1,7 @@
 import test_tabs { BrowserTab, css, open_tab }
 
 import ./gestures { enter, measure_again }
+import ./labels { graduation_field }
 import ./reading_back { coordinate, line }
 
 with test_tabs
@@ -72,7 +73,7 @@ test "the band after a cut follows her dial" {
 
   // These are 3 and 12 graduations, in place of 0.040 and 0.15 mm.
   tab.type("Dial", "reads the diameter")
-  enter(tab, "One graduation (mm)", "0.013")
+  enter(tab, graduation_field, "0.013")
   expect bar(tab, ".outside") == before and bar(tab, ".to-come") == after
 }
 

@@ -3,7 +3,7 @@ import random
 import test_tabs { BrowserTab, css, open_tab }
 
 import ./gestures { enter, key_in }
-import ./labels { entry, minutes_since }
+import ./labels { entry, graduation_field, minutes_since }
 import ./reading_back { answer, line }
 
 with test_tabs
@@ -37,11 +37,11 @@ test "and her graduation" {
   enter(tab, "Micrometer temperature (°C)", "20")
   enter(tab, "Reading (mm)", "40.9")
   tab.type("Dial", "reads the diameter")
-  enter(tab, "One graduation (mm)", "0.01")
+  enter(tab, graduation_field, "0.01")
   tab.click("Inches")
   tab.press("ctrl+z")
   tab.click("Millimeters")
-  expect tab.value("One graduation (mm)") == "0.010"
+  expect tab.value(graduation_field) == "0.010"
   expect line(tab, ".instruction").starts_with("Turn 0.890 mm off the diameter.")
   expect line(tab, ".instruction").contains("Feed 89 graduations on your dial.")
 }

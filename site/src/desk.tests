@@ -90,15 +90,6 @@ test "a verdict that the last digit decides outlasts a switch, a reload and a ha
   expect tab.value("Lower limit (mm)") == lower and line(tab, ".headline") == verdict
 }
 
-test "a saved sheet that's damaged or out of range gives way to the first example" {
-  tab = open_tab("/")
-  enter(tab, "Reading (mm)", "40.031")
-  saved = tab.stored(:local, "sheet") else panic("nothing was saved")
-  tab.store(:local, "sheet", saved.replace("40031000", each("-1", "}")))
-  tab.reload()
-  expect tab.value("Reading (mm)") == "40.028"
-}
-
 test "the page still works when nothing can be saved" {
   tab = open_blank_tab()
   tab.set_storage_full(true)

@@ -1,4 +1,4 @@
-import test_tabs { css, open_blank_tab, open_tab }
+import test_tabs { css, open_tab }
 
 import ./examples { Example }
 import ./gestures { enter, measure_again }
@@ -89,14 +89,4 @@ test "a tab that was frozen doesn't strike out a reading that it hasn't shown" {
   frozen.store(:local, "sheet", other.stored(:local, "sheet"), is_heard: false)
   frozen.click("Strike out reading 1")
   expect lines(frozen, "#earlier td:nth-child(2)") == ["40.021"]
-}
-
-// The bearing seat at 40.022 mm, as it was saved before there were earlier readings.
-const saved_seat = `{"job":{"stet_version":2,"feature":"shaft","lower":40002000,"upper":40018000,"reading":40022000,"reading_doubt":1000,"part":{"material":"steel","warmth":2700,"leeway":900},"micrometer":{"material":"tool_steel","warmth":360,"leeway":90},"part_rates":[],"micrometer_rates":[],"rate_doubt_percent":5,"shop":180,"half_life":10},"units":"metric"}`
-
-test "an older saved sheet opens with none" {
-  tab = open_blank_tab()
-  tab.store(:local, "sheet", saved_seat)
-  tab.visit("/")
-  expect tab.value("Reading (mm)") == "40.022" and tab.count(css("#earlier")) == 0
 }

@@ -2,7 +2,7 @@ import random
 import test_tabs { BrowserTab, css, open_tab }
 
 import ./gestures { enter, measure_again }
-import ./labels { minutes_since }
+import ./labels { graduation_field, minutes_since }
 import ./reading_back { answer, line, lines }
 
 with test_tabs
@@ -209,7 +209,7 @@ test "so do they under a heavy roughing cut, with what's said about her dial" {
   tab.type("Dial", "reads the radius")
   (reading, graduation, words) = each(("38", "0.0013", "Feed"), ("39.75", "0.1", "too coarse"))
   enter(tab, "Reading (mm)", reading)
-  enter(tab, "One graduation (mm)", graduation)
+  enter(tab, graduation_field, graduation)
   for _ in 0..each(0, 1) { measure_again(tab, 0, reading) }
   expect line(tab, ".headline") == "Rough it closer." and line(tab, ".instruction").contains(words)
   for (width, height) in [(768, 1024), (1024, 720), (1280, 600), (1280, 720), (1440, 810)] {

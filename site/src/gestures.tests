@@ -1,7 +1,15 @@
 // The things that she can do to the page, for the page tests.
-import test_tabs { BrowserTab, css }
+import test_tabs { BrowserTab, css, open_blank_tab }
 
 import ./labels { entry, minutes_since }
+
+// Opens the page in a browser that has this text saved as its sheet.
+pub fn open_saved(sheet: Str) -> BrowserTab {
+  tab = open_blank_tab()
+  tab.store(:local, "sheet", sheet)
+  tab.visit("/")
+  tab
+}
 
 pub fn enter(tab: BrowserTab, field: Str, text: Str) {
   tab.type(field, text)

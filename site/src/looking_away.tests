@@ -1,7 +1,7 @@
 import test_tabs { css, open_tab }
 
 import ./gestures { enter, key_in, look_away }
-import ./labels { part_rate }
+import ./labels { graduation_field, part_rate }
 import ./reading_back { answer, number_fields }
 
 with test_tabs
@@ -47,10 +47,10 @@ test "so does a reload" {
 test "a graduation whose field another tab takes away doesn't count unseen" {
   (tab, other) = (open_tab("/"), open_tab("/"))
   tab.type("Dial", "reads the radius")
-  tab.type("One graduation (mm)", "0.002")
-  look_away(tab, "One graduation (mm)", () => other.type("Dial", "not given"))
+  tab.type(graduation_field, "0.002")
+  look_away(tab, graduation_field, () => other.type("Dial", "not given"))
   tab.type("Dial", "reads the radius")
-  expect tab.value("One graduation (mm)") == "0.010"
+  expect tab.value(graduation_field) == "0.010"
 }
 
 test "in any field, a look away changes nothing, and she types on from where the caret was" {
