@@ -2,7 +2,7 @@ import test_tabs { BrowserTab, open_tab }
 
 import ./gestures { enter }
 import ./labels { graduation_field, minutes_since, rate_of }
-import ./reading_back { answer, line, table_rows }
+import ./reading_back { answer, line, table_rows, word_after }
 
 with test_tabs
 
@@ -36,8 +36,7 @@ test "she waits as she's told, and isn't told to wait again" {
 
 // The number that the instruction has after some words.
 fn number_after(tab: BrowserTab, words: Str) -> Text {
-  rest = line(tab, ".instruction").cut_text("{words} ").1 else panic("the instruction doesn't say")
-  rest.cut(' ').0
+  word_after(line(tab, ".instruction"), words) else panic("the instruction doesn't say")
 }
 
 test "the give or take that she's told ends the wait in either unit, and a rougher one doesn't" {
@@ -446,7 +445,8 @@ test "a look after a thousand minutes can be entered as it's printed" {
   enter(tab, "Reading (mm)", "40.026")
   enter(tab, "Time to cool halfway (min)", "500")
   tab.click("Measure again")
-  tab.type(minutes_since, line(tab, ".early-look").words().list()[9])
+  minutes = word_after(line(tab, ".early-look"), "look after") else panic("no look is named")
+  tab.type(minutes_since, minutes)
   enter(tab, "New reading (mm)", "40.0162")
   expect answer(tab) == "Good as it is. 40.0108 mm 40.0169 mm"
 }

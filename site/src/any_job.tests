@@ -7,7 +7,7 @@ import ./examples { Example }
 import ./gestures { open_saved }
 import ./job { Body, Dial, Feature, Graduation, Job, Warmth, longest_half_life }
 import ./numerals { read_numeral }
-import ./reading_back { line, lines }
+import ./reading_back { line, lines, word_after }
 import ./samples { bronze, certain }
 import ./sheet { Sheet }
 import ./units { Units, notation }
@@ -16,6 +16,16 @@ import ./working { band_of, working_of }
 // Generated readings nearly always disagree, which would hide every other verdict.
 fn without_earlier(sheet: Sheet) -> Sheet {
   Sheet { ..sheet, job: Job { ..sheet.job, earlier: [] } }
+}
+
+// The instruction, with every space made a plain one.
+fn plain_instruction(sheet: Sheet) -> Text { instruction(sheet).replace("\u{a0}", " ") }
+
+// The number in a phrase such as "0.020 mm on the radius,", which ends with `noun`.
+fn figure_for(said: Str, noun: Str) -> Text {
+  (before, some(_)) = said.cut_text(" the {noun}") else panic("the sentence doesn't say")
+  [.., figure, _unit, _on_or_off] = before.words().list() else panic("there's no figure")
+  figure
 }
 
 test "every verdict can be put into words, and only a cut names one" (drawn: Sheet) {
@@ -33,10 +43,11 @@ test "the cut in the sentence is safe, and says which figure is which" (
 ) {
   extra = (45_000 + 7 * Int(stock)) * if feature == :shaft { 1 } else { -1 }
   job = Job { ..certain, feature, reading: certain.reading + extra, part: bronze(20, leeway % 11) }
-  words = instruction(Sheet { job, units }).replace("\u{a0}", " ").split(' ').list()
-  diameter = figure_for(words, "diameter.", units)
-  expect diameter > 0 and diameter == 2 * figure_for(words, "radius,", units)
-  change = if words[0] == "Open" { diameter } else { -diameter }
+  said = plain_instruction(Sheet { job, units })
+  lengths = notation(:length, units)
+  diameter = lengths.read(figure_for(said, "diameter."))
+  expect diameter > 0 and diameter == 2 * lengths.read(figure_for(said, "radius,"))
+  change = if said.starts_with("Open ") { diameter } else { -diameter }
   expect job.lower <= band_of(job).least + change and band_of(job).most + change <= job.upper
 }
 
@@ -50,18 +61,18 @@ test "a count comes to the cut in the sentence, and each figure there is safe" (
   (dial, sides) = each((Dial.diameter, 1), (Dial.radius, 2))
   part = bronze(20, leeway % 11)
   job = Job { ..certain, feature, reading: certain.reading + extra, part, dial, graduation }
-  metric = instruction(Sheet { job, units: :metric }).replace("\u{a0}", " ").split(' ').list()
-  imperial = instruction(Sheet { job, units: :imperial }).replace("\u{a0}", " ").split(' ').list()
+  metric = plain_instruction(Sheet { job, units: :metric })
+  imperial = plain_instruction(Sheet { job, units: :imperial })
   expect word_after(metric, "Feed") == word_after(imperial, "Feed")
   count = word_after(metric, "Feed")?.to_int() else {
-    expect metric.has("coarse") and imperial.has("coarse")
+    expect metric.contains(" coarse ") and imperial.contains(" coarse ")
     return
   }
 
   for (noun, times) in [("diameter.", 1), ("radius,", 2)] {
     // Both are in tenths of a nanometer, on the diameter.
-    exact = millionths_for(metric, noun) * times * 10
-    rounded = millionths_for(imperial, noun) * times * 254
+    exact = read_numeral(figure_for(metric, noun), 6) * times * 10
+    rounded = read_numeral(figure_for(imperial, noun), 6) * times * 254
     expect exact == count * graduation * sides * 10 and (rounded - exact).abs() < times * 2540
     for cut in [exact, rounded] {
       change = if feature == :bore { cut } else { -cut }
@@ -69,16 +80,6 @@ test "a count comes to the cut in the sentence, and each figure there is safe" (
       expect 10 * band_of(job).most + change <= 10 * job.upper
     }
   }
-}
-
-fn millionths_for(words: [Str], noun: Str) -> Int {
-  read_numeral(words[(words.find(noun) else panic("the sentence doesn't say")) - 4], 6)
-}
-
-// Reads the length in a phrase such as "0.020 mm on the radius".
-fn figure_for(words: [Str], noun: Str, units: Units) -> Int {
-  at = words.find(noun) else panic("the sentence doesn't say")
-  notation(:length, units).read(words[at - 4])
 }
 
 test "if she waits as long as she's told, the give or take that she's told has just been earned" (
@@ -93,17 +94,15 @@ test "if she waits as long as she's told, the give or take that she's told has j
   job.lower = working_of(job).size
   job.upper = job.lower + 1 + tolerance + each(0, 16_000)
   sheet = Sheet { job, units: each(Units.all) }
-  words = instruction(sheet).replace("\u{a0}", " ").split(' ').list()
-  told = notation(:degrees, sheet.units).read(word_after(words, "of") else return)
-  time = word_after(words, "roughly")?.to_float() else panic("the sentence doesn't say")
-  minutes_in_each = if words.has("hours.") { 60.0 } else { 1.0 }
+  said = plain_instruction(sheet)
+  told = notation(:degrees, sheet.units).read(word_after(said, "of") else return)
+  time = word_after(said, "roughly")?.to_float() else panic("the sentence doesn't say")
+  minutes_in_each = if said.contains(" hours. ") { 60.0 } else { 1.0 }
   expect leeway_after(job, time * minutes_in_each) <= F64(told)
   expect leeway_after(job, (time - 1.0) * minutes_in_each) > F64(told)
 }
 
 type HalfLife = Int where 1 <= it <= 600
-
-fn word_after(words: [Str], word: Str) -> Text? { words[try words.find(word) + 1] }
 
 fn leeway_after(job: Job, minutes: F64) -> F64 {
   F64(job.part.leeway) / (2.0).pow(minutes / F64(job.half_life))

@@ -7,6 +7,10 @@ import ./reading_back { line, lines, table_rows }
 
 with test_tabs
 
+const minutes_column = "#earlier td:first-child"
+const readings_column = "#earlier td:nth-child(2)"
+const bands_column = "#earlier td:nth-child(5)"
+
 test "earlier readings are listed oldest first, in either unit, and outlast a reload" {
   tab = open_tab("/")
   expect tab.count(css("#earlier")) == 0
@@ -47,11 +51,11 @@ test "an earlier band follows the part's material, and not the micrometer's" {
   tab = open_tab("/")
   measure_again(tab, 26, "40.015")
   tab.type("Part material", "Invar")
-  expect line(tab, "#earlier td:nth-child(5)") == "40.0260 to 40.0305"
+  expect line(tab, bands_column) == "40.0260 to 40.0305"
   expect line(tab, ".instruction").starts_with("Two of the bands are 0.0079 mm apart.")
   tab.click("Undo")
   tab.type("Micrometer material", "Invar")
-  expect line(tab, "#earlier td:nth-child(5)") == "40.0085 to 40.0230"
+  expect line(tab, bands_column) == "40.0085 to 40.0230"
 }
 
 test "any example clears them" {
@@ -75,7 +79,7 @@ test "with eight, she has to strike one out, even if another tab took the eighth
   other.click("Strike out reading 3")
   expect other.is_enabled("Measure again") and other.count(css(".no-room")) == 0
   tab.click("Confirm")
-  expect line(other, "#earlier td:first-child") == "18 17 15 14 13 12 11 10"
+  expect line(other, minutes_column) == "18 17 15 14 13 12 11 10"
 }
 
 test "a tab that was frozen doesn't strike out a reading that it hasn't shown" {
@@ -88,5 +92,5 @@ test "a tab that was frozen doesn't strike out a reading that it hasn't shown" {
   other.click("Strike out reading 1")
   frozen.store(:local, "sheet", other.stored(:local, "sheet"), is_heard: false)
   frozen.click("Strike out reading 1")
-  expect lines(frozen, "#earlier td:nth-child(2)") == ["40.021"]
+  expect lines(frozen, readings_column) == ["40.021"]
 }

@@ -188,17 +188,22 @@ test "a cut can't be confirmed while any field is empty or out of range" {
   expect tab.stored(:local, "sheet") is none
 }
 
-test "the buttons stay in sight beside the text, under the longest answers" {
-  set_time_limit(120s)
-  tab = open_tab("/")
-  enter(tab, "Reading, give or take (mm)", "0.01")
-  for _ in 0..each(0, 8) { measure_again(tab, 1, "40.515") }
+// Scrolls down to step 6, on screens that are wide enough to have the answer beside the text.
+fn expect_buttons_in_sight(tab: BrowserTab) {
   for (width, height) in [(768, 1024), (1024, 720), (1280, 600), (1280, 720), (1440, 810)] {
     tab.resize(width, height)
     tab.hover(css(".finding"))
     buttons = tab.bounding_box(css(".follow-ups"))
     expect 0.0 <= buttons.y <= F64(height) - buttons.height
   }
+}
+
+test "the buttons stay in sight beside the text, under the longest answers" {
+  set_time_limit(120s)
+  tab = open_tab("/")
+  enter(tab, "Reading, give or take (mm)", "0.01")
+  for _ in 0..each(0, 8) { measure_again(tab, 1, "40.515") }
+  expect_buttons_in_sight(tab)
 }
 
 test "so do they under a heavy roughing cut, with what's said about her dial" {
@@ -212,12 +217,7 @@ test "so do they under a heavy roughing cut, with what's said about her dial" {
   enter(tab, graduation_field, graduation)
   for _ in 0..each(0, 1) { measure_again(tab, 0, reading) }
   expect line(tab, ".headline") == "Rough it closer." and line(tab, ".instruction").contains(words)
-  for (width, height) in [(768, 1024), (1024, 720), (1280, 600), (1280, 720), (1440, 810)] {
-    tab.resize(width, height)
-    tab.hover(css(".finding"))
-    buttons = tab.bounding_box(css(".follow-ups"))
-    expect 0.0 <= buttons.y <= F64(height) - buttons.height
-  }
+  expect_buttons_in_sight(tab)
 }
 
 test "a button takes her click, though her half-typed number changes the answer above it" {

@@ -2,7 +2,7 @@ import test_tabs { css, open_tab }
 
 import ./gestures { enter, pull }
 import ./labels { micrometer_rate, part_rate, rate_of }
-import ./reading_back { line, lines }
+import ./reading_back { line, lines, table_rows }
 
 with test_tabs
 
@@ -20,7 +20,8 @@ test "the table lists each approximate rate, and what it does to this diameter" 
     == "0.0059 0.0058 0.0087 0.0053 0.0118 0.0103 0.0090 0.0043 0.0007 0.0550 0.0058 0.0053 0.0118 0.0007"
   tab.click("Inches")
   expect tab.value(rate_of("bronze", per: "°F")) == "10.0"
-  expect lines(tab, "#rates td:last-child")[6] == "0.00020 in"
+  bronze = table_rows(tab, "#rates").filter(row => row.starts_with("bronze |"))
+  expect bronze is [row] and row.ends_with("| 0.00020 in")
 }
 
 test "a rate of her own is used in the working, outlasts an example, and can be put back" {

@@ -31,3 +31,8 @@ pub fn table_rows(tab: BrowserTab, section: Str) -> List<Text> {
 pub fn coordinate(tab: BrowserTab, selector: Str, name: Str) -> F64 {
   tab.attribute(css(selector), name)?.to_float() else panic("the shape has no such coordinate")
 }
+
+// The word that follows some others in a sentence. It's none if they aren't there.
+pub fn word_after(sentence: Str, words: Str) -> Text? {
+  (try sentence.cut_text(" {words} ").1).cut(' ').0
+}
