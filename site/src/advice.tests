@@ -68,7 +68,7 @@ test "a chilled part reads larger after its wait, and she still isn't told to wa
   expect line(tab, ".headline") == "Cut now."
 }
 
-test "nor is she when the micrometer has cooled meanwhile, and so reads larger" {
+test "a micrometer that has cooled in the wait reads larger, and she still isn't told to wait again" {
   tab = open_tab("/")
   tab.type("Part material", "bronze")
   enter(tab, "Lower limit (mm)", "99.964")
@@ -312,7 +312,7 @@ test "a gauge with plenty left on is roughed closer, and then measured again" {
   )
 }
 
-test "it's roughed only if the whole band is 0.2 mm over, in either unit" {
+test "a part is roughed only if the whole band is 0.2 mm over, in either unit" {
   (units, cut) = each(("Millimeters", "0.1 mm"), ("Inches", "0.003 in"))
   (reading, verdict) = each(("50.205", "Rough it closer."), ("50.204", "Too close to call."))
   tab = open_tab("/")
@@ -411,7 +411,7 @@ test "a wait keeps its figures, and names the first row that's worth a look" {
   expect table_rows(tab, "#forecast")[1].ends_with("| 40.0174 | Good as it is.")
 }
 
-test "a row that would cut is worth a look too, but only in a wait" {
+test "a row that would cut is worth a look, but only in a wait" {
   tab = open_tab("/")
   tab.click("An aluminum housing")
   expect line(tab, ".early-look") == ""
@@ -432,7 +432,7 @@ test "a row with as many minutes as the wait isn't an earlier look" {
   expect number_after(tab, "roughly") == wait and line(tab, ".early-look") == look
 }
 
-test "nor is a row that only seems earlier because the wait is rounded up to hours" {
+test "a row isn't an earlier look just because the wait is rounded up to hours" {
   tab = open_tab("/")
 
   // The wait is 128 minutes, and the row that would cut is at 150.

@@ -72,7 +72,7 @@ test "wherever a sentence gives one of her numbers, it's a field" {
   for (_, number) in numbers { expect not plain_words.has(number) }
 }
 
-test "the same working is shown in inches and Fahrenheit" {
+test "the first example's working is shown in inches and Fahrenheit" {
   tab = open_tab("/")
   tab.click("Inches")
   expect tab.value("Part temperature (°F)") == "122"

@@ -52,7 +52,7 @@ test "a cut is shown bringing the band between the limits" {
   expect bar(tab, ".to-come") == "2.6 to 17.0"
 }
 
-test "a roughing cut is shown in the same way, stopping 0.1 mm short of the limit" {
+test "a roughing cut is shown stopping 0.1 mm short of the limit" {
   tab = open_tab("/")
   enter(tab, "Reading (mm)", "40.3")
   enter(tab, "Part, give or take (°C)", "15")

@@ -30,7 +30,7 @@ test "Ctrl+Z after a switch of units leaves her reading exact" {
   expect answer(tab) == "Good as it is. 40.0035 mm 40.0180 mm"
 }
 
-test "and her graduation" {
+test "Ctrl+Z after a switch of units leaves her graduation exact" {
   tab = open_in_chromium()
   enter(tab, "Part temperature (°C)", "20")
   enter(tab, "Part, give or take (°C)", "1")
@@ -63,7 +63,7 @@ test "keystrokes in a converted number can be restored, or taken back to leave i
   expect is_restored or answer(tab) == "Good as it is. 40.0035 mm 40.0180 mm"
 }
 
-test "in a dialog it reaches neither the other field nor the prose" {
+test "Ctrl+Z in a dialog reaches neither the other field nor the prose" {
   tab = open_in_chromium()
   enter(tab, "Reading (mm)", "40.02")
   tab.click("Measure again")
@@ -82,7 +82,7 @@ fn state(tab: BrowserTab, fields: [Text]) -> (List<Text>, Int, Text?) {
 }
 
 // The browser's steps have to pile up, so these are a few long sessions and not many short ones.
-test "in any session, undo and redo only revisit what the number being typed has been" {
+test "in any session, the browser's undo and redo only revisit what the number being typed has been" {
   set_time_limit(300s)
   var rng = random.new(each(1, 2))
   fields: List<Text> = ["Reading (", "Part temperature", "Part, give or take"]

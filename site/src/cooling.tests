@@ -14,13 +14,13 @@ test "the clock rounds to a tenth of a degree, in the units shown" {
   expect by_the_clock(job, :imperial, 26) == "79.9 ± 3"
 }
 
-test "a tie goes to the warmer, on either side of the reference and of zero" {
+test "the clock's tie goes to the warmer, on either side of the reference and of zero" {
   (degrees, shop, after) = each((21, 20, "20.3"), (19, 20, "19.8"), (-11, -10, "−10.2"))
   job = Job { ..certain, part: bronze(degrees, 0), shop: bronze(shop, 0).warmth }
   expect by_the_clock(job, :metric, 20) == "{after} ± 0"
 }
 
-test "after no minutes, nothing is rounded" (job: Job, units: Units) {
+test "after no minutes, the clock rounds nothing" (job: Job, units: Units) {
   expect part_after(job, units, 0) == job.part
 }
 

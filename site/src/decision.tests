@@ -156,7 +156,7 @@ test "an inch dial gives the same count in millimeters" {
     == "Turn 0.1016 mm off the diameter. That is 0.0508 mm on the radius, toward the axis. Feed 4 graduations on your dial."
 }
 
-test "so does a metric dial in inches, where its cut is shown rounded" {
+test "a metric dial gives the same count in inches, where its cut is shown rounded" {
   tab = open_example("An aluminum housing")
   tab.type("Dial", "reads the diameter")
   tab.click("Inches")
@@ -209,7 +209,7 @@ test "where the nearest line would spoil the part or take nothing off, there's n
   expect line(tab, ".conclusion") == "{plain} {too_coarse}" and line(tab, ".reason") == reason
 }
 
-test "nor is there where one graduation would leave too little for the last cut" {
+test "where one graduation would leave too little for the last cut, there's no count" {
   tab = open_rough_seat("40.3")
   set_dial(tab, "radius", "0.1")
   expect line(tab, ".instruction")

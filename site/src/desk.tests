@@ -43,7 +43,7 @@ test "a number begun in Celsius isn't read in Fahrenheit when another tab switch
   expect first.value("Part temperature (°F)") == "122"
 }
 
-test "nor when a button changes the units and leaves the focus in the field, as on some phones" {
+test "a number isn't read in the new units when a button switches them and leaves the focus in its field" {
   tab = open_tab("/")
   tab.click("Inches")
   tab.click("Millimeters")
@@ -128,7 +128,7 @@ test "any gesture saves the same sheet, whether or not the tab has heard of anot
   expect frozen.stored(:local, "sheet") == awake.stored(:local, "sheet")
 }
 
-test "so does any key" {
+test "any key saves the same sheet, whether or not the tab has heard of another's change" {
   key = each("enter", "tab", "up", "down")
   (frozen, awake) = (overtaken_tab(false), overtaken_tab(true))
   for tab in [frozen, awake] {

@@ -58,7 +58,7 @@ test "an earlier band follows the part's material, and not the micrometer's" {
   expect line(tab, bands_column) == "40.0085 to 40.0230"
 }
 
-test "any example clears them" {
+test "any example clears the earlier readings" {
   set_time_limit(120s)
   tab = open_tab("/")
   measure_again(tab, 26, "40.015")
@@ -66,7 +66,7 @@ test "any example clears them" {
   expect tab.count(css("#earlier")) == 0
 }
 
-test "with eight, she has to strike one out, even if another tab took the eighth" {
+test "with eight earlier readings, she has to strike one out, even if another tab took the eighth" {
   set_time_limit(120s)
   (tab, other) = (open_tab("/"), open_tab("/"))
   for _ in 0..7 { measure_again(tab, 1, "40.026") }

@@ -60,7 +60,7 @@ test "a part that cools quickly is worth a look after 1 minute, and is then good
     == "Every size in the band is within the limits. Take no more off."
 }
 
-test "a bad number is refused in the usual words, once she has finished it" {
+test "a bad number in a dialog is refused in the usual words, once she has finished it" {
   (field, slip, reason) = each(
     (minutes_since, "10001", "Type a number from 0 to 10000 min."),
     (minutes_since, "-1", "Type a number from 0 to 10000 min."),
@@ -206,7 +206,7 @@ test "the buttons stay in sight beside the text, under the longest answers" {
   expect_buttons_in_sight(tab)
 }
 
-test "so do they under a heavy roughing cut, with what's said about her dial" {
+test "the buttons stay in sight under a heavy roughing cut, with what's said about her dial" {
   set_time_limit(120s)
   tab = open_tab("/")
   tab.type("Shaft or bore", "bore")
@@ -273,7 +273,7 @@ test "she cancels, corrects step 6, and measures again by the new figure" {
     == "I took a cut. New reading (mm) Part temperature after the cut (°C) Give or take (°C) Cancel Confirm"
 }
 
-test "on a small phone, all that it supposes is in sight above the fields, with Confirm" {
+test "on a small phone, all that measuring again supposes is in sight above the fields, with Confirm" {
   set_time_limit(120s)
   tab = open_tab("/")
   tab.resize(375, 667)

@@ -6,7 +6,7 @@ import ./working { working_of }
 
 const seat = Example.bearing_seat.sheet()
 
-test "the bearing seat's second row" {
+test "the bearing seat's second row has its range, its likeliest reading and its verdict" {
   expect row_minutes(seat) == [0, 10, 20, 30]
   expect good_readings(seat, 10) == ReadingRange { least: 40_012_100, most: 40_019_200 }
   expect likeliest_reading(seat, 10) == 40_021_400 and likeliest_verdict(seat, 10) == :wait
@@ -38,7 +38,7 @@ test "a range stops at the readings that can be entered, and one beyond them get
   expect likeliest_verdict(Sheet { job, units: :metric }, 1000) is none
 }
 
-test "a row's headline heeds the oldest reading, even with eight" {
+test "a row's headline heeds the oldest reading, even with eight earlier ones" {
   var job = measured_again(seat.job, :metric, 0, 40_040 * micron)
   for _ in 1..each(1, 8) { job = measured_again(job, :metric, 0, job.reading) }
 

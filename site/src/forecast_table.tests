@@ -74,7 +74,7 @@ test "a likeliest reading that couldn't be entered says so" {
   expect table_rows(tab, "#forecast")[1].ends_with("| 1000.1170 | Out of range.")
 }
 
-test "every column fits on a phone, here and among the earlier readings" {
+test "every column of Table II and of the earlier readings fits on a phone" {
   tab = open_tab("/")
   measure_again(tab, 0, "40.040")
   tab.click("Inches")

@@ -22,7 +22,7 @@ test "she looks at the drawing in the middle of a limit, and then finishes it or
   }
 }
 
-test "meanwhile another tab's units or material drop it, even if they're changed back" {
+test "another tab's units or material drop a half-typed number, even if they're changed back" {
   (tab, other) = (open_tab("/"), open_tab("/"))
   tab.type(part_rate, "12")
   is_units = each(true, false)
@@ -37,7 +37,7 @@ test "meanwhile another tab's units or material drop it, even if they're changed
   expect tab.value(part_rate) == "13"
 }
 
-test "so does a reload" {
+test "a reload while she looks away drops a half-typed number" {
   tab = open_tab("/")
   tab.type("Lower limit (mm)", "40.00")
   look_away(tab, "Lower limit (mm)", () => tab.reload())

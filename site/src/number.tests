@@ -74,7 +74,7 @@ test "Escape calls off a drag" {
   expect tab.value("Reading (mm)") == "40.028"
 }
 
-test "a finger drags too, and an interrupted touch changes nothing" {
+test "a finger drags a number, and an interrupted touch changes nothing" {
   tab = open_tab("/")
   slide_finger(tab, "Reading (mm)", 42.0)
   tab.finger_up()
@@ -105,7 +105,7 @@ test "an arrow key in the middle of a drag ends it, and the drag counts just onc
   expect tab.value("Reading (mm)") == "40.034"
 }
 
-test "typing in the middle of a drag ends it too, so the band never follows a hidden number" {
+test "typing in the middle of a drag ends it, so the band never follows a hidden number" {
   tab = open_tab("/")
   tab.focus("Reading (mm)")
   pull(tab, "Reading (mm)", 42.0)
@@ -116,7 +116,7 @@ test "typing in the middle of a drag ends it too, so the band never follows a hi
   expect tab.value("Reading (mm)") == "40.033"
 }
 
-test "a number that's half entered is kept when she drags another" {
+test "a half-typed number counts when the mouse drags another" {
   tab = open_tab("/")
   tab.type("Part temperature (°C)", "35")
   pull(tab, "Reading (mm)", 20.0)
@@ -124,7 +124,7 @@ test "a number that's half entered is kept when she drags another" {
   expect line(tab, "#part-growth .equation").starts_with("40.030 × 11.7 / 1,000,000 × 15 =")
 }
 
-test "and when she drags with a finger, which leaves the focus in the first" {
+test "a half-typed number counts when a finger drags another, which leaves the focus in the first" {
   tab = open_tab("/")
   tab.type("Part temperature (°C)", "35")
   slide_finger(tab, "Reading (mm)", -50.0)

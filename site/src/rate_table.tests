@@ -74,7 +74,7 @@ test "the diameter in the table's sentence can be dragged" {
   expect tab.value("Reading (mm)") == "40.030"
 }
 
-test "every column fits on a phone" {
+test "every column of Table I fits on a phone" {
   tab = open_tab("/")
   tab.resize(360, 800)
   expect tab.bounding_box(css("#rates table")).width <= tab.bounding_box(css("#rates")).width

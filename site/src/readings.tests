@@ -22,7 +22,7 @@ test "an earlier reading keeps its own give or take, temperatures and micrometer
   expect first_band(job) == ("40.0085", "40.0230")
 }
 
-test "its band follows the part's material, both rates and their give or take" {
+test "an earlier reading's band follows the part's material, both rates and their give or take" {
   job = measured_again(seat, :metric, 26, 40_015 * micron)
   expect first_band(Job { ..job, part: Body { ..job.part, material: :invar } })
     == ("40.0260", "40.0305")

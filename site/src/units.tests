@@ -39,7 +39,7 @@ test "the usual ways to type a number are read" {
   expect millimeters.read("40.") == 40 * millimeter
 }
 
-test "anything else is refused, and never rounded" {
+test "a slip, a place too many or a huge number is refused, and never rounded" {
   expect millimeters.read(
     each("", ".", "-", "4o", "1.2.3", "1e3", "--1", "1 2")
   ) fails Misread.not_a_number
