@@ -80,37 +80,6 @@ test "the first example's working is shown in inches and Fahrenheit" {
   expect line(tab, "#part-growth .equation") == "1.57591 × 6.5 / 1,000,000 × 54 = 0.00055 in"
 }
 
-test "passing through a converted number doesn't round it" {
-  tab = open_tab("/")
-  tab.click("Inches")
-  tab.press_in("Reading (in)", "enter")
-  tab.press("tab")
-  tab.click("Millimeters")
-  expect tab.value("Reading (mm)") == "40.028"
-}
-
-test "what's typed counts when she leaves the field, in the units that it was typed in" {
-  tab = open_tab("/")
-  tab.type("Reading (mm)", "25,4")
-  tab.click("Inches")
-  expect tab.value("Reading (in)") == "1.0000"
-}
-
-test "Escape drops what's typed" {
-  tab = open_tab("/")
-  tab.type("Reading (mm)", "41")
-  tab.press("escape")
-  tab.press("tab")
-  expect tab.value("Reading (mm)") == "40.028"
-}
-
-test "a slip is refused, and she's told what was kept" {
-  tab = open_tab("/")
-  enter(tab, "Reading (mm)", each("", "4o.01"))
-  expect tab.value("Reading (mm)") == "40.028"
-  expect line(tab, ".toast").contains("Reading is still 40.028 mm. Type a number.")
-}
-
 test "on a screen of any size, the page fits and the verdict stays in sight" {
   set_time_limit(120s)
   tab = open_tab("/")

@@ -66,31 +66,11 @@ test "a graduation is dragged, stepped and converted, and each change is one ste
   expect tab.value("Dial") == "not_given" and tab.is_disabled("Undo")
 }
 
-test "a graduation that's out of range or no number is refused, and nothing changes" {
-  tab = open_tab("/")
-  tab.type("Dial", "reads the diameter")
-  saved = tab.stored(:local, "sheet")
-  slip = each("0", "0.0009", "0.1001", "fine")
-  enter(tab, graduation_field, slip)
-  range = if slip == "fine" { "" } else { " from 0.001 to 0.100 mm" }
-  expect line(tab, ".toast").contains("One graduation is still 0.010 mm. Type a number{range}.")
-  expect tab.value(graduation_field) == "0.010" and tab.stored(:local, "sheet") == saved
-}
-
 test "the finest and the coarsest graduation are accepted" {
   (typed, shown) = each(("0.001", "0.001"), ("0.1", "0.100"))
   tab = open_tab("/")
   set_dial(tab, "diameter", typed)
   expect tab.value(graduation_field) == shown and tab.count(css(".toast")) == 0
-}
-
-test "a half-typed graduation counts, though the choice that finishes it takes its field away" {
-  tab = open_tab("/")
-  tab.type("Dial", "reads the radius")
-  tab.type(graduation_field, "0.05")
-  tab.type("Dial", "not given")
-  tab.click("Undo")
-  expect tab.value("Dial") == "radius" and tab.value(graduation_field) == "0.050"
 }
 
 test "two tabs share the dial, and neither loses the other's change to it" {

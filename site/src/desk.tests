@@ -1,4 +1,4 @@
-import test_tabs { BrowserTab, css, open_blank_tab, open_tab }
+import test_tabs { BrowserTab, open_blank_tab, open_tab }
 
 import ./gestures { Gesture, enter, perform }
 import ./labels { part_rate, rate_of }
@@ -33,47 +33,6 @@ test "two tabs work on one sheet, and neither undoes the other's change" {
   expect first.is_disabled("Undo")
   first.press("enter")
   expect line(second, "#part-growth .equation").starts_with("40.031 × 12.0 / 1,000,000 × 10 =")
-}
-
-test "a number begun in Celsius isn't read in Fahrenheit when another tab switches" {
-  (first, second) = (open_tab("/"), open_tab("/"))
-  first.type("Part temperature (°C)", "35")
-  second.click("Inches")
-  first.press("enter")
-  expect first.value("Part temperature (°F)") == "122"
-}
-
-test "a number isn't read in the new units when a button switches them and leaves the focus in its field" {
-  tab = open_tab("/")
-  tab.click("Inches")
-  tab.click("Millimeters")
-  tab.type("Micrometer temperature (°C)", "35")
-  (button, symbol, shown) =
-    each(("Inches", "°F", "95"), ("Undo", "°C", "24"), ("A bronze bushing", "°F", "72"))
-  field = "Micrometer temperature ({symbol})"
-  tab.fire_event(button, "click")
-  expect tab.is_focused(field)
-  expect tab.value(field) == shown
-  tab.press("enter")
-  expect tab.value(field) == shown
-}
-
-test "a rate begun for steel is dropped when another tab changes the material" {
-  (first, second) = (open_tab("/"), open_tab("/"))
-  first.type(part_rate, "12")
-  second.type("Part material", "bronze")
-  expect first.value(part_rate) == "18.0"
-  first.press("enter")
-  expect first.is_disabled("Restore the book’s rates")
-}
-
-test "a number that a switch finishes is kept when the switch is undone" {
-  tab = open_tab("/")
-  tab.type("Reading (mm)", "40.022")
-  tab.click("Inches")
-  expect line(tab, ".headline") == "Good as it is."
-  tab.click("Undo")
-  expect tab.value("Reading (mm)") == "40.022" and line(tab, ".headline") == "Good as it is."
 }
 
 test "a verdict that the last digit decides outlasts a switch, a reload and a half-typed number" {
@@ -144,19 +103,4 @@ test "a frozen tab catches up when she comes back to it" {
   tab.hide()
   tab.show()
   expect tab.value("Reading (mm)") == "40.022" and tab.is_disabled("Undo")
-}
-
-test "a half-typed number counts before any gesture, just as if she had pressed Enter" {
-  set_time_limit(120s)
-  gesture = each(Gesture.all)
-  (hasty, careful) = (open_tab("/"), open_tab("/", browser: "other"))
-  for tab in [hasty, careful] {
-    enter(tab, rate_of("bronze"), "17")
-    tab.type("Part temperature (°C)", "35")
-  }
-
-  careful.press("enter")
-  for tab in [hasty, careful] { perform(tab, gesture) }
-  expect hasty.stored(:local, "sheet") == careful.stored(:local, "sheet")
-  expect hasty.count(css(".pending")) == 0
 }

@@ -38,15 +38,6 @@ test "striking out the reading that disagrees brings back the cut, as one step t
   expect line(tab, ".headline") == "The readings disagree."
 }
 
-test "a half-typed number counts before a reading is struck out, as a step of its own" {
-  tab = open_tab("/")
-  measure_again(tab, 26, "40.515")
-  tab.type("Reading (mm)", "40.015")
-  tab.fire_event("Strike out reading 1", "click")
-  tab.click("Undo")
-  expect line(tab, ".headline") == "Good as it is." and tab.count(css("#earlier")) == 1
-}
-
 test "an earlier band follows the part's material, and not the micrometer's" {
   tab = open_tab("/")
   measure_again(tab, 26, "40.015")

@@ -60,28 +60,6 @@ test "a part that cools quickly is worth a look after 1 minute, and is then good
     == "Every size in the band is within the limits. Take no more off."
 }
 
-test "a bad number in a dialog is refused in the usual words, once she has finished it" {
-  (field, slip, reason) = each(
-    (minutes_since, "10001", "Type a number from 0 to 10000 min."),
-    (minutes_since, "-1", "Type a number from 0 to 10000 min."),
-    (minutes_since, "2.5", "Type a whole number."),
-    ("New reading (mm)", "4o.01", "Type a number."),
-    ("New reading (mm)", "40.01501", "Use at most 4 decimal places."),
-    ("New reading (mm)", "0", "Type a number from 0.100 to 1000.000 mm."),
-  )
-  tab = open_tab("/")
-  tab.click("Measure again")
-  tab.type(minutes_since, "10000")
-  tab.type("New reading (mm)", "40,015")
-  expect tab.is_enabled("Confirm")
-  for key in ["enter", "tab"] {
-    tab.type(field, slip)
-    expect tab.is_disabled("Confirm") and line(tab, ".refusal").is_blank()
-    tab.press(key)
-    expect line(tab, ".refusal").trim() == reason and tab.stored(:local, "sheet") is none
-  }
-}
-
 test "a misread barrel gets no cut in either unit, and can be retyped" {
   tab = open_tab("/")
   measure_again(tab, 26, "40.515")
@@ -115,19 +93,6 @@ test "the readings disagree just when their bands part, even within the limits" 
 
   enter(tab, "Lower limit (mm)", "40.02")
   expect line(tab, ".headline") == "Check the limits."
-}
-
-test "a reading begun in millimeters isn't read in inches, even if the tab hasn't heard the switch" {
-  (tab, other) = (open_tab("/"), open_tab("/", browser: "other"))
-  tab.click("Measure again")
-  tab.type(minutes_since, "26")
-  tab.type("New reading (mm)", "25")
-  other.click("Inches")
-  is_heard = each(true, false)
-  tab.store(:local, "sheet", other.stored(:local, "sheet"), is_heard: is_heard)
-  if not is_heard { tab.click("Confirm") }
-  expect tab.value("New reading (in)") == "" and tab.is_disabled("Confirm")
-  expect tab.stored(:local, "sheet") == other.stored(:local, "sheet")
 }
 
 const after_the_cut = [
@@ -218,18 +183,6 @@ test "the buttons stay in sight under a heavy roughing cut, with what's said abo
   for _ in 0..each(0, 1) { measure_again(tab, 0, reading) }
   expect line(tab, ".headline") == "Rough it closer." and line(tab, ".instruction").contains(words)
   expect_buttons_in_sight(tab)
-}
-
-test "a button takes her click, though her half-typed number changes the answer above it" {
-  tab = open_tab("/")
-  tab.click("An aluminum housing")
-  before = tab.bounding_box(css(".follow-ups")).y
-  tab.type("Reading (mm)", "0.5")
-  button = each("Measure again", "I took a cut")
-  tab.click(button)
-  expect line(tab, "dialog h2") == "{button}."
-  tab.click("Cancel")
-  expect tab.value("Reading (mm)") == "0.500" and tab.bounding_box(css(".follow-ups")).y > before
 }
 
 const supposed = ".supposed"

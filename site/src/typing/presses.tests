@@ -1,11 +1,69 @@
-// A half-typed number may change the length of the answer when it counts, which moves the text.
+// What a click or a tap opens and selects. A half-typed number may change the length of the answer
+// when it counts, which moves the text under the press.
 import test_tabs { BrowserTab, css, open_blank_tab, open_tab }
 
-import ./gestures { Hand, enter, key_in, measure_again, slide_finger }
-import ./labels { entry, rate_of }
-import ./reading_back { answer, button_names, line, number_fields }
+import ../gestures { Hand, enter, key_in, measure_again, pull, slide_finger }
+import ../labels { entry, rate_of }
+import ../reading_back { answer, button_names, line, number_fields }
 
 with test_tabs
+
+test "a click selects the number to type over, and it can still be dragged afterward" {
+  tab = open_tab("/")
+  pull(tab, "Part temperature (°C)", 3.0)
+  tab.pointer_up()
+  for key in ["3", "5", "enter"] { tab.press(key) }
+  expect tab.value("Part temperature (°C)") == "35"
+  pull(tab, "Part temperature (°C)", 42.0)
+  tab.pointer_up()
+  expect tab.value("Part temperature (°C)") == "40"
+}
+
+test "a second click or tap selects the number again" {
+  hand = each(Hand.all)
+  tab = open_tab("/")
+  for (field, first, second, expected) in [
+    ("Part, give or take (°C)", "2", "3", "Wait. 40.0120 mm 40.0196 mm"),
+    ("Part temperature (°C)", "30", "25", "Cut now. 40.0243 mm 40.0307 mm"),
+  ] {
+    for number in [first, second] {
+      hand.press_figures(tab, field)
+      key_in(tab, number)
+      tab.press("enter")
+      expect tab.value(field) == number
+    }
+
+    expect answer(tab) == expected
+  }
+}
+
+test "whatever came just before, a press selects all of a number unless it's half-typed" {
+  set_time_limit(120s)
+  hand = each(Hand.all)
+  field = "Part temperature (°C)"
+  tab = open_tab("/")
+  for before in ["", "3 enter", "3 escape", "up", "left", "x enter", "3 ctrl+z", "3 tab", "drag"] {
+    hand.press_figures(tab, field)
+    for key in before.words() {
+      if key == "drag" {
+        slide_finger(tab, field, 42.0)
+        tab.finger_up()
+      } else {
+        tab.press(key)
+      }
+    }
+
+    hand.press_figures(tab, field)
+    key_in(tab, "45")
+    expect tab.value(field) == "45"
+
+    tab.type(field, "15")
+    hand.press_figures(tab, field)
+    tab.press("0")
+    expect tab.value(field) == "105"
+    tab.press("enter")
+  }
+}
 
 fn phone(width: Int, height: Int, scroll: F64, browser: Str = "tab") -> BrowserTab {
   tab = open_blank_tab(browser: browser)
@@ -42,6 +100,18 @@ test "the book's rates are restored, though her half-typed rate moves the button
   tab.type(steel, "17.3")
   each(Hand.all).press(tab, "Restore the book’s rates")
   expect (tab.value(brass), tab.value(steel)) == ("20.5", "11.7")
+}
+
+test "a button takes her click, though her half-typed number changes the answer above it" {
+  tab = open_tab("/")
+  tab.click("An aluminum housing")
+  before = tab.bounding_box(css(".follow-ups")).y
+  tab.type("Reading (mm)", "0.5")
+  button = each("Measure again", "I took a cut")
+  tab.click(button)
+  expect line(tab, "dialog h2") == "{button}."
+  tab.click("Cancel")
+  expect tab.value("Reading (mm)") == "0.500" and tab.bounding_box(css(".follow-ups")).y > before
 }
 
 // The whole page is in sight, so the browser can't hide a move by scrolling.

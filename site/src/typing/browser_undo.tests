@@ -2,9 +2,9 @@
 import random
 import test_tabs { BrowserTab, css, open_tab }
 
-import ./gestures { enter, key_in }
-import ./labels { entry, graduation_field, minutes_since }
-import ./reading_back { answer, line }
+import ../gestures { enter, key_in }
+import ../labels { entry, graduation_field, minutes_since }
+import ../reading_back { answer, line }
 
 with test_tabs
 

@@ -1,8 +1,9 @@
+// A half-typed number outlasts a look at another tab or window, but not all that may be done there.
 import test_tabs { css, open_tab }
 
-import ./gestures { enter, key_in, look_away }
-import ./labels { graduation_field, part_rate }
-import ./reading_back { answer, number_fields }
+import ../gestures { enter, key_in, look_away }
+import ../labels { graduation_field, minutes_since, part_rate }
+import ../reading_back { answer, number_fields }
 
 with test_tabs
 
@@ -72,4 +73,34 @@ test "in any field, a look away changes nothing, and she types on from where the
     expect tab.value(field) == "-3."
     if button is none { tab.press("escape") }
   }
+}
+
+test "a number begun in Celsius isn't read in Fahrenheit when another tab switches" {
+  (first, second) = (open_tab("/"), open_tab("/"))
+  first.type("Part temperature (°C)", "35")
+  second.click("Inches")
+  first.press("enter")
+  expect first.value("Part temperature (°F)") == "122"
+}
+
+test "a rate begun for steel is dropped when another tab changes the material" {
+  (first, second) = (open_tab("/"), open_tab("/"))
+  first.type(part_rate, "12")
+  second.type("Part material", "bronze")
+  expect first.value(part_rate) == "18.0"
+  first.press("enter")
+  expect first.is_disabled("Restore the book’s rates")
+}
+
+test "a reading begun in millimeters isn't read in inches, even if the tab hasn't heard the switch" {
+  (tab, other) = (open_tab("/"), open_tab("/", browser: "other"))
+  tab.click("Measure again")
+  tab.type(minutes_since, "26")
+  tab.type("New reading (mm)", "25")
+  other.click("Inches")
+  is_heard = each(true, false)
+  tab.store(:local, "sheet", other.stored(:local, "sheet"), is_heard: is_heard)
+  if not is_heard { tab.click("Confirm") }
+  expect tab.value("New reading (in)") == "" and tab.is_disabled("Confirm")
+  expect tab.stored(:local, "sheet") == other.stored(:local, "sheet")
 }
