@@ -145,7 +145,7 @@ The rates are approximate. The part is supposed to be evenly warm, the micromete
 
 It's all in site/src, with each file's tests beside it. The page tests of typing are in typing/.
 
-- **The rules** have no vars or views: `numerals` (reading and writing numbers), `units`, `materials`, `job`, `job_v1` (a job as it used to be saved), `working` (the band), `cooling` (and the clock), `wait` (when one ends), `readings` (the earlier ones), `verdict`, `cut` (with its count), `stated_cut`, `forecast` (Table II), `entries`, `form` (what the two buttons ask for), `sheet`, `examples`, `editor` (drags, entries and Undo), and `advice`, which has the words. The lemmas about numerals are in `proofs/numerals`.
+- **The rules** have no vars or views: `numerals` (reading and writing numbers), `units`, `materials`, `job`, `job_v1` (a job as it used to be saved), `working` (the band), `cooling` (and the clock), `wait` (when one ends), `readings` (the earlier ones), `verdict`, `cut` (with its count), `stated_cut`, `forecast` (Table II), `entries`, `form` (what the two buttons ask for), `sheet`, `examples`, `typing` (when a half-typed number counts), `editor` (drags, entries and Undo), and `advice`, which has the words. The lemmas about numerals are in `proofs/numerals`.
 - **The state** is in `desk`, which holds what's being typed, and joins the editor to the browser's storage.
 - **The views** are the rest, starting from `app`. `number` is the number that can be dragged, and `field_events` tells your own typing from what the browser does to a field.
 

@@ -1,4 +1,3 @@
-import browser
 import site
 import widgets/toasts
 
@@ -8,6 +7,7 @@ import ./drawing { Patterns }
 import ./earlier_table { EarlierTable }
 import ./examples { Example }
 import ./forecast_table { ForecastTable }
+import ./number { watch_presses }
 import ./plate { Plate }
 import ./problem { Problem }
 import ./rate_table { RateTable }
@@ -48,20 +48,6 @@ view Page() {
     <Patterns/>
     <toasts.ToastList/>
   </main>
-}
-
-// A tap sends a mousedown and a mouseup too, once the finger has lifted. A select is left out,
-// since it opens at the press, and its list may swallow the release.
-fn watch_presses() {
-  window.on_mousedown(event => {
-    control = event.target?.as<Element>()?.closest("button, .entry")
-    if event.button == 0 and control is not none { desk.begin_press() }
-  })
-
-  window.on_mouseup(_ => desk.end_press())
-
-  // A release over a disabled button sends only this.
-  window.on_pointerup(_ => desk.end_press())
 }
 
 table name_of(units: Units) -> Str {

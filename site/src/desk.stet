@@ -1,8 +1,9 @@
-// The sheet that's being worked on, and every way that it can change. The rules are in `editor`.
+// The sheet that's being worked on, and every way that it can change. The rules for a half-typed
+// number are in `typing`, and those for a drag, a finished number and Undo are in `editor`.
 import storage
 import widgets/toasts
 
-import ./editor { Draft, Editor }
+import ./editor { Editor }
 import ./entries { Entry }
 import ./examples { Example }
 import ./form { Form }
@@ -10,23 +11,12 @@ import ./job { Dial, EarlierReading, Feature }
 import ./materials { Material }
 import ./readings
 import ./sheet { Sheet }
+import ./typing { Draft, Occasion, Typing }
 import ./units { Units }
-
-// Some entries have two fields, so this says which one she's typing in.
-data Typing {
-  field: Text,
-  draft: Draft,
-  // What the field has held after each of her keystrokes.
-  texts: List<Text>,
-  // The browser's undo has taken them all back, though its redo may yet restore them.
-  is_undone: Bool = false,
-  has_left: Bool = false,
-}
 
 live kept = storage.slot("sheet", Example.bearing_seat.sheet(), on.outside_change: forget())
 var editing = Editor()
-var typing: Typing? = none
-var is_pressing = false
+pub var her_typing = Typing()
 
 pub live sheet = @editing.shown(@kept.value)
 pub live dragged = @editing.dragged()
@@ -49,9 +39,8 @@ fn apply<E>(step: pure fn(edit Editor, edit Sheet) fails E) fails E {
   if next != @kept.value { @kept.set(next) }
 }
 
-// A finger can do anything else without leaving the field, so what she has typed is counted first.
 fn act(step: pure fn(edit Editor, edit Sheet)) {
-  finish_typing()
+  notice(:other_change)
   apply(step)
 }
 
@@ -90,42 +79,9 @@ pub fn strike_out(at: Int, seen: EarlierReading) {
   change(it => readings.strike_out(edit it.job, at, seen))
 }
 
-pub fn is_typing_in(field: Str) -> Bool { @typing?.field == field }
-
-pub fn typed_in(field: Str) -> Text? {
-  if @typing is some(typing) and typing.field == field and not typing.is_undone {
-    typing.draft.text
-  } else {
-    none
-  }
-}
-
-pub fn type_in(field: Str, entry: Entry, text: Str) {
-  if not is_typing_in(field) { finish_typing() }
-  var texts: List<Text> = @typing?.texts else []
-  texts.push(text)
-  @typing = Typing { field, draft: Draft { entry, units: @sheet.units, text }, texts }
-  apply((it, next) => it.end_drag(edit next))
-}
-
-// The browser's undo or redo has put this text in a field. Any but one of her own stands for the
-// number as it's kept, and so does the number as it's shown, which may be a rounded conversion.
-pub fn revisit(field: Str, text: Str, shown: Str) {
-  if edit @typing is some(typing) and typing.field == field {
-    typing.is_undone = text == shown or not typing.texts.has(text)
-    typing.draft.text = text
-  }
-}
-
-pub fn cancel_typing(field: Str) {
-  if is_typing_in(field) { @typing = none }
-}
-
-// Returns false if what she typed is refused. A field that wasn't typed in is never read back,
-// since it may be showing a rounded conversion.
-pub fn finish_typing() -> ignorable Bool {
-  Typing { draft, is_undone, .. } = @typing.take() else return true
-  if is_undone { return true }
+// Enters the half-typed number, if this is when it counts. Returns false if it's refused.
+pub fn notice(occasion: Occasion) -> ignorable Bool {
+  draft = @her_typing.hear(occasion) else return true
   apply((it, next) => it.enter(edit next, draft)) catch refusal {
     entry = draft.entry
     amount = @sheet.amount(entry.quantity, entry.value_in(@sheet.job))
@@ -136,29 +92,22 @@ pub fn finish_typing() -> ignorable Bool {
   true
 }
 
-// When a number counts, the new answer may move the text. So if she leaves its field by pressing
-// another number or a button, it waits for the release, when the browser has settled what she hit.
-pub fn leave_field() {
-  if edit @typing is some(typing) { typing.has_left = true }
-  if not @is_pressing { finish_typing() }
+// A keystroke ends any drag, or the band would follow a number that her typing hides.
+pub fn type_in(field: Str, entry: Entry, text: Str) {
+  notice(:keystroke(field, Draft { entry, units: @sheet.units, text }))
+  apply((it, next) => it.end_drag(edit next))
 }
 
-pub fn begin_press() { @is_pressing = true }
-
-pub fn end_press() {
-  @is_pressing = false
-  if @typing?.has_left == true { finish_typing() }
-}
+pub fn drop_typing(field: Str) { @her_typing.drop(field) }
 
 pub fn nudge(entry: Entry, notches: Int) {
-  if finish_typing() { change(it => entry.nudge(edit it.job, it.units, notches)) }
+  if notice(:enter) { change(it => entry.nudge(edit it.job, it.units, notches)) }
 }
 
 pub fn grab(entry: Entry, pointer: Int, x: F64) { apply((it, _) => it.grab(entry, pointer, x)) }
 
-// Until a press moves its number it may yet be a tap, so what she has typed only counts then.
 pub fn drag_to(pointer: Int, x: F64) {
-  if @editing.would_move(pointer, x) { finish_typing() }
+  if @editing.would_move(pointer, x) { notice(:drag) }
   @editing.drag_to(pointer, x)
 }
 

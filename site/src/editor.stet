@@ -5,6 +5,7 @@ import extra/undo { History }
 import ./entries { Entry, Refusal }
 import ./form { Form }
 import ./sheet { Sheet }
+import ./typing { Draft }
 import ./units { Units }
 
 const pixels_per_notch = 8.0
@@ -58,9 +59,6 @@ pub fn Editor.switch_to(edit self, edit kept: Sheet, units: Units) {
 
   @change(edit kept, it => it.switch_to(units))
 }
-
-// What she has typed in a field, and what the field was asking for at the time.
-pub data Draft { entry: Entry, units: Units, text: Text }
 
 pub fn Editor.enter(edit self, edit kept: Sheet, draft: Draft) fails Refusal {
   claim kept.units == old kept.units

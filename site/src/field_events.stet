@@ -1,9 +1,7 @@
 // What a browser does to a text field by itself, which has to be told apart from her own typing.
 import browser
 
-// The browser's own, by key or by menu. Their steps are the keystrokes in every field of the page,
-// and outlast the numbers and the units that they were typed in.
-pub type Replay = undo | redo
+import ./typing { Replay }
 
 pub fn replay_of(handle: EventHandle) -> Replay? {
   match try browser.event_of(handle)?.as<InputEvent>()?.input_type {

@@ -11,7 +11,7 @@ pub view FollowUps() {
   var asking: FollowUp? = none
 
   fn ask(follow_up: FollowUp) {
-    desk.finish_typing()
+    desk.notice(:other_change)
     @asking = follow_up
   }
 
