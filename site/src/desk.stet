@@ -31,7 +31,8 @@ task catch_up {
   }
 }
 
-fn apply<E>(step: pure fn(edit Editor, edit Sheet) fails E) fails E {
+// Takes one of the editor's steps, and leaves a half-typed number as it is.
+fn save_step<E>(step: pure fn(edit Editor, edit Sheet) fails E) fails E {
   // The whole sheet is saved, so the step has to start from the newest.
   @kept.read_again()
   var next = copy @kept.value
@@ -39,50 +40,58 @@ fn apply<E>(step: pure fn(edit Editor, edit Sheet) fails E) fails E {
   if next != @kept.value { @kept.set(next) }
 }
 
-fn act(step: pure fn(edit Editor, edit Sheet)) {
+// The same, but a half-typed number counts first.
+fn save_step_after_typing(step: pure fn(edit Editor, edit Sheet)) {
   notice(:other_change)
-  apply(step)
+  save_step(step)
 }
 
-fn change(make_change: pure fn(edit Sheet)) { act((it, next) => it.change(edit next, make_change)) }
+// Makes a plain change to the sheet into such a step, which Undo can take back.
+fn save_undoable_change(make_change: pure fn(edit Sheet)) {
+  save_step_after_typing((it, next) => it.change(edit next, make_change))
+}
 
 // Once another tab has changed the sheet, an undo or a drag here would overwrite its work.
 fn forget() { @editing = Editor() }
 
-pub fn undo() { act((it, next) => it.undo(edit next)) }
+pub fn undo() { save_step_after_typing((it, next) => it.undo(edit next)) }
 
-pub fn redo() { act((it, next) => it.redo(edit next)) }
+pub fn redo() { save_step_after_typing((it, next) => it.redo(edit next)) }
 
-pub fn open(example: Example) { change(it => it = example.in_place_of(it)) }
+pub fn open(example: Example) { save_undoable_change(it => it = example.in_place_of(it)) }
 
-pub fn restore_rates() { change(it => it.job.restore_rates()) }
+pub fn restore_rates() { save_undoable_change(it => it.job.restore_rates()) }
 
-pub fn switch_to(units: Units) { act((it, next) => it.switch_to(edit next, units)) }
+pub fn switch_to(units: Units) {
+  save_step_after_typing((it, next) => it.switch_to(edit next, units))
+}
 
-pub fn set_feature(feature: Feature) { change(it => it.job.feature = feature) }
+pub fn set_feature(feature: Feature) { save_undoable_change(it => it.job.feature = feature) }
 
-pub fn set_dial(dial: Dial) { change(it => it.job.dial = dial) }
+pub fn set_dial(dial: Dial) { save_undoable_change(it => it.job.dial = dial) }
 
-pub fn set_part_material(material: Material) { change(it => it.job.part.material = material) }
+pub fn set_part_material(material: Material) {
+  save_undoable_change(it => it.job.part.material = material)
+}
 
 pub fn set_micrometer_material(material: Material) {
-  change(it => it.job.micrometer.material = material)
+  save_undoable_change(it => it.job.micrometer.material = material)
 }
 
 // Returns false if the form can't be confirmed, which another tab's change may have brought about.
 pub fn confirm(filled: Form) -> Bool {
-  apply((it, next) => it.confirm(edit next, filled)) catch _ { return false }
+  save_step((it, next) => it.confirm(edit next, filled)) catch _ { return false }
   true
 }
 
 pub fn strike_out(at: Int, seen: EarlierReading) {
-  change(it => readings.strike_out(edit it.job, at, seen))
+  save_undoable_change(it => readings.strike_out(edit it.job, at, seen))
 }
 
 // Enters the half-typed number, if this is when it counts. Returns false if it's refused.
 pub fn notice(occasion: Occasion) -> ignorable Bool {
   draft = @her_typing.hear(occasion) else return true
-  apply((it, next) => it.enter(edit next, draft)) catch refusal {
+  save_step((it, next) => it.enter(edit next, draft)) catch refusal {
     entry = draft.entry
     amount = @sheet.amount(entry.quantity, entry.value_in(@sheet.job))
     toasts.show("{entry.label()} is still {amount}. {refusal.reason}.", kind: :error, duration: 8s)
@@ -95,23 +104,25 @@ pub fn notice(occasion: Occasion) -> ignorable Bool {
 // A keystroke ends any drag, or the band would follow a number that her typing hides.
 pub fn type_in(field: Str, entry: Entry, text: Str) {
   notice(:keystroke(field, Draft { entry, units: @sheet.units, text }))
-  apply((it, next) => it.end_drag(edit next))
+  save_step((it, next) => it.end_drag(edit next))
 }
 
 pub fn drop_typing(field: Str) { @her_typing.drop(field) }
 
 pub fn nudge(entry: Entry, notches: Int) {
-  if notice(:enter) { change(it => entry.nudge(edit it.job, it.units, notches)) }
+  if notice(:enter) {
+    save_undoable_change(it => entry.nudge(edit it.job, it.units, notches))
+  }
 }
 
-pub fn grab(entry: Entry, pointer: Int, x: F64) { apply((it, _) => it.grab(entry, pointer, x)) }
+pub fn grab(entry: Entry, pointer: Int, x: F64) { save_step((it, _) => it.grab(entry, pointer, x)) }
 
 pub fn drag_to(pointer: Int, x: F64) {
   if @editing.would_move(pointer, x) { notice(:drag) }
   @editing.drag_to(pointer, x)
 }
 
-pub fn let_go(pointer: Int) { apply((it, next) => it.let_go(edit next, pointer)) }
+pub fn let_go(pointer: Int) { save_step((it, next) => it.let_go(edit next, pointer)) }
 
 pub fn lose_pointer(pointer: Int) { @editing.lose_pointer(pointer) }
 
