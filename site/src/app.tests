@@ -1,6 +1,6 @@
 import test_tabs { css, open_tab }
 
-import ./gestures { enter }
+import ./gestures { enter, measure_again }
 import ./labels { micrometer_rate, part_rate }
 import ./reading_back { answer, line, lines }
 
@@ -19,6 +19,19 @@ test "the first example is worked through" {
     "All together ± 0.0072 mm",
   ]
   expect lines(tab, "#doubts b") == ["40.0085 mm", "40.0230 mm"]
+}
+
+test "README.md's first job runs as shown" {
+  tab = open_tab("/")
+  expect line(tab, ".ends").starts_with("40.0085 to 40.0230 ")
+  expect line(tab, ".headline, .advice p")
+    == "Wait. Let it cool to 26.7 °C, which takes roughly 26 minutes. Then measure again, with a give or take of 1.7 °C."
+  measure_again(tab, 26, "40.015")
+  expect tab.value("Part temperature (°C)") == "26.6"
+    and tab.value("Part, give or take (°C)") == "1.7"
+  expect line(tab, ".ends").starts_with("40.0111 to 40.0164 ")
+  expect line(tab, ".headline, .advice p")
+    == "Good as it is. Every size in the band is within the limits. Take no more off."
 }
 
 test "she enters a job of her own, with a part that's colder than the reference" {
