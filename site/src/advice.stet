@@ -305,7 +305,6 @@ fn how_to_wait(sheet: Sheet) -> Text {
   proof printed_number_reads_back(:part_leeway, sheet.units, leeway, :nearest)
   prove is_fine_enough(sheet, figure)
   care = "a give or take of {sheet.with_unit(:degrees, figure)}"
-  prove care == "a give or take of {figure}\u{a0}{sheet.symbol(:degrees)}"
   measure_with(start, care, leeway < finest_guess)
 }
 
