@@ -107,7 +107,10 @@ pub fn type_in(field: Str, entry: Entry, text: Str) {
   save_step((it, next) => it.end_drag(edit next))
 }
 
-pub fn drop_typing(field: Str) { @her_typing.drop(field) }
+// Every field calls this at a switch of units, and each edit would have them all look again.
+pub fn drop_typing(field: Str) {
+  if @her_typing.has_keystrokes(field) { @her_typing.drop() }
+}
 
 pub fn nudge(entry: Entry, notches: Int) {
   if notice(:enter) {

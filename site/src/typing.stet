@@ -84,9 +84,7 @@ pub fn Typing.hear(edit self, occasion: Occasion) -> Draft? {
 
 // Escape drops a number. So does a field that's taken away, since what she can't see mustn't count,
 // or one that now asks for other units or another material's rate than she meant.
-pub fn Typing.drop(edit self, field: Str) {
-  if @has_keystrokes(field) { @keystrokes = none }
-}
+pub fn Typing.drop(edit self) { @keystrokes = none }
 
 // What this field shows in place of its number, if that's half-typed.
 pub fn Typing.half_typed(self, field: Str) -> Text? {
@@ -109,7 +107,7 @@ pub fn Typing.allows(self, field: Str, replay: Replay) -> Bool {
 }
 
 // Unlike `half_typed`, this still holds once they're all undone.
-fn Typing.has_keystrokes(self, field: Str) -> Bool { @keystrokes?.field == field }
+pub fn Typing.has_keystrokes(self, field: Str) -> Bool { @keystrokes?.field == field }
 
 fn Typing.add_keystroke(edit self, field: Str, draft: Draft) {
   var texts: List<Text> = @keystrokes?.texts else []
